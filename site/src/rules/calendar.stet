@@ -1,0 +1,57 @@
+// The planning year, which has 365 days, and the periods that its months are cut into.
+
+pub const days_in_year = 365
+
+// A day of the year, where 1 January is 0.
+pub type Day = Int where 0 <= it < days_in_year
+
+pub table Month | title: Str  | short: Str | first_day: Int | length: Int {
+  jan           | "January"   | "Jan"      | 0              | 31
+  feb           | "February"  | "Feb"      | 31             | 28
+  mar           | "March"     | "Mar"      | 59             | 31
+  apr           | "April"     | "Apr"      | 90             | 30
+  may           | "May"       | "May"      | 120            | 31
+  jun           | "June"      | "Jun"      | 151            | 30
+  jul           | "July"      | "Jul"      | 181            | 31
+  aug           | "August"    | "Aug"      | 212            | 31
+  sep           | "September" | "Sep"      | 243            | 30
+  oct           | "October"   | "Oct"      | 273            | 31
+  nov           | "November"  | "Nov"      | 304            | 30
+  dec           | "December"  | "Dec"      | 334            | 31
+}
+
+pub fn Month.end_day(self) -> Int { @first_day + @length }
+
+// The day's number in this month, from 1.
+pub fn Month.date_of(self, day: Int) -> Int { day - @first_day + 1 }
+
+// How fast the subject changes, and so how often it has to be seen.
+pub table Pace | periods_a_month: Int | label: Str | how_often: Str {
+  three_days   | 10                   | "3 days"   | "about every 3 days"
+  five_days    | 6                    | "5 days"   | "about every 5 days"
+  ten_days     | 3                    | "10 days"  | "about every 10 days"
+  half_month   | 2                    | "15 days"  | "twice a month"
+  month        | 1                    | "Month"    | "once a month"
+}
+
+// A run of days in which one usable view is needed. It stops just before `end`.
+pub data Period { month: Month, first: Int, end: Int } where 0 <= first < end <= days_in_year
+
+// Cuts a month into periods that are as even as whole days allow.
+pub fn Month.periods(self, pace: Pace) -> List<Period> {
+  // No day is left out, and none is in two periods.
+  claim result.size == pace.periods_a_month
+  claim result[0].first == @first_day and result[result.size - 1].end == @end_day()
+  claim every i in 1..result.size { result[i - 1].end == result[i].first }
+  claim every period in result { period.month == self }
+
+  List.filled_by(pace.periods_a_month, i => Period {
+    month: self,
+    first: @boundary(pace, i),
+    end: @boundary(pace, i + 1),
+  })
+}
+
+fn Month.boundary(self, pace: Pace, index: Int) -> Int {
+  @first_day + index * @length / pace.periods_a_month
+}

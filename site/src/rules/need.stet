@@ -1,0 +1,47 @@
+// What a ministry needs to see, and which satellites can show it.
+import ./calendar { Month, Pace, Period }
+import ./places { Place }
+import ./satellites { Positive, Satellite }
+
+// With fewer pixels than this across it, a thing can't be told from what's around it.
+pub const pixels_across = 3
+
+pub const longest_side_km = 1000
+
+pub type Kilometers = Int where 1 <= it <= longest_side_km, "Enter a whole number from 1 to 1000."
+pub type Confidence = Int where 50 <= it <= 99
+
+pub data Need {
+  subject_meters: Positive,
+  needs_color: Bool,
+  pace: Pace,
+  place: Place,
+  width_km: Kilometers,
+  length_km: Kilometers,
+  months: Set<Month>,
+  // The chance of a usable view that each period should have, in percent.
+  confidence: Confidence,
+  // Whether to pay for the best chance there is, in a period that can't reach that confidence.
+  buys_long_shots: Bool = true,
+}
+
+pub type Fit = usable | too_coarse | colorless
+
+pub fn Need.coarsest_pixel_cm(self) -> Int { @subject_meters * 100 / pixels_across }
+
+pub fn Need.fit(self, satellite: Satellite) -> Fit {
+  claim (result == :too_coarse) == (3 * satellite.pixel_cm > 100 * @subject_meters)
+  claim if result != :too_coarse {
+    (result == :colorless) == (@needs_color and satellite.sensor == :radar)
+  }
+
+  if satellite.pixel_cm > @coarsest_pixel_cm() { return :too_coarse }
+  if @needs_color and satellite.sensor == :radar { :colorless } else { :usable }
+}
+
+pub fn Need.can_use(self, satellite: Satellite) -> Bool { @fit(satellite) == :usable }
+
+// The months that matter, from January on.
+pub fn Need.season(self) -> List<Month> { Month.all.filter(month => @months.has(month)) }
+
+pub fn Need.periods(self) -> List<Period> { @season().flat_map(month => month.periods(@pace)) }

@@ -1,0 +1,119 @@
+// The satellites that pictures can be ordered from. All of them are invented.
+import ./places { Place }
+import ./sky { Sensor }
+
+pub type Positive = Int where it >= 1
+pub type Dollars = Int where it >= 0
+
+// Each satellite has a supplier of its own, who sells its pictures in square scenes.
+pub data Satellite {
+  key name: Text,
+  supplier: Text,
+  sensor: Sensor,
+  pixel_cm: Positive,
+  revisit_days: Positive,
+  scene_km: Positive,
+  scene_price: Dollars,
+  minimum_scenes: Positive,
+}
+
+pub fn Satellite.is_free(self) -> Bool { @scene_price == 0 }
+
+// Its orbit repeats exactly, and each place has its own point in the cycle.
+pub fn Satellite.passes_over(self, place: Place, day: Int) -> Bool {
+  (day + Int(place)) % @revisit_days == 0
+}
+
+// These go from the sharpest to the coarsest.
+pub const catalog: List<Satellite> = [
+  Satellite {
+    name: "Kestrel",
+    supplier: "Highveld Imaging",
+    sensor: :camera,
+    pixel_cm: 50,
+    revisit_days: 3,
+    scene_km: 12,
+    scene_price: 900,
+    minimum_scenes: 5,
+  },
+  Satellite {
+    name: "Fish Owl",
+    supplier: "Atlantic Radar",
+    sensor: :radar,
+    pixel_cm: 100,
+    revisit_days: 2,
+    scene_km: 10,
+    scene_price: 1900,
+    minimum_scenes: 3,
+  },
+  Satellite {
+    name: "Bateleur",
+    supplier: "Savanna Optics",
+    sensor: :camera,
+    pixel_cm: 150,
+    revisit_days: 4,
+    scene_km: 40,
+    scene_price: 700,
+    minimum_scenes: 4,
+  },
+  Satellite {
+    name: "Weaver",
+    supplier: "Flock Labs",
+    sensor: :camera,
+    pixel_cm: 300,
+    revisit_days: 1,
+    scene_km: 25,
+    scene_price: 120,
+    minimum_scenes: 20,
+  },
+  Satellite {
+    name: "Nightjar",
+    supplier: "Equator Microwave",
+    sensor: :radar,
+    pixel_cm: 300,
+    revisit_days: 4,
+    scene_km: 50,
+    scene_price: 1400,
+    minimum_scenes: 4,
+  },
+  Satellite {
+    name: "Sunbird",
+    supplier: "Harmattan Space",
+    sensor: :infrared,
+    pixel_cm: 500,
+    revisit_days: 3,
+    scene_km: 60,
+    scene_price: 380,
+    minimum_scenes: 6,
+  },
+  Satellite {
+    name: "Ibis",
+    supplier: "Open Earth Program",
+    sensor: :camera,
+    pixel_cm: 1000,
+    revisit_days: 5,
+    scene_km: 110,
+    scene_price: 0,
+    minimum_scenes: 1,
+  },
+  Satellite {
+    name: "Hamerkop",
+    supplier: "Public Radar Mission",
+    sensor: :radar,
+    pixel_cm: 2000,
+    revisit_days: 12,
+    scene_km: 250,
+    scene_price: 0,
+    minimum_scenes: 1,
+  },
+  Satellite {
+    name: "Marabou",
+    supplier: "Weather Commons",
+    sensor: :infrared,
+    pixel_cm: 25000,
+    revisit_days: 1,
+    scene_km: 1500,
+    scene_price: 0,
+    minimum_scenes: 1,
+  },
+]
