@@ -2,7 +2,8 @@
 import ./places { Place }
 import ./sky { Sensor }
 
-pub type Positive = Int where it >= 1
+// No size or count here comes near a million, and the limit keeps their products from overflowing.
+pub type Positive = Int where 1 <= it <= 1_000_000
 pub type Dollars = Int where it >= 0
 
 // Each satellite has a supplier of its own, who sells its pictures in square scenes.
