@@ -1,11 +1,7 @@
 import random
-import ./samples { named, sample_need }
+import ./samples { booking, sample_need }
 
 const early_january = Period { month: :jan, first: 0, end: 10 }
-
-fn booking(name: Str, days: [Day]) -> Booking {
-  Booking { satellite: named(name), days: Set.of(days) }
-}
 
 fn chance_of(bookings: [Booking]) -> Chance {
   period_chance(sample_need(), bookings, early_january)

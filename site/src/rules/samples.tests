@@ -1,9 +1,15 @@
 // Values that the tests of the rules share.
+import ./calendar { Day }
+import ./chance { Booking }
 import ./need { Need }
 import ./satellites { Satellite, catalog }
 
 pub fn named(name: Str) -> Satellite {
   catalog.first_where(satellite => satellite.name == name) else panic("no satellite has this name")
+}
+
+pub fn booking(name: Str, days: [Day]) -> Booking {
+  Booking { satellite: named(name), days: Set.of(days) }
 }
 
 // January in the Atlas foothills, where 55% of days are clear and every orbit starts on day 0.
