@@ -1,0 +1,159 @@
+// Finds the cheapest passes to buy, so that every period reaches its goal.
+//
+// If there were no minimum orders, each period could be settled by itself. A minimum ties them
+// together, since a pass is free until its supplier's minimum is used up. So the search first
+// settles each period alone, and then goes through the whole season looking for something cheaper.
+import ./calendar { Day }
+import ./chance { Chance, certain, miss_after }
+import ./satellites { Dollars }
+import ./sky { Percent }
+
+// A pass that's for sale. Suppliers are numbered by their place in the list of minimums.
+pub data Offer { supplier: Size, price: Dollars, chance: Percent }
+
+// The passes of one day. They share its cloud, so no more than one is worth buying.
+pub data Market { day: Day, free_chance: Percent, offers: List<Offer> }
+
+// The days of one period, and the largest chance of missing it that will do.
+pub data Goal { markets: List<Market>, allowed_miss: Chance }
+
+pub data Purchase { day: Day, offer: Offer }
+
+// Drafts share their earlier purchases, so that adding one doesn't copy the rest.
+type Trail = start | after(Purchase, Frozen<Trail>)
+
+// The purchases up to some day. Only `miss` and `toward_minimum` bear on the days that follow.
+data Draft {
+  trail: Frozen<Trail>,
+  // The price of its passes, before any order is raised to its minimum.
+  spent: Int,
+  // What it has spent with each supplier, counted no higher than that supplier's minimum.
+  toward_minimum: List<Int>,
+  // The chance of no view yet in this period, or 0 once the period has reached its goal.
+  miss: Chance,
+}
+
+// Every goal has to be within reach. `minimums` has each supplier's smallest bill.
+pub fn cheapest_purchases(goals: [Goal], minimums: [Dollars]) -> List<Purchase> {
+  alone = goals.map(goal => cheapest_alone(goal, minimums.size))
+  first_guess = alone.flat_map(draft => draft.purchases())
+  ceiling = bill(first_guess, minimums)
+
+  var least_to_come = alone.sum(draft => draft.spent)
+  if ceiling == least_to_come { return first_guess }
+
+  // A draft is dropped as soon as it's sure to cost as much as the first guess.
+  var drafts: List<Draft> = [empty_draft(minimums.size)]
+  for i, goal in goals {
+    least_to_come -= alone[i].spent
+    drafts = pursue(
+      goal,
+      drafts,
+      minimums,
+      draft => draft.spent + max(least_to_come, draft.top_up(minimums)) < ceiling,
+    )
+  }
+
+  cheaper = drafts.min_by(draft => draft.spent + draft.top_up(minimums)) else return first_guess
+  cheaper.purchases()
+}
+
+fn cheapest_alone(goal: Goal, suppliers: Size) -> Draft {
+  no_minimums: List<Dollars> = List.filled(suppliers, 0)
+  drafts = pursue(goal, [empty_draft(suppliers)], no_minimums, _ => true)
+  drafts.min_by(draft => draft.spent) else panic("a goal is out of reach")
+}
+
+// Carries the drafts through a period's days, and returns those that reach its goal.
+fn pursue(
+  goal: Goal,
+  starts: [Draft],
+  minimums: [Dollars],
+  is_promising: fn(Draft) -> Bool,
+) -> List<Draft> {
+  var drafts = starts.map(draft => Draft { ..draft, miss: certain })
+  for market in goal.markets {
+    var next = drafts.flat_map(draft => draft.choices(market, minimums).filter(is_promising))
+    for edit draft in next {
+      if draft.miss <= goal.allowed_miss { draft.miss = 0 }
+    }
+
+    drafts = unbeaten(next)
+  }
+
+  drafts.filter(draft => draft.miss == 0)
+}
+
+// A draft can go without on this day, or buy any pass that sees more than the free ones do.
+fn Draft.choices(self, market: Market, minimums: [Dollars]) -> List<Draft> {
+  var choices: List<Draft> = [Draft { ..self, miss: miss_after(@miss, market.free_chance) }]
+  for offer in market.offers {
+    if @miss > 0 and offer.chance > market.free_chance {
+      choices.push(@buy(Purchase { day: market.day, offer }, minimums))
+    }
+  }
+
+  choices
+}
+
+fn Draft.buy(self, purchase: Purchase, minimums: [Dollars]) -> Draft {
+  Offer { supplier, price, chance } = purchase.offer
+  var toward_minimum = copy @toward_minimum
+  toward_minimum[supplier] = min(toward_minimum[supplier] + price, minimums[supplier])
+  Draft {
+    trail: Frozen.of(:after(purchase, @trail)),
+    spent: @spent + price,
+    toward_minimum,
+    miss: miss_after(@miss, chance),
+  }
+}
+
+// One draft beats another that's as far toward each minimum, if it's no likelier to miss and has
+// spent no more.
+fn unbeaten(take drafts: List<Draft>) -> List<Draft> {
+  drafts.sort_by(draft => (draft.toward_minimum[..], draft.miss, draft.spent))
+  var kept = List<Draft>()
+  for draft in take drafts {
+    is_beaten = kept.last() is some(last)
+      and last.toward_minimum == draft.toward_minimum
+      and last.spent <= draft.spent
+    if not is_beaten { kept.push(draft) }
+  }
+
+  kept
+}
+
+fn empty_draft(suppliers: Size) -> Draft {
+  Draft {
+    trail: Frozen.of(:start),
+    spent: 0,
+    toward_minimum: List.filled(suppliers, 0),
+    miss: certain,
+  }
+}
+
+// What it would cost to raise each order that has been begun to its minimum.
+fn Draft.top_up(self, minimums: [Dollars]) -> Int {
+  var total = 0
+  for supplier, so_far in @toward_minimum {
+    if so_far > 0 { total += minimums[supplier] - so_far }
+  }
+
+  total
+}
+
+fn bill(purchases: [Purchase], minimums: [Dollars]) -> Int {
+  var draft = empty_draft(minimums.size)
+  for purchase in purchases { draft = draft.buy(purchase, minimums) }
+  draft.spent + draft.top_up(minimums)
+}
+
+fn Draft.purchases(self) -> List<Purchase> {
+  var purchases = List<Purchase>(), trail = @trail
+  while trail is :after(purchase, earlier) {
+    purchases.push(purchase)
+    trail = earlier
+  }
+
+  purchases.reversed()
+}
