@@ -8,6 +8,8 @@ import ./chance { Chance, certain, miss_after }
 import ./satellites { Dollars }
 import ./sky { Percent }
 
+const stages = 4
+
 // A pass that's for sale. Suppliers are numbered by their place in the list of minimums.
 pub data Offer { supplier: Size, price: Dollars, chance: Percent }
 
@@ -34,16 +36,63 @@ data Draft {
 }
 
 // Every goal has to be within reach. `minimums` has each supplier's smallest bill.
-pub fn cheapest_purchases(goals: [Goal], minimums: [Dollars]) -> List<Purchase> {
+pub fn cheapest_purchases(all_goals: [Goal], minimums: [Dollars]) -> List<Purchase> {
+  goals = without_outclassed(all_goals, minimums)
   alone = goals.map(goal => cheapest_alone(goal, minimums.size))
   first_guess = alone.flat_map(draft => draft.purchases())
-  ceiling = bill(first_guess, minimums)
+  least = alone.sum(draft => draft.spent)
+  room = bill(first_guess, minimums) - least
+  if room == 0 { return first_guess }
 
-  var least_to_come = alone.sum(draft => draft.spent)
-  if ceiling == least_to_come { return first_guess }
+  // The work grows steeply with the ceiling, and whatever is found under a low one is the cheapest
+  // of all. So the ceiling is raised in stages, up to the first guess's bill.
+  for stage in 1..=stages {
+    ceiling = least + room * stage / stages
+    if cheapest_under(ceiling, goals, alone, minimums) is some(draft) { return draft.purchases() }
+  }
 
-  // A draft is dropped as soon as it's sure to cost as much as the first guess.
+  first_guess
+}
+
+// Each supplier multiplies the number of drafts, so those that can't be needed are left out.
+fn without_outclassed(all_goals: [Goal], minimums: [Dollars]) -> List<Goal> {
+  var goals = all_goals.list()
+  for supplier in 0..minimums.size {
+    is_outclassed = any rival in 0..minimums.size {
+      minimums[rival] < minimums[supplier] and always_matches(goals, rival, supplier)
+    }
+
+    if not is_outclassed { continue }
+    for edit goal in goals {
+      for edit market in goal.markets { market.offers.retain(offer => offer.supplier != supplier) }
+    }
+  }
+
+  goals
+}
+
+// Whether the rival has a pass that sees as much and costs no more, whenever the supplier has one.
+fn always_matches(goals: [Goal], rival: Int, supplier: Int) -> Bool {
+  for goal in goals {
+    for market in goal.markets {
+      offer = market.offer_from(supplier) else continue
+      other = market.offer_from(rival) else return false
+      if other.price > offer.price or other.chance < offer.chance { return false }
+    }
+  }
+
+  true
+}
+
+fn Market.offer_from(self, supplier: Int) -> Offer? {
+  @offers.first_where(offer => offer.supplier == supplier)
+}
+
+// A draft is dropped as soon as it's sure to reach the ceiling. `alone` has the cheapest draft for
+// each goal by itself, which is the least that the goal can add.
+fn cheapest_under(ceiling: Int, goals: [Goal], alone: [Draft], minimums: [Dollars]) -> Draft? {
   var drafts: List<Draft> = [empty_draft(minimums.size)]
+  var least_to_come = alone.sum(draft => draft.spent)
   for i, goal in goals {
     least_to_come -= alone[i].spent
     drafts = pursue(
@@ -54,8 +103,7 @@ pub fn cheapest_purchases(goals: [Goal], minimums: [Dollars]) -> List<Purchase> 
     )
   }
 
-  cheaper = drafts.min_by(draft => draft.spent + draft.top_up(minimums)) else return first_guess
-  cheaper.purchases()
+  drafts.min_by(draft => draft.spent + draft.top_up(minimums))
 }
 
 fn cheapest_alone(goal: Goal, suppliers: Size) -> Draft {

@@ -32,3 +32,9 @@ test "nothing is bought when a free pass is coming that will do" {
 }
 
 expect suppliers_chosen([], [10]) == []
+
+test "a supplier with dearer passes is kept if its minimum is lower, or it passes on other days" {
+  both = one_day_goal(0, [sure_offer(0, 10), sure_offer(1, 20)])
+  expect suppliers_chosen([both], [50, 20]) == [1]
+  expect suppliers_chosen([both, one_day_goal(1, [sure_offer(1, 20)])], [30, 40]) == [1, 1]
+}
