@@ -1,0 +1,95 @@
+// Puts figures and advice into the words that the page shows.
+import ./advice { Advice }
+import ./calendar { Month, Period }
+import ./chance { Chance, certain, whole_percent }
+import ./need { Need }
+import ./question { Question }
+import ./satellites { catalog }
+
+pub fn dollars(amount: Int) -> Text { "${amount.with_commas()}" }
+
+pub fn percent(chance: Chance) -> Text {
+  if 0 < chance < certain / 100 { "under 1%" } else { "{whole_percent(chance)}%" }
+}
+
+// Lengths are rounded down, so that a pixel of the stated size is always sharp enough.
+pub fn length(cm: Int) -> Text {
+  if cm < 100 { return "{cm} cm" }
+  if cm >= 100_000 and cm % 100_000 == 0 { return "{cm / 100_000} km" }
+  tenths = cm / 10 % 10
+  if cm < 1000 and tenths > 0 { "{cm / 100}.{tenths} m" } else { "{cm / 100} m" }
+}
+
+pub fn revisit(days: Int) -> Text {
+  if days == 1 { "Daily" } else { "Every {days} days" }
+}
+
+pub fn dates(period: Period) -> Text {
+  month = period.month
+  "{month.date_of(period.first)}–{month.date_of(period.end - 1)} {month.short}"
+}
+
+// As in "Ibis, Weaver and Sunbird".
+pub fn listed(items: [Text]) -> Text {
+  if items.size < 2 { return items.join("") }
+  "{items[..items.size - 1].join(", ")} and {items[items.size - 1]}"
+}
+
+// As in "February and November to January". A run of three or more months is named by its ends.
+pub fn months(chosen: [Month]) -> Text {
+  if chosen.size == Month.all.size { return "every month" }
+  var parts = List<Text>()
+  for first in chosen {
+    if chosen.has(shifted(first, -1)) { continue }
+    var count = 1
+    while chosen.has(shifted(first, count)) { count += 1 }
+    if count >= 3 {
+      parts.push("{first.title} to {shifted(first, count - 1).title}")
+    } else {
+      for i in 0..count { parts.push(shifted(first, i).title) }
+    }
+  }
+
+  listed(parts)
+}
+
+fn shifted(month: Month, steps: Int) -> Month { Month.all[(Int(month) + steps).floor_mod(12)] }
+
+// The need, in the terms that a supplier would ask for.
+pub fn requirement(need: Need) -> Text {
+  kind = if need.needs_color { "color pictures" } else { "pictures" }
+  detail = "with pixels of {length(need.coarsest_pixel_cm())} or finer"
+  area = "{need.width_km} × {need.length_km} km ({need.place.title})"
+  "You need {kind} {detail}, {need.pace.how_often}, over {area}, during {months(need.season())}."
+}
+
+pub fn headline(advice: Advice) -> Text {
+  dearest_first =
+    advice.orders.sorted_by(order => -order.bill.cost).map(order => order.booking.satellite)
+  paid = listed(
+    dearest_first.filter(satellite => not satellite.is_free()).map(satellite => satellite.name)
+  )
+  free =
+    listed(dearest_first.filter(satellite => satellite.is_free()).map(satellite => satellite.name))
+  match (paid.is_empty(), free.is_empty()) {
+    (true, true) => "Order nothing: no mix can reach your confidence in any period."
+    (true, false) => "Buy nothing, and use the free pictures from {free}."
+    (false, true) => "Buy pictures from {paid}."
+    (false, false) => "Buy from {paid}, and add the free pictures from {free}."
+  }
+}
+
+// Says why a question can't be answered at all, if it can't.
+pub fn obstacle(question: Question) -> Text? {
+  need = question.need
+  if need.months.is_empty() { return "Choose at least one month in which it matters." }
+
+  usable = catalog.filter(satellite => need.can_use(satellite)).map(satellite => satellite.name)
+  if usable.is_empty() {
+    needed = length(need.coarsest_pixel_cm())
+    return "No satellite is sharp enough: this takes pixels of {needed} or finer. Look for a larger sign of the subject, or send a drone."
+  }
+
+  if usable.any(name => not question.left_out.has(name)) { return none }
+  "You've left out every satellite that could show this. Allow {usable.join(" or ")} again, in the table below."
+}

@@ -1,0 +1,14 @@
+expect dollars(1234567) == "$1,234,567"
+expect percent(certain - 1) == "99%"
+expect percent(0) == "0%" and percent(1) == "under 1%"
+
+expect [33, 100, 166, 333, 1000, 6666, 100_000].map(length)
+  == ["33 cm", "1 m", "1.6 m", "3.3 m", "10 m", "66 m", "1 km"]
+
+expect dates(Period { month: :feb, first: 45, end: 59 }) == "15–28 Feb"
+expect listed([]) == "" and listed(["a"]) == "a" and listed(["a", "b", "c"]) == "a, b and c"
+
+expect months([:jul, :aug]) == "July and August"
+expect months([:mar, :apr, :may, :sep]) == "March to May and September"
+expect months([:jan, :feb, :nov, :dec]) == "November to February"
+expect months(Month.all) == "every month"
