@@ -1,0 +1,23 @@
+// Steps that the page's tests share.
+import test_tabs { BrowserTab, css, open_tab }
+
+// A question that's small enough to work out by hand: a 30 m subject in 10 × 10 km of the Atlas
+// foothills, every 10 days in January. There 55% of days are clear, infrared sees on 66%, and every
+// satellite passes on the 1st. Ibis is free, and passes on the 1st, 6th, 11th and so on.
+pub fn open_january() -> BrowserTab {
+  tab = open_tab("/")
+  tab.click("Its color matters, as for a crop's health")
+  tab.click("10 days")
+  tab.type("Place", "Atlas foothills")
+  tab.type("Width in km", "10")
+  tab.type("Length in km", "10")
+  tab.click("All year")
+  tab.click("Clear")
+  tab.click("January")
+  tab
+}
+
+// The cost, the periods that are covered and the blind months.
+pub fn figures(tab: BrowserTab) -> List<Text> { tab.texts(css(".figure")) }
+
+pub fn headline(tab: BrowserTab) -> Text { tab.texts(css(".headline")).join("") }

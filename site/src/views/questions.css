@@ -1,0 +1,57 @@
+.questions { display: grid; gap: 1.25rem; align-content: start; font-size: 0.875rem }
+.step { display: grid; gap: 0.5rem; align-content: start; min-width: 0 }
+
+h2 { display: flex; gap: 0.5rem; align-items: center; margin: 0; font-size: 1.1rem }
+
+h2 span {
+  display: grid;
+  place-items: center;
+  width: 1.35rem;
+  height: 1.35rem;
+  border-radius: 50%;
+  font: 600 0.75rem var(--font-sans);
+  color: var(--background);
+  background: var(--foreground);
+}
+
+.subject { margin: 0 }
+input[type="range"], select { width: 100%; margin: 0 }
+input:invalid { border-color: var(--blind); outline-color: var(--blind) }
+label { font-weight: 400 }
+small { color: var(--muted-foreground) }
+
+.segmented { display: flex; width: 100% }
+.segmented button { flex: 1; padding-inline: 0.25rem; white-space: nowrap }
+.segmented button[aria-pressed="true"] { color: var(--primary-foreground); background: var(--primary) }
+
+.area { display: grid; grid-template-columns: 1fr 1fr; gap: 0.5rem }
+.area input { width: 100%; min-width: 0 }
+
+.months { display: grid; grid-template-columns: repeat(6, 1fr); gap: 0.25rem }
+
+.months button {
+  display: grid;
+  justify-items: center;
+  padding: 0.3rem 0;
+  border: 1px solid var(--border);
+  border-radius: calc(var(--radius) - 2px);
+  font-weight: 600;
+  line-height: 1.2;
+  background: var(--card);
+}
+
+.months small { font-size: 0.7rem; font-weight: 400; color: inherit; opacity: 0.8 }
+
+.months button[aria-pressed="true"] {
+  border-color: var(--primary);
+  color: var(--primary-foreground);
+  background: var(--primary);
+}
+
+.row .link { font-size: 0.8rem }
+
+@media (max-width: 60rem) {
+  .questions { grid-template-columns: repeat(auto-fill, minmax(min(19rem, 100%), 1fr)) }
+}
+
+@media print { .questions { display: none } }

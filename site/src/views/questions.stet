@@ -1,0 +1,114 @@
+// The form, which asks how small, how fast, where, when and how sure.
+import ../rules/calendar { Month, Pace }
+import ../rules/need { Need }
+import ../rules/places { Place }
+import ../rules/question { confidences }
+import ../rules/subjects { Subject }
+import ../rules/wording
+
+pub view Questions(edit need: Need) {
+  <aside class="questions" aria-label="Your question">
+    <Step number={1} title="How small is it?"><SubjectSize need={edit @need}/></Step>
+    <Step number={2} title="How fast does it change?"><HowOften need={edit @need}/></Step>
+    <Step number={3} title="Where does it lie?"><Whereabouts need={edit @need}/></Step>
+    <Step number={4} title="In which months does it matter?"><Months need={edit @need}/></Step>
+    <Step number={5} title="How sure must you be?"><HowSure need={edit @need}/></Step>
+  </aside>
+}
+
+view Step(number: Int, title: Str, children: view()) {
+  <div class="step" role="group" aria-labelledby="step-{number}">
+    <h2 id="step-{number}"><span aria-hidden="true">{number}</span>{title}</h2>
+    children()
+  </div>
+}
+
+view SubjectSize(edit need: Need) {
+  live subject = Subject.of_size(@need.subject_meters)
+  live size = wording.length(100 * @subject.meters)
+
+  <p class="subject"><strong>"{@size} across,"</strong>" like {@subject.example}"</p>
+  <input
+    type="range"
+    aria-label="Size of the subject"
+    aria-valuetext="{@size}, like {@subject.example}"
+    min="0"
+    max={Subject.all.size - 1}
+    value={Int(@subject)}
+    on.input={@need.subject_meters = Subject.all[value].meters}
+  />
+  <label>
+    <input type="checkbox" checked={edit @need.needs_color}/>
+    "Its color matters, as for a crop's health"
+  </label>
+}
+
+view HowOften(edit need: Need) {
+  <div class="segmented">
+    for pace in Pace.all {
+      <button aria-pressed={@need.pace == pace} on.click={@need.pace = pace}>{pace.label}</button>
+    }
+  </div>
+  <small>"You need one usable view {@need.pace.how_often}."</small>
+}
+
+view Whereabouts(edit need: Need) {
+  <select aria-label="Place" value={edit @need.place}>
+    for place in Place.all.sorted_by(place => place.title) {
+      <option value={place.name}>{place.title}</option>
+    }
+  </select>
+  <div class="area">
+    <label>"Width in km" <input inputmode="numeric" value={edit @need.width_km}/></label>
+    <label>"Length in km" <input inputmode="numeric" value={edit @need.length_km}/></label>
+  </div>
+}
+
+view Months(edit need: Need) {
+  fn toggle(month: Month) {
+    if @need.months.has(month) {
+      _ = @need.months.swap_remove(month)
+    } else {
+      @need.months.add(month)
+    }
+  }
+
+  <div class="months">
+    for month in Month.all {
+      <button
+        class="plain"
+        aria-label={month.title}
+        aria-pressed={@need.months.has(month)}
+        on.click={toggle(month)}
+      >
+        {month.short}
+        <small>"{100 - @need.place.clear_days(month)}%"</small>
+      </button>
+    }
+  </div>
+  <div class="row">
+    <small>"With each month's share of cloudy days."</small>
+    if @need.months.size < Month.all.size {
+      <button class="link end" on.click={@need.months = Set.of(Month.all)}>"All year"</button>
+    } else {
+      <button class="link end" on.click={@need.months.clear()}>"Clear"</button>
+    }
+  </div>
+}
+
+view HowSure(edit need: Need) {
+  <div class="segmented">
+    for confidence in confidences {
+      <button
+        aria-pressed={@need.confidence == confidence}
+        on.click={@need.confidence = confidence}
+      >
+        "{confidence}%"
+      </button>
+    }
+  </div>
+  <label>
+    <input type="checkbox" checked={edit @need.buys_long_shots}/>
+    "Where that's out of reach, buy the best chance"
+  </label>
+}
