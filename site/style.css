@@ -8,17 +8,26 @@
   --paper: light-dark(#f6f1e7, #0e1320);
 
   --covered: light-dark(#19795a, #4cc79b);
-  --at-risk: light-dark(#a86608, #eeb044);
+  --at-risk: light-dark(#955a05, #eeb044);
   --blind: light-dark(#bb3324, #f47d6c);
+
+  --camera: light-dark(#2368b8, #74b0f5);
+  --infrared: light-dark(#b23c86, #f08ac6);
+  --radar: light-dark(#6246c9, #ad9bfa);
 }
 
 body { background: var(--paper) }
 h2, h3 { font-family: var(--font-heading); letter-spacing: 0 }
 
-/* Whatever has a verdict's class is drawn in its --tone. */
-.covered { --tone: var(--covered) }
-.at_risk { --tone: var(--at-risk) }
-.blind { --tone: var(--blind) }
+/* Whatever has a verdict's class gets a --tone for text, and a --fill with an --ink to write on it. */
+.covered { --tone: var(--covered); --fill: #1f8462; --ink: #fff }
+.at_risk { --tone: var(--at-risk); --fill: #f0b342; --ink: #2b1d02 }
+.blind { --tone: var(--blind); --fill: #cd3d2c; --ink: #fff }
+
+/* And whatever has a sensor's class is drawn in its --sensor. */
+.camera { --sensor: var(--camera) }
+.infrared { --sensor: var(--infrared) }
+.radar { --sensor: var(--radar) }
 
 .desk {
   display: grid;
@@ -39,6 +48,23 @@ main > section {
   border-radius: calc(var(--radius) + 4px);
   background: var(--card);
 }
+
+main hgroup h2 { margin: 0; font-size: 1.3rem }
+main hgroup p { margin: 0.15rem 0 0; font-size: 0.85rem; color: var(--muted-foreground) }
+
+.legend {
+  display: flex;
+  flex-wrap: wrap;
+  gap: 0.25rem 1.25rem;
+  margin: 0;
+  padding: 0;
+  font-size: 0.75rem;
+  list-style: none;
+  color: var(--muted-foreground);
+}
+
+.legend li { display: flex; gap: 0.4rem; align-items: center; margin: 0 }
+.legend i { flex: none; width: 0.8rem; height: 0.8rem }
 
 @media (max-width: 60rem) {
   .desk { grid-template-columns: minmax(0, 1fr) }

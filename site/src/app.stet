@@ -1,9 +1,11 @@
 // An adviser that finds the cheapest mix of satellites likely to answer a ministry's question.
 import icons { Icon }
+import widgets/tooltips
 import ./rules/question { Example }
 import ./rules/wording
 import ./views/masthead { Masthead }
 import ./views/questions { Questions }
+import ./views/season { Season }
 import ./views/summary { Summary }
 
 var question = Example.maize.question()
@@ -14,13 +16,15 @@ view Page() {
   <div class="desk">
     <Questions need={edit @question.need}/>
     <main id="advice">
-      <section>
-        if wording.obstacle(@question) is some(why) {
+      if wording.obstacle(@question) is some(why) {
+        <section>
           <div class="empty" role="status"><Icon name={icons.satellite_dish}/><p>{why}</p></div>
-        } else {
-          <Summary advice={@advice}/>
-        }
-      </section>
+        </section>
+      } else {
+        <section><Summary advice={@advice}/></section>
+        <Season advice={@advice}/>
+      }
     </main>
   </div>
+  <tooltips.Tooltips/>
 }

@@ -1,0 +1,45 @@
+import test_tabs { css, open_tab }
+import ../steps { open_january }
+
+with test_tabs
+
+test "each bar and each day shows the chance that was worked out by hand" {
+  tab = open_january()
+  tab.click("70%")
+
+  // Ibis alone passes twice, twice and three times: 1 − 0.45² and 1 − 0.45³.
+  expect tab.texts(css(".period-chances td")) == ["79%", "79%", "90%"]
+  expect tab.attribute(css(".bar:nth-child(3)"), "data-tip") == "21–31 Jan: 90%"
+  expect tab.attribute(css(".bar:nth-child(3)"), "style") == "height: 90%;"
+  expect tab.texts(css(".weakest")) == ["79%"]
+  expect tab.texts(css(".day-chances td"))[..7] == ["55", "", "", "", "", "55", ""]
+  expect tab.is_visible("January, when 45% of days are cloudy")
+}
+
+test "two satellites on the same day are drawn as one chance" {
+  // At 60 m, Hamerkop's free radar counts too. It passes with Ibis on the 1st.
+  tab = open_january()
+  tab.type("Size of the subject", "7")
+  expect tab.count(css(".mark.shared[data-date]")) == 1
+  expect tab.attribute(css(".camera .shared"), "data-date") == "1"
+  expect tab.count(css(".radar .counted")) == 3
+  expect tab.texts(css(".day-chances td"))[0] == "100"
+}
+
+test "the weakest month is open until another is picked, and again if that one is dropped" {
+  tab = open_tab("/")
+  expect tab.texts(css(".verdict"))[2..6] == ["Covered", "At risk", "At risk", "Likely blind"]
+  expect tab.is_visible("August, when 95% of days are cloudy")
+  tab.click(css("[data-month=apr]"))
+  expect tab.is_visible("April, when 75% of days are cloudy")
+  tab.click("April")
+  expect tab.is_visible("August, when 95% of days are cloudy")
+}
+
+test "a blind period has every pass ordered, and still falls short" {
+  // In August, cameras see on 5% of days and infrared on 28%. From the 1st to the 5th Sunbird
+  // passes once, for 1 − 0.72 × 0.95⁴, and in the next five days twice, for 1 − 0.72² × 0.95³.
+  tab = open_tab("/")
+  expect tab.texts(css(".period-chances td"))[..2] == ["41%", "55%"]
+  expect tab.count(css(".period-chances .blind")) == tab.count(css("[data-month=aug] .bar.blind"))
+}
