@@ -52,6 +52,9 @@ main > section {
 main hgroup h2 { margin: 0; font-size: 1.3rem }
 main hgroup p { margin: 0.15rem 0 0; font-size: 0.85rem; color: var(--muted-foreground) }
 
+.two-lines { display: inline-grid; line-height: 1.3 }
+.two-lines small { font-size: 0.75rem; font-weight: 400; color: var(--muted-foreground) }
+
 .legend {
   display: flex;
   flex-wrap: wrap;

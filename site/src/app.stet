@@ -4,6 +4,7 @@ import widgets/tooltips
 import ./rules/question { Example }
 import ./rules/wording
 import ./views/masthead { Masthead }
+import ./views/orders { Orders }
 import ./views/questions { Questions }
 import ./views/season { Season }
 import ./views/summary { Summary }
@@ -23,6 +24,7 @@ view Page() {
       } else {
         <section><Summary advice={@advice}/></section>
         <Season advice={@advice}/>
+        <Orders advice={@advice}/>
       }
     </main>
   </div>

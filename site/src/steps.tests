@@ -21,3 +21,9 @@ pub fn open_january() -> BrowserTab {
 pub fn figures(tab: BrowserTab) -> List<Text> { tab.texts(css(".figure")) }
 
 pub fn headline(tab: BrowserTab) -> Text { tab.texts(css(".headline")).join("") }
+
+// The rows of the table in this section, each with bars between its cells.
+pub fn rows(tab: BrowserTab, section: Str) -> List<Text> {
+  columns = tab.count(css("{section} thead th"))
+  tab.texts(css("{section} tbody tr > *")).chunks(columns).list().map(cells => cells.join(" | "))
+}

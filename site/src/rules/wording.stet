@@ -8,6 +8,10 @@ import ./satellites { catalog }
 
 pub fn dollars(amount: Int) -> Text { "${amount.with_commas()}" }
 
+pub fn price(amount: Int) -> Text {
+  if amount == 0 { "Free" } else { dollars(amount) }
+}
+
 pub fn percent(chance: Chance) -> Text {
   if 0 < chance < certain / 100 { "under 1%" } else { "{whole_percent(chance)}%" }
 }

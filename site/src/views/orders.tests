@@ -1,0 +1,35 @@
+import test_tabs { css, open_tab }
+import ../steps { open_january, rows }
+
+with test_tabs
+
+test "the order lists each supplier's bill, dearest first, and they add up" {
+  // Weaver's scenes are 25 km square, so 50 × 50 km takes four.
+  tab = open_tab("/")
+  expect rows(tab, "#orders") == [
+    "Weaver Flock Labs | 4 | 110 | 440 | $120 | $52,800",
+    "Sunbird Harmattan Space | 1 | 81 | 81 | $380 | $30,780",
+    "Ibis Open Earth Program | 1 | 49 | 49 | Free | $0",
+  ]
+  expect tab.texts(css(".total")) == ["Total $83,580"]
+}
+
+test "scenes that are paid for only to reach the minimum are pointed out" {
+  tab = open_january()
+  expect rows(tab, "#orders")[0]
+    == "Sunbird Harmattan Space | 1 | 6 | 6 the minimum | $380 | $2,280"
+  tab.type("Width in km", "61")
+  tab.type("Length in km", "70")
+  expect rows(tab, "#orders")[0]
+    == "Weaver Flock Labs | 9 | 2 | 20 the minimum, 2 unused | $120 | $2,400"
+}
+
+test "the sketch shows the area on whole scenes" {
+  tab = open_january()
+  tab.type("Length in km", "70")
+  expect tab.attribute(css(".tiling.infrared"), "viewBox") == "0 0 120 60"
+  expect tab.attribute(css(".tiling.infrared .area"), "x") == "25"
+  expect tab.attribute(css(".tiling.infrared .area"), "width") == "70"
+  expect tab.attribute(css(".tiling.infrared path"), "d")
+    == "M0 0V60M60 0V60M120 0V60M0 0H120M0 60H120"
+}
