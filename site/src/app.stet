@@ -3,6 +3,7 @@ import icons { Icon }
 import widgets/tooltips
 import ./rules/question { Example }
 import ./rules/wording
+import ./views/fleet { Fleet }
 import ./views/masthead { Masthead }
 import ./views/orders { Orders }
 import ./views/questions { Questions }
@@ -26,6 +27,7 @@ view Page() {
         <Season advice={@advice}/>
         <Orders advice={@advice}/>
       }
+      <Fleet advice={@advice} left_out={edit @question.left_out}/>
     </main>
   </div>
   <tooltips.Tooltips/>

@@ -4,7 +4,7 @@ import ./calendar { Day, Period }
 import ./chance { Booking, certain, day_chance, one_percent, period_chance }
 import ./cost { bill_for, pass_price, scenes_a_pass }
 import ./need { Need }
-import ./satellites { Dollars, Satellite }
+import ./satellites { Satellite }
 import ./search { Goal, Market, Offer }
 
 pub fn recommend(need: Need, satellites: [Satellite]) -> Advice {
@@ -40,8 +40,7 @@ fn choose_days(need: Need, usable: [Satellite]) -> List<Set<Day>> {
     on_offer.map(all => if all.satellite.is_free() { all } else { Booking { ..all, days: Set() } })
 
   goals = need.periods().map(period => goal_for(need, period, free: bookings, on_offer))
-  minimums: List<Dollars> =
-    usable.map(satellite => satellite.minimum_scenes * satellite.scene_price)
+  minimums = usable.map(satellite => satellite.minimum_bill())
   for purchase in search.cheapest_purchases(goals, minimums) {
     bookings[purchase.offer.supplier].days.add(purchase.day)
   }

@@ -20,6 +20,8 @@ pub data Satellite {
 
 pub fn Satellite.is_free(self) -> Bool { @scene_price == 0 }
 
+pub fn Satellite.minimum_bill(self) -> Dollars { @minimum_scenes * @scene_price }
+
 // Its orbit repeats exactly, and each place has its own point in the cycle.
 pub fn Satellite.passes_over(self, place: Place, day: Int) -> Bool {
   (day + Int(place)) % @revisit_days == 0

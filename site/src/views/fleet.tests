@@ -1,0 +1,41 @@
+import test_tabs { css, open_tab }
+import ../steps { figures, headline, open_january, rows }
+
+with test_tabs
+
+test "each satellite is compared for this question" {
+  // Kestrel passes 4, 3 and 4 times in the three periods, for 95.9%, 90.9% and 95.9%. Hamerkop
+  // passes in each and sees through cloud, but its pixels are too large to count.
+  tab = open_january()
+  table = rows(tab, "#fleet")
+  expect table.size == 9
+  expect table[0]
+    == "Kestrel | 50 cm | Every 3 days | Camera Clear sky only | $900 min. order $4,500 | 94% | Not chosen"
+  expect table[6] == "Ibis | 10 m | Every 5 days | Camera Clear sky only | Free | 83% | In the mix"
+  expect table[7]
+    == "Hamerkop | 20 m | Every 12 days | Radar Through any cloud | Free | 0% | Too coarse"
+}
+
+test "radar is ruled out where color matters, and a pass is priced for the whole area" {
+  expect rows(open_tab("/"), "#fleet")[1]
+    == "Fish Owl | 1 m | Every 2 days | Radar Through any cloud | $47,500 min. order $5,700 | 0% | Can't see color"
+}
+
+test "leaving a satellite out gives the next cheapest mix, until it's allowed again" {
+  tab = open_january()
+  tab.click("Allow Sunbird")
+  expect headline(tab) == "Buy from Weaver, and add the free pictures from Ibis."
+  expect figures(tab)[0] == "$2,400"
+  expect rows(tab, "#fleet")[5].ends_with("Left out")
+  tab.click("Allow Sunbird")
+  expect figures(tab)[0] == "$2,280"
+}
+
+test "leaving out the only satellite that would do is explained" {
+  tab = open_january()
+  tab.type("Size of the subject", "1")
+  tab.click("Allow Kestrel")
+  expect tab.has_text(css(".empty"), "Allow Kestrel again")
+  tab.click("Allow Kestrel")
+  expect headline(tab) == "Buy pictures from Kestrel."
+}
