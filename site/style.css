@@ -40,6 +40,8 @@ h2, h3 { font-family: var(--font-heading); letter-spacing: 0 }
 main { display: grid; grid-template-columns: minmax(0, 1fr); gap: 1rem; padding: 0 }
 
 main > section {
+  --background: var(--card);
+
   display: grid;
   grid-template-columns: minmax(0, 1fr);
   gap: 0.75rem;
@@ -52,7 +54,7 @@ main > section {
 main hgroup h2 { margin: 0; font-size: 1.3rem }
 main hgroup p { margin: 0.15rem 0 0; font-size: 0.85rem; color: var(--muted-foreground) }
 
-.two-lines { display: inline-grid; line-height: 1.3 }
+.two-lines { display: inline-grid; vertical-align: middle; line-height: 1.3 }
 .two-lines small { font-size: 0.75rem; font-weight: 400; color: var(--muted-foreground) }
 
 .legend {

@@ -4,6 +4,7 @@ import widgets/tooltips
 import ./rules/question { Example }
 import ./rules/wording
 import ./views/fleet { Fleet }
+import ./views/gallery { Gallery }
 import ./views/masthead { Masthead }
 import ./views/orders { Orders }
 import ./views/questions { Questions }
@@ -27,6 +28,7 @@ view Page() {
         <Season advice={@advice}/>
         <Orders advice={@advice}/>
       }
+      <Gallery need={@question.need}/>
       <Fleet advice={@advice} left_out={edit @question.left_out}/>
     </main>
   </div>
