@@ -1,4 +1,4 @@
-.questions { display: grid; gap: 1.25rem; align-content: start; font-size: 0.875rem }
+.questions { display: grid; gap: 1.1rem; align-content: start; font-size: 0.875rem }
 .step { display: grid; gap: 0.5rem; align-content: start; min-width: 0 }
 
 h2 { display: flex; gap: 0.5rem; align-items: center; margin: 0; font-size: 1.1rem }
@@ -24,7 +24,10 @@ small { color: var(--muted-foreground) }
 .segmented button { flex: 1; padding-inline: 0.25rem; white-space: nowrap }
 .segmented button[aria-pressed="true"] { color: var(--primary-foreground); background: var(--primary) }
 
-.area { display: grid; grid-template-columns: 1fr 1fr; gap: 0.5rem }
+.area { display: grid; grid-template: 1fr 1fr / minmax(0, 1fr) 6rem; gap: 0.5rem 1.5rem }
+.area :global(figure) { grid-row: span 2 }
+.area label { align-self: start }
+.area label:first-of-type { align-self: end }
 .area input { width: 100%; min-width: 0 }
 
 .months { display: grid; grid-template-columns: repeat(6, 1fr); gap: 0.25rem }
@@ -49,6 +52,19 @@ small { color: var(--muted-foreground) }
 }
 
 .row .link { font-size: 0.8rem }
+
+/* Beside the advice, the questions stay in view. */
+@media (min-width: 60.01rem) {
+  .questions {
+    position: sticky;
+    top: 0;
+    max-height: 100dvh;
+    margin: -1rem -0.75rem;
+    padding: 1rem 0.75rem;
+    overflow-y: auto;
+    scrollbar-width: thin;
+  }
+}
 
 @media (max-width: 60rem) {
   .questions { grid-template-columns: repeat(auto-fill, minmax(min(19rem, 100%), 1fr)) }

@@ -5,6 +5,7 @@ import ../rules/places { Place }
 import ../rules/question { confidences }
 import ../rules/subjects { Subject }
 import ../rules/wording
+import ./map { CloudMap }
 
 pub view Questions(edit need: Need) {
   <aside class="questions" aria-label="Your question">
@@ -59,6 +60,7 @@ view Whereabouts(edit need: Need) {
     }
   </select>
   <div class="area">
+    <CloudMap place={edit @need.place} months={@need.season()}/>
     <label>"Width in km" <input inputmode="numeric" value={edit @need.width_km}/></label>
     <label>"Length in km" <input inputmode="numeric" value={edit @need.length_km}/></label>
   </div>
