@@ -1,0 +1,88 @@
+// Changes to a question that would cost less, or leave fewer months in doubt.
+import ./advice { Advice }
+import ./calendar { Pace }
+import ./need { Need }
+import ./question { Question, confidences }
+import ./satellites { catalog }
+import ./subjects { Subject }
+import ./wording
+
+pub data Change { title: Text, question: Question }
+pub data Tradeoff { change: Change, advice: Advice }
+
+// `advice` is the answer to the question as it stands. The cheapest change comes first.
+pub fn tradeoffs(question: Question, advice: Advice) -> List<Tradeoff> {
+  changes = [
+    do_without_color(question),
+    look_less_often(question),
+    look_for_larger(question),
+    be_less_sure(question),
+    skip_long_shots(question),
+    allow_everything(question),
+  ]
+
+  changes
+    .filter_map(change => change)
+    .map(change => Tradeoff { change, advice: change.question.answer() })
+    .filter(tradeoff => is_improvement(tradeoff.advice, advice))
+    .sorted_by(tradeoff => tradeoff.advice.cost)
+}
+
+fn is_improvement(after: Advice, before: Advice) -> Bool {
+  after.cost < before.cost
+    or after.months_judged(:covered).size > before.months_judged(:covered).size
+    or after.months_judged(:blind).size < before.months_judged(:blind).size
+}
+
+fn change_need(title: Str, question: Question, need: Need) -> Change? {
+  if need == question.need {
+    none
+  } else {
+    Change { title, question: Question { ..question, need } }
+  }
+}
+
+fn do_without_color(question: Question) -> Change? {
+  change_need("Do without color, so that radar counts", question, Need {
+    ..question.need,
+    needs_color: false,
+  })
+}
+
+fn look_less_often(question: Question) -> Change? {
+  pace = try Pace.all.get(Int(question.need.pace) + 1)
+  change_need("Look {pace.how_often}", question, Need { ..question.need, pace })
+}
+
+// Finds the smallest size at which another satellite becomes usable.
+fn look_for_larger(question: Question) -> Change? {
+  for subject in Subject.all {
+    need = Need { ..question.need, subject_meters: subject.meters }
+    if usable_count(need) > usable_count(question.need) {
+      return change_need(
+        "Settle for things {wording.length(100 * subject.meters)} across",
+        question,
+        need,
+      )
+    }
+  }
+
+  none
+}
+
+fn usable_count(need: Need) -> Int { catalog.count(satellite => need.can_use(satellite)) }
+
+fn be_less_sure(question: Question) -> Change? {
+  confidence = try confidences.last_where(level => level < question.need.confidence)
+  change_need("Accept a chance of {confidence}%", question, Need { ..question.need, confidence })
+}
+
+fn skip_long_shots(question: Question) -> Change? {
+  title = "Give up on periods that can't reach {question.need.confidence}%"
+  change_need(title, question, Need { ..question.need, buys_long_shots: false })
+}
+
+fn allow_everything(question: Question) -> Change? {
+  if question.left_out.is_empty() { return none }
+  Change { title: "Allow every satellite", question: Question { need: question.need } }
+}

@@ -1,0 +1,58 @@
+// What the ministry would gain by asking for a little less.
+import ../rules/advice { Advice }
+import ../rules/question { Question }
+import ../rules/tradeoffs { Tradeoff, tradeoffs }
+import ../rules/wording
+
+pub view WhatIf(question: Question, advice: Advice, on.ask: Question) {
+  live options = tradeoffs(question, advice)
+
+  <section id="what-if" tabindex="-1">
+    <hgroup>
+      <h2>"If you could bend a little"</h2>
+      <p>
+        if @options.is_empty() {
+          "No small change would cost less or cover more months."
+        } else {
+          "Each of these changes one thing, and is planned afresh. Pick one to try it."
+        }
+      </p>
+    </hgroup>
+    if not @options.is_empty() {
+      <ul>
+        for option in @options key option.change.title {
+          <li>
+            <Card option={option} cost_now={advice.cost} on.pick={on.ask(option.change.question)}/>
+          </li>
+        }
+      </ul>
+    }
+  </section>
+}
+
+view Card(option: Tradeoff, cost_now: Int, on.pick) {
+  after = option.advice
+  blind = after.months_judged(:blind)
+
+  <button class="plain" on.click={on.pick()}>
+    <b>{option.change.title}</b>
+    " "
+    <span class="price" class.covered={after.cost < cost_now}>
+      {wording.dollars(after.cost)}" "<small>{difference(after.cost - cost_now)}</small>
+    </span>
+    " "
+    <small>
+      "{after.periods_covered()} of {after.outlooks().size} periods covered. "
+      if blind.is_empty() {
+        "No blind months."
+      } else {
+        <span class="blind">"Likely blind: {wording.months(blind)}."</span>
+      }
+    </small>
+  </button>
+}
+
+fn difference(amount: Int) -> Text {
+  if amount == 0 { return "the same" }
+  if amount < 0 { "{wording.dollars(-amount)} less" } else { "{wording.dollars(amount)} more" }
+}
