@@ -74,3 +74,11 @@ main hgroup p { margin: 0.15rem 0 0; font-size: 0.85rem; color: var(--muted-fore
 @media (max-width: 60rem) {
   .desk { grid-template-columns: minmax(0, 1fr) }
 }
+
+@media print {
+  * { print-color-adjust: exact }
+  body { background: none }
+  .screen-only { display: none }
+  .desk { display: block; padding: 0 }
+  main > section { padding: 0.5rem 0; border: 0; background: none; break-inside: avoid }
+}

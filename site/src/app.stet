@@ -10,14 +10,17 @@ import ./views/masthead { Masthead }
 import ./views/orders { Orders }
 import ./views/questions { Questions }
 import ./views/season { Season }
+import ./views/sharing { Sharing }
 import ./views/summary { Summary }
 import ./views/what_if { WhatIf }
 
-var question = Example.maize.question()
+var question = question_to_open()
 live advice = @question.answer()
 
 // The question before and after it was last replaced at one click.
 var replacement: (Question, Question)? = none
+
+fn question_to_open() -> Question { sharing.question_in_address() else Example.maize.question() }
 
 fn ask(next: Question) {
   if next == @question { return }
@@ -37,6 +40,24 @@ task offer_undo {
   }
 }
 
+task report_broken_link {
+  if sharing.has_broken_link() {
+    toasts.show(
+      "That link couldn't be read, so this is an example question.",
+      kind: :warning,
+      duration: 0s,
+    )
+  }
+}
+
+// Browsers limit how often an address may change, so this waits for a slider to come to rest.
+task keep_address {
+  restart on @question
+
+  await sleep(200ms)
+  if @question != question_to_open() { sharing.put_in_address(@question) }
+}
+
 view Page() {
   <Masthead question={@question} on.ask={ask(value)}/>
   <div class="desk">
@@ -47,7 +68,7 @@ view Page() {
           <div class="empty" role="status"><Icon name={icons.satellite_dish}/><p>{why}</p></div>
         </section>
       } else {
-        <section><Summary advice={@advice}/></section>
+        <Summary advice={@advice}><Sharing question={@question}/></Summary>
         <Season advice={@advice}/>
         <Orders advice={@advice}/>
         <WhatIf question={@question} advice={@advice} on.ask={ask(value)}/>

@@ -1,4 +1,5 @@
-.requirement { margin: 0; color: var(--muted-foreground) }
+header { display: flex; flex-wrap: wrap; gap: 0.5rem 1.5rem; align-items: start; margin: 0 }
+.requirement { flex: 1 1 22rem; margin: 0; color: var(--muted-foreground) }
 .headline { margin: 0; font-size: clamp(1.35rem, 2.4vw, 1.75rem); line-height: 1.2 }
 
 .figures {

@@ -2,31 +2,36 @@
 import ../rules/advice { Advice }
 import ../rules/wording
 
-pub view Summary(advice: Advice) {
+pub view Summary(advice: Advice, children: view()) {
   live blind = advice.months_judged(:blind)
   live at_risk = advice.months_judged(:at_risk)
 
-  <p class="requirement">{wording.requirement(advice.need)}</p>
-  <h2 class="headline">{wording.headline(advice)}</h2>
-  <dl class="figures">
-    <div id="cost">
-      <dt>"Cost for the season"</dt>
-      <dd class="figure">{wording.dollars(advice.cost)}</dd>
-      <dd>
-        {advice.orders.sum(order => order.booking.days.size).with_noun("pass", "passes")}" in all"
-      </dd>
-    </div>
-    <div id="covered">
-      <dt>"Periods covered"</dt>
-      <dd class="figure">"{advice.periods_covered()} of {advice.outlooks().size}"</dd>
-      <dd>"Chance of a view {advice.need.confidence}% or better"</dd>
-    </div>
-    <div id="blind" class={if @blind.is_empty() { "covered" } else { "blind" }}>
-      <dt>"Likely blind months"</dt>
-      <dd class="figure toned">
-        if @blind.is_empty() { "None" } else { {wording.months(@blind)} }
-      </dd>
-      if not @at_risk.is_empty() { <dd>"At risk: {wording.months(@at_risk)}"</dd> }
-    </div>
-  </dl>
+  <section>
+    <header>
+      <p class="requirement">{wording.requirement(advice.need)}</p>
+      children()
+    </header>
+    <h2 class="headline">{wording.headline(advice)}</h2>
+    <dl class="figures">
+      <div id="cost">
+        <dt>"Cost for the season"</dt>
+        <dd class="figure">{wording.dollars(advice.cost)}</dd>
+        <dd>
+          {advice.orders.sum(order => order.booking.days.size).with_noun("pass", "passes")}" in all"
+        </dd>
+      </div>
+      <div id="covered">
+        <dt>"Periods covered"</dt>
+        <dd class="figure">"{advice.periods_covered()} of {advice.outlooks().size}"</dd>
+        <dd>"Chance of a view {advice.need.confidence}% or better"</dd>
+      </div>
+      <div id="blind" class={if @blind.is_empty() { "covered" } else { "blind" }}>
+        <dt>"Likely blind months"</dt>
+        <dd class="figure toned">
+          if @blind.is_empty() { "None" } else { {wording.months(@blind)} }
+        </dd>
+        if not @at_risk.is_empty() { <dd>"At risk: {wording.months(@at_risk)}"</dd> }
+      </div>
+    </dl>
+  </section>
 }

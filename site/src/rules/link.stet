@@ -1,0 +1,53 @@
+// A question as a short text that can go in the page's address, such as
+// "plot.color.five_days.ashanti.50.50.mar-apr.80.long_shots.fish_owl".
+import ./calendar { Month, Pace }
+import ./need { Kilometers, Need }
+import ./places { Place }
+import ./question { Question, confidences }
+import ./satellites { Satellite, catalog }
+import ./subjects { Subject }
+
+pub fn write(question: Question) -> Text {
+  need = question.need
+  left_out = catalog.filter(satellite => question.left_out.has(satellite.name))
+  parts: List<Text> = [
+    Subject.of_size(need.subject_meters).name,
+    if need.needs_color { "color" } else { "any" },
+    need.pace.name,
+    need.place.name,
+    "{need.width_km}",
+    "{need.length_km}",
+    need.season().map(month => Text(month.name)).join("-"),
+    "{need.confidence}",
+    if need.buys_long_shots { "long_shots" } else { "no_long_shots" },
+    if left_out.is_empty() { "none" } else { left_out.map(word_for).join("-") },
+  ]
+  parts.join(".")
+}
+
+// Returns none unless the whole text is one that `write` could have made.
+pub fn read(text: Str) -> Question? {
+  [subject, color, pace, place, width, length, months, sure, long_shots, left_out] =
+    text.split('.').list() else return none
+  need = Need {
+    subject_meters: (try Subject.from_name(subject)).meters,
+    needs_color: color == "color",
+    pace: try Pace.from_name(pace),
+    place: try Place.from_name(place),
+    width_km: try Kilometers.of(try width.to_int()),
+    length_km: try Kilometers.of(try length.to_int()),
+    months: Set.of(Month.all.filter(month => has_word(months, month.name))),
+    confidence: try confidences.first_where(level => "{level}" == sure),
+    buys_long_shots: long_shots == "long_shots",
+  }
+
+  unwanted = catalog.filter(satellite => has_word(left_out, word_for(satellite)))
+  question = Question { need, left_out: Set.of(unwanted.map(satellite => satellite.name)) }
+
+  // A word that was mistyped or cut short doesn't survive being written again.
+  if write(question) == text { question } else { none }
+}
+
+fn word_for(satellite: Satellite) -> Text { satellite.name.lower_ascii().replace(" ", "_") }
+
+fn has_word(words: Str, word: Str) -> Bool { words.split('-').list().has(word) }

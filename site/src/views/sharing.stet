@@ -1,0 +1,33 @@
+// Ways to take the advice away: as a link, or on paper.
+import browser
+import icons { Icon }
+import router
+import widgets/toasts
+import ../rules/link
+import ../rules/question { Question }
+
+pub fn question_in_address() -> Question? { link.read(try router.query("q")) }
+
+pub fn has_broken_link() -> Bool {
+  router.query("q") is not none and question_in_address() is none
+}
+
+pub fn put_in_address(question: Question) { router.replace("?q={link.write(question)}") }
+
+pub view Sharing(question: Question) {
+  action copy_link() {
+    skip if running
+
+    put_in_address(question)
+    if await Clipboard.write(browser.window.location.href) {
+      toasts.show("The link is copied.", kind: :success)
+    } else {
+      toasts.show("This browser wouldn't copy it. The link is in the address bar.", kind: :warning)
+    }
+  }
+
+  <div class="row screen-only">
+    <button class="small" on.click={copy_link()}><Icon name={icons.link}/>"Copy link"</button>
+    <button class="small" on.click={Window.print()}><Icon name={icons.printer}/>"Print"</button>
+  </div>
+}

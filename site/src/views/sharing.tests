@@ -1,0 +1,32 @@
+import test_tabs { open_tab, wait }
+import ../steps { figures, open_january }
+
+with test_tabs
+
+test "a copied link opens the same question in another browser" {
+  tab = open_january()
+  tab.click("Allow Sunbird")
+  tab.click("Copy link")
+  expect tab.is_visible("The link is copied.")
+  copied = tab.copied() else ""
+  expect copied.starts_with("http")
+
+  other = open_tab("/?{copied.cut('?').1 else ""}", browser: "colleague")
+  expect figures(other) == ["$2,400", "3 of 3", "None"]
+  expect not other.is_checked("Allow Sunbird")
+}
+
+test "a reload keeps the question" {
+  tab = open_january()
+  wait(1s)
+  tab.reload()
+  expect figures(tab) == ["$2,280", "3 of 3", "None"]
+}
+
+test "a damaged link is reported, and not answered as if it were whole" {
+  warning = "That link couldn't be read, so this is an example question."
+  expect not open_tab("/").is_visible(warning)
+  tab = open_tab("/?q=plot.color.five")
+  expect tab.is_visible(warning)
+  expect tab.attribute("Is the maize failing?", "aria-pressed") == "true"
+}
