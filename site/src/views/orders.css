@@ -5,5 +5,5 @@
 path { fill: none; stroke: var(--sensor); vector-effect: non-scaling-stroke }
 path.dense { stroke-width: 0.25 }
 
-.total { margin: 0; text-align: end; color: var(--muted-foreground) }
+.total { margin: 0 0 0 auto; color: var(--muted-foreground) }
 .total strong { margin-left: 0.5rem; font-size: 1.2rem; color: var(--foreground) }

@@ -1,10 +1,13 @@
 // What to order from each supplier, and how its bill is made up.
+import browser
 import fields
+import icons { Icon }
 import extra/data_table
 import ../rules/advice { Advice, Order }
 import ../rules/cost { scenes_a_pass, scenes_along }
 import ../rules/need { Need }
 import ../rules/satellites { Satellite }
+import ../rules/schedule { schedule_csv }
 import ../rules/wording
 
 data Row { name: Text, scenes_a_pass: Int, passes: Int, scenes: Int, scene_price: Int, cost: Int }
@@ -47,7 +50,16 @@ pub view Orders(advice: Advice) {
         <Cell need={advice.need} order={order} row={row} field={field}/>
       }
     </data_table.Table>
-    <p class="total">"Total "<strong>{wording.dollars(advice.cost)}</strong></p>
+    <div class="row">
+      <button
+        class="small screen-only"
+        disabled={advice.orders.is_empty()}
+        on.click={Files.download(File([schedule_csv(advice)], "passes-to-order.csv"))}
+      >
+        <Icon name={icons.download}/>"Download the dates"
+      </button>
+      <p class="total">"Total "<strong>{wording.dollars(advice.cost)}</strong></p>
+    </div>
   </section>
 }
 

@@ -33,3 +33,17 @@ test "the sketch shows the area on whole scenes" {
   expect tab.attribute(css(".tiling.infrared path"), "d")
     == "M0 0V60M60 0V60M120 0V60M0 0H120M0 60H120"
 }
+
+test "the download has a line for each pass that's ordered" {
+  tab = open_january()
+  tab.type("Width in km", "111")
+  tab.click("January")
+  tab.click("February")
+  tab.click("Month")
+  tab.click("Download the dates")
+  [file] = tab.downloads() else panic("one file should be downloaded")
+  lines = file.text().lines()
+  expect lines[0] == "Supplier,Satellite,Month,Day,Scenes"
+  expect lines[1..].map(line => copy line)
+    == [5, 10, 15, 20, 25].map(day => "Open Earth Program,Ibis,February,{day},2")
+}
