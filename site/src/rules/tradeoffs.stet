@@ -56,8 +56,9 @@ fn look_less_often(question: Question) -> Change? {
 
 // Finds the smallest size at which another satellite becomes usable.
 fn look_for_larger(question: Question) -> Change? {
+  var need = question.need
   for subject in Subject.all {
-    need = Need { ..question.need, subject_meters: subject.meters }
+    need.subject_meters = subject.meters
     if usable_count(need) > usable_count(question.need) {
       return change_need(
         "Settle for things {wording.length(100 * subject.meters)} across",

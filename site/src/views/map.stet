@@ -12,12 +12,11 @@ pub view CloudMap(edit place: Place, months: List<Month>) {
     @place = africa.nearest_place(longitude, latitude)
   }
 
-  <figure>
+  <figure aria-hidden="true">
     <svg
       id="map"
       viewBox="{africa.west} {-africa.north} {africa.width} {africa.height}"
-      role="img"
-      aria-label="A map of Africa, with {@place.title} marked"
+      role="presentation"
       on.click={pick(event)}
     >
       for shade, path in @dots key shade { <path class="shade-{shade}" d={path}/> }
