@@ -7,7 +7,7 @@ table { width: 100%; min-width: 48rem; margin: 0; table-layout: fixed; border-co
 .period { border-left: 1px solid var(--border) }
 .period:nth-of-type(even) { background: color-mix(in srgb, var(--muted) 70%, transparent) }
 
-th, td {
+table :global(:is(th, td)) {
   height: 1.6rem;
   padding: 0;
   border: 0;
@@ -19,18 +19,19 @@ th, td {
 
 thead th { font-weight: 400; color: var(--muted-foreground) }
 
-th[scope="row"] {
+table :global(th[scope="row"]) {
   position: sticky;
   z-index: 1;
   left: 0;
   font-size: 0.8rem;
+  font-weight: 400;
   text-align: start;
+  color: var(--foreground);
   background: var(--card);
 }
 
 th small { font-size: 0.7rem; font-weight: 400; color: var(--sensor) }
 .day-chances { border-top: 1px solid var(--border) }
-.day-chances th, .period-chances th { font-weight: 400; color: var(--muted-foreground) }
 
 .period-chances b {
   display: block;

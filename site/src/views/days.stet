@@ -1,11 +1,13 @@
 // One month, day by day: which passes are ordered, and how they add up to each period's chance.
 import ../rules/advice { Advice, MonthOutlook, verdict_for }
-import ../rules/calendar { Day, Month }
+import ../rules/calendar { Month }
 import ../rules/chance { Booking }
+import ../rules/rehearsal { Weather }
 import ../rules/timeline { Mark }
 import ../rules/wording
+import ./weather { WeatherRows }
 
-pub view Days(advice: Advice, outlook: MonthOutlook) {
+pub view Days(advice: Advice, outlook: MonthOutlook, weather: Weather?) {
   live month = outlook.month
   live cloudy = 100 - advice.need.place.clear_days(@month)
 
@@ -47,6 +49,9 @@ pub view Days(advice: Advice, outlook: MonthOutlook) {
               </td>
             }
           </tr>
+          if weather is some(year) {
+            <WeatherRows advice={advice} outlook={outlook} weather={year}/>
+          }
         </tbody>
       </table>
     </div>

@@ -67,6 +67,11 @@
 .verdict { font-size: 0.68rem; white-space: normal; color: var(--tone) }
 .legend i { border-radius: 2px; background: var(--fill) }
 
+.bar.missed, .legend .missed {
+  background: none;
+  box-shadow: inset 0 0 0 1.5px var(--fill, var(--foreground));
+}
+
 @media (max-width: 40rem) {
   .chart { padding-left: 1.7rem }
   .name, .weakest, .aim { font-size: 0.62rem }

@@ -1,14 +1,17 @@
 // The chance of a view in each period of the year. Each month is a tab that opens its days.
 import widgets/tabs
-import ../rules/advice { Advice, MonthOutlook, Verdict, verdict_for }
+import ../rules/advice { Advice, Verdict, verdict_for }
 import ../rules/calendar { Month }
 import ../rules/chance { whole_percent }
 import ../rules/need { Need }
+import ../rules/rehearsal { Weather }
 import ../rules/wording
 import ./days { Days }
+import ./weather { WeatherDraw }
 
 pub view Season(advice: Advice) {
   var picked: Month? = none
+  var weather: Weather? = none
 
   // Until a month is picked, or if that one no longer matters, the weakest is open.
   live open = advice.months.first_where(one => one.month == @picked)
@@ -37,7 +40,7 @@ pub view Season(advice: Advice) {
           on.select={@picked = value}
         >
           view label(month) {
-            <MonthColumn need={advice.need} month={month} outlook={advice.outlook_for(month)}/>
+            <MonthColumn advice={advice} month={month} weather={@weather}/>
           }
         </tabs.Tabs>
       </div>
@@ -45,8 +48,12 @@ pub view Season(advice: Advice) {
         for verdict in Verdict.all {
           <li class={verdict.name}><i></i>"{verdict.title}: {meaning(verdict, advice.need)}"</li>
         }
+        if @weather is not none {
+          <li><i class="missed"></i>"Missed in the trial year"</li>
+        }
       </ul>
-      <tabs.Panel id="months"><Days advice={advice} outlook={open}/></tabs.Panel>
+      <WeatherDraw advice={advice} weather={edit @weather}/>
+      <tabs.Panel id="months"><Days advice={advice} outlook={open} weather={@weather}/></tabs.Panel>
     </section>
   }
 }
@@ -59,13 +66,16 @@ fn meaning(verdict: Verdict, need: Need) -> Text {
   }
 }
 
-view MonthColumn(need: Need, month: Month, outlook: MonthOutlook?) {
+view MonthColumn(advice: Advice, month: Month, weather: Weather?) {
+  outlook = advice.outlook_for(month)
+
   <span class="column" data-month={month}>
     <span class="bars" class.unchosen={outlook is none}>
       if outlook is some(judged) {
         for one in judged.outlooks key one.period.first {
           <span
-            class="bar {verdict_for(need, one.chance).name}"
+            class="bar {verdict_for(advice.need, one.chance).name}"
+            class.missed={weather is some(year) and not year.gives_view(advice, one.period)}
             style.height="{whole_percent(one.chance)}%"
             data-tip="{wording.dates(one.period)}: {wording.percent(one.chance)}"
           ></span>
