@@ -54,10 +54,12 @@ fn look_less_often(question: Question) -> Change? {
   change_need("Look {pace.how_often}", question, Need { ..question.need, pace })
 }
 
-// Finds the smallest size at which another satellite becomes usable.
+// Finds the smallest size at which another satellite becomes usable. Something that's more than
+// twice as wide would be a different question.
 fn look_for_larger(question: Question) -> Change? {
   var need = question.need
   for subject in Subject.all {
+    if subject.meters > 2 * question.need.subject_meters { break }
     need.subject_meters = subject.meters
     if usable_count(need) > usable_count(question.need) {
       return change_need(

@@ -49,3 +49,9 @@ test "picking an example twice still lets you go back to your own question" {
   tab.click("Undo")
   expect figures(tab) == ["$2,280", "3 of 3", "None"]
 }
+
+test "a subject that's many times larger isn't offered as a small change" {
+  // Where color matters, the next satellite to help with a 30 m plot would need 750 m.
+  tab = open_tab("/")
+  expect tab.count(css("#what-if li")) == 4 and not tab.has_text(css("#what-if"), "Settle for")
+}
