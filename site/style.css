@@ -5,7 +5,12 @@
 :root {
   --font-heading: "Iowan Old Style", "Palatino Linotype", Palatino, Georgia, "Liberation Serif", serif;
   --gutter: max(1rem, min(2.5vw, 2rem), 50vw - 44rem);
-  --paper: light-dark(#f6f1e7, #0e1320);
+  --paper: light-dark(#f6f1e7, #0c111d);
+  --card: light-dark(#fff, #151c2c);
+  --muted: light-dark(#efece5, #202940);
+  --secondary: var(--muted);
+  --popover: var(--card);
+  --border: light-dark(#e3dfd6, #2b354d);
 
   --covered: light-dark(#19795a, #4cc79b);
   --at-risk: light-dark(#955a05, #eeb044);
@@ -40,8 +45,6 @@ h2, h3 { font-family: var(--font-heading); letter-spacing: 0 }
 main { display: grid; grid-template-columns: minmax(0, 1fr); gap: 1rem; padding: 0 }
 
 main > section {
-  --background: var(--card);
-
   display: grid;
   grid-template-columns: minmax(0, 1fr);
   gap: 0.75rem;
@@ -49,6 +52,13 @@ main > section {
   border: 1px solid var(--border);
   border-radius: calc(var(--radius) + 4px);
   background: var(--card);
+}
+
+main table :is(tr, th) { --row-background: var(--card); --background: var(--card) }
+
+/* Tighter cells let the tables fit beside the questions on a small laptop. */
+@media (min-width: 48rem) {
+  :is(#orders, #fleet) :is(th, td):not(:first-child) { padding-inline: 0.25rem }
 }
 
 main hgroup h2 { margin: 0; font-size: 1.3rem }
@@ -71,14 +81,27 @@ main hgroup p { margin: 0.15rem 0 0; font-size: 0.85rem; color: var(--muted-fore
 .legend li { display: flex; gap: 0.4rem; align-items: center; margin: 0 }
 .legend i { flex: none; width: 0.8rem; height: 0.8rem }
 
-@media (max-width: 60rem) {
+/* Beside the advice, the questions stay in view. */
+@media screen and (min-width: 70.01rem) {
+  .asking {
+    position: sticky;
+    top: 0;
+    max-height: 100dvh;
+    margin: -1rem -0.75rem;
+    padding: 1rem 0.75rem;
+    overflow-y: auto;
+    scrollbar-width: thin;
+  }
+}
+
+@media (max-width: 70rem) {
   .desk { grid-template-columns: minmax(0, 1fr) }
 }
 
 @media print {
   * { print-color-adjust: exact }
   body { background: none }
-  .screen-only { display: none }
+  .asking, .screen-only { display: none !important }
   .desk { display: block; padding: 0 }
   main > section { padding: 0.5rem 0; border: 0; background: none; break-inside: avoid }
 }

@@ -4,6 +4,7 @@ import widgets/toasts
 import widgets/tooltips
 import ./rules/question { Example, Question }
 import ./rules/wording
+import ./views/assumptions { Assumptions }
 import ./views/fleet { Fleet }
 import ./views/gallery { Gallery }
 import ./views/masthead { Masthead }
@@ -12,10 +13,12 @@ import ./views/questions { Questions }
 import ./views/season { Season }
 import ./views/sharing { Sharing }
 import ./views/summary { Summary }
+import ./views/ticker { Ticker }
 import ./views/what_if { WhatIf }
 
 var question = question_to_open()
 live advice = @question.answer()
+live obstacle = wording.obstacle(@question)
 
 // The question before and after it was last replaced at one click.
 var replacement: (Question, Question)? = none
@@ -61,9 +64,12 @@ task keep_address {
 view Page() {
   <Masthead question={@question} on.ask={ask(value)}/>
   <div class="desk">
-    <Questions need={edit @question.need}/>
+    <div class="asking">
+      <Questions need={edit @question.need}/>
+      <Ticker advice={if @obstacle is none { @advice } else { none }}/>
+    </div>
     <main id="advice">
-      if wording.obstacle(@question) is some(why) {
+      if @obstacle is some(why) {
         <section>
           <div class="empty" role="status"><Icon name={icons.satellite_dish}/><p>{why}</p></div>
         </section>
@@ -75,6 +81,7 @@ view Page() {
       }
       <Gallery need={@question.need}/>
       <Fleet advice={@advice} left_out={edit @question.left_out}/>
+      <Assumptions/>
     </main>
   </div>
   <toasts.ToastList/>

@@ -76,3 +76,29 @@ test "a side that isn't from 1 to 1000 km leaves the advice as it was" {
   tab.type("Width in km", each("", "0", "-5", "1001", "2.5", "wide"))
   expect figures(tab) == before
 }
+
+test "on a phone, nothing overflows and the gist stays beside the questions" {
+  tab = open_tab("/")
+  tab.resize(360, 740)
+  tab.click("3 days")
+  tab.click("All year")
+  expect not tab.overflows_horizontally(css("html"))
+  expect tab.texts(css(".ticker p")) == ["{figures(tab)[0]} {figures(tab)[1]} periods covered"]
+  tab.click("Clear")
+  expect tab.is_visible("This can't be answered yet.")
+}
+
+test "no run of clicks and typing makes the page panic" {
+  set_time_limit(120s)
+  open_tab("/").run_random_steps(60)
+}
+
+test "the hardest question that's known is answered" {
+  // A small area all year makes nearly every supplier's minimum matter.
+  tab = open_tab(
+    "/?q=plot.any.three_days.atlas.1.10.jan-feb-mar-apr-may-jun-jul-aug-sep-oct-nov-dec.90.long_shots.none"
+  )
+  expect figures(tab)[1] == "120 of 120"
+  tab.click("80%")
+  expect figures(tab) == ["$27,180", "120 of 120", "None"]
+}

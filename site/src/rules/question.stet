@@ -46,7 +46,7 @@ pub fn Example.question(self) -> Question {
       confidence: 80,
     }
     :flood => Need {
-      subject_meters: 60,
+      subject_meters: 200,
       needs_color: false,
       pace: :three_days,
       place: :benue,

@@ -1,6 +1,8 @@
-.days { display: grid; grid-template-columns: minmax(0, 1fr); gap: 0.5rem }
+.days { container-type: inline-size; display: grid; grid-template-columns: minmax(0, 1fr); gap: 0.5rem }
 h3 { margin: 0; font-size: 1.05rem }
 .scroller { overflow-x: auto }
+.scroll-hint { color: var(--muted-foreground) }
+@container (min-width: 48rem) { .scroll-hint { display: none } }
 
 table { width: 100%; min-width: 48rem; margin: 0; table-layout: fixed; border-collapse: collapse }
 .names { width: 7.75rem }

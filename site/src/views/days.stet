@@ -13,6 +13,7 @@ pub view Days(advice: Advice, outlook: MonthOutlook, weather: Weather?) {
 
   <div class="days">
     <h3>"{@month.title}, when {@cloudy}% of days are cloudy"</h3>
+    <small class="scroll-hint screen-only">"Scroll sideways for the rest of the month."</small>
     <div class="scroller" tabindex="0" role="group" aria-label="The days of {@month.title}">
       <table>
         <colgroup><col class="names"/></colgroup>

@@ -10,12 +10,12 @@ import ../rules/wording
 pub view Fleet(advice: Advice, edit left_out: Set<Text>) {
   live columns = [
     data_table.column("name", "Satellite"),
+    data_table.column("sensor", "Sees"),
     data_table.column("pixel_cm", "Pixel"),
     data_table.column("revisit_days", "Passes"),
-    data_table.column("sensor", "Sees"),
     data_table.column("pass_price", "A pass"),
     data_table.column("chance_alone", "Alone"),
-    data_table.column("standing", "For you"),
+    data_table.column("standing", "For you", numeric: true),
   ]
   live rows = catalog.map(satellite => compare(advice, @left_out, satellite))
   live table = data_table.table(@rows, row => row.name, @columns, default_sort: "pixel_cm")
@@ -31,7 +31,7 @@ pub view Fleet(advice: Advice, edit left_out: Set<Text>) {
         "“Alone” is the chance of a view in an average period, if you took every pass of that satellite and no other. Untick one to do without it."
       </p>
     </hgroup>
-    <data_table.Table table={@table} label="Satellites" class="in-pane">
+    <data_table.Table table={@table} label="Satellites">
       view cell(row, field) {
         if field == "name" {
           <label>

@@ -10,15 +10,15 @@ test "each satellite is compared for this question" {
   table = rows(tab, "#fleet")
   expect table.size == 9
   expect table[0]
-    == "Kestrel | 50 cm | Every 3 days | Camera Clear sky only | $900 min. order $4,500 | 94% | Not chosen"
-  expect table[6] == "Ibis | 10 m | Every 5 days | Camera Clear sky only | Free | 83% | In the mix"
+    == "Kestrel | Camera Clear sky only | 50 cm | Every 3 days | $900 min. order $4,500 | 94% | Not chosen"
+  expect table[6] == "Ibis | Camera Clear sky only | 10 m | Every 5 days | Free | 83% | In the mix"
   expect table[7]
-    == "Hamerkop | 20 m | Every 12 days | Radar Through any cloud | Free | 0% | Too coarse"
+    == "Hamerkop | Radar Through any cloud | 20 m | Every 12 days | Free | 0% | Too coarse"
 }
 
 test "radar is ruled out where color matters, and a pass is priced for the whole area" {
   expect rows(open_tab("/"), "#fleet")[1]
-    == "Fish Owl | 1 m | Every 2 days | Radar Through any cloud | $47,500 min. order $5,700 | 0% | Can't see color"
+    == "Fish Owl | Radar Through any cloud | 1 m | Every 2 days | $47,500 min. order $5,700 | 0% | Can't see color"
 }
 
 test "leaving a satellite out gives the next cheapest mix, until it's allowed again" {

@@ -7,7 +7,7 @@ ul {
   list-style: none;
 }
 
-li { display: grid; align-content: start; margin: 0; font-size: 0.85rem; line-height: 1.3 }
+li { display: grid; grid-template-columns: minmax(0, 1fr); align-content: start; margin: 0; font-size: 0.85rem; line-height: 1.3 }
 svg { width: 100%; height: auto; aspect-ratio: 1; margin-bottom: 0.35rem; border-radius: 6px }
 small { font-size: 0.72rem; color: var(--muted-foreground) }
 li:not(.usable) b { font-weight: 400; color: var(--muted-foreground) }

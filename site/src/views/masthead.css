@@ -59,5 +59,5 @@ button small { display: block; font-size: 0.72rem; color: inherit; opacity: 0.75
 
 @keyframes orbit { to { transform: rotate(1turn) } }
 @media (prefers-reduced-motion: reduce) { .orbit { animation: none } }
-@media (max-width: 60rem) { .orbits { opacity: 0.35 } }
+@media (max-width: 70rem) { .orbits { opacity: 0.35 } }
 @media print { .masthead { display: none } }

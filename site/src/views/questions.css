@@ -20,7 +20,7 @@ input:invalid { border-color: var(--blind); outline-color: var(--blind) }
 label { font-weight: 400 }
 small { color: var(--muted-foreground) }
 
-.segmented { display: flex; width: 100% }
+.segmented { display: flex; width: 100%; background: var(--border) }
 .segmented button { flex: 1; padding-inline: 0.25rem; white-space: nowrap }
 .segmented button[aria-pressed="true"] { color: var(--primary-foreground); background: var(--primary) }
 
@@ -53,21 +53,7 @@ small { color: var(--muted-foreground) }
 
 .row .link { font-size: 0.8rem }
 
-/* Beside the advice, the questions stay in view. */
-@media (min-width: 60.01rem) {
-  .questions {
-    position: sticky;
-    top: 0;
-    max-height: 100dvh;
-    margin: -1rem -0.75rem;
-    padding: 1rem 0.75rem;
-    overflow-y: auto;
-    scrollbar-width: thin;
-  }
+@media (max-width: 70rem) {
+  .questions { display: block; columns: 19rem; column-gap: 2rem }
+  .step { padding-bottom: 1.1rem; break-inside: avoid }
 }
-
-@media (max-width: 60rem) {
-  .questions { grid-template-columns: repeat(auto-fill, minmax(min(19rem, 100%), 1fr)) }
-}
-
-@media print { .questions { display: none } }

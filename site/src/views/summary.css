@@ -14,4 +14,5 @@ dt, dd { margin: 0; font-size: 0.8rem; color: var(--muted-foreground) }
 dt { font-weight: 600 }
 dd.figure { font-size: 1.6rem; font-weight: 700; line-height: 1.25; color: var(--foreground) }
 dd.toned { color: var(--tone) }
+@media (max-width: 34rem) { #blind { grid-column: 1 / -1 } }
 dd.toned::first-letter { text-transform: uppercase }
