@@ -94,7 +94,8 @@ test "no run of clicks and typing makes the page panic" {
 }
 
 test "the hardest question that's known is answered" {
-  // A small area all year makes nearly every supplier's minimum matter.
+  // A small area all year makes nearly every supplier's minimum matter. The cost is what the search
+  // gave before it had its shortcuts.
   tab = open_tab(
     "/?q=plot.any.three_days.atlas.1.10.jan-feb-mar-apr-may-jun-jul-aug-sep-oct-nov-dec.90.long_shots.none"
   )

@@ -31,6 +31,8 @@ pub data Advice {
 }
 
 pub fn assess(need: Need, bookings: [Booking]) -> Advice {
+  claim result.need == need and result.bookings == bookings
+
   // Each booking is billed for all of its days, and the total is the sum of the bills.
   claim result.orders.size == bookings.size
   claim every i, order in result.orders {

@@ -13,6 +13,9 @@ pub fn scenes_along(side_km: Kilometers, satellite: Satellite) -> Positive {
 
 // The scenes that it takes to photograph the whole area once.
 pub fn scenes_a_pass(need: Need, satellite: Satellite) -> Positive {
+  claim result
+    == Int(need.width_km).ceil_div(satellite.scene_km)
+      * Int(need.length_km).ceil_div(satellite.scene_km)
   claim result * satellite.scene_km * satellite.scene_km >= need.width_km * need.length_km
 
   scenes_along(need.width_km, satellite) * scenes_along(need.length_km, satellite)

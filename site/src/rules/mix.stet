@@ -11,6 +11,9 @@ pub fn recommend(need: Need, satellites: [Satellite]) -> Advice {
   // No money goes to a satellite that can't show the subject.
   claim every order in result.orders { need.can_use(order.booking.satellite) }
 
+  // Its figures are those of its own bookings, whatever the search believed.
+  claim result == assess(need, result.bookings)
+
   usable = satellites.filter(satellite => need.can_use(satellite))
   days = choose_days(need, usable)
   var bookings = List<Booking>()

@@ -3,6 +3,7 @@ import ./places { Place }
 import ./samples { named, sample_need }
 import ./satellites { catalog }
 import ./sky { Sensor }
+import ./subjects { Subject }
 
 fn passes(advice: Advice) -> List<(Text, Int)> {
   advice.bookings.map(booking => (booking.satellite.name, booking.days.size))
@@ -31,6 +32,27 @@ test "a period that can't reach the confidence gets its best chance, or nothing 
   need = Need { ..sample_need(), pace: :three_days, confidence: 95 }
   expect passes(recommend(need, [named("Kestrel")])) == [("Kestrel", 11)]
   expect passes(recommend(Need { ..need, buys_long_shots: false }, [named("Kestrel")])) == []
+}
+
+test "with the real catalog, each period gets what's asked or the best there is, and asking less never costs more" (
+  drawn: Need,
+  subject: Subject,
+) {
+  set_time_limit(120s)
+  asked = Need { ..drawn, subject_meters: subject.meters, buys_long_shots: true }
+  advice = recommend(asked, catalog)
+  everything = catalog.map(satellite => every_pass(asked, satellite))
+  for outlook in advice.outlooks() {
+    expect outlook.chance
+      >= min(asked.confidence * one_percent, period_chance(asked, everything, outlook.period))
+  }
+
+  for booking in advice.bookings {
+    expect every day in booking.days { booking.satellite.passes_over(asked.place, day) }
+  }
+
+  expect recommend(Need { ..asked, confidence: max(50, asked.confidence - 5) }, catalog).cost
+    <= advice.cost
 }
 
 // The rest compares the mix with a plain model, which tries every set of passes that could be
