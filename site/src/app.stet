@@ -74,7 +74,9 @@ view Page() {
           <div class="empty" role="status"><Icon name={icons.satellite_dish}/><p>{why}</p></div>
         </section>
       } else {
-        <Summary advice={@advice}><Sharing question={@question}/></Summary>
+        <Summary advice={@advice} left_out={@question.left_out}>
+          <Sharing question={@question}/>
+        </Summary>
         <Season advice={@advice}/>
         <Orders advice={@advice}/>
         <WhatIf question={@question} advice={@advice} on.ask={ask(value)}/>

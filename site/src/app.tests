@@ -77,6 +77,21 @@ test "a side that isn't from 1 to 1000 km leaves the advice as it was" {
   expect figures(tab) == before
 }
 
+test "a side that's left invalid is put back, with a notice" {
+  tab = open_tab("/")
+  tab.type("Width in km", "1500")
+  tab.focus("Length in km")
+  expect tab.value("Width in km") == "50"
+  expect tab.screen().contains("Width in km: This isn't valid.")
+  expect tab.is_visible("Whole numbers, 1 to 1000")
+}
+
+test "pressing All year twice leaves the whole year chosen" {
+  tab = open_tab("/")
+  tab.double_click("All year")
+  expect tab.count(css(".months [aria-pressed=true]")) == 12
+}
+
 test "on a phone, nothing overflows and the gist stays beside the questions" {
   tab = open_tab("/")
   tab.resize(360, 740)

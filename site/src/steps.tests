@@ -11,7 +11,6 @@ pub fn open_january() -> BrowserTab {
   tab.type("Place", "Atlas foothills")
   tab.type("Width in km", "10")
   tab.type("Length in km", "10")
-  tab.click("All year")
   tab.click("Clear")
   tab.click("January")
   tab

@@ -36,7 +36,8 @@ pub fn every_pass(need: Need, satellite: Satellite) -> Booking {
   Booking { satellite, days }
 }
 
-// Returns the days to book for each of these satellites.
+// Returns the days to book for each of these satellites: its free passes, those that are bought,
+// and those that fill out its minimum.
 fn choose_days(need: Need, usable: [Satellite]) -> List<Set<Day>> {
   on_offer = usable.map(satellite => every_pass(need, satellite))
   var bookings =
@@ -58,6 +59,8 @@ fn choose_days(need: Need, usable: [Satellite]) -> List<Set<Day>> {
   bookings.map(booking => booking.days)
 }
 
+// A period that can't reach the confidence aims for its best chance, or else is left to free
+// passes.
 fn goal_for(need: Need, period: Period, free: [Booking], on_offer: [Booking]) -> Goal {
   wanted = need.confidence * one_percent
   best = period_chance(need, on_offer, period)

@@ -8,7 +8,7 @@ pub const pixels_across = 3
 
 pub const longest_side_km = 1000
 
-pub type Kilometers = Int where 1 <= it <= longest_side_km, "Enter a whole number from 1 to 1000."
+pub type Kilometers = Int where 1 <= it <= longest_side_km
 pub type Confidence = Int where 50 <= it <= 99
 
 pub data Need {

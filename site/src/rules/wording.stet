@@ -39,7 +39,12 @@ pub fn listed(items: [Text]) -> Text {
   "{items[..items.size - 1].join(", ")} and {items[items.size - 1]}"
 }
 
-// As in "February and November to January". A run of three or more months is named by its ends.
+// These are in the catalog's order.
+pub fn satellite_names(names: Set<Text>) -> Text {
+  listed(catalog.map(satellite => satellite.name).filter(name => names.has(name)))
+}
+
+// As in "March and November to January". A run of three or more months is named by its ends.
 pub fn months(chosen: [Month]) -> Text {
   if chosen.size == Month.all.size { return "every month" }
   var parts = List<Text>()

@@ -27,6 +27,7 @@ test "leaving a satellite out gives the next cheapest mix, until it's allowed ag
   expect headline(tab) == "Buy from Weaver, and add the free pictures from Ibis."
   expect figures(tab)[0] == "$2,400"
   expect rows(tab, "#fleet")[5].ends_with("Left out")
+  expect tab.has_text(css(".requirement"), "during January. You've left out Sunbird.")
   tab.click("Allow Sunbird")
   expect figures(tab)[0] == "$2,280"
 }

@@ -24,11 +24,10 @@ small { color: var(--muted-foreground) }
 .segmented button { flex: 1; padding-inline: 0.25rem; white-space: nowrap }
 .segmented button[aria-pressed="true"] { color: var(--primary-foreground); background: var(--primary) }
 
-.area { display: grid; grid-template: 1fr 1fr / minmax(0, 1fr) 6rem; gap: 0.5rem 1.5rem }
-.area :global(figure) { grid-row: span 2 }
-.area label { align-self: start }
-.area label:first-of-type { align-self: end }
-.area input { width: 100%; min-width: 0 }
+.area { display: grid; grid-template-columns: minmax(0, 1fr) 6.25rem; gap: 1.25rem; align-items: center }
+.sides { display: grid; gap: 0.5rem }
+.sides input { width: 100%; min-width: 0 }
+.sides:has(:invalid) small { font-weight: 600; color: var(--blind) }
 
 .months { display: grid; grid-template-columns: repeat(6, 1fr); gap: 0.25rem }
 

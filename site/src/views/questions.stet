@@ -1,6 +1,6 @@
 // The form, which asks how small, how fast, where, when and how sure.
 import ../rules/calendar { Month, Pace }
-import ../rules/need { Need }
+import ../rules/need { Need, longest_side_km }
 import ../rules/places { Place }
 import ../rules/question { confidences }
 import ../rules/subjects { Subject }
@@ -61,8 +61,17 @@ view Whereabouts(edit need: Need) {
   </select>
   <div class="area">
     <CloudMap place={edit @need.place} months={@need.season()}/>
-    <label>"Width in km" <input inputmode="numeric" value={edit @need.width_km}/></label>
-    <label>"Length in km" <input inputmode="numeric" value={edit @need.length_km}/></label>
+    <div class="sides">
+      <label>
+        "Width in km"
+        <input inputmode="numeric" aria-describedby="side-limits" value={edit @need.width_km}/>
+      </label>
+      <label>
+        "Length in km"
+        <input inputmode="numeric" aria-describedby="side-limits" value={edit @need.length_km}/>
+      </label>
+      <small id="side-limits">"Whole numbers, 1 to {longest_side_km}"</small>
+    </div>
   </div>
 }
 
@@ -89,12 +98,9 @@ view Months(edit need: Need) {
     }
   </div>
   <div class="row">
-    <small>"With each month's share of cloudy days."</small>
-    if @need.months.size < Month.all.size {
-      <button class="link end" on.click={@need.months = Set.of(Month.all)}>"All year"</button>
-    } else {
-      <button class="link end" on.click={@need.months.clear()}>"Clear"</button>
-    }
+    <small>"With the share of cloudy days."</small>
+    <button class="link end" on.click={@need.months = Set.of(Month.all)}>"All year"</button>
+    <button class="link" on.click={@need.months.clear()}>"Clear"</button>
   </div>
 }
 

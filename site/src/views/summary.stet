@@ -2,13 +2,16 @@
 import ../rules/advice { Advice }
 import ../rules/wording
 
-pub view Summary(advice: Advice, children: view()) {
+pub view Summary(advice: Advice, left_out: Set<Text>, children: view()) {
   live blind = advice.months_judged(:blind)
   live at_risk = advice.months_judged(:at_risk)
 
   <section>
     <header>
-      <p class="requirement">{wording.requirement(advice.need)}</p>
+      <p class="requirement">
+        {wording.requirement(advice.need)}
+        if not left_out.is_empty() { " You've left out {wording.satellite_names(left_out)}." }
+      </p>
       children()
     </header>
     <h2 class="headline">{wording.headline(advice)}</h2>
