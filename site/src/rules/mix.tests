@@ -23,6 +23,13 @@ test "scenes that a minimum has paid for are put to use" {
   expect advice.cost == 2280
 }
 
+test "each spare pass goes to the period that's weakest by then" {
+  // January needs two of Kestrel's five passes, for 79.75%, and July one, for 90%.
+  need = Need { ..sample_need(), pace: :month, months: Set.of([:jan, :jul]), confidence: 60 }
+  advice = recommend(need, [named("Kestrel")])
+  expect advice.months.map(month => month.weakest) == [908_875_000, 990_000_000]
+}
+
 test "a subject that's too small for every satellite gets no order" {
   advice = recommend(Need { ..sample_need(), subject_meters: 1 }, catalog)
   expect advice.orders.is_empty() and advice.months_judged(:blind) == [:jan]

@@ -11,6 +11,7 @@ test "each bar and each day shows the chance that was worked out by hand" {
   expect tab.texts(css(".period-chances td")) == ["79%", "79%", "90%"]
   expect tab.attribute(css(".bar:nth-child(3)"), "data-tip") == "21–31 Jan: 90%"
   expect tab.attribute(css(".bar:nth-child(3)"), "style") == "height: 90%;"
+  expect tab.attribute(css(".aim"), "style") == "--height: 70;"
   expect tab.texts(css(".weakest")) == ["79%"]
   expect tab.texts(css(".day-chances td"))[..7] == ["55", "", "", "", "", "55", ""]
   expect tab.is_visible("January, when 45% of days are cloudy")

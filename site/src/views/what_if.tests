@@ -55,3 +55,12 @@ test "a subject that's many times larger isn't offered as a small change" {
   tab = open_tab("/")
   expect tab.count(css("#what-if li")) == 4 and not tab.has_text(css("#what-if"), "Settle for")
 }
+
+test "a dearer change is offered if it lights up blind months" {
+  tab = open_tab("/")
+  tab.click("Where that's out of reach, buy the best chance")
+  expect figures(tab) == ["$33,640", "22 of 48", "June to October"]
+  expect tab.texts(css("#what-if button")).has(
+    "Do without color, so that radar counts $64,200 $30,560 more 48 of 48 periods covered. No blind months."
+  )
+}
