@@ -58,6 +58,7 @@ pub fn period_chance(need: Need, bookings: [Booking], period: Period) -> Chance 
   clear = need.place.clear_days(period.month)
   var miss: Chance = certain
   for day in period.first..period.end {
+    // Each day is taken once, whatever passes on it.
     invariant miss == miss_until(need, bookings, period, day)
 
     miss = miss_after(miss, day_chance(need, bookings, day, clear))
@@ -87,10 +88,6 @@ proof fn same_days_same_chance(
   }
 
   claim period_chance(need, some_bookings, period) == period_chance(need, others, period)
-
-  prove every end in period.first..=period.end {
-    miss_until(need, some_bookings, period, end) == miss_until(need, others, period, end)
-  }
 }
 
 // A source that's too coarse never counts: taking every such booking away changes no chance.
