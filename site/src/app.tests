@@ -63,7 +63,7 @@ test "a question with no answer says what to change" {
   tab.type("Size of the subject", "0")
   expect tab.has_text(css(".empty"), "No satellite is sharp enough: this takes pixels of 33 cm")
   tab.click("All year")
-  tab.click("Clear")
+  tab.click("No months")
   expect tab.is_visible("Choose at least one month in which it matters.")
   expect figures(tab) == []
   tab.click("Is there grass for the herds?")
@@ -99,7 +99,7 @@ test "on a phone, nothing overflows and the gist stays beside the questions" {
   tab.click("All year")
   expect not tab.overflows_horizontally(css("html"))
   expect tab.texts(css(".ticker p")) == ["{figures(tab)[0]} {figures(tab)[1]} periods covered"]
-  tab.click("Clear")
+  tab.click("No months")
   expect tab.is_visible("This can't be answered yet.")
 }
 

@@ -11,7 +11,7 @@ pub fn open_january() -> BrowserTab {
   tab.type("Place", "Atlas foothills")
   tab.type("Width in km", "10")
   tab.type("Length in km", "10")
-  tab.click("Clear")
+  tab.click("No months")
   tab.click("January")
   tab
 }

@@ -98,9 +98,9 @@ view Months(edit need: Need) {
     }
   </div>
   <div class="row">
-    <small>"With the share of cloudy days."</small>
+    <small>"Share of days with cloud"</small>
     <button class="link end" on.click={@need.months = Set.of(Month.all)}>"All year"</button>
-    <button class="link" on.click={@need.months.clear()}>"Clear"</button>
+    <button class="link" on.click={@need.months.clear()}>"No months"</button>
   </div>
 }
 
