@@ -68,7 +68,11 @@ pub fn period_chance(need: Need, bookings: [Booking], period: Period) -> Chance 
 }
 
 // Rounds down, so that 79.9% doesn't read as reaching 80%.
-pub fn whole_percent(chance: Chance) -> Percent { chance / one_percent }
+pub fn whole_percent(chance: Chance) -> Percent {
+  claim result * certain <= 100 * chance < (result + 1) * certain
+
+  chance / one_percent
+}
 
 spec fn is_sharp_enough(need: Need, satellite: Satellite) -> Bool {
   3 * satellite.pixel_cm <= 100 * need.subject_meters

@@ -42,6 +42,11 @@ pub fn Need.fit(self, satellite: Satellite) -> Fit {
 pub fn Need.can_use(self, satellite: Satellite) -> Bool { @fit(satellite) == :usable }
 
 // The months that matter, from January on.
-pub fn Need.season(self) -> List<Month> { Month.all.filter(month => @months.has(month)) }
+pub fn Need.season(self) -> List<Month> {
+  claim every month: Month { result.has(month) == @months.has(month) }
+  claim every i in 1..result.size { Int(result[i - 1]) < Int(result[i]) }
+
+  Month.all.filter(month => @months.has(month))
+}
 
 pub fn Need.periods(self) -> List<Period> { @season().flat_map(month => month.periods(@pace)) }

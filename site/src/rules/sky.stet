@@ -16,6 +16,9 @@ pub fn Sensor.chance(self, clear: Percent) -> Percent {
   claim if self == :camera { result == clear }
   claim if self == :radar { result == 100 }
 
+  // Infrared gains a quarter of the cloudy days, to the whole percent below.
+  claim if self == :infrared { 0 <= (100 - clear) - 4 * (result - clear) < 4 }
+
   match self {
     :camera => clear
     :infrared => clear + (100 - clear) / 4
