@@ -31,12 +31,12 @@ pub data Advice {
 }
 
 pub fn assess(need: Need, bookings: [Booking]) -> Advice {
-  claim result.need == need and result.bookings == bookings
+  claim identical(result.need, need) and identical(result.bookings, bookings)
 
   // Each booking is billed for all of its days, and the total is the sum of the bills.
   claim result.orders.size == bookings.size
   claim every i, order in result.orders {
-    order.booking == bookings[i]
+    identical(order.booking, bookings[i])
       and order.bill == bill_for(need, bookings[i].satellite, bookings[i].days.size)
   }
 

@@ -43,7 +43,13 @@ pub fn Month.periods(self, pace: Pace) -> List<Period> {
   claim result.size == pace.periods_a_month
   claim result[0].first == @first_day and result[result.size - 1].end == @end_day()
   claim every i in 1..result.size { result[i - 1].end == result[i].first }
-  claim every period in result { period.month == self }
+  claim every period in result {
+    period.month == self and @first_day <= period.first and period.end <= @end_day()
+  }
+
+  claim every day in @first_day..@end_day() {
+    any period in result { period.first <= day < period.end }
+  }
 
   List.filled_by(pace.periods_a_month, i => Period {
     month: self,

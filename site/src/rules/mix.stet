@@ -4,31 +4,83 @@ import ./calendar { Day, Period }
 import ./chance { Booking, certain, day_chance, one_percent, period_chance }
 import ./cost { bill_for, pass_price, scenes_a_pass }
 import ./need { Need }
-import ./satellites { Satellite }
+import ./satellites { Satellite, have_distinct_names }
 import ./search { Goal, Market, Offer }
+
+// Whether the satellite is overhead on this day, in a month that matters.
+pub spec fn is_pass(need: Need, satellite: Satellite, day: Day) -> Bool {
+  satellite.passes_over(need.place, day) and need.is_in_season(day)
+}
+
+pub spec fn has_real_passes(need: Need, booking: Booking) -> Bool {
+  every day in booking.days { is_pass(need, booking.satellite, day) }
+}
+
+pub spec fn takes_every_pass(need: Need, bookings: [Booking], satellite: Satellite) -> Bool {
+  every day: Day {
+    if is_pass(need, satellite, day) {
+      any booking in bookings { booking.satellite == satellite and booking.days.has(day) }
+    }
+  }
+}
+
+pub spec fn is_each_booked_once(bookings: [Booking]) -> Bool {
+  every later in 0..bookings.size {
+    every earlier in 0..later {
+      bookings[earlier].satellite.name != bookings[later].satellite.name
+    }
+  }
+}
 
 pub fn recommend(need: Need, satellites: [Satellite]) -> Advice {
   // No money goes to a satellite that can't show the subject.
   claim every order in result.orders { need.can_use(order.booking.satellite) }
 
-  // Its figures are those of its own bookings, whatever the search believed.
-  claim result == assess(need, result.bookings)
+  // It books only satellites that it was given, and each just once, so no minimum is paid twice.
+  claim every booking in result.bookings { satellites.has(booking.satellite) }
+  claim if have_distinct_names(satellites) { is_each_booked_once(result.bookings) }
 
-  usable = satellites.filter(satellite => need.can_use(satellite))
-  days = choose_days(need, usable)
-  var bookings = List<Booking>()
-  for i, satellite in usable {
-    if not days[i].is_empty() { bookings.push(Booking { satellite, days: days[i] }) }
+  // Every booking has a pass, and every pass is one that really takes place in the season.
+  claim every booking in result.bookings {
+    not booking.days.is_empty() and has_real_passes(need, booking)
   }
 
-  assess(need, bookings)
+  // Every usable free pass is taken.
+  claim every satellite in satellites {
+    if satellite.is_free() and need.can_use(satellite) {
+      takes_every_pass(need, result.bookings, satellite)
+    }
+  }
+
+  // Its figures are those of its own bookings, whatever the search believed.
+  claim identical(result, assess(need, result.bookings))
+
+  usable = satellites.filter(satellite => need.can_use(satellite))
+  assess(need, choose_passes(need, usable).filter(booking => not booking.days.is_empty()))
 }
 
 // Books every pass that a satellite makes in the months that matter.
 pub fn every_pass(need: Need, satellite: Satellite) -> Booking {
+  claim result.satellite == satellite
+  claim every day: Day { result.days.has(day) == is_pass(need, satellite, day) }
+
   var days = Set<Day>()
-  for period in need.periods() {
+  periods = need.periods()
+  for i, period in periods {
+    invariant every day: Day {
+      days.has(day)
+        == (satellite.passes_over(need.place, day)
+          and (any done in periods[..i] { done.first <= day < done.end }))
+    }
+
+    spec before = days
     for day in period.first..period.end {
+      invariant every other: Day {
+        days.has(other)
+          == (before.has(other)
+            or (satellite.passes_over(need.place, other) and period.first <= other < day))
+      }
+
       if satellite.passes_over(need.place, day) { days.add(day) }
     }
   }
@@ -36,32 +88,90 @@ pub fn every_pass(need: Need, satellite: Satellite) -> Booking {
   Booking { satellite, days }
 }
 
-// Returns the days to book for each of these satellites: its free passes, those that are bought,
-// and those that fill out its minimum.
-fn choose_days(need: Need, usable: [Satellite]) -> List<Set<Day>> {
+// Whether two lists book the same satellites, and the second has every pass that the first has.
+spec fn is_within(fewer: [Booking], more: [Booking]) -> Bool {
+  fewer.size == more.size
+    and (every i, booking in fewer {
+      booking.satellite == more[i].satellite
+        and (every day in booking.days { more[i].days.has(day) })
+    })
+}
+
+// Returns a booking for each of these satellites, which may be empty: its free passes, those that
+// are bought, and those that fill out its minimum.
+fn choose_passes(need: Need, usable: [Satellite]) -> List<Booking> {
+  claim result.size == usable.size
+  claim every i, booking in result {
+    booking.satellite == usable[i] and has_real_passes(need, booking)
+  }
+
+  claim every booking in result {
+    if booking.satellite.is_free() {
+      every day: Day {
+        booking.days.has(day) == is_pass(need, booking.satellite, day)
+      }
+    }
+  }
+
   on_offer = usable.map(satellite => every_pass(need, satellite))
+  var bookings = needed_passes(need, on_offer)
+  add_spare_passes(need, edit bookings, on_offer)
+  bookings
+}
+
+// The free passes, and the cheapest of the others that bring each period to its goal.
+fn needed_passes(need: Need, on_offer: [Booking]) -> List<Booking> {
+  claim is_within(result, on_offer)
+  claim every i, all in on_offer {
+    if all.satellite.is_free() {
+      every day in all.days { result[i].days.has(day) }
+    }
+  }
+
   var bookings =
     on_offer.map(all => if all.satellite.is_free() { all } else { Booking { ..all, days: Set() } })
+  spec free = bookings
 
   goals = need.periods().map(period => goal_for(need, period, free: bookings, on_offer))
-  minimums = usable.map(satellite => satellite.minimum_bill())
+  minimums = on_offer.map(all => all.satellite.minimum_bill())
   for purchase in search.cheapest_purchases(goals, minimums) {
+    invariant is_within(free, bookings) and is_within(bookings, on_offer)
+
     bookings[purchase.offer.supplier].days.add(purchase.day)
   }
 
+  bookings
+}
+
+// Books the passes that each minimum order has already paid for.
+fn add_spare_passes(need: Need, edit bookings: List<Booking>, on_offer: [Booking]) {
+  proved require is_within(bookings, on_offer)
+  claim is_within(old bookings, bookings) and is_within(bookings, on_offer)
+
   for i, all in on_offer {
+    invariant is_within(old bookings, bookings) and is_within(bookings, on_offer)
+
     for _ in 0..spare_passes(need, bookings[i]) {
+      invariant is_within(old bookings, bookings) and is_within(bookings, on_offer)
+
       day = most_helpful_day(need, bookings, all) else break
       bookings[i].days.add(day)
     }
   }
+}
 
-  bookings.map(booking => booking.days)
+// Whether an offer is for a pass that its supplier makes on this day.
+spec fn is_true_offer(on_offer: [Booking], offer: Offer, day: Day) -> Bool {
+  offer.supplier < on_offer.size and on_offer[offer.supplier].days.has(day)
 }
 
 // A period that can't reach the confidence aims for its best chance, or else is left to free
 // passes.
 fn goal_for(need: Need, period: Period, free: [Booking], on_offer: [Booking]) -> Goal {
+  claim every market in result.markets {
+    every offer in market.offers { is_true_offer(on_offer, offer, market.day) }
+  }
+
   wanted = need.confidence * one_percent
   best = period_chance(need, on_offer, period)
   aim = if best >= wanted { wanted } else if need.buys_long_shots { best } else { 0 }
@@ -93,6 +203,8 @@ fn spare_passes(need: Need, booking: Booking) -> Int {
 
 // Finds a day on offer that would raise the chance of the weakest period that it can help.
 fn most_helpful_day(need: Need, bookings: [Booking], on_offer: Booking) -> Day? {
+  claim if result is some(day) { on_offer.days.has(day) }
+
   chances = need.periods().map(period => (period_chance(need, bookings, period), period))
   for (so_far, period) in chances.sorted_by(pair => pair.0) {
     if so_far == certain { break }

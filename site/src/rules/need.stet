@@ -49,4 +49,40 @@ pub fn Need.season(self) -> List<Month> {
   Month.all.filter(month => @months.has(month))
 }
 
-pub fn Need.periods(self) -> List<Period> { @season().flat_map(month => month.periods(@pace)) }
+pub spec fn Need.is_in_season(self, day: Int) -> Bool {
+  any month in @months { month.first_day <= day < month.end_day() }
+}
+
+pub fn Need.periods(self) -> List<Period> {
+  claim every period: Period {
+    result.has(period) == (@months.has(period.month) and period.month.periods(@pace).has(period))
+  }
+
+  // They take in every day of the season, and no other.
+  claim every day: Int {
+    @is_in_season(day) == (any period in result { period.first <= day < period.end })
+  }
+
+  periods = @season().flat_map(month => month.periods(@pace))
+  proof joins_periods(@season(), @pace)
+  prove every month in @months {
+    every period in month.periods(@pace) { periods.has(period) }
+  }
+
+  prove every month in @months {
+    every day in month.first_day..month.end_day() {
+      any period in periods { period.first <= day < period.end }
+    }
+  }
+
+  periods
+}
+
+proof fn joins_periods(months: [Month], pace: Pace) {
+  claim every period: Period {
+    months.flat_map(month => month.periods(pace)).has(period)
+      == (months.has(period.month) and period.month.periods(pace).has(period))
+  }
+
+  if months.size > 0 { joins_periods(months[..months.size - 1], pace) }
+}

@@ -1,5 +1,5 @@
 // All that an official tells the adviser, and some questions to start from.
-import ./advice { Advice }
+import ./advice { Advice, assess }
 import ./calendar { Month }
 import ./mix
 import ./need { Confidence, Need }
@@ -11,7 +11,45 @@ pub const confidences: List<Confidence> = [60, 70, 80, 90, 95]
 pub data Question { need: Need, left_out: Set<Text> = Set() }
 
 pub fn Question.answer(self) -> Advice {
-  mix.recommend(@need, catalog.filter(satellite => not @left_out.has(satellite.name)))
+  // Orders go only to the catalog's satellites, and never to one that's unticked or can't show the
+  // subject.
+  claim every order in result.orders {
+    catalog.has(order.booking.satellite)
+      and not @left_out.has(order.booking.satellite.name)
+      and @need.can_use(order.booking.satellite)
+  }
+
+  // No supplier gets two orders, and each order is for passes that really take place.
+  claim every later in 0..result.orders.size {
+    every earlier in 0..later {
+      result.orders[earlier].booking.satellite.supplier
+        != result.orders[later].booking.satellite.supplier
+    }
+  }
+
+  claim every order in result.orders {
+    not order.booking.days.is_empty() and mix.has_real_passes(@need, order.booking)
+  }
+
+  // Every free pass that's allowed and usable is taken.
+  claim every satellite in catalog {
+    if satellite.is_free() and @need.can_use(satellite) and not @left_out.has(satellite.name) {
+      mix.takes_every_pass(@need, result.bookings, satellite)
+    }
+  }
+
+  // The figures are for this need, and for these bookings.
+  claim identical(result, assess(@need, result.bookings))
+
+  proof satellites.catalog_has_no_repeats()
+  allowed = catalog.filter(satellite => not @left_out.has(satellite.name))
+  prove satellites.have_distinct_names(allowed)
+  advice = mix.recommend(@need, allowed)
+  prove advice.orders.size == advice.bookings.size
+  prove every i, order in advice.orders { identical(order.booking, advice.bookings[i]) }
+  prove mix.is_each_booked_once(advice.bookings)
+  prove every booking in advice.bookings { catalog.has(booking.satellite) }
+  advice
 }
 
 pub table Example | ministry: Str     | title: Str {

@@ -27,6 +27,12 @@ pub fn Satellite.passes_over(self, place: Place, day: Int) -> Bool {
   (day + Int(place)) % @revisit_days == 0
 }
 
+pub fn have_distinct_names(satellites: [Satellite]) -> Bool {
+  every later in 0..satellites.size {
+    every earlier in 0..later { satellites[earlier].name != satellites[later].name }
+  }
+}
+
 // These go from the sharpest to the coarsest.
 pub const catalog: List<Satellite> = [
   Satellite {
@@ -120,3 +126,13 @@ pub const catalog: List<Satellite> = [
     minimum_scenes: 1,
   },
 ]
+
+// A satellite is unticked by its name, and a minimum order is its supplier's, so neither is shared.
+pub proof fn catalog_has_no_repeats() {
+  claim have_distinct_names(catalog)
+  claim every one in catalog {
+    every other in catalog {
+      if one.supplier == other.supplier { one.name == other.name }
+    }
+  }
+}

@@ -35,8 +35,52 @@ data Draft {
   miss: Chance,
 }
 
+spec fn Trail.listed(self) -> [Purchase] {
+  match self {
+    :start => []
+    :after(purchase, earlier) => earlier.value.listed() + [purchase]
+  }
+}
+
+spec fn Draft.bought(self) -> [Purchase] { @trail.value.listed() }
+
+pub spec fn Market.sells(self, purchase: Purchase) -> Bool {
+  purchase.day == @day and @offers.has(purchase.offer)
+}
+
+pub spec fn Goal.sells(self, purchase: Purchase) -> Bool {
+  any market in @markets { market.sells(purchase) }
+}
+
+pub spec fn are_on_sale(goals: [Goal], purchases: [Purchase]) -> Bool {
+  every purchase in purchases {
+    any goal in goals { goal.sells(purchase) }
+  }
+}
+
+// Whether a draft has all that an earlier one had, and nothing else but what the goal sells.
+spec fn Draft.follows(self, start: Draft, goal: Goal) -> Bool {
+  (every purchase in start.bought() { @bought().has(purchase) })
+    and (every purchase in @bought() { start.bought().has(purchase) or goal.sells(purchase) })
+}
+
+// Whether a goal is the same as another, except that it may have fewer offers.
+spec fn Goal.narrows(self, whole: Goal) -> Bool {
+  @allowed_miss == whole.allowed_miss
+    and @markets.size == whole.markets.size
+    and (every i, market in @markets { market.narrows(whole.markets[i]) })
+}
+
+spec fn Market.narrows(self, whole: Market) -> Bool {
+  @day == whole.day
+    and @free_chance == whole.free_chance
+    and (every offer in @offers { whole.offers.has(offer) })
+}
+
 // Every goal has to be within reach. `minimums` has each supplier's smallest bill.
 pub fn cheapest_purchases(all_goals: [Goal], minimums: [Dollars]) -> List<Purchase> {
+  claim are_on_sale(all_goals, result)
+
   goals = without_outclassed(all_goals, minimums)
   alone = goals.map(goal => cheapest_alone(goal, minimums.size))
   first_guess = alone.flat_map(draft => draft.purchases())
@@ -56,6 +100,9 @@ pub fn cheapest_purchases(all_goals: [Goal], minimums: [Dollars]) -> List<Purcha
 
 // Each supplier multiplies the number of drafts, so those that can't be needed are left out.
 fn without_outclassed(all_goals: [Goal], minimums: [Dollars]) -> List<Goal> {
+  claim result.size == all_goals.size
+  claim every i, goal in result { goal.narrows(all_goals[i]) }
+
   var goals = all_goals.list()
   for supplier in 0..minimums.size {
     is_outclassed = any rival in 0..minimums.size {
@@ -91,9 +138,13 @@ fn Market.offer_from(self, supplier: Int) -> Offer? {
 // A draft is dropped as soon as it's sure to reach the ceiling. `alone` has the cheapest draft for
 // each goal by itself, which is the least that the goal can add.
 fn cheapest_under(ceiling: Int, goals: [Goal], alone: [Draft], minimums: [Dollars]) -> Draft? {
+  claim if result is some(draft) { are_on_sale(goals, draft.bought()) }
+
   var drafts: List<Draft> = [empty_draft(minimums.size)]
   var least_to_come = alone.sum(draft => draft.spent)
   for i, goal in goals {
+    invariant every draft in drafts { are_on_sale(goals, draft.bought()) }
+
     least_to_come -= alone[i].spent
     drafts = pursue(
       goal,
@@ -107,6 +158,8 @@ fn cheapest_under(ceiling: Int, goals: [Goal], alone: [Draft], minimums: [Dollar
 }
 
 fn cheapest_alone(goal: Goal, suppliers: Size) -> Draft {
+  claim every purchase in result.bought() { goal.sells(purchase) }
+
   no_minimums: List<Dollars> = List.filled(suppliers, 0)
   drafts = pursue(goal, [empty_draft(suppliers)], no_minimums, _ => true)
   drafts.min_by(draft => draft.spent) else panic("a goal is out of reach")
@@ -119,8 +172,16 @@ fn pursue(
   minimums: [Dollars],
   is_promising: fn(Draft) -> Bool,
 ) -> List<Draft> {
+  claim every draft in result {
+    any start in starts { draft.follows(start, goal) }
+  }
+
   var drafts = starts.map(draft => Draft { ..draft, miss: certain })
   for market in goal.markets {
+    invariant every draft in drafts {
+      any start in starts { draft.follows(start, goal) }
+    }
+
     var next = drafts.flat_map(draft => draft.choices(market, minimums).filter(is_promising))
     for edit draft in next {
       if draft.miss <= goal.allowed_miss { draft.miss = 0 }
@@ -134,6 +195,13 @@ fn pursue(
 
 // A draft can go without on this day, or buy any pass that sees more than the free ones do.
 fn Draft.choices(self, market: Market, minimums: [Dollars]) -> List<Draft> {
+  claim every choice in result {
+    choice.bought() == @bought()
+      or (any offer in market.offers {
+        choice.bought() == @bought() + [Purchase { day: market.day, offer }]
+      })
+  }
+
   var choices: List<Draft> = [Draft { ..self, miss: miss_after(@miss, market.free_chance) }]
   for offer in market.offers {
     if @miss > 0 and offer.chance > market.free_chance {
@@ -145,6 +213,8 @@ fn Draft.choices(self, market: Market, minimums: [Dollars]) -> List<Draft> {
 }
 
 fn Draft.buy(self, purchase: Purchase, minimums: [Dollars]) -> Draft {
+  claim result.bought() == @bought() + [purchase]
+
   Offer { supplier, price, chance } = purchase.offer
   var toward_minimum = copy @toward_minimum
   toward_minimum[supplier] = min(toward_minimum[supplier] + price, minimums[supplier])
@@ -159,6 +229,8 @@ fn Draft.buy(self, purchase: Purchase, minimums: [Dollars]) -> Draft {
 // One draft beats another that's as far toward each minimum, if it's no likelier to miss and has
 // spent no more.
 fn unbeaten(take drafts: List<Draft>) -> List<Draft> {
+  claim every draft in result { (old drafts).has(draft) }
+
   drafts.sort_by(draft => (draft.toward_minimum[..], draft.miss, draft.spent))
   var kept = List<Draft>()
   for draft in take drafts {
@@ -197,8 +269,12 @@ fn bill(purchases: [Purchase], minimums: [Dollars]) -> Int {
 }
 
 fn Draft.purchases(self) -> List<Purchase> {
+  claim result == @bought()
+
   var purchases = List<Purchase>(), trail = @trail
   while trail is :after(purchase, earlier) {
+    invariant trail.value.listed() + purchases.reversed() == @bought()
+
     purchases.push(purchase)
     trail = earlier
   }
