@@ -30,7 +30,17 @@ pub data Bill { scenes_taken: Int, scenes_charged: Int, cost: Dollars }
 // The scenes that are paid for only to reach the minimum.
 pub fn Bill.spare_scenes(self) -> Int { @scenes_charged - @scenes_taken }
 
+// The scenes that a supplier charges for.
+pub spec fn scenes_for(need: Need, satellite: Satellite, passes: Int) -> Int {
+  if passes == 0 {
+    0
+  } else {
+    max(passes * scenes_a_pass(need, satellite), satellite.minimum_scenes)
+  }
+}
+
 pub fn bill_for(need: Need, satellite: Satellite, passes: Size) -> Bill {
+  claim result.scenes_charged == scenes_for(need, satellite, passes)
   claim result.scenes_taken == passes * scenes_a_pass(need, satellite)
   claim result.cost == result.scenes_charged * satellite.scene_price
 
