@@ -22,6 +22,10 @@ pub table Month | title: Str  | short: Str | first_day: Int | length: Int {
 
 pub fn Month.end_day(self) -> Int { @first_day + @length }
 
+pub proof fn no_day_is_in_two_months(one: Month, other: Month) {
+  claim one == other or one.end_day() <= other.first_day or other.end_day() <= one.first_day
+}
+
 // The day's number in this month, from 1.
 pub fn Month.date_of(self, day: Int) -> Int { day - @first_day + 1 }
 

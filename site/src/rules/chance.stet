@@ -41,8 +41,19 @@ pub fn miss_after(miss: Chance, day_chance: Percent) -> Chance {
   (miss * (100 - day_chance) + 99) / 100
 }
 
+// Rounding never lets a worse start or a worse day come out ahead.
+pub proof fn better_days_miss_less(
+  miss: Chance,
+  day: Percent,
+  worse_miss: Chance,
+  worse_day: Percent,
+) {
+  require miss <= worse_miss and day >= worse_day
+  claim miss_after(miss, day) <= miss_after(worse_miss, worse_day)
+}
+
 // The chance of no view on any day from the period's first until just before `end`.
-spec fn miss_until(need: Need, bookings: [Booking], period: Period, end: Int) -> Chance {
+pub spec fn miss_until(need: Need, bookings: [Booking], period: Period, end: Int) -> Chance {
   require period.first <= end <= period.end
   decreases end - period.first
 
@@ -92,6 +103,47 @@ proof fn same_days_same_chance(
   }
 
   claim period_chance(need, some_bookings, period) == period_chance(need, others, period)
+}
+
+// Whether the second lot of bookings has each usable pass of the first.
+pub spec fn has_passes_of(need: Need, fewer: [Booking], more: [Booking]) -> Bool {
+  every booking in fewer {
+    every day in booking.days {
+      not need.can_use(booking.satellite)
+        or (any other in more { other.satellite == booking.satellite and other.days.has(day) })
+    }
+  }
+}
+
+// Booking more passes never lowers a period's chance.
+pub proof fn more_passes_never_hurt(need: Need, fewer: [Booking], more: [Booking], period: Period) {
+  require has_passes_of(need, fewer, more)
+  claim period_chance(need, fewer, period) <= period_chance(need, more, period)
+
+  more_passes_miss_less(need, fewer, more, period, period.end)
+}
+
+proof fn more_passes_miss_less(
+  need: Need,
+  fewer: [Booking],
+  more: [Booking],
+  period: Period,
+  end: Int,
+) {
+  require has_passes_of(need, fewer, more) and period.first <= end <= period.end
+  decreases end - period.first
+  claim miss_until(need, more, period, end) <= miss_until(need, fewer, period, end)
+
+  if end > period.first {
+    more_passes_miss_less(need, fewer, more, period, end - 1)
+    clear = need.place.clear_days(period.month)
+    better_days_miss_less(
+      miss_until(need, more, period, end - 1),
+      day_chance(need, more, end - 1, clear),
+      miss_until(need, fewer, period, end - 1),
+      day_chance(need, fewer, end - 1, clear),
+    )
+  }
 }
 
 // A source that's too coarse never counts: taking every such booking away changes no chance.

@@ -38,6 +38,13 @@ pub fn Question.answer(self) -> Advice {
     }
   }
 
+  // Each period reaches the confidence wherever the allowed satellites could.
+  claim mix.meets_need(
+    @need,
+    catalog.filter(satellite => not @left_out.has(satellite.name)),
+    result.bookings,
+  )
+
   // The figures are for this need, and for these bookings.
   claim identical(result, assess(@need, result.bookings))
 

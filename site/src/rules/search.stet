@@ -58,6 +58,41 @@ pub spec fn are_on_sale(goals: [Goal], purchases: [Purchase]) -> Bool {
   }
 }
 
+// The day's chance once these passes are bought, which is that of its best pass.
+pub spec fn Market.chance_with(self, purchases: [Purchase]) -> Percent {
+  claim result >= @free_chance
+  claim every purchase in purchases {
+    if purchase.day == @day { purchase.offer.chance <= result }
+  }
+
+  claim result == @free_chance
+    or (any purchase in purchases { purchase.day == @day and purchase.offer.chance == result })
+
+  last = purchases.last() else return @free_chance
+  earlier = @chance_with(purchases[..purchases.size - 1])
+  if last.day == @day { max(earlier, last.offer.chance) } else { earlier }
+}
+
+// The chance of no view in the goal's first few days, once these passes are bought.
+pub spec fn Goal.miss_with(self, purchases: [Purchase], days: Int) -> Chance {
+  require 0 <= days <= @markets.size
+  decreases days
+
+  if days == 0 { return certain }
+  miss_after(@miss_with(purchases, days - 1), @markets[days - 1].chance_with(purchases))
+}
+
+pub spec fn Goal.is_met_by(self, purchases: [Purchase]) -> Bool {
+  @miss_with(purchases, @markets.size) <= @allowed_miss
+}
+
+// Whether a draft's `miss` can be relied on, after the goal's first few days.
+spec fn Draft.is_honest(self, goal: Goal, days: Int) -> Bool {
+  require 0 <= days <= goal.markets.size
+
+  goal.miss_with(@bought(), days) <= max(@miss, goal.allowed_miss)
+}
+
 // Whether a draft has all that an earlier one had, and nothing else but what the goal sells.
 spec fn Draft.follows(self, start: Draft, goal: Goal) -> Bool {
   (every purchase in start.bought() { @bought().has(purchase) })
@@ -80,10 +115,19 @@ spec fn Market.narrows(self, whole: Market) -> Bool {
 // Every goal has to be within reach. `minimums` has each supplier's smallest bill.
 pub fn cheapest_purchases(all_goals: [Goal], minimums: [Dollars]) -> List<Purchase> {
   claim are_on_sale(all_goals, result)
+  claim every goal in all_goals { goal.is_met_by(result) }
 
   goals = without_outclassed(all_goals, minimums)
   alone = goals.map(goal => cheapest_alone(goal, minimums.size))
   first_guess = alone.flat_map(draft => draft.purchases())
+  prove every i, goal in goals { goal.is_met_by(first_guess) } by {
+    stays_met(goal, alone[i].bought(), first_guess)
+  }
+
+  prove every i, goal in all_goals { goal.is_met_by(first_guess) } by {
+    same_miss(goals[i], goal, first_guess, goal.markets.size)
+  }
+
   least = alone.sum(draft => draft.spent)
   room = bill(first_guess, minimums) - least
   if room == 0 { return first_guess }
@@ -92,7 +136,13 @@ pub fn cheapest_purchases(all_goals: [Goal], minimums: [Dollars]) -> List<Purcha
   // of all. So the ceiling is raised in stages, up to the first guess's bill.
   for stage in 1..=stages {
     ceiling = least + room * stage / stages
-    if cheapest_under(ceiling, goals, alone, minimums) is some(draft) { return draft.purchases() }
+    if cheapest_under(ceiling, goals, alone, minimums) is some(draft) {
+      prove every i, goal in all_goals { goal.is_met_by(draft.bought()) } by {
+        same_miss(goals[i], goal, draft.bought(), goal.markets.size)
+      }
+
+      return draft.purchases()
+    }
   }
 
   first_guess
@@ -139,11 +189,17 @@ fn Market.offer_from(self, supplier: Int) -> Offer? {
 // each goal by itself, which is the least that the goal can add.
 fn cheapest_under(ceiling: Int, goals: [Goal], alone: [Draft], minimums: [Dollars]) -> Draft? {
   claim if result is some(draft) { are_on_sale(goals, draft.bought()) }
+  claim if result is some(draft) {
+    every goal in goals { goal.is_met_by(draft.bought()) }
+  }
 
   var drafts: List<Draft> = [empty_draft(minimums.size)]
   var least_to_come = alone.sum(draft => draft.spent)
   for i, goal in goals {
     invariant every draft in drafts { are_on_sale(goals, draft.bought()) }
+    invariant every draft in drafts {
+      every done in goals[..i] { done.is_met_by(draft.bought()) }
+    }
 
     least_to_come -= alone[i].spent
     drafts = pursue(
@@ -159,6 +215,7 @@ fn cheapest_under(ceiling: Int, goals: [Goal], alone: [Draft], minimums: [Dollar
 
 fn cheapest_alone(goal: Goal, suppliers: Size) -> Draft {
   claim every purchase in result.bought() { goal.sells(purchase) }
+  claim goal.is_met_by(result.bought())
 
   no_minimums: List<Dollars> = List.filled(suppliers, 0)
   drafts = pursue(goal, [empty_draft(suppliers)], no_minimums, _ => true)
@@ -176,10 +233,19 @@ fn pursue(
     any start in starts { draft.follows(start, goal) }
   }
 
+  claim every draft in result { goal.is_met_by(draft.bought()) }
+
   var drafts = starts.map(draft => Draft { ..draft, miss: certain })
-  for market in goal.markets {
+  for days, market in goal.markets {
+    invariant every draft in drafts { draft.is_honest(goal, days) }
     invariant every draft in drafts {
       any start in starts { draft.follows(start, goal) }
+    }
+
+    prove every draft in drafts {
+      every choice in draft.choices(market, minimums) { choice.is_honest(goal, days + 1) }
+    } by {
+      stays_honest(goal, days, draft, choice)
     }
 
     var next = drafts.flat_map(draft => draft.choices(market, minimums).filter(is_promising))
@@ -200,6 +266,10 @@ fn Draft.choices(self, market: Market, minimums: [Dollars]) -> List<Draft> {
       or (any offer in market.offers {
         choice.bought() == @bought() + [Purchase { day: market.day, offer }]
       })
+  }
+
+  claim every choice in result {
+    choice.miss >= miss_after(@miss, market.chance_with(choice.bought()))
   }
 
   var choices: List<Draft> = [Draft { ..self, miss: miss_after(@miss, market.free_chance) }]
@@ -280,4 +350,57 @@ fn Draft.purchases(self) -> List<Purchase> {
   }
 
   purchases.reversed()
+}
+
+// Buying more never makes a period likelier to be missed.
+proof fn more_miss_less(goal: Goal, fewer: [Purchase], more: [Purchase], days: Int) {
+  require 0 <= days <= goal.markets.size
+  require every purchase in fewer { more.has(purchase) }
+  claim goal.miss_with(more, days) <= goal.miss_with(fewer, days)
+
+  if days > 0 {
+    more_miss_less(goal, fewer, more, days - 1)
+    market = goal.markets[days - 1]
+    chance.better_days_miss_less(
+      goal.miss_with(more, days - 1),
+      market.chance_with(more),
+      goal.miss_with(fewer, days - 1),
+      market.chance_with(fewer),
+    )
+  }
+}
+
+proof fn stays_met(goal: Goal, fewer: [Purchase], more: [Purchase]) {
+  about goal.is_met_by(fewer), goal.is_met_by(more)
+
+  require goal.is_met_by(fewer) and (every purchase in fewer { more.has(purchase) })
+
+  claim goal.is_met_by(more)
+
+  more_miss_less(goal, fewer, more, goal.markets.size)
+}
+
+// What some purchases achieve doesn't depend on what else was on offer.
+proof fn same_miss(goal: Goal, whole: Goal, purchases: [Purchase], days: Int) {
+  require goal.narrows(whole) and 0 <= days <= goal.markets.size
+  claim goal.miss_with(purchases, days) == whole.miss_with(purchases, days)
+
+  if days > 0 { same_miss(goal, whole, purchases, days - 1) }
+}
+
+proof fn stays_honest(goal: Goal, days: Int, draft: Draft, choice: Draft) {
+  require 0 <= days < goal.markets.size and draft.is_honest(goal, days)
+  require every purchase in draft.bought() { choice.bought().has(purchase) }
+
+  spec today = goal.markets[days].chance_with(choice.bought())
+
+  require choice.miss >= miss_after(draft.miss, today)
+
+  claim choice.is_honest(goal, days + 1)
+
+  more_miss_less(goal, draft.bought(), choice.bought(), days)
+  so_far = goal.miss_with(choice.bought(), days)
+  if so_far <= draft.miss {
+    chance.better_days_miss_less(so_far, today, draft.miss, today)
+  }
 }
