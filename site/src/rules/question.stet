@@ -3,6 +3,7 @@ import ./advice { Advice, assess }
 import ./calendar { Month }
 import ./mix
 import ./need { Confidence, Need }
+import ./promises { has_real_passes, is_each_booked_once, meets_need, takes_every_pass }
 import ./satellites { catalog }
 
 pub const confidences: List<Confidence> = [60, 70, 80, 90, 95]
@@ -28,18 +29,18 @@ pub fn Question.answer(self) -> Advice {
   }
 
   claim every order in result.orders {
-    not order.booking.days.is_empty() and mix.has_real_passes(@need, order.booking)
+    not order.booking.days.is_empty() and has_real_passes(@need, order.booking)
   }
 
   // Every free pass that's allowed and usable is taken.
   claim every satellite in catalog {
     if satellite.is_free() and @need.can_use(satellite) and not @left_out.has(satellite.name) {
-      mix.takes_every_pass(@need, result.bookings, satellite)
+      takes_every_pass(@need, result.bookings, satellite)
     }
   }
 
   // Each period reaches the confidence wherever the allowed satellites could.
-  claim mix.meets_need(
+  claim meets_need(
     @need,
     catalog.filter(satellite => not @left_out.has(satellite.name)),
     result.bookings,
@@ -54,7 +55,7 @@ pub fn Question.answer(self) -> Advice {
   advice = mix.recommend(@need, allowed)
   prove advice.orders.size == advice.bookings.size
   prove every i, order in advice.orders { identical(order.booking, advice.bookings[i]) }
-  prove mix.is_each_booked_once(advice.bookings)
+  prove is_each_booked_once(advice.bookings)
   prove every booking in advice.bookings { catalog.has(booking.satellite) }
   advice
 }

@@ -8,6 +8,8 @@ import ./chance { Chance, certain, miss_after }
 import ./satellites { Dollars }
 import ./sky { Percent }
 
+part proofs/search
+
 const stages = 4
 
 // A pass that's for sale. Suppliers are numbered by their place in the list of minimums.
@@ -34,15 +36,6 @@ data Draft {
   // The chance of no view yet in this period, or 0 once the period has reached its goal.
   miss: Chance,
 }
-
-spec fn Trail.listed(self) -> [Purchase] {
-  match self {
-    :start => []
-    :after(purchase, earlier) => earlier.value.listed() + [purchase]
-  }
-}
-
-spec fn Draft.bought(self) -> [Purchase] { @trail.value.listed() }
 
 pub spec fn Market.sells(self, purchase: Purchase) -> Bool {
   purchase.day == @day and @offers.has(purchase.offer)
@@ -84,32 +77,6 @@ pub spec fn Goal.miss_with(self, purchases: [Purchase], days: Int) -> Chance {
 
 pub spec fn Goal.is_met_by(self, purchases: [Purchase]) -> Bool {
   @miss_with(purchases, @markets.size) <= @allowed_miss
-}
-
-// Whether a draft's `miss` can be relied on, after the goal's first few days.
-spec fn Draft.is_honest(self, goal: Goal, days: Int) -> Bool {
-  require 0 <= days <= goal.markets.size
-
-  goal.miss_with(@bought(), days) <= max(@miss, goal.allowed_miss)
-}
-
-// Whether a draft has all that an earlier one had, and nothing else but what the goal sells.
-spec fn Draft.follows(self, start: Draft, goal: Goal) -> Bool {
-  (every purchase in start.bought() { @bought().has(purchase) })
-    and (every purchase in @bought() { start.bought().has(purchase) or goal.sells(purchase) })
-}
-
-// Whether a goal is the same as another, except that it may have fewer offers.
-spec fn Goal.narrows(self, whole: Goal) -> Bool {
-  @allowed_miss == whole.allowed_miss
-    and @markets.size == whole.markets.size
-    and (every i, market in @markets { market.narrows(whole.markets[i]) })
-}
-
-spec fn Market.narrows(self, whole: Market) -> Bool {
-  @day == whole.day
-    and @free_chance == whole.free_chance
-    and (every offer in @offers { whole.offers.has(offer) })
 }
 
 // Every goal has to be within reach. `minimums` has each supplier's smallest bill.
@@ -350,57 +317,4 @@ fn Draft.purchases(self) -> List<Purchase> {
   }
 
   purchases.reversed()
-}
-
-// Buying more never makes a period likelier to be missed.
-proof fn more_miss_less(goal: Goal, fewer: [Purchase], more: [Purchase], days: Int) {
-  require 0 <= days <= goal.markets.size
-  require every purchase in fewer { more.has(purchase) }
-  claim goal.miss_with(more, days) <= goal.miss_with(fewer, days)
-
-  if days > 0 {
-    more_miss_less(goal, fewer, more, days - 1)
-    market = goal.markets[days - 1]
-    chance.better_days_miss_less(
-      goal.miss_with(more, days - 1),
-      market.chance_with(more),
-      goal.miss_with(fewer, days - 1),
-      market.chance_with(fewer),
-    )
-  }
-}
-
-proof fn stays_met(goal: Goal, fewer: [Purchase], more: [Purchase]) {
-  about goal.is_met_by(fewer), goal.is_met_by(more)
-
-  require goal.is_met_by(fewer) and (every purchase in fewer { more.has(purchase) })
-
-  claim goal.is_met_by(more)
-
-  more_miss_less(goal, fewer, more, goal.markets.size)
-}
-
-// What some purchases achieve doesn't depend on what else was on offer.
-proof fn same_miss(goal: Goal, whole: Goal, purchases: [Purchase], days: Int) {
-  require goal.narrows(whole) and 0 <= days <= goal.markets.size
-  claim goal.miss_with(purchases, days) == whole.miss_with(purchases, days)
-
-  if days > 0 { same_miss(goal, whole, purchases, days - 1) }
-}
-
-proof fn stays_honest(goal: Goal, days: Int, draft: Draft, choice: Draft) {
-  require 0 <= days < goal.markets.size and draft.is_honest(goal, days)
-  require every purchase in draft.bought() { choice.bought().has(purchase) }
-
-  spec today = goal.markets[days].chance_with(choice.bought())
-
-  require choice.miss >= miss_after(draft.miss, today)
-
-  claim choice.is_honest(goal, days + 1)
-
-  more_miss_less(goal, draft.bought(), choice.bought(), days)
-  so_far = goal.miss_with(choice.bought(), days)
-  if so_far <= draft.miss {
-    chance.better_days_miss_less(so_far, today, draft.miss, today)
-  }
 }

@@ -1,0 +1,226 @@
+// Why bookings meet the need, if the purchases that they came from meet the search's goals.
+part of mix
+
+spec fn has_free_passes(bookings: [Booking], on_offer: [Booking]) -> Bool {
+  bookings.size == on_offer.size
+    and (every i, all in on_offer {
+      if all.satellite.is_free() {
+        every day in all.days { bookings[i].days.has(day) }
+      }
+    })
+}
+
+// Whether each period gets what it's owed, given the chance that all the passes on offer would
+// give.
+spec fn meets_aims(need: Need, on_offer: [Booking], bookings: [Booking]) -> Bool {
+  every period in need.periods() {
+    period_chance(need, bookings, period)
+      >= chance_owed(need, period_chance(need, on_offer, period))
+  }
+}
+
+// Whether an offer is for a pass that its supplier makes on this day, and has that pass's chance.
+spec fn is_true_offer(
+  need: Need,
+  on_offer: [Booking],
+  offer: Offer,
+  day: Day,
+  month: Month,
+) -> Bool {
+  offer.supplier < on_offer.size
+    and on_offer[offer.supplier].days.has(day)
+    and offer.chance == on_offer[offer.supplier].chance_on(need, day, need.place.clear_days(month))
+}
+
+// Whether a goal asks for what the period is owed, and has a true market for each of its days.
+spec fn describes(
+  need: Need,
+  period: Period,
+  free: [Booking],
+  on_offer: [Booking],
+  goal: Goal,
+) -> Bool {
+  clear = need.place.clear_days(period.month)
+  goal.allowed_miss == certain - chance_owed(need, period_chance(need, on_offer, period))
+    and goal.markets.size == period.end - period.first
+    and (every i, market in goal.markets {
+      market.day == period.first + i
+        and market.free_chance == day_chance(need, free, market.day, clear)
+        and (every offer in market.offers {
+          is_true_offer(need, on_offer, offer, market.day, period.month)
+        })
+    })
+}
+
+proof fn each_is_booked_once(need: Need, satellites: [Satellite], chosen: [Booking]) {
+  spec usable = satellites.filter(satellite => need.can_use(satellite))
+
+  require chosen.size == usable.size
+    and (every i, booking in chosen { booking.satellite == usable[i] })
+
+  claim if have_distinct_names(satellites) {
+    is_each_booked_once(chosen.filter(booking => not booking.days.is_empty()))
+  }
+
+  if have_distinct_names(satellites) {
+    prove have_distinct_names(usable)
+    prove is_each_booked_once(chosen)
+  }
+}
+
+// What holds of the choice among the passes on offer still holds once its empty bookings are
+// dropped.
+proof fn offered_passes_are_kept(
+  need: Need,
+  satellites: [Satellite],
+  on_offer: [Booking],
+  chosen: [Booking],
+) {
+  spec bookings = chosen.filter(booking => not booking.days.is_empty())
+
+  require every satellite in satellites {
+    if need.can_use(satellite) { takes_every_pass(need, on_offer, satellite) }
+  }
+
+  require is_within(chosen, on_offer) and has_free_passes(chosen, on_offer)
+  require meets_aims(need, on_offer, chosen)
+
+  claim meets_need(need, satellites, bookings)
+  claim every satellite in satellites {
+    if satellite.is_free() and need.can_use(satellite) {
+      takes_every_pass(need, bookings, satellite)
+    }
+  }
+
+  // This step is here to keep the proof quick.
+  prove chance.has_passes_of(need, chosen, bookings)
+  still_meets_aims(need, on_offer, chosen, bookings)
+  aims_meet_need(need, satellites, on_offer, bookings)
+}
+
+proof fn still_meets_aims(need: Need, on_offer: [Booking], fewer: [Booking], more: [Booking]) {
+  require meets_aims(need, on_offer, fewer) and chance.has_passes_of(need, fewer, more)
+  claim meets_aims(need, on_offer, more)
+
+  prove every period in need.periods() {
+    period_chance(need, fewer, period) <= period_chance(need, more, period)
+  } by {
+    chance.more_passes_never_hurt(need, fewer, more, period)
+  }
+}
+
+// No order could do better than taking every pass that's on offer.
+proof fn aims_meet_need(
+  need: Need,
+  satellites: [Satellite],
+  on_offer: [Booking],
+  bookings: [Booking],
+) {
+  require every satellite in satellites {
+    if need.can_use(satellite) { takes_every_pass(need, on_offer, satellite) }
+  }
+
+  require meets_aims(need, on_offer, bookings)
+  claim meets_need(need, satellites, bookings)
+
+  prove every rival: List<Booking> {
+    every period in need.periods() {
+      if can_be_ordered(need, satellites, rival) {
+        period_chance(need, rival, period) <= period_chance(need, on_offer, period)
+      }
+    }
+  } by {
+    chance.more_passes_never_hurt(need, rival, on_offer, period)
+  }
+}
+
+// The chance that the search counted on is no more than the bookings really give.
+proof fn purchases_count(
+  need: Need,
+  period: Period,
+  goal: Goal,
+  purchases: [Purchase],
+  bookings: [Booking],
+  days: Int,
+) {
+  spec clear = need.place.clear_days(period.month)
+
+  require 0 <= days <= goal.markets.size and goal.markets.size == period.end - period.first
+  require every i, market in goal.markets {
+    market.day == period.first + i
+      and market.chance_with(purchases) <= day_chance(need, bookings, market.day, clear)
+  }
+
+  claim chance.miss_until(need, bookings, period, period.first + days)
+    <= goal.miss_with(purchases, days)
+
+  if days > 0 {
+    purchases_count(need, period, goal, purchases, bookings, days - 1)
+    market = goal.markets[days - 1]
+    chance.better_days_miss_less(
+      chance.miss_until(need, bookings, period, market.day),
+      day_chance(need, bookings, market.day, clear),
+      goal.miss_with(purchases, days - 1),
+      market.chance_with(purchases),
+    )
+  }
+}
+
+// A pass that's bought for a day in this period was priced on this month's cloud.
+proof fn offers_are_true(
+  need: Need,
+  free: [Booking],
+  on_offer: [Booking],
+  goals: [Goal],
+  purchases: [Purchase],
+  period: Period,
+) {
+  require goals.size == need.periods().size and need.periods().has(period)
+  require every i, goal in goals { describes(need, need.periods()[i], free, on_offer, goal) }
+  require search.are_on_sale(goals, purchases)
+  claim every purchase in purchases {
+    if period.first <= purchase.day < period.end {
+      is_true_offer(need, on_offer, purchase.offer, purchase.day, period.month)
+    }
+  }
+
+  prove every other in need.periods() {
+    other.month == period.month or other.end <= period.first or period.end <= other.first
+  } by {
+    calendar.no_day_is_in_two_months(other.month, period.month)
+  }
+}
+
+proof fn goal_is_reached(
+  need: Need,
+  period: Period,
+  free: [Booking],
+  on_offer: [Booking],
+  goal: Goal,
+  purchases: [Purchase],
+  bookings: [Booking],
+) {
+  require describes(need, period, free, on_offer, goal) and goal.is_met_by(purchases)
+  require is_within(free, bookings) and is_within(bookings, on_offer)
+  require every purchase in purchases {
+    if period.first <= purchase.day < period.end {
+      is_true_offer(need, on_offer, purchase.offer, purchase.day, period.month)
+        and bookings[purchase.offer.supplier].days.has(purchase.day)
+    }
+  }
+
+  claim period_chance(need, bookings, period) >= certain - goal.allowed_miss
+
+  clear = need.place.clear_days(period.month)
+  prove every purchase in purchases {
+    if period.first <= purchase.day < period.end {
+      purchase.offer.chance <= day_chance(need, bookings, purchase.day, clear)
+    }
+  }
+
+  prove every day: Day {
+    day_chance(need, free, day, clear) <= day_chance(need, bookings, day, clear)
+  }
+
+  purchases_count(need, period, goal, purchases, bookings, period.end - period.first)
+}
