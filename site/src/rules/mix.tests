@@ -1,6 +1,8 @@
+import random
 import ./calendar { Month, Pace }
+import ./model { least_cost }
 import ./places { Place }
-import ./samples { named, sample_need }
+import ./samples { drawn_need, named, sample_need }
 import ./satellites { catalog }
 import ./sky { Sensor }
 import ./subjects { Subject }
@@ -28,6 +30,21 @@ test "each spare pass goes to the period that's weakest by then" {
   need = Need { ..sample_need(), pace: :month, months: Set.of([:jan, :jul]), confidence: 60 }
   advice = recommend(need, [named("Kestrel")])
   expect advice.months.map(month => month.weakest) == [908_875_000, 990_000_000]
+}
+
+test "a minimum order is shared by all the months" {
+  // Each month takes one of Nightjar's passes, and its minimum is four at $1,400.
+  need = Need { ..sample_need(), pace: :month, months: Set.of([:jan, :apr, :jul, :oct]) }
+  expect recommend(need, [named("Nightjar")]).cost == 5600
+}
+
+test "a supplier whose minimum is too much for one month wins over two" {
+  // January and February are alike here. Each takes two of Sunbird's passes in every ten days, for
+  // 88% at $2,280 a month, or three of Weaver's, for 90%, and its minimum of $2,400 covers both.
+  fleet = [named("Weaver"), named("Sunbird")]
+  expect passes(recommend(sample_need(), fleet)) == [("Sunbird", 6)]
+  advice = recommend(Need { ..sample_need(), months: Set.of([:jan, :feb]) }, fleet)
+  expect passes(advice) == [("Weaver", 20)] and advice.cost == 2400
 }
 
 test "a subject that's too small for every satellite gets no order" {
@@ -60,6 +77,46 @@ test "with the real catalog, each period gets what's asked or the best there is,
 
   expect recommend(Need { ..asked, confidence: max(50, asked.confidence - 5) }, catalog).cost
     <= advice.cost
+}
+
+test "with the real catalog and no long shots, just the periods within reach are covered" (
+  seed: u32,
+) {
+  var rng = random.new(seed)
+  asked = Need { ..drawn_need(edit rng, most_months: 12), buys_long_shots: false }
+  advice = recommend(asked, catalog)
+  everything = catalog.map(satellite => every_pass(asked, satellite))
+  wanted = asked.confidence * one_percent
+  expect advice.outlooks().map(outlook => outlook.chance >= wanted)
+    == asked.periods().map(period => period_chance(asked, everything, period) >= wanted)
+  if advice.periods_covered() == 0 { expect advice.cost == 0 }
+}
+
+// Most days have several of these to choose from, at prices and minimums that are often tied.
+fn busy_satellite(edit rng: random.Rng, name: Str) -> Satellite {
+  is_free = rng.below(8) == 0
+  Satellite {
+    name,
+    supplier: name,
+    sensor: [Sensor.camera, :camera, :infrared, :radar][rng.below(4)],
+    pixel_cm: 50,
+    revisit_days: 1 + rng.below(if is_free { 12 } else { 3 }),
+    scene_km: [12, 25, 60][rng.below(3)],
+    scene_price: if is_free { 0 } else { 1 + rng.below(9) },
+    minimum_scenes: 1 + rng.below(30),
+  }
+}
+
+test "no order costs less, where paid passes compete on most days and minimums span months" (
+  seed: u32,
+) {
+  set_time_limit(120s)
+  var rng = random.new(seed)
+  asked = drawn_need(edit rng, most_months: 4)
+  var fleet = List<Satellite>()
+  for name in ["a", "b", "c", "d"] { fleet.push(busy_satellite(edit rng, name)) }
+  cost = recommend(asked, fleet).cost
+  expect least_cost(asked, fleet, budget: cost) == cost
 }
 
 // The rest compares the mix with a plain model, which tries every set of passes that could be
@@ -173,6 +230,9 @@ test "no set of passes meets the need for less" (
   expect chosen.size == advice.bookings.sum(booking => booking.days.size)
   expect model_meets(asked, fleet, all, chosen)
   expect model_cost(asked, fleet, chosen) == advice.cost
+
+  // The quicker model, which the larger cases rely on, has to agree too.
+  expect least_cost(asked, fleet, budget: 2 * advice.cost) == advice.cost
 
   for set in 0..(1 << all.size) {
     var bought = List<Pass>()

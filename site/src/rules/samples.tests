@@ -1,8 +1,11 @@
 // Values that the tests of the rules share.
-import ./calendar { Day }
+import random
+import ./calendar { Day, Month, Pace }
 import ./chance { Booking }
-import ./need { Need }
+import ./need { Kilometers, Need }
+import ./places { Place }
 import ./satellites { Satellite, catalog }
+import ./subjects { Subject }
 
 pub fn named(name: Str) -> Satellite {
   catalog.first_where(satellite => satellite.name == name) else panic("no satellite has this name")
@@ -23,5 +26,27 @@ pub fn sample_need() -> Need {
     length_km: 10,
     months: Set.of([:jan]),
     confidence: 80,
+  }
+}
+
+// Minimum orders matter most for small areas, and these sides fall on and just past the scenes'
+// own.
+const sides: List<Kilometers> = [1, 10, 11, 12, 13, 25, 26, 40, 41, 50, 51, 60, 61, 120, 300, 1000]
+
+// Generated values lean toward the ends of their ranges, where there's nothing to buy. These are
+// spread evenly.
+pub fn drawn_need(edit rng: random.Rng, most_months: Int) -> Need {
+  var months = Month.all.list()
+  rng.shuffle(edit months)
+  Need {
+    subject_meters: Subject.all[1 + rng.below(Subject.all.size - 2)].meters,
+    needs_color: rng.below(2) == 0,
+    pace: Pace.all[rng.below(Pace.all.size)],
+    place: Place.all[rng.below(Place.all.size)],
+    width_km: sides[rng.below(8)],
+    length_km: sides[rng.below(sides.size)],
+    months: Set.of(months[..1 + rng.below(most_months)]),
+    confidence: 50 + rng.below(50),
+    buys_long_shots: rng.below(2) == 0,
   }
 }

@@ -1,0 +1,116 @@
+// A slow, plain way to find the least that a need can cost, for any fleet and season. It's written
+// from README.md's rules, and shares no chance, cost or search code with the adviser.
+//
+// A bill depends only on how many passes each satellite sells. So this lists the tallies that would
+// do for each period, and then tries every way of adding them up.
+import ./calendar { Period }
+import ./need { Need }
+import ./satellites { Satellite }
+
+// The number of passes that are bought from each satellite of a fleet.
+type Tally = List<Int>
+
+// Returns none if the need can't be met for `budget` or less.
+pub fn least_cost(need: Need, satellites: [Satellite], budget: Int) -> Int? {
+  fleet = satellites.filter(satellite => shows_subject(need, satellite))
+
+  // Once a minimum is filled, each pass adds the same. So tallies stop counting there, and only the
+  // cheapest way to each is kept.
+  filled = fleet.map(satellite => satellite.minimum_scenes.ceil_div(grid(need, satellite)))
+  var costs = Map<Tally, Int>()
+  costs[List.filled(fleet.size, 0)] = 0
+  for period in need.periods() {
+    enough = tallies_that_do(need, fleet, period, budget)
+    var next = Map<Tally, Int>()
+    for so_far, cost in costs {
+      paid = bill(need, fleet, so_far)
+      for more in enough {
+        sum = List.filled_by(fleet.size, i => so_far[i] + more[i])
+        total = cost + bill(need, fleet, sum) - paid
+        if total > budget { continue }
+        edit least =
+          next.get_or_insert(List.filled_by(fleet.size, i => min(sum[i], filled[i])), total)
+        least = min(least, total)
+      }
+    }
+
+    costs = next
+  }
+
+  costs.values().min()
+}
+
+// The tallies within the budget that give the period what it's owed, and have no pass to spare.
+fn tallies_that_do(need: Need, fleet: [Satellite], period: Period, budget: Int) -> List<Tally> {
+  allowed = allowed_miss(need, fleet, period) + 1e-12
+
+  // The least chance of no view that each tally can have by this day. No more than one pass is
+  // bought on a day, since they'd share its sky.
+  var misses = Map<Tally, F64>()
+  misses[List.filled(fleet.size, 0)] = 1.0
+  for day in period.first..period.end {
+    free = miss_on(need, fleet.filter(satellite => satellite.scene_price == 0), period, day)
+    var next = Map.of(misses.keys(), tally => (tally, (misses.get(tally) else 1.0) * free))
+    for i, satellite in fleet {
+      bought = miss_on(need, [satellite], period, day)
+      if bought >= free { continue }
+      for tally, miss in misses {
+        if miss <= allowed { continue }
+        more = changed(tally, i, by: 1)
+        if bill(need, fleet, more) > budget { continue }
+        edit least = next.get_or_insert(more, 1.0)
+        least = min(least, miss * bought)
+      }
+    }
+
+    misses = next
+  }
+
+  enough = Set.of(misses.keys().filter(tally => (misses.get(tally) else 1.0) <= allowed))
+  enough.keys()
+    .filter(tally => every i in 0..fleet.size { not enough.has(changed(tally, i, by: -1)) })
+}
+
+fn changed(tally: Tally, satellite: Int, by: Int = 0) -> Tally {
+  var result = copy tally
+  result[satellite] += by
+  result
+}
+
+fn allowed_miss(need: Need, fleet: [Satellite], period: Period) -> F64 {
+  wanted = F64(100 - need.confidence) / 100.0
+  var least = 1.0
+  for day in period.first..period.end { least *= miss_on(need, fleet, period, day) }
+  if least <= wanted + 1e-12 { return wanted }
+  if need.buys_long_shots { least } else { 1.0 }
+}
+
+// The chance that none of these satellites sees the ground on this day.
+fn miss_on(need: Need, fleet: [Satellite], period: Period, day: Int) -> F64 {
+  cloudy = 100 - need.place.clear_days(period.month)
+  sensors = fleet
+    .filter(satellite => (day + Int(need.place)) % satellite.revisit_days == 0)
+    .map(satellite => satellite.sensor)
+  if sensors.has(:radar) { return 0.0 }
+  if sensors.has(:infrared) { return F64(cloudy - cloudy / 4) / 100.0 }
+  if sensors.has(:camera) { F64(cloudy) / 100.0 } else { 1.0 }
+}
+
+fn shows_subject(need: Need, satellite: Satellite) -> Bool {
+  3 * satellite.pixel_cm <= 100 * need.subject_meters
+    and not (need.needs_color and satellite.sensor == :radar)
+}
+
+fn grid(need: Need, satellite: Satellite) -> Int {
+  need.width_km.ceil_div(satellite.scene_km) * need.length_km.ceil_div(satellite.scene_km)
+}
+
+fn bill(need: Need, fleet: [Satellite], tally: Tally) -> Int {
+  var total = 0
+  for i, satellite in fleet {
+    if tally[i] == 0 { continue }
+    total += max(tally[i] * grid(need, satellite), satellite.minimum_scenes) * satellite.scene_price
+  }
+
+  total
+}
