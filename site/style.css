@@ -104,4 +104,7 @@ main hgroup p { margin: 0.15rem 0 0; font-size: 0.85rem; color: var(--muted-fore
   .asking, .screen-only { display: none !important }
   .desk { display: block; padding: 0 }
   main > section { padding: 0.5rem 0; border: 0; background: none; break-inside: avoid }
+
+  /* A data table reaches a little past its section, where paper has no room for it. */
+  :is(#orders, #fleet) > :has(table) { margin-inline: 0; padding-inline: 0 }
 }

@@ -11,10 +11,12 @@ import ./views/masthead { Masthead }
 import ./views/orders { Orders }
 import ./views/questions { Questions }
 import ./views/season { Season }
-import ./views/sharing { Sharing }
+import ./views/sharing { BrowserPrinter, Printer, Sharing }
 import ./views/summary { Summary }
 import ./views/ticker { Ticker }
 import ./views/what_if { WhatIf }
+
+with Printer = BrowserPrinter {}
 
 var question = question_to_open()
 live advice = @question.answer()

@@ -6,6 +6,15 @@ import widgets/toasts
 import ../rules/link
 import ../rules/question { Question }
 
+// A test can't see the browser's print dialog, so it puts its own printer here.
+pub port Printer { print() }
+
+pub data BrowserPrinter {}
+
+pub BrowserPrinter is Printer {
+  fn print(self) { Window.print() }
+}
+
 pub fn question_in_address() -> Question? { link.read(try router.query("q")) }
 
 pub fn has_broken_link() -> Bool {
@@ -28,6 +37,6 @@ pub view Sharing(question: Question) {
 
   <div class="row screen-only">
     <button class="small" on.click={copy_link()}><Icon name={icons.link}/>"Copy link"</button>
-    <button class="small" on.click={Window.print()}><Icon name={icons.printer}/>"Print"</button>
+    <button class="small" on.click={Printer.print()}><Icon name={icons.printer}/>"Print"</button>
   </div>
 }
