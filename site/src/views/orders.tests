@@ -47,3 +47,17 @@ test "the download has a line for each pass that's ordered" {
   expect lines[1..].map(line => copy line)
     == [5, 10, 15, 20, 25].map(day => "Open Earth Program,Ibis,February,{day},2")
 }
+
+test "the download has each supplier's billed passes, and follows the question" {
+  tab = open_tab("/")
+  tab.click("Download the dates")
+  tab.click("Allow Weaver")
+  tab.click("Download the dates")
+  [first, second] = tab.downloads() else panic("two files should be downloaded")
+  lines = first.text().lines()
+  expect lines.size == 1 + 240
+  expect ["Weaver", "Sunbird", "Ibis"].map(name => lines.count(line => line.contains(",{name},")))
+    == [110, 81, 49]
+  expect not second.text().contains("Weaver")
+  expect tab.is_visible("{second.text().lines().size - 1} passes in all")
+}

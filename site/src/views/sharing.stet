@@ -7,7 +7,9 @@ import ../rules/link
 import ../rules/question { Question }
 
 // A test can't see the browser's print dialog, so it puts its own printer here.
-pub port Printer { print() }
+pub port Printer {
+  print()
+}
 
 pub data BrowserPrinter {}
 
