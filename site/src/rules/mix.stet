@@ -10,7 +10,7 @@ import ./promises {
 }
 import ./satellites { Satellite, have_distinct_names }
 import ./search { Goal, Market, Offer, Purchase }
-import ./spares { add_spare_passes, scenes_billed }
+import ./spares { add_spare_passes, is_used_up, scenes_billed }
 
 part proofs/mix
 
@@ -82,6 +82,8 @@ pub fn every_pass(need: Need, satellite: Satellite) -> Booking {
 fn choose_passes(need: Need, on_offer: [Booking]) -> List<Booking> {
   claim is_within(result, on_offer) and has_free_passes(result, on_offer)
   claim meets_aims(need, on_offer, result)
+
+  claim every i, all in on_offer { is_used_up(need, result, result[i], all) }
 
   // Each supplier is paid just what the needed passes would cost without the spare ones.
   claim every i, needed in needed_passes(need, on_offer) {

@@ -9,6 +9,19 @@ pub spec fn scenes_billed(need: Need, booking: Booking) -> Int {
   scenes_for(need, booking.satellite, booking.days.size)
 }
 
+// Whether a booking's bill has no room for another pass, or else no pass on offer would help.
+pub spec fn is_used_up(
+  need: Need,
+  bookings: [Booking],
+  booking: Booking,
+  on_offer: Booking,
+) -> Bool {
+  scenes_billed(need, booking) < (booking.days.size + 1) * scenes_a_pass(need, booking.satellite)
+    or (every period in need.periods() {
+      every day in period.first..period.end { not helps(need, bookings, on_offer, period, day) }
+    })
+}
+
 pub fn add_spare_passes(need: Need, edit bookings: List<Booking>, on_offer: [Booking]) {
   proved require is_within(bookings, on_offer)
   claim is_within(old bookings, bookings) and is_within(bookings, on_offer)
@@ -18,7 +31,11 @@ pub fn add_spare_passes(need: Need, edit bookings: List<Booking>, on_offer: [Boo
     scenes_billed(need, booking) == scenes_billed(need, (old bookings)[i])
   }
 
+  // None is left unused while it could help.
+  claim every i, all in on_offer { is_used_up(need, bookings, bookings[i], all) }
+
   for i, all in on_offer {
+    invariant every j in 0..i { is_used_up(need, bookings, bookings[j], on_offer[j]) }
     invariant is_within(old bookings, bookings) and is_within(bookings, on_offer)
     invariant every j, booking in bookings {
       scenes_billed(need, booking) == scenes_billed(need, (old bookings)[j])
@@ -27,11 +44,15 @@ pub fn add_spare_passes(need: Need, edit bookings: List<Booking>, on_offer: [Boo
     spec before = bookings
     for added in 0..spare_passes(need, bookings[i]) {
       invariant is_within(old bookings, bookings) and is_within(bookings, on_offer)
-      invariant before[i].days.size <= bookings[i].days.size <= before[i].days.size + added
+      invariant is_within(before, bookings) and bookings[i].days.size == before[i].days.size + added
       invariant every j, booking in bookings { j == i or identical(booking, before[j]) }
 
       day = most_helpful_day(need, bookings, all) else break
       bookings[i].days.add(day)
+    }
+
+    prove every j in 0..i { is_used_up(need, bookings, bookings[j], on_offer[j]) } by {
+      stays_used_up(need, before, bookings, bookings[j], on_offer[j])
     }
   }
 }
@@ -41,6 +62,9 @@ fn spare_passes(need: Need, booking: Booking) -> Int {
   claim every passes in booking.days.size..=booking.days.size + result {
     scenes_for(need, booking.satellite, passes) == scenes_billed(need, booking)
   }
+
+  claim scenes_billed(need, booking)
+    < (booking.days.size + result + 1) * scenes_a_pass(need, booking.satellite)
 
   bill_for(need, booking.satellite, booking.days.size).spare_scenes()
     / scenes_a_pass(need, booking.satellite)
@@ -63,7 +87,13 @@ spec fn helps(
 
 // Finds a day on offer that would raise the chance of the weakest period that it can help.
 fn most_helpful_day(need: Need, bookings: [Booking], on_offer: Booking) -> Day? {
-  claim if result is some(day) { on_offer.days.has(day) }
+  claim if result is some(day) {
+    on_offer.days.has(day)
+      and (every booking in bookings {
+        booking.satellite != on_offer.satellite or not booking.days.has(day)
+      })
+  }
+
   spec helped = need.periods().filter(period => any day in period.first..period.end {
     helps(need, bookings, on_offer, period, day)
   })
@@ -109,4 +139,29 @@ fn most_helpful_day(need: Need, bookings: [Booking], on_offer: Booking) -> Day? 
   }
 
   none
+}
+
+// A pass that wouldn't help before won't once more are booked.
+proof fn stays_used_up(
+  need: Need,
+  fewer: [Booking],
+  more: [Booking],
+  booking: Booking,
+  on_offer: Booking,
+) {
+  require is_within(fewer, more) and is_used_up(need, fewer, booking, on_offer)
+  claim is_used_up(need, more, booking, on_offer)
+
+  prove every period in need.periods() {
+    period_chance(need, fewer, period) <= period_chance(need, more, period)
+  } by {
+    chance.more_passes_never_hurt(need, fewer, more, period)
+  }
+
+  prove every period in need.periods() {
+    every day in period.first..period.end {
+      day_chance(need, fewer, day, need.place.clear_days(period.month))
+        <= day_chance(need, more, day, need.place.clear_days(period.month))
+    }
+  }
 }
