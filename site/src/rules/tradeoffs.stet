@@ -12,6 +12,17 @@ pub data Tradeoff { change: Change, advice: Advice }
 
 // `advice` is the answer to the question as it stands. The cheapest change comes first.
 pub fn tradeoffs(question: Question, advice: Advice) -> List<Tradeoff> {
+  // Each card's figures are the answer that picking it will give.
+  claim every tradeoff in result {
+    identical(tradeoff.advice, tradeoff.change.question.answer())
+  }
+
+  // No change both alters the need and quietly brings back a satellite that was unticked.
+  claim every tradeoff in result {
+    identical(tradeoff.change.question.left_out, question.left_out)
+      or identical(tradeoff.change.question.need, question.need)
+  }
+
   changes = [
     do_without_color(question),
     look_less_often(question),
@@ -57,6 +68,8 @@ fn look_less_often(question: Question) -> Change? {
 // Finds the smallest size at which another satellite becomes usable. Something that's more than
 // twice as wide would be a different question.
 fn look_for_larger(question: Question) -> Change? {
+  claim if result is some(change) { identical(change.question.left_out, question.left_out) }
+
   var need = question.need
   for subject in Subject.all {
     if subject.meters > 2 * question.need.subject_meters { break }

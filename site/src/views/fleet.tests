@@ -40,3 +40,13 @@ test "leaving out the only satellite that would do is explained" {
   tab.click("Allow Kestrel")
   expect headline(tab) == "Buy pictures from Kestrel."
 }
+
+test "an unticked satellite stays out of the order when another example is picked, even if it's free" {
+  tab = open_tab("/")
+  name = each("Weaver", "Ibis")
+  expect tab.has_text(css("#orders"), name)
+  tab.click("Allow {name}")
+  expect not tab.has_text(css("#orders"), name)
+  tab.click("Is there grass for the herds?")
+  expect not tab.has_text(css("#orders"), name) and not tab.is_checked("Allow {name}")
+}

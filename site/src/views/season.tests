@@ -44,3 +44,12 @@ test "a blind period has every pass ordered, and still falls short" {
   expect tab.texts(css(".period-chances td"))[..2] == ["41%", "55%"]
   expect tab.count(css(".period-chances .blind")) == tab.count(css("[data-month=aug] .bar.blind"))
 }
+
+test "the figure under each month is that of its weakest period" {
+  // In these months, that's five days of cameras with one infrared pass among them. In June cameras
+  // see on 15% of days and infrared on 36%, for 1 − 0.64 × 0.85⁴. October's first period does
+  // better.
+  tab = open_tab("/")
+  expect tab.texts(css(".weakest"))[3..] == ["66%", "55%", "41%", "55%", "75%"]
+  expect tab.attribute(css("[data-month=oct] .bar:first-child"), "data-tip") == "1–5 Oct: 81%"
+}
