@@ -103,13 +103,7 @@ pub fn cheapest_purchases(all_goals: [Goal], minimums: [Dollars]) -> List<Purcha
   // of all. So the ceiling is raised in stages, up to the first guess's bill.
   for stage in 1..=stages {
     ceiling = least + room * stage / stages
-    if cheapest_under(ceiling, goals, alone, minimums) is some(draft) {
-      prove every i, goal in all_goals { goal.is_met_by(draft.bought()) } by {
-        same_miss(goals[i], goal, draft.bought(), goal.markets.size)
-      }
-
-      return draft.purchases()
-    }
+    if cheapest_under(ceiling, goals, alone, minimums) is some(draft) { return draft.purchases() }
   }
 
   first_guess

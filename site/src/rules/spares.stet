@@ -109,10 +109,6 @@ fn most_helpful_day(need: Need, bookings: [Booking], on_offer: Booking) -> Day? 
   }
 
   chances = need.periods().map(period => (period_chance(need, bookings, period), period))
-  prove every period in need.periods() {
-    chances.has((period_chance(need, bookings, period), period))
-  }
-
   weakest_first = chances.sorted_by(pair => pair.0)
   prove every pair in weakest_first {
     need.periods().has(pair.1) and pair.0 == period_chance(need, bookings, pair.1)
@@ -128,10 +124,6 @@ fn most_helpful_day(need: Need, bookings: [Booking], on_offer: Booking) -> Day? 
     if so_far == certain { break }
     clear = need.place.clear_days(period.month)
     for day in period.first..period.end {
-      invariant every earlier in period.first..day {
-        not helps(need, bookings, on_offer, period, earlier)
-      }
-
       if on_offer.chance_on(need, day, clear) > day_chance(need, bookings, day, clear) {
         return day
       }

@@ -62,10 +62,7 @@ proof fn each_is_booked_once(need: Need, satellites: [Satellite], chosen: [Booki
     is_each_booked_once(chosen.filter(booking => not booking.days.is_empty()))
   }
 
-  if have_distinct_names(satellites) {
-    prove have_distinct_names(usable)
-    prove is_each_booked_once(chosen)
-  }
+  if have_distinct_names(satellites) { prove have_distinct_names(usable) }
 }
 
 // What holds of the choice among the passes on offer still holds once its empty bookings are
@@ -92,8 +89,10 @@ proof fn offered_passes_are_kept(
     }
   }
 
-  // This step is here to keep the proof quick.
+  // No pass is lost with them.
   prove chance.has_passes_of(need, chosen, bookings)
+
+  // So no period's chance falls.
   still_meets_aims(need, on_offer, chosen, bookings)
   aims_meet_need(need, satellites, on_offer, bookings)
 }
@@ -156,13 +155,6 @@ proof fn purchases_count(
 
   if days > 0 {
     purchases_count(need, period, goal, purchases, bookings, days - 1)
-    market = goal.markets[days - 1]
-    chance.better_days_miss_less(
-      chance.miss_until(need, bookings, period, market.day),
-      day_chance(need, bookings, market.day, clear),
-      goal.miss_with(purchases, days - 1),
-      market.chance_with(purchases),
-    )
   }
 }
 
@@ -211,15 +203,12 @@ proof fn goal_is_reached(
 
   claim period_chance(need, bookings, period) >= certain - goal.allowed_miss
 
-  clear = need.place.clear_days(period.month)
+  // Each purchase is booked, so its day is at least as good as the search took it to be.
   prove every purchase in purchases {
     if period.first <= purchase.day < period.end {
-      purchase.offer.chance <= day_chance(need, bookings, purchase.day, clear)
+      purchase.offer.chance
+        <= day_chance(need, bookings, purchase.day, need.place.clear_days(period.month))
     }
-  }
-
-  prove every day: Day {
-    day_chance(need, free, day, clear) <= day_chance(need, bookings, day, clear)
   }
 
   purchases_count(need, period, goal, purchases, bookings, period.end - period.first)

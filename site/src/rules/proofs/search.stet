@@ -83,8 +83,4 @@ proof fn stays_honest(goal: Goal, days: Int, draft: Draft, choice: Draft) {
   claim choice.is_honest(goal, days + 1)
 
   more_miss_less(goal, draft.bought(), choice.bought(), days)
-  so_far = goal.miss_with(choice.bought(), days)
-  if so_far <= draft.miss {
-    chance.better_days_miss_less(so_far, today, draft.miss, today)
-  }
 }
