@@ -12,3 +12,27 @@ expect months([:jul, :aug]) == "July and August"
 expect months([:mar, :apr, :may, :sep]) == "March to May and September"
 expect months([:jan, :feb, :nov, :dec]) == "November to February"
 expect months(Month.all) == "every month"
+
+// Reads back a phrase such as "March and November to January".
+fn months_named(phrase: Str) -> List<Month> {
+  if phrase == "every month" { return Month.all }
+  var named = List<Month>()
+  for part in phrase.replace(" and ", ", ").split_text(", ") {
+    (first, last) = part.cut_text(" to ")
+    var at = Month.all.find_where(month => month.title == first) else panic("no such month")
+    named.push(Month.all[at])
+    while Month.all[at].title != (last else first) {
+      at = (at + 1) % 12
+      named.push(Month.all[at])
+    }
+  }
+
+  named.sorted_by(month => Int(month))
+}
+
+test "however the blind months fall, the phrase names each of them once and no other" {
+  for set in 1..(1 << 12) {
+    blind = Month.all.filter(month => (set >> Int(month)) & 1 == 1)
+    expect months_named(months(blind)) == blind
+  }
+}
