@@ -119,8 +119,8 @@ test "no order costs less, where paid passes compete on most days and minimums s
   expect least_cost(asked, fleet, budget: cost) == cost
 }
 
-// The rest compares the mix with a plain model, which tries every set of passes that could be
-// bought. It shares no chance or cost code with the adviser.
+// The rest compares the mix with an even plainer model, which tries every set of passes that could
+// be bought. It shares no chance or cost code with the adviser.
 
 type Small = Int where 1 <= it <= 6
 

@@ -19,12 +19,9 @@ fn months_named(phrase: Str) -> List<Month> {
   var named = List<Month>()
   for part in phrase.replace(" and ", ", ").split_text(", ") {
     (first, last) = part.cut_text(" to ")
-    var at = Month.all.find_where(month => month.title == first) else panic("no such month")
-    named.push(Month.all[at])
-    while Month.all[at].title != (last else first) {
-      at = (at + 1) % 12
-      named.push(Month.all[at])
-    }
+    from = Month.all.find_where(month => month.title == first) else return []
+    to = Month.all.find_where(month => month.title == (last else first)) else return []
+    for step in 0..=(to - from).floor_mod(12) { named.push(Month.all[(from + step) % 12]) }
   }
 
   named.sorted_by(month => Int(month))
