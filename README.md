@@ -36,23 +36,44 @@ The brief left these open, and this is what was chosen:
 
 ## What's proved
 
-These hold for every input on which the calculation finishes. The claims are in site/src/rules.
+These hold for every input on which the calculation finishes. That it does finish, without a panic, is only tested. The claims are in site/src/rules, and those about the whole mix are on `Question.answer`, which is what the page calls.
 
-- Taking away every source that's too coarse changes no period's chance, and such sources alone give no chance. No order goes to one, or to radar where color matters.
+**Chances**
+
+- Taking away every source that's too coarse changes no period's chance, and such sources alone give no chance.
 - A day's chance is its best single pass's. A second pass by the same kind of sensor on the same day adds nothing, and any number of cameras on one day can't beat the chance that it's clear.
+- A camera sees on the clear days, infrared also on a quarter of the others, rounded down to a whole percent, and radar on all.
+
+**Costs**
+
 - A pass takes the smallest grid of whole scenes that covers the area, lined up with its sides. A supplier is paid for the scenes taken or for its minimum, whichever is more, and nothing if it isn't used. The total is the sum of those bills.
-- A mix's chances and bills are worked out from its own passes. A month's periods leave out no day, and it's called covered or likely blind exactly as above.
+- Adding the spare passes changes no bill, and none is left unused while it could help. The day that's picked for each is in the weakest period that it can help. These are claims on the steps that choose the passes, and not on `Question.answer`.
+
+**The mix**
+
+- No order goes to a satellite that's unticked, too coarse or not in the catalog, or to radar where color matters. No supplier gets two orders, and no order is empty.
+- Every pass that's ordered is on a day when its satellite is overhead, in a month that matters. Every free pass of a usable satellite that's ticked is taken. The claims take the days on which a satellite is overhead from the same function as the code does, and that function is only tested.
+- Each period reaches the confidence if any order from the ticked satellites could bring it there. Otherwise, with "buy the best chance" on, no order could give it a better chance.
+
+**The figures,** up to where they're put into words
+
+- A mix's chances and bills are worked out from its own passes. The periods take in every day of the months that matter, and no other.
+- A month is called covered or likely blind exactly as above, and its percentage is its weakest period's, rounded down. The list of blind months has just the months that matter and are likely blind, and the count of periods covered is of just those that reach the confidence.
+- Each suggestion comes with the answer to its own question, and one that changes the need keeps the same satellites unticked.
+- The dates that are listed for a satellite's lines in the download are its booked days, each once and in order.
 
 ## What's only tested
 
-- **That the mix is the cheapest, and reaches the confidence wherever that's possible.** It's compared with trying every set of passes, on generated fleets of three satellites over one month. With the real catalog and longer seasons, the tests check that it reaches the confidence, books only real passes, and never costs more when less is asked.
-- **Everything that's drawn or worded:** the figures, charts, tables, map, trial weather, suggestions, links and download. Page tests read them back, mostly against answers that were worked out by hand.
+- **That the mix is the cheapest.** Its cost has to equal that of a plain model, in site/src/rules/model.tests, which shares no chance, cost or search code with it. They're compared on the six examples, the hardest question that's known, and thousands of drawn questions: with the real catalog over as many as twelve months, and with fleets of four that compete on most days. Those vary the area and "buy the best chance". Both are also compared with trying every set of passes, for three satellites over one month.
+- **The download's text.** It's read back for drawn questions, and ordering just what it says has to give the bills and chances that were shown.
+- **Everything that's drawn or worded:** the figures, charts, tables, map, trial weather, which suggestions are offered, and links. Page tests read them back, mostly against answers that were worked out by hand. The wording of a list of months is read back for every possible list.
+- **Printing.** With Chromium's print styles at the width of A4, the advice shows, the form doesn't, and nothing runs off the side. Print has to ask a fake printer for one printout. The browser's own dialog, and where the sheets break, aren't tested.
 
-Printing isn't tested. The thumbnails, and the map's shading between places, are only illustrations.
+The thumbnails, and the map's shading between places, are only illustrations.
 
 ## The code
 
-- site/src/rules has the calculations, with no vars or views. Start at mix.stet, which calls search.stet to choose the passes and advice.stet to assess them.
+- site/src/rules has the calculations, with no vars or views. Start at mix.stet, which calls search.stet to choose the passes, spares.stet to fill out the minimums and advice.stet to assess them. promises.stet defines the terms that their claims use, and the lemmas for the mix and the search are in site/src/rules/proofs. Stet itself writes proofs/found, at the top.
 - site/src/art makes the map and the thumbnails.
 - site/src/views has each part of the page, with its styles and tests. site/src/app.stet holds the question and lays them out.
 
