@@ -124,6 +124,11 @@ fn most_helpful_day(need: Need, bookings: [Booking], on_offer: Booking) -> Day? 
     if so_far == certain { break }
     clear = need.place.clear_days(period.month)
     for day in period.first..period.end {
+      // The loop only ends if none of the period's days would help.
+      invariant every earlier in period.first..day {
+        not helps(need, bookings, on_offer, period, earlier)
+      }
+
       if on_offer.chance_on(need, day, clear) > day_chance(need, bookings, day, clear) {
         return day
       }
