@@ -50,6 +50,17 @@ test "a free source stops counting once the subject is too small for it" {
   expect figures(tab) == ["$2,280", "3 of 3", "None"]
 }
 
+test "a satellite that passes as often as asked is enough in February too" {
+  // Ibis is free and passes every 5 days, and 65% of February's days are clear in the Nile Delta.
+  free = open_tab("/?q=plot.color.five_days.nile_delta.100.100.feb.60.long_shots.none")
+  expect headline(free) == "Buy nothing, and use the free pictures from Ibis."
+
+  // Only Kestrel can show a car. It passes every 3 days, and 85% of days are clear in Gezira.
+  sharp = open_tab("/?q=car.any.three_days.gezira.10.10.feb.80.long_shots.none")
+  expect sharp.texts(css("#blind dd")) == ["None"]
+  expect sharp.texts(css(".weakest")) == ["85%"]
+}
+
 test "radar is bought for a cloudy season, unless color matters" {
   tab = open_tab("/")
   expect not headline(tab).contains("Nightjar")
