@@ -1,4 +1,5 @@
 // The satellites that pictures can be ordered from. All of them are invented.
+import ./calendar { Month, Pace }
 import ./places { Place }
 import ./sky { Sensor }
 
@@ -135,4 +136,32 @@ pub proof fn catalog_has_no_repeats() {
       if one.supplier == other.supplier { one.name == other.name }
     }
   }
+}
+
+// The longest wait between views that each pace's label asks for.
+table days_asked(pace: Pace) -> Int {
+  :three_days => 3
+  :five_days  => 5
+  :ten_days   => 10
+  :half_month => 15
+  :month      => 31
+}
+
+// No month is blind, and nothing has to be bought, just because of where its periods are cut: a
+// satellite that comes as often as was asked has a pass in every one.
+pub proof fn frequent_satellites_miss_no_period(
+  satellite: Satellite,
+  place: Place,
+  month: Month,
+  pace: Pace,
+) {
+  require catalog.has(satellite) and satellite.revisit_days <= days_asked(pace)
+  claim every period in month.periods(pace) {
+    any day in period.first..period.end { satellite.passes_over(place, day) }
+  }
+}
+
+// Nor is a period stretched to make that so.
+pub proof fn no_period_is_too_long(month: Month, pace: Pace) {
+  claim every period in month.periods(pace) { period.end - period.first <= days_asked(pace) + 1 }
 }
