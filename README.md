@@ -27,7 +27,7 @@ It's written in Stet, whose pages are experimental. It has only been tried in Ch
 
 The brief left these open, and this is what was chosen:
 
-- Each month is cut into 1, 2, 3, 6 or 10 nearly equal periods, and each period needs one view. The year has 365 days.
+- Each month is cut into 1, 2, 3, 6 or 10 nearly equal periods, and each period needs one view. February has 5 in place of 6, and 9 in place of 10. The year has 365 days.
 - Different days have independent skies. Real cloud lingers, so a chance that rests on neighboring days is hopeful. The page says so.
 - A supplier's minimum applies to the whole season's order. Passes that it has already paid for go to the weakest periods that they can help. Every usable free pass is taken.
 - A month is *covered* if every period reaches the confidence, *likely blind* if any is under 50%, and otherwise *at risk*.
@@ -52,7 +52,8 @@ These hold for every input on which the calculation finishes. That it does finis
 **The mix**
 
 - No order goes to a satellite that's unticked, too coarse or not in the catalog, or to radar where color matters. No supplier gets two orders, and no order is empty.
-- Every pass that's ordered is on a day when its satellite is overhead, in a month that matters. Every free pass of a usable satellite that's ticked is taken. The claims take the days on which a satellite is overhead from the same function as the code does, and that function is only tested.
+- Every pass that's ordered is on a day when its satellite is overhead, in a month that matters. Every free pass of a usable satellite that's ticked is taken.
+- A satellite is overhead just once in any run of days as long as its revisit time. If it comes as often as was asked, it has a pass in every period. No period is more than a day longer than was asked.
 - Each period reaches the confidence if any order from the ticked satellites could bring it there. Otherwise, with "buy the best chance" on, no order could give it a better chance.
 
 **The figures,** up to where they're put into words

@@ -120,12 +120,12 @@ test "no run of clicks and typing makes the page panic" {
 }
 
 test "the hardest question that's known is answered" {
-  // A small area all year makes nearly every supplier's minimum matter. The cost is what the search
-  // gave before it had its shortcuts.
+  // A small area all year makes nearly every supplier's minimum matter. question.tests checks
+  // its cost against the plain model.
   tab = open_tab(
     "/?q=plot.any.three_days.atlas.1.10.jan-feb-mar-apr-may-jun-jul-aug-sep-oct-nov-dec.90.long_shots.none"
   )
-  expect figures(tab)[1] == "120 of 120"
+  expect figures(tab)[1] == "119 of 119"
   tab.click("80%")
-  expect figures(tab) == ["$27,180", "120 of 120", "None"]
+  expect figures(tab) == ["$22,080", "119 of 119", "None"]
 }

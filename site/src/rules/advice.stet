@@ -60,7 +60,7 @@ pub fn assess(need: Need, bookings: [Booking]) -> Advice {
 }
 
 fn month_outlook(need: Need, bookings: [Booking], month: Month) -> MonthOutlook {
-  claim result.month == month and result.outlooks.size == need.pace.periods_a_month
+  claim result.month == month and result.outlooks.size == month.period_count(need.pace)
   claim every i, outlook in result.outlooks {
     outlook.period == month.periods(need.pace)[i]
       and outlook.chance == period_chance(need, bookings, outlook.period)

@@ -29,13 +29,18 @@ pub proof fn no_day_is_in_two_months(one: Month, other: Month) {
 // The day's number in this month, from 1.
 pub fn Month.date_of(self, day: Int) -> Int { day - @first_day + 1 }
 
-// How fast the subject changes, and so how often it has to be seen.
-pub table Pace | periods_a_month: Int | label: Str | how_often: Str {
-  three_days   | 10                   | "3 days"   | "about every 3 days"
-  five_days    | 6                    | "5 days"   | "about every 5 days"
-  ten_days     | 3                    | "10 days"  | "about every 10 days"
-  half_month   | 2                    | "15 days"  | "twice a month"
-  month        | 1                    | "Month"    | "once a month"
+// How fast the subject changes, and so how often it has to be seen. February has fewer of the short
+// periods, or some would fit between two passes of a satellite that comes often enough.
+pub table Pace | periods_a_month: Int | in_february: Int | label: Str | how_often: Str {
+  three_days   | 10                   | 9                | "3 days"   | "about every 3 days"
+  five_days    | 6                    | 5                | "5 days"   | "about every 5 days"
+  ten_days     | 3                    | 3                | "10 days"  | "about every 10 days"
+  half_month   | 2                    | 2                | "15 days"  | "twice a month"
+  month        | 1                    | 1                | "Month"    | "once a month"
+}
+
+pub fn Month.period_count(self, pace: Pace) -> Int {
+  if self == :feb { pace.in_february } else { pace.periods_a_month }
 }
 
 // A run of days in which one usable view is needed. It stops just before `end`.
@@ -44,7 +49,7 @@ pub data Period { month: Month, first: Int, end: Int } where 0 <= first < end <=
 // Cuts a month into periods that are as even as whole days allow.
 pub fn Month.periods(self, pace: Pace) -> List<Period> {
   // No day is left out, and none is in two periods.
-  claim result.size == pace.periods_a_month
+  claim result.size == @period_count(pace)
   claim result[0].first == @first_day and result[result.size - 1].end == @end_day()
   claim every i in 1..result.size { result[i - 1].end == result[i].first }
   claim every period in result {
@@ -55,7 +60,7 @@ pub fn Month.periods(self, pace: Pace) -> List<Period> {
     any period in result { period.first <= day < period.end }
   }
 
-  List.filled_by(pace.periods_a_month, i => Period {
+  List.filled_by(@period_count(pace), i => Period {
     month: self,
     first: @boundary(pace, i),
     end: @boundary(pace, i + 1),
@@ -63,5 +68,5 @@ pub fn Month.periods(self, pace: Pace) -> List<Period> {
 }
 
 fn Month.boundary(self, pace: Pace, index: Int) -> Int {
-  @first_day + index * @length / pace.periods_a_month
+  @first_day + index * @length / @period_count(pace)
 }

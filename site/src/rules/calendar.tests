@@ -13,6 +13,7 @@ fn dates(month: Month, pace: Pace) -> List<(Int, Int)> {
 }
 
 expect dates(:jul, :ten_days) == [(1, 10), (11, 20), (21, 31)]
+expect dates(:feb, :five_days) == [(1, 5), (6, 11), (12, 16), (17, 22), (23, 28)]
 expect dates(:feb, :half_month) == [(1, 14), (15, 28)]
 expect dates(:dec, :month) == [(1, 31)]
 

@@ -1,5 +1,5 @@
 // The satellites that pictures can be ordered from. All of them are invented.
-import ./calendar { Month, Pace }
+import ./calendar { Day, Month, Pace }
 import ./places { Place }
 import ./sky { Sensor }
 
@@ -26,6 +26,15 @@ pub fn Satellite.minimum_bill(self) -> Dollars { @minimum_scenes * @scene_price 
 // Its orbit repeats exactly, and each place has its own point in the cycle.
 pub fn Satellite.passes_over(self, place: Place, day: Int) -> Bool {
   (day + Int(place)) % @revisit_days == 0
+}
+
+// The first day on which it's overhead, counting from this one. It comes just once in each cycle.
+spec fn Satellite.next_pass(self, place: Place, from: Day) -> Int {
+  claim from <= result < from + @revisit_days and @passes_over(place, result)
+  claim every day in from..from + @revisit_days { @passes_over(place, day) == (day == result) }
+
+  last = from + @revisit_days - 1
+  last - (last + Int(place)) % @revisit_days
 }
 
 pub fn have_distinct_names(satellites: [Satellite]) -> Bool {
@@ -157,7 +166,7 @@ pub proof fn frequent_satellites_miss_no_period(
 ) {
   require catalog.has(satellite) and satellite.revisit_days <= days_asked(pace)
   claim every period in month.periods(pace) {
-    any day in period.first..period.end { satellite.passes_over(place, day) }
+    satellite.next_pass(place, period.first) < period.end
   }
 }
 
