@@ -1,4 +1,4 @@
-import test_tabs { open_tab, wait }
+import test_tabs { css, open_tab, wait }
 import ../steps { figures, open_january }
 
 with test_tabs
@@ -29,4 +29,15 @@ test "a damaged link is reported, and not answered as if it were whole" {
   tab = open_tab("/?q=plot.color.five")
   expect tab.is_visible(warning)
   expect tab.attribute("Is the maize failing?", "aria-pressed") == "true"
+}
+
+test "a link that a mail program breaks at a hyphen doesn't bring back an unticked satellite" {
+  tab = open_january()
+  tab.click("Allow Weaver")
+  tab.click("Allow Sunbird")
+  tab.click("Copy link")
+  query = (tab.copied() else "").cut('?').1 else ""
+
+  other = open_tab("/?{query.cut_last('-').0}", browser: "colleague")
+  expect other.has_text(css("body"), "That link couldn't be read")
 }
