@@ -5,24 +5,26 @@ const maize =
 
 expect write(Example.maize.question()) == maize
 
-test "any question that the form can ask reads back" (
-  drawn: Need,
-  subject: Subject,
-  level: u8,
-  left_out: List<u8>,
-) {
-  need = Need {
-    ..drawn,
-    subject_meters: subject.meters,
-    confidence: confidences[Int(level) % confidences.size],
-  }
+data Form { need: Need, subject: Subject, level: u8, left_out: List<u8> }
 
-  question = Question {
-    need,
-    left_out: Set.of(left_out.map(n => catalog[Int(n) % catalog.size].name)),
+fn Form.question(self) -> Question {
+  Question {
+    need: Need {
+      ..@need,
+      subject_meters: @subject.meters,
+      confidence: confidences[Int(@level) % confidences.size],
+    },
+    left_out: Set.of(@left_out.map(n => catalog[Int(n) % catalog.size].name)),
   }
+}
 
-  expect read(write(question)) == question
+test "any question that the form can ask reads back" (form: Form) {
+  expect read(write(form.question())) == form.question()
+}
+
+test "no link is read once it's cut short, wherever that is" (form: Form) {
+  link = write(form.question())
+  for size in 0..link.size { expect read(link[..size]) is none }
 }
 
 test "a link that's cut short isn't taken for another question" {
