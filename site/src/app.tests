@@ -52,11 +52,11 @@ test "a free source stops counting once the subject is too small for it" {
 
 test "a satellite that passes as often as asked is enough in February too" {
   // Ibis is free and passes every 5 days, and 65% of February's days are clear in the Nile Delta.
-  free = open_tab("/?q=plot.color.five_days.nile_delta.100.100.feb.60.long_shots.none")
+  free = open_tab("/?q=plot.color.five_days.nile_delta.100.100.feb.60.none.long_shots")
   expect headline(free) == "Buy nothing, and use the free pictures from Ibis."
 
   // Only Kestrel can show a car. It passes every 3 days, and 85% of days are clear in Gezira.
-  sharp = open_tab("/?q=car.any.three_days.gezira.10.10.feb.80.long_shots.none")
+  sharp = open_tab("/?q=car.any.three_days.gezira.10.10.feb.80.none.long_shots")
   expect sharp.texts(css("#blind dd")) == ["None"]
   expect sharp.texts(css(".weakest")) == ["85%"]
 }
@@ -123,7 +123,7 @@ test "the hardest question that's known is answered" {
   // A small area all year makes nearly every supplier's minimum matter. question.tests checks
   // its cost against the plain model.
   tab = open_tab(
-    "/?q=plot.any.three_days.atlas.1.10.jan-feb-mar-apr-may-jun-jul-aug-sep-oct-nov-dec.90.long_shots.none"
+    "/?q=plot.any.three_days.atlas.1.10.jan-feb-mar-apr-may-jun-jul-aug-sep-oct-nov-dec.90.none.long_shots"
   )
   expect figures(tab)[1] == "119 of 119"
   tab.click("80%")

@@ -9,7 +9,7 @@ FakePrinter is Printer {
 }
 
 // This has the largest bills, the most periods and every month.
-const widest = "/?q=plot.any.three_days.atlas.1000.1000.jan-feb-mar-apr-may-jun-jul-aug-sep-oct-nov-dec.95.long_shots.none"
+const widest = "/?q=plot.any.three_days.atlas.1000.1000.jan-feb-mar-apr-may-jun-jul-aug-sep-oct-nov-dec.95.none.long_shots"
 
 // The width of A4 inside margins of 15 mm. US Letter is wider.
 const paper_width = 680

@@ -1,5 +1,5 @@
 // A question as a short text that can go in the page's address, such as
-// "plot.color.five_days.ashanti.50.50.mar-apr.80.long_shots.fish_owl".
+// "plot.color.five_days.ashanti.50.50.mar-apr.80.fish_owl.long_shots".
 import ./calendar { Month, Pace }
 import ./need { Kilometers, Need }
 import ./places { Place }
@@ -19,16 +19,22 @@ pub fn write(question: Question) -> Text {
     "{need.length_km}",
     need.season().map(month => Text(month.name)).join("-"),
     "{need.confidence}",
-    if need.buys_long_shots { "long_shots" } else { "no_long_shots" },
     if left_out.is_empty() { "none" } else { left_out.map(word_for).join("-") },
+    // A list can't come last, since one that's cut short is still a list.
+    if need.buys_long_shots { "long_shots" } else { "no_long_shots" },
   ]
   parts.join(".")
 }
 
-// Returns none unless the whole text is one that `write` could have made.
+// Returns none unless the whole text is one that `write` could have made, now or in the past.
 pub fn read(text: Str) -> Question? {
-  [subject, color, pace, place, width, length, months, sure, long_shots, left_out] =
-    text.split('.').list() else return none
+  var parts = text.split('.').list()
+
+  // Links that were shared earlier have their last two parts the other way round.
+  if parts.size == 10 and parts[8].ends_with("long_shots") { parts.swap(8, 9) }
+
+  [subject, color, pace, place, width, length, months, sure, left_out, long_shots] =
+    parts else return none
   need = Need {
     subject_meters: (try Subject.from_name(subject)).meters,
     needs_color: color == "color",
@@ -45,7 +51,7 @@ pub fn read(text: Str) -> Question? {
   question = Question { need, left_out: Set.of(unwanted.map(satellite => satellite.name)) }
 
   // A word that was mistyped or cut short doesn't survive being written again.
-  if write(question) == text { question } else { none }
+  if write(question) == parts.join(".") { question } else { none }
 }
 
 fn word_for(satellite: Satellite) -> Text { satellite.name.lower_ascii().replace(" ", "_") }

@@ -1,7 +1,7 @@
 import ./question { Example }
 
 const maize =
-  "plot.color.five_days.ashanti.50.50.mar-apr-may-jun-jul-aug-sep-oct.80.long_shots.none"
+  "plot.color.five_days.ashanti.50.50.mar-apr-may-jun-jul-aug-sep-oct.80.none.long_shots"
 
 expect write(Example.maize.question()) == maize
 
@@ -34,3 +34,12 @@ test "a link that's cut short isn't taken for another question" {
 expect read(maize.replace("50.50", "0.50")) is none
 expect read(maize.replace(".80.", ".100.")) is none
 expect read(maize.replace("apr", "april")) is none
+
+test "a link from when the unticked satellites came last still opens its question" {
+  maize_need = Example.maize.question().need
+  expect read(maize.replace("none.long_shots", "long_shots.none")) == Question { need: maize_need }
+  expect read(maize.replace("none.long_shots", "no_long_shots.fish_owl-ibis")) == Question {
+    need: Need { ..maize_need, buys_long_shots: false },
+    left_out: Set.of(["Fish Owl", "Ibis"]),
+  }
+}
