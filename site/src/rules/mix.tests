@@ -32,6 +32,30 @@ test "each spare pass goes to the period that's weakest by then" {
   expect advice.months.map(month => month.weakest) == [908_875_000, 990_000_000]
 }
 
+// Few periods are within reach in a cloudy month, so most of the paid passes are spare ones.
+fn sparse_need(place: Place, month: Month) -> Need {
+  Need {
+    ..sample_need(),
+    subject_meters: 15,
+    needs_color: true,
+    pace: :three_days,
+    place,
+    width_km: 25,
+    length_km: 41,
+    months: Set.of([month]),
+    buys_long_shots: false,
+  }
+}
+
+test "spare passes aren't put on top of one another while periods are blind" {
+  // Only the last period can reach 80%, and it takes both minimums. That leaves 13 spare passes for
+  // the other nine. One day of Sunbird gives 47%, one of Weaver 30%, and two of Weaver 51%.
+  advice = recommend(sparse_need(:lake_chad, :jul), catalog)
+  expect passes(advice) == [("Weaver", 10), ("Sunbird", 6)]
+  expect advice.outlooks().map(outlook => chance.whole_percent(outlook.chance)).sorted()
+    == [30, 47, 47, 47, 47, 51, 51, 51, 51, 80]
+}
+
 test "a minimum order is shared by all the months" {
   // Each month takes one of Nightjar's passes, and its minimum is four at $1,400.
   need = Need { ..sample_need(), pace: :month, months: Set.of([:jan, :apr, :jul, :oct]) }
