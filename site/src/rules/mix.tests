@@ -56,6 +56,39 @@ test "spare passes aren't put on top of one another while periods are blind" {
     == [30, 47, 47, 47, 47, 51, 51, 51, 51, 80]
 }
 
+test "a period that falls short can't be helped by moving a paid pass to another of its days" {
+  set_time_limit(120s)
+  (subject, pace) = (each(Subject.water_hole, :plot), each(Pace.three_days, :five_days))
+  for place in Place.all {
+    for month in Month.all {
+      asked = Need { ..sparse_need(place, month), subject_meters: subject.meters, pace }
+      advice = recommend(asked, catalog)
+      for outlook in advice.outlooks() {
+        if outlook.chance >= asked.confidence * one_percent { continue }
+        expect best_after_one_move(advice, outlook.period) == outlook.chance
+      }
+    }
+  }
+}
+
+fn best_after_one_move(advice: Advice, period: Period) -> Int {
+  var best = period_chance(advice.need, advice.bookings, period)
+  for i, booking in advice.bookings {
+    for from in period.first..period.end {
+      for to in period.first..period.end {
+        if booking.days.has(from) and booking.satellite.passes_over(advice.need.place, to) {
+          var moved = copy advice.bookings
+          _ = moved[i].days.swap_remove(from)
+          moved[i].days.add(to)
+          best = max(best, period_chance(advice.need, moved, period))
+        }
+      }
+    }
+  }
+
+  best
+}
+
 test "a minimum order is shared by all the months" {
   // Each month takes one of Nightjar's passes, and its minimum is four at $1,400.
   need = Need { ..sample_need(), pace: :month, months: Set.of([:jan, :apr, :jul, :oct]) }

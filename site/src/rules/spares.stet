@@ -85,6 +85,22 @@ spec fn helps(
     and on_offer.chance_on(need, day, clear) > day_chance(need, bookings, day, clear)
 }
 
+// Whether no other day that this satellite could help in the period has less of a chance so far.
+spec fn is_barest(
+  need: Need,
+  bookings: [Booking],
+  on_offer: Booking,
+  period: Period,
+  day: Day,
+) -> Bool {
+  clear = need.place.clear_days(period.month)
+  every other in period.first..period.end {
+    if helps(need, bookings, on_offer, period, other) {
+      day_chance(need, bookings, day, clear) <= day_chance(need, bookings, other, clear)
+    }
+  }
+}
+
 // Finds a day on offer that would raise the chance of the weakest period that it can help.
 fn most_helpful_day(need: Need, bookings: [Booking], on_offer: Booking) -> Day? {
   claim if result is some(day) {
@@ -105,6 +121,7 @@ fn most_helpful_day(need: Need, bookings: [Booking], on_offer: Booking) -> Day? 
         and (every period in helped {
           period_chance(need, bookings, weakest) <= period_chance(need, bookings, period)
         })
+        and is_barest(need, bookings, on_offer, weakest, day)
     }
   }
 
