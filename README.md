@@ -29,7 +29,7 @@ The brief left these open, and this is what was chosen:
 
 - Each month is cut into 1, 2, 3, 6 or 10 nearly equal periods, and each period needs one view. February has 5 in place of 6, and 9 in place of 10. The year has 365 days.
 - Different days have independent skies. Real cloud lingers, so a chance that rests on neighboring days is hopeful. The page says so.
-- A supplier's minimum applies to the whole season's order. Passes that it has already paid for go to the weakest periods that they can help. Every usable free pass is taken.
+- A supplier's minimum applies to the whole season's order. Passes that it has already paid for go one at a time to the weakest periods that they can help, radar's first and cameras' last. Every usable free pass is taken.
 - A month is *covered* if every period reaches the confidence, *likely blind* if any is under 50%, and otherwise *at risk*.
 - A period that no mix can bring up to the confidence gets the best chance that can be bought, unless you turn that off.
 - Chances are rounded down.
@@ -47,7 +47,7 @@ These hold for every input on which the calculation finishes. That it does finis
 **Costs**
 
 - A pass takes the smallest grid of whole scenes that covers the area, lined up with its sides. A supplier is paid for the scenes taken or for its minimum, whichever is more, and nothing if it isn't used. The total is the sum of those bills.
-- Adding the spare passes changes no bill, and none is left unused while it could help. The day that's picked for each is in the weakest period that it can help. These are claims on the steps that choose the passes, and not on `Question.answer`.
+- Adding the spare passes changes no bill, and none is left unused while it could help. As each is added, it goes to the weakest period that it can help, on the day where it adds the most. These are claims on the steps that choose the passes, and not on `Question.answer`. They don't say that the mix gives the best chances that its price could buy.
 
 **The mix**
 
@@ -66,6 +66,7 @@ These hold for every input on which the calculation finishes. That it does finis
 ## What's only tested
 
 - **That the mix is the cheapest.** Its cost has to equal that of a plain model, in site/src/rules/model.tests, which shares no chance, cost or search code with it. They're compared on the six examples, the hardest question that's known, and thousands of drawn questions: with the real catalog over as many as twelve months, and with fleets of four that compete on most days. Those vary the area and "buy the best chance". Both are also compared with trying every set of passes, for three satellites over one month.
+- **That spare passes don't cancel one another.** For a small area in every place and month, no period that falls short can be helped by moving a paid pass to another of its days.
 - **The download's text.** It's read back for drawn questions, and ordering just what it says has to give the bills and chances that were shown.
 - **Everything that's drawn or worded:** the figures, charts, tables, map, trial weather, which suggestions are offered, and links. Page tests read them back, mostly against answers that were worked out by hand. The wording of a list of months is read back for every possible list.
 - **Printing.** With Chromium's print styles at the width of A4, the advice shows, the form doesn't, and nothing runs off the side. Print has to ask a fake printer for one printout. The browser's own dialog, and where the sheets break, aren't tested.

@@ -34,8 +34,12 @@ pub fn add_spare_passes(need: Need, edit bookings: List<Booking>, on_offer: [Boo
   // None is left unused while it could help.
   claim every i, all in on_offer { is_used_up(need, bookings, bookings[i], all) }
 
-  for i, all in on_offer {
-    invariant every j in 0..i { is_used_up(need, bookings, bookings[j], on_offer[j]) }
+  // The sensors that see the most go first, so that no spare pass cancels an earlier one.
+  turns = List.filled_by(on_offer.size, i => i).sorted_by(i => -Int(on_offer[i].satellite.sensor))
+  prove every i in 0..on_offer.size { turns.has(i) }
+  prove every i in turns { 0 <= i < on_offer.size }
+  for turn, i in turns {
+    invariant every j in turns[..turn] { is_used_up(need, bookings, bookings[j], on_offer[j]) }
     invariant is_within(old bookings, bookings) and is_within(bookings, on_offer)
     invariant every j, booking in bookings {
       scenes_billed(need, booking) == scenes_billed(need, (old bookings)[j])
@@ -47,11 +51,11 @@ pub fn add_spare_passes(need: Need, edit bookings: List<Booking>, on_offer: [Boo
       invariant is_within(before, bookings) and bookings[i].days.size == before[i].days.size + added
       invariant every j, booking in bookings { j == i or identical(booking, before[j]) }
 
-      day = most_helpful_day(need, bookings, all) else break
+      day = most_helpful_day(need, bookings, on_offer[i]) else break
       bookings[i].days.add(day)
     }
 
-    prove every j in 0..i { is_used_up(need, bookings, bookings[j], on_offer[j]) } by {
+    prove every j in turns[..turn] { is_used_up(need, bookings, bookings[j], on_offer[j]) } by {
       stays_used_up(need, before, bookings, bookings[j], on_offer[j])
     }
   }
@@ -101,7 +105,7 @@ spec fn is_barest(
   }
 }
 
-// Finds a day on offer that would raise the chance of the weakest period that it can help.
+// Finds the day on offer that would do the most for the weakest period that it can help.
 fn most_helpful_day(need: Need, bookings: [Booking], on_offer: Booking) -> Day? {
   claim if result is some(day) {
     on_offer.days.has(day)
@@ -139,20 +143,41 @@ fn most_helpful_day(need: Need, bookings: [Booking], on_offer: Booking) -> Day? 
     invariant every pair in weakest_first[..i] { not helped.has(pair.1) }
 
     if so_far == certain { break }
-    clear = need.place.clear_days(period.month)
-    for day in period.first..period.end {
-      // The loop only ends if none of the period's days would help.
-      invariant every earlier in period.first..day {
-        not helps(need, bookings, on_offer, period, earlier)
-      }
-
-      if on_offer.chance_on(need, day, clear) > day_chance(need, bookings, day, clear) {
-        return day
-      }
-    }
+    if barest_day(need, bookings, on_offer, period) is some(day) { return day }
   }
 
   none
+}
+
+// A pass shares its day's cloud with those that are booked, so it adds most where they see least.
+fn barest_day(need: Need, bookings: [Booking], on_offer: Booking, period: Period) -> Day? {
+  proved require period_chance(need, bookings, period) < certain
+  claim match result {
+    some(day) => helps(need, bookings, on_offer, period, day)
+      and is_barest(need, bookings, on_offer, period, day)
+    none => every day in period.first..period.end {
+      not helps(need, bookings, on_offer, period, day)
+    }
+  }
+
+  clear = need.place.clear_days(period.month)
+  var barest: Day? = none
+  for day in period.first..period.end {
+    invariant if barest is some(found) { helps(need, bookings, on_offer, period, found) }
+    invariant every earlier in period.first..day {
+      if helps(need, bookings, on_offer, period, earlier) {
+        barest is some(found)
+          and day_chance(need, bookings, found, clear) <= day_chance(need, bookings, earlier, clear)
+      }
+    }
+
+    so_far = day_chance(need, bookings, day, clear)
+    if on_offer.chance_on(need, day, clear) <= so_far { continue }
+    if barest is some(found) and day_chance(need, bookings, found, clear) <= so_far { continue }
+    barest = day
+  }
+
+  barest
 }
 
 // A pass that wouldn't help before won't once more are booked.
