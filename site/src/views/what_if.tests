@@ -64,3 +64,14 @@ test "a dearer change is offered if it lights up blind months" {
     "Do without color, so that radar counts $64,200 $30,560 more 48 of 48 periods covered. No blind months."
   )
 }
+
+test "your own question can be had back after browsing the examples" {
+  tab = open_january()
+  tab.click("Is the maize failing?")
+  tab.click("Who is clearing the forest?")
+  wait(1m)
+  tab.back()
+  expect tab.attribute("Is the maize failing?", "aria-pressed") == "true"
+  tab.back()
+  expect figures(tab) == ["$2,280", "3 of 3", "None"]
+}
