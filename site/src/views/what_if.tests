@@ -1,4 +1,4 @@
-import test_tabs { css, open_tab, wait }
+import test_tabs { BrowserTab, css, open_tab, wait }
 import ../steps { figures, open_january }
 
 with test_tabs
@@ -74,4 +74,40 @@ test "your own question can be had back after browsing the examples" {
   expect tab.attribute("Is the maize failing?", "aria-pressed") == "true"
   tab.back()
   expect figures(tab) == ["$2,280", "3 of 3", "None"]
+}
+
+type Move = change_form | pick_example | pick_suggestion | undo
+
+fn question_shown(tab: BrowserTab) -> List<Text> { tab.texts(css(".requirement, #covered dd")) }
+
+test "Back returns to each question that a click replaced, whatever came between" {
+  set_time_limit(120s)
+  tab = open_tab("/?q=plot.any.five_days.atlas.10.10.jan.95.none.long_shots")
+  var replaced = List<List<Text>>()
+  for i, move in [each(Move.all), each(Move.all), Move.pick_example] {
+    if move is :pick_example | :pick_suggestion { replaced.push(question_shown(tab)) }
+    match move {
+      :change_form => tab.click(["Allow Kestrel", "Allow Bateleur"][i])
+      :pick_example => tab.click(
+        [
+          "How fast is the town growing?",
+          "Where has the river flooded?",
+          "Is there grass for the herds?",
+        ][i]
+      )
+      :pick_suggestion => tab.click(css("#what-if li:first-child button"))
+      :undo => if tab.is_visible("Undo") { tab.click("Undo") }
+    }
+  }
+
+  last = question_shown(tab)
+  for earlier in reverse replaced {
+    tab.back()
+    expect question_shown(tab) == earlier
+  }
+
+  for _ in replaced { tab.forward() }
+  wait(1s)
+  tab.reload()
+  expect question_shown(tab) == last
 }
