@@ -10,7 +10,7 @@ Pick an example, or say how small the subject is, how fast it changes, where it 
 - small changes that would cost less or cover more
 - the nine satellites compared, with the subject as each would see it. Untick one to do without it.
 
-The question is kept in the address, so a link shares it, and one that's cut short is reported. The advice can be printed, and the dates downloaded as CSV.
+The question is kept in the address, so a link shares it, and one that's cut short is reported. Back returns to a question that an example or a suggestion replaced. The advice can be printed, and the dates downloaded as CSV.
 
     stet run --watch    # serves it at http://127.0.0.1:8080
     stet test           # needs Node 22.15 or later, and Chromium

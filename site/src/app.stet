@@ -1,5 +1,6 @@
 // An adviser that finds the cheapest mix of satellites likely to answer a ministry's question.
 import icons { Icon }
+import router
 import widgets/toasts
 import widgets/tooltips
 import ./rules/question { Example, Question }
@@ -29,6 +30,7 @@ fn question_to_open() -> Question { sharing.question_in_address() else Example.m
 
 fn ask(next: Question) {
   if next == @question { return }
+  sharing.step_in_address(@question, next)
   @replacement = (@question, next)
   @question = next
 }
@@ -61,6 +63,12 @@ task keep_address {
 
   await sleep(200ms)
   if @question != question_to_open() { sharing.put_in_address(@question) }
+}
+
+task follow_back_and_forward {
+  restart on router.url
+
+  if router.arrival == :back_forward { @question = question_to_open() }
 }
 
 view Page() {

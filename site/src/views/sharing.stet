@@ -25,6 +25,12 @@ pub fn has_broken_link() -> Bool {
 
 pub fn put_in_address(question: Question) { router.replace("?q={link.write(question)}") }
 
+// Puts the next question in the address, and keeps the present one for the browser's Back button.
+pub fn step_in_address(present: Question, next: Question) {
+  put_in_address(present)
+  router.step("?q={link.write(next)}")
+}
+
 pub view Sharing(question: Question) {
   action copy_link() {
     skip if running
