@@ -16,6 +16,15 @@ test "only the changes that help are offered" {
   expect tab.is_visible("No small change would cost less or cover more months.")
 }
 
+test "with nothing to suggest, the page doesn't rule out changes that it never tried" {
+  // Kestrel's scenes are 12 km square, so one kilometer less halves the bill.
+  tab = open_tab("/?q=car.any.month.sahara.13.13.jan-feb-mar.60.none.long_shots")
+  expect figures(tab)[0] == "$10,800" and tab.count(css("#what-if li")) == 0
+  expect tab.has_text(css("#what-if"), "A smaller area and fewer months weren't tried.")
+  tab.type("Width in km", "12")
+  expect figures(tab)[0] == "$5,400"
+}
+
 test "each change gives the figures that it promised" {
   tab = open_tab("/")
   card = css("#what-if li:nth-child({each(1..=4)}) button")
