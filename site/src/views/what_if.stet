@@ -12,7 +12,8 @@ pub view WhatIf(question: Question, advice: Advice, on.ask: Question) {
       <h2>"If you could bend a little"</h2>
       <p>
         if @options.is_empty() {
-          "No small change would cost less or cover more months."
+          "None of the changes that were tried would cost less or cover more months. "
+          "A smaller area and fewer months weren't tried."
         } else {
           "Each of these changes one thing, and is planned afresh. Pick one to try it."
         }

@@ -13,7 +13,9 @@ test "only the changes that help are offered" {
     "Accept a chance of 70% $0 $2,280 less 3 of 3 periods covered. No blind months.",
   ]
   tab.click(css("#what-if li:first-child button"))
-  expect tab.is_visible("No small change would cost less or cover more months.")
+  expect tab.texts(css("#what-if p")) == [
+    "None of the changes that were tried would cost less or cover more months. A smaller area and fewer months weren't tried.",
+  ]
 }
 
 test "with nothing to suggest, the page doesn't rule out changes that it never tried" {
