@@ -31,6 +31,14 @@ test "a damaged link is reported, and not answered as if it were whole" {
   expect tab.attribute("Is the maize failing?", "aria-pressed") == "true"
 }
 
+test "the warning about a damaged link doesn't call your own question an example" {
+  tab = open_tab("/?q=plot.color.five")
+  tab.click("90%")
+  wait(1m)
+  expect tab.texts(css("[data-kind=warning]")).all(text => not text.contains("this is an example"))
+  expect tab.has_text(css("[data-kind=warning]"), "That link couldn't be read")
+}
+
 test "a link that a mail program breaks at a hyphen doesn't bring back an unticked satellite" {
   tab = open_january()
   tab.click("Allow Weaver")
