@@ -50,7 +50,7 @@ task offer_undo {
 task report_broken_link {
   if sharing.has_broken_link() {
     toasts.show(
-      "That link couldn't be read, so this is an example question.",
+      "That link couldn't be read, so the page opened on an example.",
       kind: :warning,
       duration: 0s,
     )

@@ -24,7 +24,7 @@ test "a reload keeps the question" {
 }
 
 test "a damaged link is reported, and not answered as if it were whole" {
-  warning = "That link couldn't be read, so this is an example question."
+  warning = "That link couldn't be read, so the page opened on an example."
   expect not open_tab("/").is_visible(warning)
   tab = open_tab("/?q=plot.color.five")
   expect tab.is_visible(warning)
