@@ -32,6 +32,16 @@ pub fn day_chance(need: Need, bookings: [Booking], day: Day, clear: Percent) -> 
   best
 }
 
+// A day is as good as each usable sensor that's booked for it, and no better than the best of them.
+pub proof fn sensors_set_the_day(need: Need, bookings: [Booking], day: Day, clear: Percent) {
+  spec today = day_chance(need, bookings, day, clear)
+  spec overhead =
+    bookings.filter(booking => need.can_use(booking.satellite) and booking.days.has(day))
+
+  claim every booking in overhead { booking.satellite.sensor.chance(clear) <= today }
+  claim today == 0 or (any booking in overhead { booking.satellite.sensor.chance(clear) == today })
+}
+
 // The chance of still having no view, after one more day. It's rounded up, so that the chance of a
 // view is never overstated.
 pub fn miss_after(miss: Chance, day_chance: Percent) -> Chance {

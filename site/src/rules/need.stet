@@ -39,7 +39,13 @@ pub fn Need.fit(self, satellite: Satellite) -> Fit {
   if @needs_color and satellite.sensor == :radar { :colorless } else { :usable }
 }
 
-pub fn Need.can_use(self, satellite: Satellite) -> Bool { @fit(satellite) == :usable }
+pub fn Need.can_use(self, satellite: Satellite) -> Bool {
+  claim result
+    == (3 * satellite.pixel_cm <= 100 * @subject_meters
+      and not (@needs_color and satellite.sensor == :radar))
+
+  @fit(satellite) == :usable
+}
 
 // The months that matter, from January on.
 pub fn Need.season(self) -> List<Month> {

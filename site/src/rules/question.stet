@@ -34,7 +34,9 @@ pub fn Question.answer(self) -> Advice {
 
   // Every free pass that's allowed and usable is taken.
   claim every satellite in catalog {
-    if satellite.is_free() and @need.can_use(satellite) and not @left_out.has(satellite.name) {
+    if satellite.scene_price == 0
+        and @need.can_use(satellite)
+        and not @left_out.has(satellite.name) {
       takes_every_pass(@need, result.bookings, satellite)
     }
   }
