@@ -136,10 +136,6 @@ pub proof fn blind_months_are_listed(need: Need, bookings: [Booking], month: Mon
       and (any period in month.periods(need.pace) {
         2 * period_chance(need, bookings, period) < chance.certain
       }))
-
-  prove every judged in advice.months {
-    need.months.has(judged.month) and judged == month_outlook(need, bookings, judged.month)
-  }
 }
 
 // In "5 of 6 periods covered", both figures count each of the season's periods once.

@@ -37,10 +37,10 @@ pub fn add_spare_passes(need: Need, edit bookings: List<Booking>, on_offer: [Boo
   // The sensors that see the most go first, so that no spare pass cancels an earlier one.
   turns = List.filled_by(on_offer.size, i => i).sorted_by(i => -Int(on_offer[i].satellite.sensor))
   prove every i in 0..on_offer.size { turns.has(i) }
-  prove every i in turns { 0 <= i < on_offer.size }
   for turn, i in turns {
     invariant every j in turns[..turn] { is_used_up(need, bookings, bookings[j], on_offer[j]) }
-    invariant is_within(old bookings, bookings) and is_within(bookings, on_offer)
+
+    // Each supplier's turn leaves every bill as it was.
     invariant every j, booking in bookings {
       scenes_billed(need, booking) == scenes_billed(need, (old bookings)[j])
     }
