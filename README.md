@@ -10,7 +10,7 @@ Pick an example, or say how small the subject is, how fast it changes, where it 
 - small changes that would cost less or cover more
 - the nine satellites compared, with the subject as each would see it. Untick one to do without it.
 
-The question is kept in the address, so a link shares it, and one that's cut short is reported. Back returns to a question that an example or a suggestion replaced. The advice can be printed, and the dates downloaded as CSV.
+The question is kept in the address, so a link shares it. A link that's cut short is reported, except for an older one that ends in a list of unticked satellites and is cut between two names. Back returns to a question that an example or a suggestion replaced. The advice can be printed, and the dates downloaded as CSV.
 
     stet run --watch    # serves it at http://127.0.0.1:8080
     stet test           # needs Node 22.15 or later, and Chromium
@@ -18,6 +18,14 @@ The question is kept in the address, so a link shares it, and one that's cut sho
     stet release        # writes the site to site/dist
 
 It's written in Stet, whose pages are experimental. It has only been tried in Chromium.
+
+## Questions for the owner
+
+1. **Should passes be spread out?** Each day is taken as a fresh chance, and the mix often buys neighboring days, as the road example does on 1, 2 and 3 April. That's shown as 83%. If half of all days kept the sky of the day before, it would be about 67%, or 82% with the passes four days apart. Spreading them would often cost nothing, but allowing for lingering cloud needs a figure for it.
+2. **Among mixes of the same price, should it find the likeliest?** It stops at the confidence that was asked for. In under 1% of drawn questions, a covered period would do better with a paid pass on another day, as from 62% to 81%. More rarely, a spare pass makes one that was needed pointless.
+3. **Should the download be a complete order?** It has the dates and the scenes taken, but not the place, the area or the year, and its scenes can add up to less than the minimum that's billed.
+4. **Does a season that crosses New Year need real dates?** Every orbit starts afresh on 1 January, so the gap between passes there can be shorter or longer than the revisit time. Satellites with the same revisit time always pass on the same days.
+5. **Should a smaller area be suggested?** One kilometer less can halve a bill, where a side is just over a scene's. The page doesn't try it.
 
 ## Its rules
 
@@ -41,13 +49,13 @@ These hold for every input on which the calculation finishes. That it does finis
 **Chances**
 
 - Taking away every source that's too coarse changes no period's chance, and such sources alone give no chance.
-- A day's chance is its best single pass's. A second pass by the same kind of sensor on the same day adds nothing, and any number of cameras on one day can't beat the chance that it's clear.
+- A day's chance is that of the best usable sensor that's booked for it. A second pass by the same kind of sensor on the same day adds nothing, and any number of cameras on one day can't beat the chance that it's clear.
 - A camera sees on the clear days, infrared also on a quarter of the others, rounded down to a whole percent, and radar on all.
 
 **Costs**
 
 - A pass takes the smallest grid of whole scenes that covers the area, lined up with its sides. A supplier is paid for the scenes taken or for its minimum, whichever is more, and nothing if it isn't used. The total is the sum of those bills.
-- Adding the spare passes changes no bill, and none is left unused while it could help. As each is added, it goes to the weakest period that it can help, on the day where it adds the most. These are claims on the steps that choose the passes, and not on `Question.answer`. They don't say that the mix gives the best chances that its price could buy.
+- Adding the spare passes changes no bill, and none is left unordered while it could help. As each is added, it goes to the weakest period that it can help, on whichever of its days there has the least chance so far. These are claims on the steps that choose the passes, and not on `Question.answer`. They don't say that the mix gives the best chances that its price could buy.
 
 **The mix**
 
