@@ -1,5 +1,5 @@
-import test_tabs { css, open_tab }
-import ../steps { open_january }
+import test_tabs { BrowserTab, css, open_tab }
+import ../steps { figures, open_january }
 
 with test_tabs
 
@@ -52,4 +52,26 @@ test "the figure under each month is that of its weakest period" {
   tab = open_tab("/")
   expect tab.texts(css(".weakest"))[3..] == ["66%", "55%", "41%", "55%", "75%"]
   expect tab.attribute(css("[data-month=oct] .bar:first-child"), "data-tip") == "1–5 Oct: 81%"
+}
+
+// The dates that a satellite is ordered for, in the month that's open.
+fn dates(tab: BrowserTab, satellite: Str) -> List<Int> {
+  row = tab.texts(css(".passes th")).find_where(name => name.starts_with(satellite))
+    else panic("this satellite should be in the mix")
+  List
+    .filled_by(31, i => i + 1)
+    .filter(
+      date => tab.count(css(".passes:nth-child({row + 1}) [data-date='{date}']:not(.skipped)")) == 1
+    )
+}
+
+test "a pass isn't bought on a free picture's day, when another day costs the same" {
+  // In March cameras see on 30% of days and infrared on 47%, for 1 − 0.7² × 0.53². With Sunbird on
+  // the 2nd, it would be 1 − 0.7 × 0.53², or 80%.
+  tab = open_tab("/?q=plot.color.ten_days.zambia.50.50.jan-feb-mar-apr-nov-dec.80.none.long_shots")
+  expect figures(tab)[..2] == ["$16,840", "18 of 18"]
+  tab.click(css("[data-month=mar]"))
+  expect dates(tab, "Ibis").filter(date => date <= 10) == [2, 7]
+  expect dates(tab, "Sunbird").filter(date => date <= 10) == [5, 8]
+  expect tab.texts(css(".period-chances td"))[0] == "86%"
 }
