@@ -1,6 +1,6 @@
 import random
 import ./calendar { Month, Pace }
-import ./model { least_cost }
+import ./model { better_moves, least_cost }
 import ./places { Place }
 import ./samples { drawn_need, named, sample_need }
 import ./satellites { catalog }
@@ -56,37 +56,24 @@ test "spare passes aren't put on top of one another while periods are blind" {
     == [30, 47, 47, 47, 47, 51, 51, 51, 51, 80]
 }
 
-test "a period that falls short can't be helped by moving a paid pass to another of its days" {
+test "no spare pass would do better on another day of its period, in any place or month" {
   set_time_limit(120s)
   (subject, pace) = (each(Subject.water_hole, :plot), each(Pace.three_days, :five_days))
   for place in Place.all {
     for month in Month.all {
       asked = Need { ..sparse_need(place, month), subject_meters: subject.meters, pace }
-      advice = recommend(asked, catalog)
-      for outlook in advice.outlooks() {
-        if outlook.chance >= asked.confidence * one_percent { continue }
-        expect best_after_one_move(advice, outlook.period) == outlook.chance
-      }
+      expect better_moves(asked, recommend(asked, catalog).bookings) == []
     }
   }
 }
 
-fn best_after_one_move(advice: Advice, period: Period) -> Int {
-  var best = period_chance(advice.need, advice.bookings, period)
-  for i, booking in advice.bookings {
-    for from in period.first..period.end {
-      for to in period.first..period.end {
-        if booking.days.has(from) and booking.satellite.passes_over(advice.need.place, to) {
-          var moved = copy advice.bookings
-          _ = moved[i].days.swap_remove(from)
-          moved[i].days.add(to)
-          best = max(best, period_chance(advice.need, moved, period))
-        }
-      }
-    }
-  }
-
-  best
+test "with the real catalog, no paid pass would do better on another day of its period" (
+  seed: u32,
+) {
+  set_time_limit(120s)
+  var rng = random.new(seed)
+  asked = drawn_need(edit rng, most_months: 12)
+  expect better_moves(asked, recommend(asked, catalog).bookings) == []
 }
 
 test "a minimum order is shared by all the months" {
@@ -174,6 +161,15 @@ test "no order costs less, where paid passes compete on most days and minimums s
   for name in ["a", "b", "c", "d"] { fleet.push(busy_satellite(edit rng, name)) }
   cost = recommend(asked, fleet).cost
   expect least_cost(asked, fleet, budget: cost) == cost
+}
+
+test "no paid pass would do better on another day, where passes compete on most days" (seed: u32) {
+  set_time_limit(120s)
+  var rng = random.new(seed)
+  asked = drawn_need(edit rng, most_months: 4)
+  var fleet = List<Satellite>()
+  for name in ["a", "b", "c", "d"] { fleet.push(busy_satellite(edit rng, name)) }
+  expect better_moves(asked, recommend(asked, fleet).bookings) == []
 }
 
 // The rest compares the mix with an even plainer model, which tries every set of passes that could

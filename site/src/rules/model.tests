@@ -1,9 +1,12 @@
-// A slow, plain way to find the least that a need can cost, for any fleet and season. It's written
-// from README.md's rules, and shares no chance, cost or search code with the adviser.
+// Slow, plain ways to find the least that a need can cost, and any pass that should be moved, for
+// any fleet and season. They're written from README.md's rules, and share no chance, cost or search
+// code with the adviser.
 //
 // A bill depends only on how many passes each satellite sells. So this lists the tallies that would
 // do for each period, and then tries every way of adding them up.
+import big
 import ./calendar { Period }
+import ./chance { Booking }
 import ./need { Need }
 import ./satellites { Satellite }
 
@@ -113,4 +116,49 @@ fn bill(need: Need, fleet: [Satellite], tally: Tally) -> Int {
   }
 
   total
+}
+
+data Pass { satellite: Satellite, day: Int }
+
+// Tries every move of one paid pass within its period, and describes those that would do better.
+pub fn better_moves(need: Need, bookings: [Booking]) -> List<Text> {
+  var found = List<Text>()
+  for period in need.periods() {
+    passes = bookings
+      .flat_map(booking => booking.days.map(day => Pass { satellite: booking.satellite, day }))
+      .filter(pass => period.first <= pass.day < period.end)
+    miss = exact_miss(need, passes, period)
+    for i, pass in passes {
+      if pass.satellite.scene_price == 0 { continue }
+      for day in period.first..period.end {
+        if (day + Int(need.place)) % pass.satellite.revisit_days != 0 { continue }
+        if passes.has(Pass { ..pass, day }) { continue }
+        var moved = copy passes
+        moved[i].day = day
+        if exact_miss(need, moved, period).compare(miss) < 0 {
+          found.push("{pass.satellite.name} from day {pass.day} to {day}")
+        }
+      }
+    }
+  }
+
+  found
+}
+
+// The product of each day's percent chance of no view. Nothing is rounded, so a tie is a tie.
+fn exact_miss(need: Need, passes: [Pass], period: Period) -> big.Integer {
+  cloudy = 100 - need.place.clear_days(period.month)
+  var misses: List<Int> = List.filled(period.end - period.first, 100)
+  for pass in passes {
+    edit today = misses[pass.day - period.first]
+    today = min(today, match pass.satellite.sensor {
+      :camera => cloudy
+      :infrared => cloudy - cloudy / 4
+      :radar => 0
+    })
+  }
+
+  var product = big.Integer.from_int(1)
+  for today in misses { product = product.mul_int(today) }
+  product
 }
