@@ -19,14 +19,6 @@ The question is kept in the address, so a link shares it. A link that's cut shor
 
 It's written in Stet, whose pages are experimental. It has only been tried in Chromium.
 
-## Questions for the owner
-
-1. **Should passes be spread out?** Each day is taken as a fresh chance, and the mix often buys neighboring days, as the road example does on 1, 2 and 3 April. That's shown as 83%. If half of all days kept the sky of the day before, it would be about 67%, or 82% with the passes four days apart. Spreading them would often cost nothing, but allowing for lingering cloud needs a figure for it.
-2. **Among mixes of the same price, should it find the likeliest?** It stops at the confidence that was asked for. In under 1% of drawn questions, a covered period would do better with a paid pass on another day, as from 62% to 81%. More rarely, a spare pass makes one that was needed pointless.
-3. **Should the download be a complete order?** It has the dates and the scenes taken, but not the place, the area or the year, and its scenes can add up to less than the minimum that's billed.
-4. **Does a season that crosses New Year need real dates?** Every orbit starts afresh on 1 January, so the gap between passes there can be shorter or longer than the revisit time. Satellites with the same revisit time always pass on the same days.
-5. **Should a smaller area be suggested?** One kilometer less can halve a bill, where a side is just over a scene's. The page doesn't try it.
-
 ## Its rules
 
 1. **A source that's too coarse never counts.** A subject has to be three pixels across. Where its color matters, radar doesn't count either.
@@ -41,6 +33,17 @@ The brief left these open, and this is what was chosen:
 - A month is *covered* if every period reaches the confidence, *likely blind* if any is under 50%, and otherwise *at risk*.
 - A period that no mix can bring up to the confidence gets the best chance that can be bought, unless you turn that off.
 - Chances are rounded down.
+
+**The days that are ordered.** A *move* takes one paid pass, needed or spare, to another day of the same period on which its satellite is overhead and not yet booked. It changes no bill.
+
+- No move is left that would raise a period's chance, whether or not it's already covered.
+- If a move leaves a day on which an unused spare pass would help, that pass is ordered.
+
+## Its limits
+
+- It doesn't look for the likeliest of all the mixes at its price. Other suppliers, several moves at once, or a pass in another period might do better.
+- There are no real dates, and no year. Every orbit starts afresh on 1 January, so the gap between passes there can be shorter or longer than the revisit time. Satellites with the same revisit time always pass on the same days.
+- No smaller area is suggested, though one kilometer less can halve a bill where a side is just over a scene's.
 
 ## What's proved
 
@@ -74,7 +77,7 @@ These hold for every input on which the calculation finishes. That it does finis
 ## What's only tested
 
 - **That the mix is the cheapest.** Its cost has to equal that of a plain model, in site/src/rules/model.tests, which shares no chance, cost or search code with it. They're compared on the six examples, the hardest question that's known, and thousands of drawn questions: with the real catalog over as many as twelve months, and with fleets of four that compete on most days. Those vary the area and "buy the best chance". Both are also compared with trying every set of passes, for three satellites over one month.
-- **That spare passes don't cancel one another.** For a small area in every place and month, no period that falls short can be helped by moving a paid pass to another of its days.
+- **That no move is left.** The plain model tries every move, without rounding any chance: for a small area in every place and month, and for drawn questions with the real catalog and with fleets of four.
 - **The download's text.** It's read back for drawn questions, and ordering just what it says has to give the bills and chances that were shown.
 - **Everything that's drawn or worded:** the figures, charts, tables, map, trial weather, which suggestions are offered, and links. Page tests read them back, mostly against answers that were worked out by hand. The wording of a list of months is read back for every possible list.
 - **Printing.** With Chromium's print styles at the width of A4, the advice shows, the form doesn't, and nothing runs off the side. Print has to ask a fake printer for one printout. The browser's own dialog, and where the sheets break, aren't tested.
@@ -83,7 +86,7 @@ The thumbnails, and the map's shading between places, are only illustrations.
 
 ## The code
 
-- site/src/rules has the calculations, with no vars or views. Start at mix.stet, which calls search.stet to choose the passes, spares.stet to fill out the minimums and advice.stet to assess them. promises.stet defines the terms that their claims use, and the lemmas for the mix and the search are in site/src/rules/proofs. Stet itself writes proofs/found, at the top.
+- site/src/rules has the calculations, with no vars or views. Start at mix.stet, which calls search.stet to choose the passes, spares.stet to fill out the minimums, moves.stet to put the passes on their best days and advice.stet to assess them. promises.stet defines the terms that their claims use, and the lemmas for the mix and the search are in site/src/rules/proofs. Stet itself writes proofs/found, at the top.
 - site/src/art makes the map and the thumbnails.
 - site/src/views has each part of the page, with its styles and tests. site/src/app.stet holds the question and lays them out.
 

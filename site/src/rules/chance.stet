@@ -32,6 +32,14 @@ pub fn day_chance(need: Need, bookings: [Booking], day: Day, clear: Percent) -> 
   best
 }
 
+pub fn day_chances(need: Need, bookings: [Booking], period: Period) -> List<Percent> {
+  clear = need.place.clear_days(period.month)
+  List.filled_by(
+    period.end - period.first,
+    i => day_chance(need, bookings, period.first + i, clear),
+  )
+}
+
 // A day is as good as each usable sensor that's booked for it, and no better than the best of them.
 pub proof fn sensors_set_the_day(need: Need, bookings: [Booking], day: Day, clear: Percent) {
   spec today = day_chance(need, bookings, day, clear)
@@ -86,6 +94,13 @@ pub fn period_chance(need: Need, bookings: [Booking], period: Period) -> Chance 
   }
 
   certain - miss
+}
+
+// A period that can't reach the confidence aims for its best chance, or else is left to free
+// passes.
+pub fn aim_for(need: Need, best: Chance) -> Chance {
+  wanted = need.confidence * one_percent
+  if best >= wanted { wanted } else if need.buys_long_shots { best } else { 0 }
 }
 
 // Rounds down, so that 79.9% doesn't read as reaching 80%.

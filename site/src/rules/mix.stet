@@ -1,8 +1,9 @@
 // Turns a need into the cheapest mix of satellites that meets it.
 import ./advice { Advice, assess }
 import ./calendar { Day, Month, Period }
-import ./chance { Booking, certain, day_chance, one_percent, period_chance }
+import ./chance { Booking, aim_for, certain, day_chance, period_chance }
 import ./cost { pass_price }
+import ./moves { move_passes }
 import ./need { Need }
 import ./promises {
   can_be_ordered, chance_owed, has_real_passes, is_each_booked_once, is_pass, is_within, meets_need,
@@ -78,7 +79,7 @@ pub fn every_pass(need: Need, satellite: Satellite) -> Booking {
 }
 
 // Returns a booking for each satellite on offer, which may be empty: its free passes, those that
-// are bought, and those that fill out its minimum.
+// are bought, and those that fill out its minimum, with each paid pass on its best day.
 fn choose_passes(need: Need, on_offer: [Booking]) -> List<Booking> {
   claim is_within(result, on_offer) and has_free_passes(result, on_offer)
   claim meets_aims(need, on_offer, result)
@@ -91,10 +92,15 @@ fn choose_passes(need: Need, on_offer: [Booking]) -> List<Booking> {
   }
 
   var bookings = needed_passes(need, on_offer)
-  spec before = bookings
-  add_spare_passes(need, edit bookings, on_offer)
-  proof still_meets_aims(need, on_offer, before, bookings)
-  bookings
+
+  // A move can make way for another, or leave a day on which a spare pass would help. Every round
+  // but the last improves a period, so they come to an end.
+  loop {
+    spec before = bookings
+    add_spare_passes(need, edit bookings, on_offer)
+    proof still_meets_aims(need, on_offer, before, bookings)
+    if not move_passes(need, edit bookings) { return bookings }
+  }
 }
 
 // The free passes, and the cheapest of the others that bring each period to its goal.
@@ -135,15 +141,10 @@ fn needed_passes(need: Need, on_offer: [Booking]) -> List<Booking> {
   bookings
 }
 
-// A period that can't reach the confidence aims for its best chance, or else is left to free
-// passes.
 fn goal_for(need: Need, period: Period, free: [Booking], on_offer: [Booking]) -> Goal {
   claim describes(need, period, free, on_offer, result)
 
-  wanted = need.confidence * one_percent
-  best = period_chance(need, on_offer, period)
-  aim = if best >= wanted { wanted } else if need.buys_long_shots { best } else { 0 }
-
+  aim = aim_for(need, period_chance(need, on_offer, period))
   clear = need.place.clear_days(period.month)
   var markets = List<Market>()
   for day in period.first..period.end {

@@ -1,5 +1,6 @@
 import random
 import ./calendar { Month, Pace }
+import ./chance { one_percent }
 import ./model { better_moves, least_cost }
 import ./places { Place }
 import ./samples { drawn_need, named, sample_need }
