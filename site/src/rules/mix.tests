@@ -77,6 +77,13 @@ test "with the real catalog, no paid pass would do better on another day of its 
   expect better_moves(asked, recommend(asked, catalog).bookings) == []
 }
 
+test "a question gets the same dates, in whatever order its months were ticked" (seed: u32) {
+  var rng = random.new(seed)
+  asked = drawn_need(edit rng, most_months: 12)
+  reordered = Need { ..asked, months: Set.of(asked.months.keys().reversed()) }
+  expect recommend(reordered, catalog).bookings == recommend(asked, catalog).bookings
+}
+
 test "a minimum order is shared by all the months" {
   // Each month takes one of Nightjar's passes, and its minimum is four at $1,400.
   need = Need { ..sample_need(), pace: :month, months: Set.of([:jan, :apr, :jul, :oct]) }
@@ -152,14 +159,19 @@ fn busy_satellite(edit rng: random.Rng, name: Str) -> Satellite {
   }
 }
 
+fn busy_fleet(edit rng: random.Rng) -> List<Satellite> {
+  var fleet = List<Satellite>()
+  for name in ["a", "b", "c", "d"] { fleet.push(busy_satellite(edit rng, name)) }
+  fleet
+}
+
 test "no order costs less, where paid passes compete on most days and minimums span months" (
   seed: u32,
 ) {
   set_time_limit(120s)
   var rng = random.new(seed)
   asked = drawn_need(edit rng, most_months: 4)
-  var fleet = List<Satellite>()
-  for name in ["a", "b", "c", "d"] { fleet.push(busy_satellite(edit rng, name)) }
+  fleet = busy_fleet(edit rng)
   cost = recommend(asked, fleet).cost
   expect least_cost(asked, fleet, budget: cost) == cost
 }
@@ -168,8 +180,7 @@ test "no paid pass would do better on another day, where passes compete on most 
   set_time_limit(120s)
   var rng = random.new(seed)
   asked = drawn_need(edit rng, most_months: 4)
-  var fleet = List<Satellite>()
-  for name in ["a", "b", "c", "d"] { fleet.push(busy_satellite(edit rng, name)) }
+  fleet = busy_fleet(edit rng)
   expect better_moves(asked, recommend(asked, fleet).bookings) == []
 }
 

@@ -120,7 +120,8 @@ fn bill(need: Need, fleet: [Satellite], tally: Tally) -> Int {
 
 data Pass { satellite: Satellite, day: Int }
 
-// Tries every move of one paid pass within its period, and describes those that would do better.
+// Tries every move of one paid pass within its period, and describes those that would raise its
+// chance, or keep a chance that's under 100% and widen its gaps.
 pub fn better_moves(need: Need, bookings: [Booking]) -> List<Text> {
   var found = List<Text>()
   for period in need.periods() {
@@ -135,7 +136,8 @@ pub fn better_moves(need: Need, bookings: [Booking]) -> List<Text> {
         if passes.has(Pass { ..pass, day }) { continue }
         var moved = copy passes
         moved[i].day = day
-        if exact_miss(need, moved, period).compare(miss) < 0 {
+        change = exact_miss(need, moved, period).compare(miss)
+        if change < 0 or (change == 0 and not miss.is_zero() and gaps(moved) > gaps(passes)) {
           found.push("{pass.satellite.name} from day {pass.day} to {day}")
         }
       }
@@ -161,4 +163,10 @@ fn exact_miss(need: Need, passes: [Pass], period: Period) -> big.Integer {
   var product = big.Integer.from_int(1)
   for today in misses { product = product.mul_int(today) }
   product
+}
+
+// The distances between successive days that have any pass, smallest first.
+fn gaps(passes: [Pass]) -> List<Int> {
+  days = Set.of(passes.map(pass => pass.day)).keys().sorted()
+  List.filled_by(days.size - 1, i => days[i + 1] - days[i]).sorted()
 }

@@ -38,14 +38,17 @@ fn best_move(
 ) -> Move? {
   others = chances_without(need, bookings, period, satellite, from)
   own = satellite.sensor.chance(need.place.clear_days(period.month))
-  var best = from
+  merit_now = merit(others, own, from - period.first)
+  var better = List<Day>()
   for to in period.first..period.end {
-    if not satellite.passes_over(need.place, to) { continue }
-    if merit(others, own, to - period.first) <= merit(others, own, best - period.first) { continue }
-    if keeps_aim(need, bookings, period, Move { satellite, from, to }) { best = to }
+    if satellite.passes_over(need.place, to) and merit(others, own, to - period.first) > merit_now {
+      better.push(to)
+    }
   }
 
-  if best == from { none } else { Move { satellite, from, to: best } }
+  better.sort_by(to => (merit(others, own, to - period.first), -to))
+  to = try better.last_where(to => keeps_aim(need, bookings, period, Move { satellite, from, to }))
+  Move { satellite, from, to }
 }
 
 // The chance of each of the period's days, if this satellite's pass on `from` weren't booked.

@@ -11,7 +11,7 @@ pub view Assumptions() {
         "Passes on the same day share its cloud, so only the one that sees the most is counted. Infrared sees through haze, which is a quarter of cloudy days."
       </Point>
       <Point title="Each day is a fresh chance">
-        "Real cloud can linger for days, or hide just part of an area. So take a chance that rests on neighboring days as hopeful."
+        "Real cloud can linger for days, or hide just part of an area. So take a chance that rests on neighboring days as hopeful. Within each period, passes are spread out where that costs nothing."
       </Point>
       <Point title="Whole scenes, ordered ahead">
         "One pass takes the whole area, as a grid of square scenes. Each supplier's minimum applies to the season's order."

@@ -75,3 +75,28 @@ test "a pass isn't bought on a free picture's day, when another day costs the sa
   expect dates(tab, "Sunbird").filter(date => date <= 10) == [5, 8]
   expect tab.texts(css(".period-chances td"))[0] == "86%"
 }
+
+test "the road's passes are spread over each period, at the same price and chance" {
+  // Three of Weaver's passes give 1 − 0.55³ in April and in May.
+  tab = open_tab("/")
+  tab.click("Is the new road being built?")
+  expect figures(tab)[..2] == ["$46,560", "21 of 21"]
+  tab.click(css("[data-month=apr]"))
+  expect tab.texts(css(".period-chances td"))[0] == "83%"
+  expect dates(tab, "Weaver").filter(date => date <= 10) is [1, 5 | 6, 10]
+  tab.click(css("[data-month=may]"))
+  expect dates(tab, "Weaver").filter(date => date >= 21) == [21, 26, 31]
+  expect tab.is_visible(
+    "Real cloud can linger for days, or hide just part of an area. So take a chance that rests on neighboring days as hopeful. Within each period, passes are spread out where that costs nothing."
+  )
+}
+
+test "passes are spread only to days when their satellite is overhead" {
+  // Bateleur comes every 4 days, and three of its passes give 1 − 0.45³.
+  tab = open_tab("/")
+  tab.click("How fast is the town growing?")
+  expect figures(tab)[0] == "$17,400"
+  tab.click(css("[data-month=aug]"))
+  expect tab.texts(css(".period-chances td")) == ["90%"]
+  expect dates(tab, "Bateleur") is [1, 13 | 17, 29]
+}
