@@ -10,7 +10,7 @@ Pick an example, or say how small the subject is, how fast it changes, where it 
 - small changes that would cost less or cover more
 - the nine satellites compared, with the subject as each would see it. Untick one to do without it.
 
-The question is kept in the address, so a link shares it. A link that's cut short is reported, except for an older one that ends in a list of unticked satellites and is cut between two names. Back returns to a question that an example or a suggestion replaced. The advice can be printed, and the dates downloaded as CSV.
+The question is kept in the address, so a link shares it. A link that's cut short is reported, except for an older one that ends in a list of unticked satellites and is cut between two names. Back returns to a question that an example or a suggestion replaced. The advice can be printed, and the order downloaded as CSV.
 
     stet run --watch    # serves it at http://127.0.0.1:8080
     stet test           # needs Node 22.15 or later, and Chromium
@@ -40,6 +40,13 @@ The brief left these open, and this is what was chosen:
 - A period's *gaps* are the distances between its successive days that have any pass, free or paid. Where its chance is under 100%, no move is left that keeps the chance and widens the gaps. Two lists of gaps are compared by their smallest, then their next smallest, and so on.
 - A better chance comes before a wider gap. Chances are compared before any rounding. One question always gets the same dates.
 - If a move leaves a day on which an unused spare pass would help, that pass is ordered.
+
+**The download** has these columns, and a line for each pass, supplier by supplier:
+
+    Supplier,Satellite,Month,Day,Scenes,Cost in dollars,Place,Width in km,Length in km,Note
+
+- Cost is the line's scenes times the price of a scene, as a plain whole number. Every line has the place and both sides.
+- Where a supplier bills more scenes than are taken, one more line follows its dates, with no date and the note `Unused part of the minimum order`. So the costs add up to the page's total, and each supplier's scenes to those that it bills.
 
 ## Its limits
 

@@ -52,7 +52,7 @@ test "a printout leaves out the form, the examples and the buttons, until it's d
     "Is the maize failing?",
     "Print",
     "Copy link",
-    "Download the dates",
+    "Download the order",
     "Try a year of weather",
   ]
   put_on_paper(tab)

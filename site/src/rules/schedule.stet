@@ -1,6 +1,6 @@
-// The passes to order, as a spreadsheet to send to the suppliers.
+// The order, as a spreadsheet that the suppliers can work from and that adds up to the bill.
 import csv
-import ./advice { Advice }
+import ./advice { Advice, Order }
 import ./calendar { Day, Month }
 import ./chance { Booking }
 import ./cost { scenes_a_pass }
@@ -10,24 +10,61 @@ import ./promises { has_real_passes }
 type Date { month: Month, day: Day }
   claim @month.first_day <= @day < @month.end_day()
 
+// One pass, or with no date, the scenes that are billed only to reach a minimum.
+data Line { date: Date?, scenes: Int, cost: Int }
+
 pub fn schedule_csv(advice: Advice) -> Text {
+  need = advice.need
   var sheet = csv.Writer.for_programs(',')
-  sheet.write_row(["Supplier", "Satellite", "Month", "Day", "Scenes"])
-  for booking in advice.bookings {
-    satellite = booking.satellite
-    scenes = scenes_a_pass(advice.need, satellite)
-    for date in dates_of(advice.need, booking) {
+  sheet.write_row([
+    "Supplier",
+    "Satellite",
+    "Month",
+    "Day",
+    "Scenes",
+    "Cost in dollars",
+    "Place",
+    "Width in km",
+    "Length in km",
+    "Note",
+  ])
+
+  for order in advice.orders {
+    satellite = order.booking.satellite
+    for line in lines_of(need, order) {
+      (month, day, note) = match line.date {
+        some(date) => (date.month.title, "{date.month.date_of(date.day)}", "")
+        none => ("", "", "Unused part of the minimum order")
+      }
+
       sheet.write_row([
         satellite.supplier,
         satellite.name,
-        date.month.title,
-        "{date.month.date_of(date.day)}",
-        "{scenes}",
+        month,
+        day,
+        "{line.scenes}",
+        "{line.cost}",
+        need.place.title,
+        "{need.width_km}",
+        "{need.length_km}",
+        note,
       ])
     }
   }
 
   sheet.take_text()
+}
+
+fn lines_of(need: Need, order: Order) -> List<Line> {
+  price = order.booking.satellite.scene_price
+  scenes = scenes_a_pass(need, order.booking.satellite)
+  var lines = dates_of(need, order.booking).map(date => Line { date, scenes, cost: scenes * price })
+  unused = order.bill.spare_scenes()
+  if unused > 0 {
+    lines.push(Line { date: none, scenes: unused, cost: unused * price })
+  }
+
+  lines
 }
 
 fn dates_of(need: Need, booking: Booking) -> List<Date> {

@@ -7,29 +7,50 @@ test "dates are listed by satellite and then in the year's order, to the ends of
   need = Need { ..sample_need(), length_km: 61, months: Set.of([:dec, :jan, :mar]) }
   advice = assess(need, [booking("Weaver", [364, 59, 30, 0]), booking("Sunbird", [0])])
   expect csv.rows(schedule_csv(advice), ',').map(row => row.join(" | ")) == [
-    "Supplier | Satellite | Month | Day | Scenes",
-    "Flock Labs | Weaver | January | 1 | 3",
-    "Flock Labs | Weaver | January | 31 | 3",
-    "Flock Labs | Weaver | March | 1 | 3",
-    "Flock Labs | Weaver | December | 31 | 3",
-    "Harmattan Space | Sunbird | January | 1 | 2",
+    "Supplier | Satellite | Month | Day | Scenes | Cost in dollars | Place | Width in km | Length in km | Note",
+    "Flock Labs | Weaver | January | 1 | 3 | 360 | Atlas foothills | 10 | 61 | ",
+    "Flock Labs | Weaver | January | 31 | 3 | 360 | Atlas foothills | 10 | 61 | ",
+    "Flock Labs | Weaver | March | 1 | 3 | 360 | Atlas foothills | 10 | 61 | ",
+    "Flock Labs | Weaver | December | 31 | 3 | 360 | Atlas foothills | 10 | 61 | ",
+    "Flock Labs | Weaver |  |  | 8 | 960 | Atlas foothills | 10 | 61 | Unused part of the minimum order",
+    "Harmattan Space | Sunbird | January | 1 | 2 | 760 | Atlas foothills | 10 | 61 | ",
+    "Harmattan Space | Sunbird |  |  | 4 | 1520 | Atlas foothills | 10 | 61 | Unused part of the minimum order",
   ]
 }
 
 test "ordering just what the sheet says gives the bills and chances that were shown" (seed: u32) {
   var rng = random.new(seed)
   shown = Question { need: drawn_need(edit rng, most_months: 12) }.answer()
+  need = shown.need
 
-  var days = Map<Text, List<Day>>(), scenes = Map<Text, Int>()
+  var days = Map<Text, List<Day>>(), taken = Map<Text, Int>(), billed = Map<Text, Int>(), total = 0
   for row in csv.rows(schedule_csv(shown), ',')[1..] {
-    [supplier, name, title, date, count] = row else panic("a row should have five cells")
+    [supplier, name, title, date, count, cost, place, width, length, note] =
+      row else panic("a row should have ten cells")
+    scenes = number(count)
+    expect supplier == named(name).supplier and scenes > 0
+    expect number(cost) == scenes * named(name).scene_price
+    expect place == need.place.title
+    expect number(width) == need.width_km and number(length) == need.length_km
+    billed.get_or_insert(name, 0) += scenes
+    total += number(cost)
+    if note != "" {
+      expect note == "Unused part of the minimum order" and title == "" and date == ""
+      continue
+    }
+
     month = Month.all.first_where(month => month.title == title) else panic("no such month")
-    number = date.to_int() else panic("a date should be a number")
-    expect supplier == named(name).supplier and 1 <= number <= month.length
-    days.get_or_insert(name, []).push(month.first_day + number - 1)
-    scenes.get_or_insert(name, 0) += count.to_int() else panic("scenes should be a number")
+    expect 1 <= number(date) <= month.length
+    days.get_or_insert(name, []).push(month.first_day + number(date) - 1)
+    taken.get_or_insert(name, 0) += scenes
   }
 
-  expect assess(shown.need, days.map((name, listed) => booking(name, listed))) == shown
-  expect scenes.values() == shown.orders.map(order => order.bill.scenes_taken)
+  expect assess(need, days.map((name, listed) => booking(name, listed))) == shown
+  expect taken.values() == shown.orders.map(order => order.bill.scenes_taken)
+  expect billed.values() == shown.orders.map(order => order.bill.scenes_charged)
+  expect total == shown.cost
+}
+
+fn number(cell: Str) -> Int {
+  cell.parse_digits(10) else panic("this should be a plain number")
 }

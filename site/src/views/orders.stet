@@ -56,7 +56,7 @@ pub view Orders(advice: Advice) {
         disabled={advice.orders.is_empty()}
         on.click={Files.download(File([schedule_csv(advice)], "passes-to-order.csv"))}
       >
-        <Icon name={icons.download}/>"Download the dates"
+        <Icon name={icons.download}/>"Download the order"
       </button>
       <p class="total">"Total "<strong>{wording.dollars(advice.cost)}</strong></p>
     </div>

@@ -1,4 +1,4 @@
-import test_tabs { css, open_tab }
+import test_tabs { BrowserTab, css, open_tab }
 import ../steps { open_january, rows }
 
 with test_tabs
@@ -40,19 +40,22 @@ test "the download has a line for each pass that's ordered" {
   tab.click("January")
   tab.click("February")
   tab.click("Month")
-  tab.click("Download the dates")
+  tab.click("Download the order")
   [file] = tab.downloads() else panic("one file should be downloaded")
   lines = file.text().lines()
-  expect lines[0] == "Supplier,Satellite,Month,Day,Scenes"
-  expect lines[1..].map(line => copy line)
-    == [5, 10, 15, 20, 25].map(day => "Open Earth Program,Ibis,February,{day},2")
+  expect file.name == "passes-to-order.csv"
+  expect lines[0]
+    == "Supplier,Satellite,Month,Day,Scenes,Cost in dollars,Place,Width in km,Length in km,Note"
+  expect lines[1..].map(line => copy line) == [5, 10, 15, 20, 25].map(
+    day => "Open Earth Program,Ibis,February,{day},2,0,Atlas foothills,111,10,"
+  )
 }
 
 test "the download has each supplier's billed passes, and follows the question" {
   tab = open_tab("/")
-  tab.click("Download the dates")
+  tab.click("Download the order")
   tab.click("Allow Weaver")
-  tab.click("Download the dates")
+  tab.click("Download the order")
   [first, second] = tab.downloads() else panic("two files should be downloaded")
   lines = first.text().lines()
   expect lines.size == 1 + 240
@@ -60,4 +63,22 @@ test "the download has each supplier's billed passes, and follows the question" 
     == [110, 81, 49]
   expect not second.text().contains("Weaver")
   expect tab.is_visible("{second.text().lines().size - 1} passes in all")
+}
+
+// The download's lines, after its heading.
+fn downloaded(tab: BrowserTab) -> List<Text> {
+  tab.click("Download the order")
+  [file] = tab.downloads() else panic("one file should be downloaded")
+  file.text().lines()[1..].map(line => Text(line))
+}
+
+test "the download bills the unused part of a minimum, after the supplier's dates" {
+  // Six passes of three scenes leave two of Weaver's 20.
+  tab = open_tab("/?q=road.any.month.gezira.25.75.jan.80.none.long_shots")
+  expect tab.texts(css(".total")) == ["Total $2,400"]
+  lines = downloaded(tab)
+  passes = List.filled_by(31, i => "Flock Labs,Weaver,January,{i + 1},3,360,Gezira plain,25,75,")
+  expect lines.size == 7 and lines[..6] == passes.filter(pass => lines.has(pass))
+  expect lines[0] == passes[0] and lines[5] == passes[30]
+  expect lines[6] == "Flock Labs,Weaver,,,2,240,Gezira plain,25,75,Unused part of the minimum order"
 }
