@@ -47,6 +47,7 @@ The brief left these open, and this is what was chosen:
 
 - Cost is the line's scenes times the price of a scene, as a plain whole number. Every line has the place and both sides.
 - Where a supplier bills more scenes than are taken, one more line follows its dates, with no date and the note `Unused part of the minimum order`. So the costs add up to the page's total, and each supplier's scenes to those that it bills.
+- If December and January both matter, and some month doesn't, each supplier's dates begin with the first month of the unbroken run that has December, and go round the year. Otherwise they begin from January, as the chart always does.
 
 ## Its limits
 

@@ -29,6 +29,19 @@ pub proof fn no_day_is_in_two_months(one: Month, other: Month) {
 // The day's number in this month, from 1.
 pub fn Month.date_of(self, day: Int) -> Int { day - @first_day + 1 }
 
+pub fn Month.containing(day: Day) -> Month {
+  claim result.first_day <= day < result.end_day()
+
+  Month.all.first_where(month => day < month.end_day()) else panic("every day is in a month")
+}
+
+// The days from this month's first until `day` next comes, which may be after New Year.
+pub fn Month.days_until(self, day: Day) -> Int {
+  claim 0 <= result < days_in_year and (@first_day + result) % days_in_year == day
+
+  (day - @first_day).floor_mod(days_in_year)
+}
+
 // How fast the subject changes, and so how often it has to be seen. February has fewer of the short
 // periods, or some would fit between two passes of a satellite that comes often enough.
 pub table Pace | periods_a_month: Int | in_february: Int | label: Str | how_often: Str {

@@ -55,6 +55,21 @@ pub fn Need.season(self) -> List<Month> {
   Month.all.filter(month => @months.has(month))
 }
 
+// The month that an order's dates are listed from. That's January, unless the season crosses New
+// Year, and then it's the first of the unbroken run of months that has December.
+pub fn Need.opening_month(self) -> Month {
+  spec crosses = @months.has(:dec) and @months.has(:jan) and (any month: Month { not @months.has(month) })
+  claim (result != :jan) == crosses
+  claim if crosses {
+    not @months.has(Month.all[Int(result) - 1])
+      and (every month: Month { Int(month) < Int(result) or @months.has(month) })
+  }
+
+  if not (@months.has(:dec) and @months.has(:jan)) { return :jan }
+  last_break = Month.all.find_last_where(month => not @months.has(month)) else return :jan
+  Month.all[last_break + 1]
+}
+
 pub spec fn Need.is_in_season(self, day: Int) -> Bool {
   any month in @months { month.first_day <= day < month.end_day() }
 }

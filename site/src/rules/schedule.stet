@@ -5,7 +5,6 @@ import ./calendar { Day, Month }
 import ./chance { Booking }
 import ./cost { scenes_a_pass }
 import ./need { Need }
-import ./promises { has_real_passes }
 
 type Date { month: Month, day: Day }
   claim @month.first_day <= @day < @month.end_day()
@@ -68,46 +67,20 @@ fn lines_of(need: Need, order: Order) -> List<Line> {
 }
 
 fn dates_of(need: Need, booking: Booking) -> List<Date> {
-  // They're the days that are booked, and so billed and counted. Each comes once, in order.
+  // They're the days that are booked, and so billed and counted.
   claim every date in result { booking.days.has(date.day) }
-  claim if has_real_passes(need, booking) {
-    every day in booking.days {
-      any date in result { date.day == day }
-    }
+  claim every day in booking.days {
+    any date in result { date.day == day }
   }
 
-  claim every i in 1..result.size { result[i - 1].day < result[i].day }
-
-  var dates = List<Date>()
-  season = need.season()
-  for i, month in season {
-    invariant every done in season[..i] {
-      every day in booking.days {
-        if done.first_day <= day < done.end_day() {
-          any date in dates { date.day == day }
-        }
-      }
-    }
-
-    invariant if i == 0 {
-      dates.is_empty()
-    } else {
-      every date in dates { date.day < season[i - 1].end_day() }
-    }
-
-    spec before = dates
-    for day in month.first_day..month.end_day() {
-      invariant every date in dates { date.day < day }
-      invariant every date in before { dates.has(date) }
-      invariant every earlier in booking.days {
-        if month.first_day <= earlier < day {
-          any date in dates { date.day == earlier }
-        }
-      }
-
-      if booking.days.has(day) { dates.push(Date { month, day }) }
-    }
+  // Each comes once, in order round the year from the opening month.
+  claim every i in 1..result.size {
+    need.opening_month().days_until(result[i - 1].day)
+      < need.opening_month().days_until(result[i].day)
   }
 
-  dates
+  opening = need.opening_month()
+  booking.days.keys()
+    .sorted_by(day => opening.days_until(day))
+    .map(day => Date { month: Month.containing(day), day })
 }

@@ -3,19 +3,36 @@ import ./advice { assess }
 import ./question { Question }
 import ./samples { booking, drawn_need, named, sample_need }
 
-test "dates are listed by satellite and then in the year's order, to the ends of the year" {
+test "dates are listed by satellite and then in the season's order, across the ends of the year" {
   need = Need { ..sample_need(), length_km: 61, months: Set.of([:dec, :jan, :mar]) }
   advice = assess(need, [booking("Weaver", [364, 59, 30, 0]), booking("Sunbird", [0])])
   expect csv.rows(schedule_csv(advice), ',').map(row => row.join(" | ")) == [
     "Supplier | Satellite | Month | Day | Scenes | Cost in dollars | Place | Width in km | Length in km | Note",
+    "Flock Labs | Weaver | December | 31 | 3 | 360 | Atlas foothills | 10 | 61 | ",
     "Flock Labs | Weaver | January | 1 | 3 | 360 | Atlas foothills | 10 | 61 | ",
     "Flock Labs | Weaver | January | 31 | 3 | 360 | Atlas foothills | 10 | 61 | ",
     "Flock Labs | Weaver | March | 1 | 3 | 360 | Atlas foothills | 10 | 61 | ",
-    "Flock Labs | Weaver | December | 31 | 3 | 360 | Atlas foothills | 10 | 61 | ",
     "Flock Labs | Weaver |  |  | 8 | 960 | Atlas foothills | 10 | 61 | Unused part of the minimum order",
     "Harmattan Space | Sunbird | January | 1 | 2 | 760 | Atlas foothills | 10 | 61 | ",
     "Harmattan Space | Sunbird |  |  | 4 | 1520 | Atlas foothills | 10 | 61 | Unused part of the minimum order",
   ]
+}
+
+// The months of the sheet's dates, as they come, if the first day of each is booked.
+fn listed_months(months: [Month]) -> Text {
+  need = Need { ..sample_need(), months: Set.of(months) }
+  dates = dates_of(need, booking("Weaver", months.map(month => Day(month.first_day))))
+  dates.map(date => Text(date.month.short)).join(" ")
+}
+
+test listed_months {
+  [:jan, :feb, :nov, :dec]             => "Nov Dec Jan Feb"
+  [:jan, :jun, :jul, :dec]             => "Dec Jan Jun Jul"
+  [:jan, :sep, :nov, :dec]             => "Nov Dec Jan Sep"
+  [:feb, :nov, :dec]                   => "Feb Nov Dec"
+  [:jan, :oct, :nov]                   => "Jan Oct Nov"
+  Month.all.filter(one => one != :feb) => "Mar Apr May Jun Jul Aug Sep Oct Nov Dec Jan"
+  Month.all                            => "Jan Feb Mar Apr May Jun Jul Aug Sep Oct Nov Dec"
 }
 
 test "ordering just what the sheet says gives the bills and chances that were shown" (seed: u32) {

@@ -82,3 +82,44 @@ test "the download bills the unused part of a minimum, after the supplier's date
   expect lines[0] == passes[0] and lines[5] == passes[30]
   expect lines[6] == "Flock Labs,Weaver,,,2,240,Gezira plain,25,75,Unused part of the minimum order"
 }
+
+fn lines_for(lines: [Text], satellite: Str) -> List<Text> {
+  lines.filter(line => line.contains(",{satellite},"))
+}
+
+fn column(lines: [Text], index: Int) -> List<Text> {
+  lines.map(line => Text(line.split(',').list()[index]))
+}
+
+test "a season that crosses New Year is ordered from its first month, and charted from January" {
+  tab = open_tab("/?q=plot.color.ten_days.zambia.50.50.jan-feb-mar-apr-nov-dec.80.none.long_shots")
+  lines = downloaded(tab)
+  ibis = lines_for(lines, "Ibis")
+  expect ibis.size == 36
+  expect ibis[0] == "Open Earth Program,Ibis,November,2,1,0,Zambian maize belt,50,50,"
+  expect ibis[11].contains(",December,27,") and ibis[12].contains(",January,1,")
+  expect ibis[35].contains(",April,26,")
+  expect column(lines, 9).all(note => note == "")
+  expect column(lines, 5).sum(cost => cost.to_int() else panic("a cost is a number")) == 16840
+  expect tab.texts(css(".column"))[0].contains("Jan")
+}
+
+test "the months apart from the run across New Year follow it" {
+  tab = open_tab("/?q=plot.color.ten_days.zambia.50.50.jan-jun-jul-dec.80.none.long_shots")
+  expect tab.texts(css(".total")) == ["Total $8,100"]
+  var months = column(lines_for(downloaded(tab), "Ibis"), 2)
+  months.dedup()
+  expect months == ["December", "January", "June", "July"]
+}
+
+test "a season with December but not January is ordered from the start of the year" {
+  tab = open_tab("/")
+  tab.click("Is there grass for the herds?")
+  expect downloaded(tab)[0] == "Open Earth Program,Ibis,March,2,12,0,Shebelle Valley,300,400,"
+}
+
+test "a season of every month is ordered from January" {
+  tab = open_tab("/")
+  tab.click("Who is clearing the forest?")
+  expect column(lines_for(downloaded(tab), "Ibis"), 2)[0] == "January"
+}
