@@ -83,13 +83,14 @@ These hold for every input on which the calculation finishes. That it does finis
 - A mix's chances and bills are worked out from its own passes. The periods take in every day of the months that matter, and no other.
 - A month is called covered or likely blind exactly as above, and its percentage is its weakest period's, rounded down. The list of blind months has just the months that matter and are likely blind, and the count of periods covered is of just those that reach the confidence.
 - Each suggestion comes with the answer to its own question, and one that changes the need keeps the same satellites unticked.
-- The dates that are listed for a satellite's lines in the download are its booked days, each once and in order.
+- The dates of a supplier's lines in the download are its booked days, each once, and in order round the year from the month that's described above.
+- A line's cost is its scenes times their price, and a supplier's lines add up to its bill, in scenes and in dollars. One undated line follows its dates just when scenes go unused.
 
 ## What's only tested
 
 - **That the mix is the cheapest.** Its cost has to equal that of a plain model, in site/src/rules/model.tests, which shares no chance, cost or search code with it. They're compared on the six examples, the hardest question that's known, and thousands of drawn questions: with the real catalog over as many as twelve months, and with fleets of four that compete on most days. Those vary the area and "buy the best chance". Both are also compared with trying every set of passes, for three satellites over one month.
 - **That no move is left.** The plain model tries every move, without rounding any chance: for a small area in every place and month, and for drawn questions with the real catalog and with fleets of four.
-- **The download's text.** It's read back for drawn questions, and ordering just what it says has to give the bills and chances that were shown.
+- **The download's text.** It's read back for drawn questions, and ordering just what it says has to give the bills and chances that were shown. Its costs have to add up to the total, and each line has to have the place and both sides.
 - **Everything that's drawn or worded:** the figures, charts, tables, map, trial weather, which suggestions are offered, and links. Page tests read them back, mostly against answers that were worked out by hand. The wording of a list of months is read back for every possible list.
 - **Printing.** With Chromium's print styles at the width of A4, the advice shows, the form doesn't, and nothing runs off the side. Print has to ask a fake printer for one printout. The browser's own dialog, and where the sheets break, aren't tested.
 

@@ -58,7 +58,8 @@ pub fn Need.season(self) -> List<Month> {
 // The month that an order's dates are listed from. That's January, unless the season crosses New
 // Year, and then it's the first of the unbroken run of months that has December.
 pub fn Need.opening_month(self) -> Month {
-  spec crosses = @months.has(:dec) and @months.has(:jan) and (any month: Month { not @months.has(month) })
+  spec crosses =
+    @months.has(:dec) and @months.has(:jan) and (any month: Month { not @months.has(month) })
   claim (result != :jan) == crosses
   claim if crosses {
     not @months.has(Month.all[Int(result) - 1])

@@ -3,7 +3,7 @@ import csv
 import ./advice { Advice, Order }
 import ./calendar { Day, Month }
 import ./chance { Booking }
-import ./cost { scenes_a_pass }
+import ./cost { bill_for, scenes_a_pass }
 import ./need { Need }
 
 type Date { month: Month, day: Day }
@@ -55,6 +55,20 @@ pub fn schedule_csv(advice: Advice) -> Text {
 }
 
 fn lines_of(need: Need, order: Order) -> List<Line> {
+  // A supplier's lines add up to its bill, in scenes and in dollars.
+  claim if order.bill == bill_for(need, order.booking.satellite, order.booking.days.size) {
+    result.sum(line => line.scenes) == order.bill.scenes_charged
+      and result.sum(line => line.cost) == order.bill.cost
+  }
+
+  claim every line in result {
+    line.scenes > 0 and line.cost == line.scenes * order.booking.satellite.scene_price
+  }
+
+  // Each pass has a line, and just one more may follow them.
+  claim result.size == order.booking.days.size + (if order.bill.spare_scenes() > 0 { 1 } else { 0 })
+  claim every i, line in result { line.date == dates_of(need, order.booking).get(i) }
+
   price = order.booking.satellite.scene_price
   scenes = scenes_a_pass(need, order.booking.satellite)
   var lines = dates_of(need, order.booking).map(date => Line { date, scenes, cost: scenes * price })
