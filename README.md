@@ -69,7 +69,7 @@ These hold for every input on which the calculation finishes. That it does finis
 **Costs**
 
 - A pass takes the smallest grid of whole scenes that covers the area, lined up with its sides. A supplier is paid for the scenes taken or for its minimum, whichever is more, and nothing if it isn't used. The total is the sum of those bills.
-- Adding the spare passes changes no bill, and none is left unordered while it could help. As each is added, it goes to the weakest period that it can help, on whichever of its days there has the least chance so far. These are claims on the steps that choose the passes, and not on `Question.answer`. They don't say that the mix gives the best chances that its price could buy.
+- Adding the spare passes and moving passes change no bill, and in the end no spare pass is left unordered while it could help. As each is added, it goes to the weakest period that it can help, on whichever of its days there has the least chance so far. These are claims on the steps that choose the passes, and not on `Question.answer`. They don't say that the mix gives the best chances that its price could buy.
 
 **The mix**
 
@@ -77,6 +77,7 @@ These hold for every input on which the calculation finishes. That it does finis
 - Every pass that's ordered is on a day when its satellite is overhead, in a month that matters. Every free pass of a usable satellite that's ticked is taken.
 - A satellite is overhead just once in any run of days as long as its revisit time. If it comes as often as was asked, it has a pass in every period. No period is more than a day longer than was asked.
 - Each period reaches the confidence if any order from the ticked satellites could bring it there. Otherwise, with "buy the best chance" on, no order could give it a better chance.
+- No move is left that would raise a period's exact chance, or keep one that's under 100% and widen its gaps. That leaves out a move whose rounding, in billionths, would take the period below the chance that it's owed. A test shows that these cloud figures allow no such move.
 
 **The figures,** up to where they're put into words
 
@@ -89,7 +90,7 @@ These hold for every input on which the calculation finishes. That it does finis
 ## What's only tested
 
 - **That the mix is the cheapest.** Its cost has to equal that of a plain model, in site/src/rules/model.tests, which shares no chance, cost or search code with it. They're compared on the six examples, the hardest question that's known, and thousands of drawn questions: with the real catalog over as many as twelve months, and with fleets of four that compete on most days. Those vary the area and "buy the best chance". Both are also compared with trying every set of passes, for three satellites over one month.
-- **That no move is left.** The plain model tries every move, without rounding any chance: for a small area in every place and month, and for drawn questions with the real catalog and with fleets of four.
+- **That the proof about moves means what the rule says.** Its claim counts the gaps of each length. The plain model sorts them as the rule does, and tries every move: for a small area in every place and month, and for drawn questions with the real catalog and with fleets of four. That the order in which months are ticked changes no date is tested too.
 - **The download's text.** It's read back for drawn questions, and ordering just what it says has to give the bills and chances that were shown. Its costs have to add up to the total, and each line has to have the place and both sides.
 - **Everything that's drawn or worded:** the figures, charts, tables, map, trial weather, which suggestions are offered, and links. Page tests read them back, mostly against answers that were worked out by hand. The wording of a list of months is read back for every possible list.
 - **Printing.** With Chromium's print styles at the width of A4, the advice shows, the form doesn't, and nothing runs off the side. Print has to ask a fake printer for one printout. The browser's own dialog, and where the sheets break, aren't tested.
@@ -98,7 +99,7 @@ The thumbnails, and the map's shading between places, are only illustrations.
 
 ## The code
 
-- site/src/rules has the calculations, with no vars or views. Start at mix.stet, which calls search.stet to choose the passes, spares.stet to fill out the minimums, moves.stet to put the passes on their best days and advice.stet to assess them. promises.stet defines the terms that their claims use, and the lemmas for the mix and the search are in site/src/rules/proofs. Stet itself writes proofs/found, at the top.
+- site/src/rules has the calculations, with no vars or views. Start at mix.stet, which calls search.stet to choose the passes, spares.stet to fill out the minimums, moves.stet to put the passes on their best days and advice.stet to assess them. placement.stet judges which day is best, and schedule.stet writes the download. promises.stet defines the terms that their claims use, and the longer lemmas are in site/src/rules/proofs. Stet itself writes proofs/found, at the top.
 - site/src/art makes the map and the thumbnails.
 - site/src/views has each part of the page, with its styles and tests. site/src/app.stet holds the question and lays them out.
 

@@ -33,6 +33,11 @@ pub fn day_chance(need: Need, bookings: [Booking], day: Day, clear: Percent) -> 
 }
 
 pub fn day_chances(need: Need, bookings: [Booking], period: Period) -> List<Percent> {
+  claim result.size == period.end - period.first
+  claim every i, today in result {
+    today == day_chance(need, bookings, period.first + i, need.place.clear_days(period.month))
+  }
+
   clear = need.place.clear_days(period.month)
   List.filled_by(
     period.end - period.first,
@@ -115,7 +120,7 @@ spec fn is_sharp_enough(need: Need, satellite: Satellite) -> Bool {
 }
 
 // Two sets of bookings that are as good as each other on every day are as good over the period.
-proof fn same_days_same_chance(
+pub proof fn same_days_same_chance(
   need: Need,
   some_bookings: [Booking],
   others: [Booking],
@@ -123,7 +128,7 @@ proof fn same_days_same_chance(
 ) {
   spec clear = need.place.clear_days(period.month)
 
-  require every day: Day {
+  require every day in period.first..period.end {
     day_chance(need, some_bookings, day, clear) == day_chance(need, others, day, clear)
   }
 

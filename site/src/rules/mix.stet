@@ -3,11 +3,11 @@ import ./advice { Advice, assess }
 import ./calendar { Day, Month, Period }
 import ./chance { Booking, aim_for, certain, day_chance, period_chance }
 import ./cost { pass_price }
-import ./moves { move_passes }
+import ./moves { is_rearranged, move_passes }
 import ./need { Need }
 import ./promises {
   can_be_ordered, chance_owed, has_real_passes, is_each_booked_once, is_pass, is_within, meets_need,
-  takes_every_pass,
+  no_move_helps, takes_every_pass,
 }
 import ./satellites { Satellite, have_distinct_names }
 import ./search { Goal, Market, Offer, Purchase }
@@ -38,6 +38,9 @@ pub fn recommend(need: Need, satellites: [Satellite]) -> Advice {
   // Each period reaches the confidence wherever any order could.
   claim meets_need(need, satellites, result.bookings)
 
+  // No move of a paid pass would raise its period's chance, or keep that and widen its gaps.
+  claim no_move_helps(need, result.bookings)
+
   // Its figures are those of its own bookings, whatever the search believed.
   claim identical(result, assess(need, result.bookings))
 
@@ -46,6 +49,7 @@ pub fn recommend(need: Need, satellites: [Satellite]) -> Advice {
   chosen = choose_passes(need, on_offer)
   proof each_is_booked_once(need, satellites, chosen)
   proof offered_passes_are_kept(need, satellites, on_offer, chosen)
+  proof moves.still_no_move_helps(need, chosen)
   assess(need, chosen.filter(booking => not booking.days.is_empty()))
 }
 
@@ -81,25 +85,35 @@ pub fn every_pass(need: Need, satellite: Satellite) -> Booking {
 // Returns a booking for each satellite on offer, which may be empty: its free passes, those that
 // are bought, and those that fill out its minimum, with each paid pass on its best day.
 fn choose_passes(need: Need, on_offer: [Booking]) -> List<Booking> {
+  proved require offers_every_pass(need, on_offer)
   claim is_within(result, on_offer) and has_free_passes(result, on_offer)
-  claim meets_aims(need, on_offer, result)
+  claim meets_aims(need, on_offer, result) and no_move_helps(need, result)
 
   claim every i, all in on_offer { is_used_up(need, result, result[i], all) }
 
-  // Each supplier is paid just what the needed passes would cost without the spare ones.
+  // Each supplier is paid just what the needed passes would cost without spare ones or moves.
   claim every i, needed in needed_passes(need, on_offer) {
     scenes_billed(need, result[i]) == scenes_billed(need, needed)
   }
 
   var bookings = needed_passes(need, on_offer)
+  spec bought = bookings
 
   // A move can make way for another, or leave a day on which a spare pass would help. Every round
   // but the last improves a period, so they come to an end.
   loop {
+    invariant is_within(bookings, on_offer) and has_free_passes(bookings, on_offer)
+    invariant meets_aims(need, on_offer, bookings)
+    invariant every i, booking in bookings {
+      scenes_billed(need, booking) == scenes_billed(need, bought[i])
+    }
+
     spec before = bookings
     add_spare_passes(need, edit bookings, on_offer)
     proof still_meets_aims(need, on_offer, before, bookings)
+    spec filled = bookings
     if not move_passes(need, edit bookings) { return bookings }
+    proof moves_keep_the_mix(need, on_offer, filled, bookings)
   }
 }
 

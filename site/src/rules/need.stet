@@ -100,6 +100,13 @@ pub fn Need.periods(self) -> List<Period> {
   periods
 }
 
+pub proof fn no_day_is_in_two_periods(need: Need, one: Period, other: Period) {
+  require need.periods().has(one) and need.periods().has(other)
+  claim one == other or one.end <= other.first or other.end <= one.first
+
+  calendar.no_day_is_in_two_months(one.month, other.month)
+}
+
 proof fn joins_periods(months: [Month], pace: Pace) {
   claim every period: Period {
     months.flat_map(month => month.periods(pace)).has(period)

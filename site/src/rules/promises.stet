@@ -1,8 +1,10 @@
 // What an order has to be, in the terms that the claims about a mix use. None of this runs.
-import ./calendar { Day }
-import ./chance { Booking, Chance, one_percent, period_chance }
+import ./calendar { Day, Period }
+import ./chance { Booking, Chance, day_chances, one_percent, period_chance }
+import ./moves { Move }
 import ./need { Need }
 import ./satellites { Satellite }
+import ./sky { Percent }
 
 // Whether the satellite is overhead on this day, in a month that matters.
 pub spec fn is_pass(need: Need, satellite: Satellite, day: Day) -> Bool {
@@ -62,4 +64,95 @@ pub spec fn is_within(fewer: [Booking], more: [Booking]) -> Bool {
       booking.satellite == more[i].satellite
         and (every day in booking.days { more[i].days.has(day) })
     })
+}
+
+pub spec fn has_pass(bookings: [Booking], satellite: Satellite, day: Day) -> Bool {
+  any booking in bookings { booking.satellite == satellite and booking.days.has(day) }
+}
+
+// Whether a move takes a paid pass to a day of the same period on which its satellite is overhead
+// and not yet booked.
+pub spec fn is_open(move: Move, need: Need, bookings: [Booking], period: Period) -> Bool {
+  move.satellite.scene_price > 0
+    and period.first <= move.from < period.end
+    and period.first <= move.to < period.end
+    and move.satellite.passes_over(need.place, move.to)
+    and has_pass(bookings, move.satellite, move.from)
+    and not has_pass(bookings, move.satellite, move.to)
+}
+
+// Whether `after` has just the passes of `before`, once this move is made.
+pub spec fn leads(move: Move, before: [Booking], after: [Booking]) -> Bool {
+  every satellite: Satellite {
+    every day: Day {
+      has_pass(after, satellite, day)
+        == if satellite == move.satellite and (day == move.from or day == move.to) {
+          day == move.to
+        } else {
+          has_pass(before, satellite, day)
+        }
+    }
+  }
+}
+
+// Whether `after` is better for the period, and its rounding leaves it what it's owed.
+pub spec fn improves(need: Need, period: Period, before: [Booking], after: [Booking]) -> Bool {
+  is_better(day_chances(need, after, period), day_chances(need, before, period))
+    and period_chance(need, after, period) >= chance_owed(need, period_chance(need, before, period))
+}
+
+pub spec fn would_help(move: Move, need: Need, bookings: [Booking], period: Period) -> Bool {
+  is_open(move, need, bookings, period)
+    and (any after: List<Booking> {
+      leads(move, bookings, after) and improves(need, period, bookings, after)
+    })
+}
+
+pub spec fn no_move_helps(need: Need, bookings: [Booking]) -> Bool {
+  every period in need.periods() {
+    every move: Move { not would_help(move, need, bookings, period) }
+  }
+}
+
+// The chance of missing every one of these days, unrounded, as a product of percentages.
+pub spec fn exact_miss(chances: [Percent]) -> Int {
+  claim result >= 0
+
+  last = chances.last() else return 1
+  exact_miss(chances[..chances.size - 1]) * (100 - last)
+}
+
+// Whether a gap of this length ends on this day. A day has a pass if it has any chance.
+pub spec fn ends_gap(chances: [Percent], day: Int, length: Int) -> Bool {
+  0 <= day - length < day < chances.size
+    and chances[day - length] > 0
+    and chances[day] > 0
+    and (every between in day - length + 1..day { chances[between] == 0 })
+}
+
+// How many gaps of this length there are among the first few days.
+pub spec fn gap_count(chances: [Percent], length: Int, days: Int) -> Int {
+  decreases days
+
+  if days <= 0 { return 0 }
+  gap_count(chances, length, days - 1) + (if ends_gap(chances, days - 1, length) { 1 } else { 0 })
+}
+
+// Of two sorted lists of gaps, the wider has fewer of the first length at which they differ.
+pub spec fn has_wider_gaps(after: [Percent], before: [Percent]) -> Bool {
+  any length in 1..before.size {
+    gap_count(after, length, after.size) < gap_count(before, length, before.size)
+      and (every shorter in 1..length {
+        gap_count(after, shorter, after.size) == gap_count(before, shorter, before.size)
+      })
+  }
+}
+
+// Whether a period's days give a better chance than before, or keep one that's under 100% and have
+// wider gaps.
+pub spec fn is_better(after: [Percent], before: [Percent]) -> Bool {
+  exact_miss(after) < exact_miss(before)
+    or (exact_miss(after) == exact_miss(before)
+      and exact_miss(before) > 0
+      and has_wider_gaps(after, before))
 }

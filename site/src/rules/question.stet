@@ -3,7 +3,9 @@ import ./advice { Advice, assess }
 import ./calendar { Month }
 import ./mix
 import ./need { Confidence, Need }
-import ./promises { has_real_passes, is_each_booked_once, meets_need, takes_every_pass }
+import ./promises {
+  has_real_passes, is_each_booked_once, meets_need, no_move_helps, takes_every_pass,
+}
 import ./satellites { catalog }
 
 pub const confidences: List<Confidence> = [60, 70, 80, 90, 95]
@@ -47,6 +49,9 @@ pub fn Question.answer(self) -> Advice {
     catalog.filter(satellite => not @left_out.has(satellite.name)),
     result.bookings,
   )
+
+  // No move of a paid pass would raise its period's chance, or keep that and widen its gaps.
+  claim no_move_helps(@need, result.bookings)
 
   // The figures are for this need, and for these bookings.
   claim identical(result, assess(@need, result.bookings))

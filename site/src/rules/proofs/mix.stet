@@ -10,6 +10,12 @@ spec fn has_free_passes(bookings: [Booking], on_offer: [Booking]) -> Bool {
     })
 }
 
+spec fn offers_every_pass(need: Need, on_offer: [Booking]) -> Bool {
+  every all in on_offer {
+    every day: Day { all.days.has(day) == is_pass(need, all.satellite, day) }
+  }
+}
+
 // Whether each period gets what it's owed, given the chance that all the passes on offer would
 // give.
 spec fn meets_aims(need: Need, on_offer: [Booking], bookings: [Booking]) -> Bool {
@@ -105,6 +111,17 @@ proof fn still_meets_aims(need: Need, on_offer: [Booking], fewer: [Booking], mor
     period_chance(need, fewer, period) <= period_chance(need, more, period)
   } by {
     chance.more_passes_never_hurt(need, fewer, more, period)
+  }
+}
+
+proof fn moves_keep_the_mix(need: Need, on_offer: [Booking], before: [Booking], after: [Booking]) {
+  require offers_every_pass(need, on_offer) and is_rearranged(need, before, after)
+  require is_within(before, on_offer) and has_free_passes(before, on_offer)
+  require meets_aims(need, on_offer, before)
+  claim is_within(after, on_offer) and has_free_passes(after, on_offer)
+  claim meets_aims(need, on_offer, after)
+  claim every i, booking in after {
+    scenes_billed(need, booking) == scenes_billed(need, before[i])
   }
 }
 
