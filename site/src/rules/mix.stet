@@ -103,6 +103,8 @@ fn choose_passes(need: Need, on_offer: [Booking]) -> List<Booking> {
   // but the last improves a period, so they come to an end.
   loop {
     invariant is_within(bookings, on_offer) and has_free_passes(bookings, on_offer)
+
+    // No round takes a period below its aim, or changes a bill.
     invariant meets_aims(need, on_offer, bookings)
     invariant every i, booking in bookings {
       scenes_billed(need, booking) == scenes_billed(need, bought[i])

@@ -52,7 +52,6 @@ fn move_within(need: Need, edit bookings: List<Booking>, period: Period) -> Bool
   var has_moved = false
   for i in 0..bookings.size {
     invariant is_rearranged(need, old bookings, bookings)
-    invariant has_moved or identical(bookings, old bookings)
     invariant has_moved
       or (every done in (old bookings)[..i] {
         stays_put(need, old bookings, period, done, period.end)
@@ -61,7 +60,6 @@ fn move_within(need: Need, edit bookings: List<Booking>, period: Period) -> Bool
     if bookings[i].satellite.is_free() { continue }
     spec had_moved = has_moved
     for from in period.first..period.end {
-      invariant is_rearranged(need, old bookings, bookings)
       invariant has_moved or (identical(bookings, old bookings) and not had_moved)
       invariant has_moved or stays_put(need, old bookings, period, (old bookings)[i], from)
 

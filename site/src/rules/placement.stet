@@ -1,7 +1,7 @@
 // Which day of a period suits one pass best. Days are counted from the period's first, and `others`
 // has the chance that each of them gets from the other passes.
 import ./calendar { days_in_year }
-import ./promises { ends_gap, exact_miss, gap_count, has_wider_gaps, is_better }
+import ./promises { exact_miss, gap_count, has_wider_gaps, is_better }
 import ./sky { Percent }
 
 part proofs/placement
@@ -36,13 +36,6 @@ pub proof fn merit_misses_nothing(others: [Percent], own: Percent, from: Int, to
     prove every length in 1..others.size {
       gap_count(with_pass(others, own, to), length, others.size)
         == gap_count(with_pass(others, own, from), length, others.size)
-    } by {
-      same_days_same_gaps(
-        with_pass(others, own, to),
-        with_pass(others, own, from),
-        length,
-        others.size,
-      )
     }
   }
 }

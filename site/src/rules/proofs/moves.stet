@@ -67,11 +67,7 @@ proof fn no_miss_is_exact(need: Need, bookings: [Booking], period: Period, days:
     exact_miss(chance.day_chances(need, bookings, period)[..days]) == 0
   }
 
-  if days > 0 {
-    no_miss_is_exact(need, bookings, period, days - 1)
-    chances = chance.day_chances(need, bookings, period)
-    prove chances[..days][..days - 1] == chances[..days - 1]
-  }
+  if days > 0 { no_miss_is_exact(need, bookings, period, days - 1) }
 }
 
 proof fn certain_periods_are_settled(need: Need, bookings: [Booking], period: Period) {
@@ -79,7 +75,6 @@ proof fn certain_periods_are_settled(need: Need, bookings: [Booking], period: Pe
   claim every move: Move { not would_help(move, need, bookings, period) }
 
   no_miss_is_exact(need, bookings, period, period.end - period.first)
-  prove exact_miss(chance.day_chances(need, bookings, period)) == 0
 }
 
 proof fn move_rearranges(
@@ -126,17 +121,7 @@ pub proof fn same_passes_same_chances(
   clear = need.place.clear_days(period.month)
   prove every day in period.first..period.end {
     day_chance(need, one, day, clear) == day_chance(need, other, day, clear)
-  } by {
-    prove every booking in one {
-      not booking.days.has(day) or has_pass(other, booking.satellite, day)
-    }
-
-    prove every booking in other {
-      not booking.days.has(day) or has_pass(one, booking.satellite, day)
-    }
   }
-
-  chance.same_days_same_chance(need, one, other, period)
 }
 
 // On any one day, bookings that have all of another lot's passes see as much.
@@ -146,10 +131,6 @@ proof fn day_is_no_worse(need: Need, fewer: [Booking], more: [Booking], day: Day
   }
 
   claim day_chance(need, fewer, day, clear) <= day_chance(need, more, day, clear)
-
-  prove every booking in fewer {
-    not booking.days.has(day) or has_pass(more, booking.satellite, day)
-  }
 }
 
 // After a move, the pass adds to its new day just as it did to its old one.
@@ -203,7 +184,6 @@ proof fn pass_is_moved(
   }
 
   prove day_chance(need, after, move.from, clear) == others[move.from - period.first]
-  prove day_chance(need, bookings, move.from, clear) == max(others[move.from - period.first], own)
 }
 
 proof fn no_more_merit_is_no_help(
@@ -225,7 +205,6 @@ proof fn no_more_merit_is_no_help(
   claim not would_help(move, need, bookings, period)
 
   placement.merit_misses_nothing(others, own, from, to)
-  prove with_pass(others, 0, to) == with_pass(others, 0, from)
   prove every after: List<Booking> {
     if is_open(move, need, bookings, period) and leads(move, bookings, after) {
       not improves(need, period, bookings, after)

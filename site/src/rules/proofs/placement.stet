@@ -11,12 +11,7 @@ proof fn one_factor_changes(chances: [Percent], day: Int, raised: Percent) {
   }
 
   last = chances.size - 1
-  if day < last {
-    one_factor_changes(chances[..last], day, raised)
-    prove chances.with_item_at(day, raised)[..last] == chances[..last].with_item_at(day, raised)
-  } else {
-    prove chances.with_item_at(day, raised)[..last] == chances[..last]
-  }
+  if day < last { one_factor_changes(chances[..last], day, raised) }
 }
 
 proof fn less_waste_misses_less(others: [Percent], own: Percent, from: Int, to: Int) {
@@ -32,15 +27,6 @@ proof fn less_waste_misses_less(others: [Percent], own: Percent, from: Int, to: 
   one_factor_changes(others, from, max(others[from], own))
   one_factor_changes(others, to, max(others[to], own))
   prove if others[to] >= own { with_pass(others, own, to) == others }
-}
-
-proof fn same_days_same_gaps(one: [Percent], other: [Percent], length: Int, days: Int) {
-  require one.size == other.size
-    and (every day in 0..one.size { (one[day] > 0) == (other[day] > 0) })
-  decreases days
-  claim gap_count(one, length, days) == gap_count(other, length, days)
-
-  if days > 0 { same_days_same_gaps(one, other, length, days - 1) }
 }
 
 spec fn one_if(condition: Bool) -> Int {
@@ -62,17 +48,7 @@ proof fn pass_splits_a_gap(others: [Percent], own: Percent, day: Int, length: In
       + one_if(days > day + after and after == length)
       - one_if(days > day + after and before + after == length)
 
-  if days > 0 {
-    pass_splits_a_gap(others, own, day, length, days - 1)
-    last = days - 1
-    added = with_pass(others, own, day)
-    prove if last == day { ends_gap(added, last, length) == (before == length) }
-    prove if last == day + after { ends_gap(added, last, length) == (after == length) }
-    prove if last == day + after { ends_gap(others, last, length) == (before + after == length) }
-    prove if last != day and last != day + after {
-      ends_gap(added, last, length) == ends_gap(others, last, length)
-    }
-  }
+  if days > 0 { pass_splits_a_gap(others, own, day, length, days - 1) }
 }
 
 proof fn nearer_passes_narrow_gaps(others: [Percent], own: Percent, from: Int, to: Int) {
