@@ -28,7 +28,7 @@ It's written in Stet, whose pages are experimental. It has only been tried in Ch
 The brief left these open, and this is what was chosen:
 
 - Each month is cut into 1, 2, 3, 6 or 10 nearly equal periods, and each period needs one view. February has 5 in place of 6, and 9 in place of 10. The year has 365 days.
-- Different days have independent skies. Real cloud lingers, so a chance that rests on neighboring days is hopeful. There's no figure for that. The page says so, and that passes are spread out where that costs nothing.
+- Different days have independent skies. Real cloud lingers, and no figure allows for it, so a chance that rests on neighboring days is hopeful. The page warns of that, and says that passes are spread out where that costs nothing.
 - A supplier's minimum applies to the whole season's order. Passes that it has already paid for go one at a time to the weakest periods that they can help, radar's first and cameras' last. Every usable free pass is taken.
 - A month is *covered* if every period reaches the confidence, *likely blind* if any is under 50%, and otherwise *at risk*.
 - A period that no mix can bring up to the confidence gets the best chance that can be bought, unless you turn that off.
@@ -51,7 +51,7 @@ The brief left these open, and this is what was chosen:
 
 ## Its limits
 
-- It doesn't look for the likeliest of all the mixes at its price. Other suppliers, several moves at once, or a pass in another period might do better.
+- It doesn't look for the likeliest of all the mixes at its price. Other suppliers, several moves at once, or a pass in another period might do better. Nor need the gaps be the most even that there could be, if that would take several moves.
 - Each period's passes are spread by themselves, so its last and the next period's first can be on neighboring days.
 - There are no real dates, and no year. Every orbit starts afresh on 1 January, so the gap between passes there can be shorter or longer than the revisit time. Satellites with the same revisit time always pass on the same days.
 - No smaller area is suggested, though one kilometer less can halve a bill where a side is just over a scene's.

@@ -51,7 +51,8 @@ test "chances too small to count in billionths are still told apart" {
 
 test "with these cloud figures, rounding never holds a move back" {
   // The first four passes are counted exactly, and each later one loses under a billionth. So it
-  // would take a miss that's less than 31 billionths under a whole percent.
+  // would take a miss that's less than 31 billionths under a whole percent. A period that aims
+  // for its best chance has every day at its best, so no move that's made changes its rounding.
   for clear in Set.of(
     Place.all.flat_map(place => Month.all.map(month => place.clear_days(month)))
   ) {
