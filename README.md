@@ -41,7 +41,19 @@ The brief left these open, and this is what was chosen:
 - A better chance comes before a wider gap. Chances are compared before any rounding. One question always gets the same dates.
 - If a move leaves a day on which an unused spare pass would help, that pass is ordered.
 
-**The download** has these columns, and a line for each pass, supplier by supplier:
+**The budget** is blank for no limit, or whole dollars from 0 to 999,999,999. It may begin with $, and any commas have to be between its thousands. Anything else is refused, and the last good budget stays.
+
+- The total never exceeds the budget. If the answer without a budget fits, that's the answer, dates included. Otherwise the budget is *short*.
+- A short budget covers as many periods as any order within it could, with minimums counted, at the least cost for that many. With "buy the best chance" off, it spends no more.
+- With that on, what's left buys one pass at a time, for the weakest uncovered period that an affordable pass can help. It takes the pass that adds the most chance for each dollar that it adds to the bill, so one that a minimum has paid for comes first.
+- Spare passes and moves then follow the rules above. A paid pass that has come to add nothing is dropped, and what that saves is used in the same way.
+- The advice gives the budget and what's unspent. If it's short, it says how many of the uncovered periods more money could cover, and how many no money could, with the satellites that are ticked.
+- The headline says when no period is covered. It blames the budget just if more money would cover one.
+- A short budget is offered the least budget that covers more periods, and no limit. If those are the same order, it's offered once.
+- The other suggestions keep the budget. While it's short, one is offered only if more months would be covered, fewer would be likely blind, or its whole answer would fit.
+- A link holds the budget, and a question without one has the link that it always had. Picking an example clears the budget.
+
+**The download** begins with a UTF-8 byte-order mark. It has these columns, and a line for each pass, supplier by supplier:
 
     Supplier,Satellite,Month,Day,Scenes,Cost in dollars,Place,Width in km,Length in km,Note
 
@@ -54,6 +66,9 @@ The brief left these open, and this is what was chosen:
 - It doesn't look for the likeliest of all the mixes at its price. Other suppliers, several moves at once, or a pass in another period might do better. Nor need the gaps be the most even that there could be, if that would take several moves.
 - Each period's passes are spread by themselves, so its last and the next period's first can be on neighboring days.
 - There are no real dates, and no year. Every orbit starts afresh on 1 January, so the gap between passes there can be shorter or longer than the revisit time. Satellites with the same revisit time always pass on the same days.
+- A short budget counts periods, and every period counts the same. So it goes to the cheapest ones, which are often the clearest, and may leave whole months blind. A larger budget never covers fewer periods, but it may cover different ones.
+- What's left of a short budget is spent a pass at a time, with no looking ahead. That needn't give the best chances that it could buy, and it can pay a supplier's whole minimum for little gain.
+- If covering another period would take more than $999,999,999, only no limit is offered.
 - No smaller area is suggested, though one kilometer less can halve a bill where a side is just over a scene's.
 
 ## What's proved
