@@ -7,7 +7,7 @@ test "the page opens on an example, already answered" {
   tab = open_tab("/")
   expect tab.attribute("Is the maize failing?", "aria-pressed") == "true"
   expect tab.texts(css(".requirement")) == [
-    "You need color pictures with pixels of 10 m or finer, about every 5 days, over 50 × 50 km (Ashanti forest), during March to October.",
+    "You need color pictures with pixels of 10 m or finer, about every 5 days, over 50 × 50 km (Ashanti forest), from March to October.",
   ]
   expect tab.texts(css("#blind dd")) == ["August", "At risk: June, July, September and October"]
 }
@@ -101,6 +101,7 @@ test "pressing All year twice leaves the whole year chosen" {
   tab = open_tab("/")
   tab.double_click("All year")
   expect tab.count(css(".months [aria-pressed=true]")) == 12
+  expect tab.has_text(css(".requirement"), "(Ashanti forest), all year.")
 }
 
 test "on a phone, nothing overflows and the gist stays beside the questions" {

@@ -44,22 +44,47 @@ pub fn satellite_names(names: Set<Text>) -> Text {
   listed(catalog.map(satellite => satellite.name).filter(name => names.has(name)))
 }
 
-// As in "March and November to January". A run of three or more months is named by its ends.
+// As in "March and November to January".
 pub fn months(chosen: [Month]) -> Text {
   if chosen.size == Month.all.size { return "every month" }
-  var parts = List<Text>()
+  listed(stretches(chosen).map(stretch => stretch.name))
+}
+
+// As in "during March and from November to January".
+fn season(chosen: [Month]) -> Text {
+  if chosen.size == Month.all.size { return "all year" }
+  var parts = List<Text>(), follows_month = false
+  for stretch in stretches(chosen) {
+    lead = if stretch.is_run { "from " } else if follows_month { "" } else { "during " }
+    parts.push("{lead}{stretch.name}")
+    follows_month = not stretch.is_run
+  }
+
+  listed(parts)
+}
+
+// One month, or a run of three or more, which is named by its ends.
+data Stretch { name: Text, is_run: Bool }
+
+fn stretches(chosen: [Month]) -> List<Stretch> {
+  var found = List<Stretch>()
   for first in chosen {
     if chosen.has(shifted(first, -1)) { continue }
     var count = 1
     while chosen.has(shifted(first, count)) { count += 1 }
     if count >= 3 {
-      parts.push("{first.title} to {shifted(first, count - 1).title}")
+      found.push(Stretch {
+        name: "{first.title} to {shifted(first, count - 1).title}",
+        is_run: true,
+      })
     } else {
-      for i in 0..count { parts.push(shifted(first, i).title) }
+      for i in 0..count {
+        found.push(Stretch { name: shifted(first, i).title, is_run: false })
+      }
     }
   }
 
-  listed(parts)
+  found
 }
 
 fn shifted(month: Month, steps: Int) -> Month { Month.all[(Int(month) + steps).floor_mod(12)] }
@@ -69,7 +94,7 @@ pub fn requirement(need: Need) -> Text {
   kind = if need.needs_color { "color pictures" } else { "pictures" }
   detail = "with pixels of {length(need.coarsest_pixel_cm())} or finer"
   area = "{need.width_km} × {need.length_km} km ({need.place.title})"
-  "You need {kind} {detail}, {need.pace.how_often}, over {area}, during {months(need.season())}."
+  "You need {kind} {detail}, {need.pace.how_often}, over {area}, {season(need.season())}."
 }
 
 pub fn headline(advice: Advice) -> Text {

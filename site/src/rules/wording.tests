@@ -13,6 +13,15 @@ expect months([:mar, :apr, :may, :sep]) == "March to May and September"
 expect months([:jan, :feb, :nov, :dec]) == "November to February"
 expect months(Month.all) == "every month"
 
+test season {
+  Month.all                            => "all year"
+  [:jan]                               => "during January"
+  [:feb, :may, :aug, :nov]             => "during February, May, August and November"
+  [:jan, :feb, :nov, :dec]             => "from November to February"
+  [:mar, :apr, :may, :oct, :nov, :dec] => "from March to May and from October to December"
+  [:jan, :mar, :apr, :may, :sep]       => "during January, from March to May and during September"
+}
+
 // Reads back a phrase such as "March and November to January".
 fn months_named(phrase: Str) -> List<Month> {
   if phrase == "every month" { return Month.all }
