@@ -88,13 +88,23 @@ test "a side that isn't from 1 to 1000 km leaves the advice as it was" {
   expect figures(tab) == before
 }
 
-test "a side that's left invalid is put back, with a notice" {
+test "a side that's left invalid is put back, with a notice of what's allowed" {
+  tab = open_tab("/")
+  (side, text) = each(("Width in km", "1500"), ("Width in km", "0"), ("Length in km", "2.5"))
+  tab.type(side, text)
+  tab.focus("Place")
+  expect tab.value(side) == "50"
+  expect tab.screen().contains("{side}: Use a whole number from 1 to 1000.")
+  expect tab.is_visible("Whole numbers, 1 to 1000")
+}
+
+test "a side that's mended is taken, with no notice" {
   tab = open_tab("/")
   tab.type("Width in km", "1500")
-  tab.focus("Length in km")
-  expect tab.value("Width in km") == "50"
-  expect tab.screen().contains("Width in km: This isn't valid.")
-  expect tab.is_visible("Whole numbers, 1 to 1000")
+  tab.press("backspace")
+  tab.focus("Place")
+  expect tab.has_text(css(".requirement"), "over 150 × 50 km")
+  expect not tab.screen().contains("Use a whole number")
 }
 
 test "pressing All year twice leaves the whole year chosen" {

@@ -1,6 +1,7 @@
 // The form, which asks how small, how fast, where, when and how sure.
+import browser
 import ../rules/calendar { Month, Pace }
-import ../rules/need { Need, longest_side_km }
+import ../rules/need { Kilometers, Need, longest_side_km }
 import ../rules/places { Place }
 import ../rules/question { confidences }
 import ../rules/subjects { Subject }
@@ -62,17 +63,31 @@ view Whereabouts(edit need: Need) {
   <div class="area">
     <CloudMap place={edit @need.place} months={@need.season()}/>
     <div class="sides">
-      <label>
-        "Width in km"
-        <input inputmode="numeric" aria-describedby="side-limits" value={edit @need.width_km}/>
-      </label>
-      <label>
-        "Length in km"
-        <input inputmode="numeric" aria-describedby="side-limits" value={edit @need.length_km}/>
-      </label>
+      <Side label="Width in km" km={edit @need.width_km}/>
+      <Side label="Length in km" km={edit @need.length_km}/>
       <small id="side-limits">"Whole numbers, 1 to {longest_side_km}"</small>
     </div>
   </div>
+}
+
+view Side(label: Str, edit km: Kilometers) {
+  // Stet's notice quotes the field's own message, which would only say that it isn't valid.
+  fn say_what_is_allowed(typing: Event?) {
+    field = typing?.target?.as<HTMLInputElement>() else return
+    if field.validity.custom_error {
+      field.set_custom_validity("Use a whole number from 1 to {longest_side_km}.")
+    }
+  }
+
+  <label>
+    {label}
+    <input
+      inputmode="numeric"
+      aria-describedby="side-limits"
+      value={edit @km}
+      on.input={say_what_is_allowed(browser.event_of(event.handle))}
+    />
+  </label>
 }
 
 view Months(edit need: Need) {
