@@ -16,6 +16,8 @@ pub table Standing | title: Str {
   too_coarse       | "Too coarse"
 }
 
+pub fn Standing.is_unusable(self) -> Bool { self is :too_coarse | :colorless }
+
 pub data Comparison {
   name: Text,
   pixel_cm: Int,

@@ -28,7 +28,7 @@ pub view Fleet(advice: Advice, edit left_out: Set<Text>) {
     <hgroup>
       <h2>"The satellites compared"</h2>
       <p>
-        "“Alone” is the chance of a view in an average period, if you took every pass of that satellite and no other. Untick one to do without it."
+        "“Alone” is the chance of a view in an average period, if you took every pass of that satellite and no other. A dash means that it can't show your subject. Untick one to do without it."
       </p>
     </hgroup>
     <data_table.Table table={@table} label="Satellites">
@@ -64,6 +64,7 @@ view Cell(row: Comparison, field: Str) {
         " " <small>"min. order {wording.dollars(row.minimum_bill)}"</small>
       }
     </span>
+    "chance_alone" if row.standing.is_unusable() => "—"
     "chance_alone" => <span class="alone {row.sensor.name}">
       <span class="meter"><i style.width="{chance.whole_percent(row.chance_alone)}%"></i></span>
       <span>{wording.percent(row.chance_alone)}</span>
@@ -71,7 +72,7 @@ view Cell(row: Comparison, field: Str) {
     else => <span
       class="badge"
       class.success={row.standing == :in_mix}
-      class.danger={row.standing is :too_coarse | :colorless}
+      class.danger={row.standing.is_unusable()}
     >
       {row.standing.title}
     </span>

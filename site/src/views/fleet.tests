@@ -13,12 +13,12 @@ test "each satellite is compared for this question" {
     == "Kestrel | Camera Clear sky only | 50 cm | Every 3 days | $900 min. order $4,500 | 94% | Not chosen"
   expect table[6] == "Ibis | Camera Clear sky only | 10 m | Every 5 days | Free | 83% | In the mix"
   expect table[7]
-    == "Hamerkop | Radar Through any cloud | 20 m | Every 12 days | Free | 0% | Too coarse"
+    == "Hamerkop | Radar Through any cloud | 20 m | Every 12 days | Free | — | Too coarse"
 }
 
 test "radar is ruled out where color matters, and a pass is priced for the whole area" {
   expect rows(open_tab("/"), "#fleet")[1]
-    == "Fish Owl | Radar Through any cloud | 1 m | Every 2 days | $47,500 min. order $5,700 | 0% | Can't see color"
+    == "Fish Owl | Radar Through any cloud | 1 m | Every 2 days | $47,500 min. order $5,700 | — | Can't see color"
 }
 
 test "leaving a satellite out gives the next cheapest mix, until it's allowed again" {
@@ -26,7 +26,7 @@ test "leaving a satellite out gives the next cheapest mix, until it's allowed ag
   tab.click("Allow Sunbird")
   expect headline(tab) == "Buy from Weaver, and add the free pictures from Ibis."
   expect figures(tab)[0] == "$2,400"
-  expect rows(tab, "#fleet")[5].ends_with("Left out")
+  expect rows(tab, "#fleet")[5].ends_with("| 97% | Left out")
   expect tab.has_text(css(".requirement"), "during January. You've left out Sunbird.")
   tab.click("Allow Sunbird")
   expect figures(tab)[0] == "$2,280"
