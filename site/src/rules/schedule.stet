@@ -6,6 +6,9 @@ import ./chance { Booking }
 import ./cost { bill_for, scenes_a_pass }
 import ./need { Need }
 
+// Without this, a spreadsheet may not take the file for UTF-8.
+const byte_order_mark = "\u{feff}"
+
 type Date { month: Month, day: Day }
   claim @month.first_day <= @day < @month.end_day()
 
@@ -51,7 +54,7 @@ pub fn schedule_csv(advice: Advice) -> Text {
     }
   }
 
-  sheet.take_text()
+  "{byte_order_mark}{sheet.take_text()}"
 }
 
 fn lines_of(need: Need, order: Order) -> List<Line> {

@@ -71,3 +71,9 @@ test "ordering just what the sheet says gives the bills and chances that were sh
 fn number(cell: Str) -> Int {
   cell.parse_digits(10) else panic("this should be a plain number")
 }
+
+test "the sheet begins with a byte-order mark, so that a spreadsheet reads its dash" {
+  sheet = schedule_csv(assess(Need { ..sample_need(), place: :benue }, [booking("Ibis", [1])]))
+  expect sheet.bytes.starts_with(concat([[u8(0xef), 0xbb, 0xbf], "Supplier,"]))
+  expect sheet.contains(",Niger–Benue confluence,")
+}

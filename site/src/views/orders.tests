@@ -44,6 +44,7 @@ test "the download has a line for each pass that's ordered" {
   [file] = tab.downloads() else panic("one file should be downloaded")
   lines = file.text().lines()
   expect file.name == "passes-to-order.csv"
+  expect file.body[..4] == [0xef, 0xbb, 0xbf, 'S']
   expect lines[0]
     == "Supplier,Satellite,Month,Day,Scenes,Cost in dollars,Place,Width in km,Length in km,Note"
   expect lines[1..].map(line => copy line) == [5, 10, 15, 20, 25].map(
