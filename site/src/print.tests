@@ -44,6 +44,16 @@ test "a printout has the question, the advice and what it assumes" with test_tab
   expect tab.is_visible("The satellites, suppliers, prices and cloud figures are all invented.")
 }
 
+test "a printout begins with a title, and says there that the figures are invented" with test_tabs {
+  tab = open_tab("/")
+  caveat = "Every satellite, price and cloud figure in this advice is invented."
+  expect not tab.is_visible(caveat)
+  put_on_paper(tab)
+  expect tab.texts(css("h1, .masthead p, .requirement"))[..3]
+    == ["Imagery adviser", "Which pictures from space?", caveat]
+  expect tab.bounding_box(css(".caveat")).y < tab.bounding_box(css(".requirement")).y
+}
+
 test "a printout leaves out the form, the examples and the buttons, until it's done"
     with test_tabs {
   tab = open_tab("/")

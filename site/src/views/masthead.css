@@ -60,4 +60,12 @@ button small { display: block; font-size: 0.72rem; color: inherit; opacity: 0.75
 @keyframes orbit { to { transform: rotate(1turn) } }
 @media (prefers-reduced-motion: reduce) { .orbit { animation: none } }
 @media (max-width: 70rem) { .orbits { opacity: 0.35 } }
-@media print { .masthead { display: none } }
+@media screen { .caveat { display: none } }
+
+/* On paper it's just a title. */
+@media print {
+  .masthead { padding: 0 0 0.5rem; color: var(--foreground); background: none }
+  h1 { font-size: 1.8rem }
+  hgroup p, hgroup .agency { color: inherit }
+  .orbits { display: none }
+}

@@ -8,11 +8,12 @@ pub view Masthead(question: Question, on.ask: Question) {
     <hgroup>
       <p class="agency"><Icon name={icons.satellite}/>"Imagery adviser"</p>
       <h1>"Which pictures from space?"</h1>
-      <p>
+      <p class="screen-only">
         "Say what your ministry has to watch, and get the cheapest mix of satellites that's likely to see it."
       </p>
+      <p class="caveat">"Every satellite, price and cloud figure in this advice is invented."</p>
     </hgroup>
-    <div class="examples" role="group" aria-label="Example questions">
+    <div class="examples screen-only" role="group" aria-label="Example questions">
       for example in Example.all {
         <button
           class="plain"
