@@ -110,7 +110,7 @@ pub fn cheapest_purchases(all_goals: [Goal], minimums: [Dollars]) -> List<Purcha
 }
 
 // Each supplier multiplies the number of drafts, so those that can't be needed are left out.
-fn without_outclassed(all_goals: [Goal], minimums: [Dollars]) -> List<Goal> {
+pub fn without_outclassed(all_goals: [Goal], minimums: [Dollars]) -> List<Goal> {
   claim result.size == all_goals.size
   claim every i, goal in result { goal.narrows(all_goals[i]) }
 
