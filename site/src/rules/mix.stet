@@ -44,13 +44,18 @@ pub fn recommend(need: Need, satellites: [Satellite]) -> Advice {
   // Its figures are those of its own bookings, whatever the search believed.
   claim identical(result, assess(need, result.bookings))
 
-  usable = satellites.filter(satellite => need.can_use(satellite))
-  on_offer = usable.map(satellite => every_pass(need, satellite))
+  on_offer = passes_on_offer(need, satellites)
   chosen = choose_passes(need, on_offer)
   proof each_is_booked_once(need, satellites, chosen)
   proof offered_passes_are_kept(need, satellites, on_offer, chosen)
   proof moves.still_no_move_helps(need, chosen)
   assess(need, chosen.filter(booking => not booking.days.is_empty()))
+}
+
+pub fn passes_on_offer(need: Need, satellites: [Satellite]) -> List<Booking> {
+  satellites
+    .filter(satellite => need.can_use(satellite))
+    .map(satellite => every_pass(need, satellite))
 }
 
 // Books every pass that a satellite makes in the months that matter.
@@ -124,20 +129,11 @@ fn needed_passes(need: Need, on_offer: [Booking]) -> List<Booking> {
   claim is_within(result, on_offer) and has_free_passes(result, on_offer)
   claim meets_aims(need, on_offer, result)
 
-  var bookings =
-    on_offer.map(all => if all.satellite.is_free() { all } else { Booking { ..all, days: Set() } })
-  spec free = bookings
-
-  goals = need.periods().map(period => goal_for(need, period, free: bookings, on_offer))
+  free = free_passes(on_offer)
+  goals = need.periods().map(period => goal_for(need, period, free, on_offer))
   minimums = on_offer.map(all => all.satellite.minimum_bill())
   purchases = search.cheapest_purchases(goals, minimums)
-  for i, purchase in purchases {
-    invariant is_within(free, bookings) and is_within(bookings, on_offer)
-    invariant every done in purchases[..i] { bookings[done.offer.supplier].days.has(done.day) }
-
-    bookings[purchase.offer.supplier].days.add(purchase.day)
-  }
-
+  bookings = booked(free, purchases)
   prove every period in need.periods() {
     period_chance(need, bookings, period)
       >= chance_owed(need, period_chance(need, on_offer, period))
@@ -157,7 +153,17 @@ fn needed_passes(need: Need, on_offer: [Booking]) -> List<Booking> {
   bookings
 }
 
-fn goal_for(need: Need, period: Period, free: [Booking], on_offer: [Booking]) -> Goal {
+pub fn free_passes(on_offer: [Booking]) -> List<Booking> {
+  on_offer.map(all => if all.satellite.is_free() { all } else { Booking { ..all, days: Set() } })
+}
+
+pub fn booked(free: [Booking], purchases: [Purchase]) -> List<Booking> {
+  var bookings = free.list()
+  for purchase in purchases { bookings[purchase.offer.supplier].days.add(purchase.day) }
+  bookings
+}
+
+pub fn goal_for(need: Need, period: Period, free: [Booking], on_offer: [Booking]) -> Goal {
   claim describes(need, period, free, on_offer, result)
 
   aim = aim_for(need, period_chance(need, on_offer, period))

@@ -3,7 +3,7 @@ import ./calendar { Month, Pace }
 import ./chance { one_percent }
 import ./model { better_moves, least_cost }
 import ./places { Place }
-import ./samples { drawn_need, named, sample_need }
+import ./samples { busy_fleet, drawn_need, named, sample_need }
 import ./satellites { catalog }
 import ./sky { Sensor }
 import ./subjects { Subject }
@@ -142,27 +142,6 @@ test "with the real catalog and no long shots, just the periods within reach are
   expect advice.outlooks().map(outlook => outlook.chance >= wanted)
     == asked.periods().map(period => period_chance(asked, everything, period) >= wanted)
   if advice.periods_covered() == 0 { expect advice.cost == 0 }
-}
-
-// Most days have several of these to choose from, at prices and minimums that are often tied.
-fn busy_satellite(edit rng: random.Rng, name: Str) -> Satellite {
-  is_free = rng.below(8) == 0
-  Satellite {
-    name,
-    supplier: name,
-    sensor: [Sensor.camera, :camera, :infrared, :radar][rng.below(4)],
-    pixel_cm: 50,
-    revisit_days: 1 + rng.below(if is_free { 12 } else { 3 }),
-    scene_km: [12, 25, 60][rng.below(3)],
-    scene_price: if is_free { 0 } else { 1 + rng.below(9) },
-    minimum_scenes: 1 + rng.below(30),
-  }
-}
-
-fn busy_fleet(edit rng: random.Rng) -> List<Satellite> {
-  var fleet = List<Satellite>()
-  for name in ["a", "b", "c", "d"] { fleet.push(busy_satellite(edit rng, name)) }
-  fleet
 }
 
 test "no order costs less, where paid passes compete on most days and minimums span months" (

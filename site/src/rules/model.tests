@@ -23,7 +23,7 @@ pub fn least_cost(need: Need, satellites: [Satellite], budget: Int) -> Int? {
   var costs = Map<Tally, Int>()
   costs[List.filled(fleet.size, 0)] = 0
   for period in need.periods() {
-    enough = tallies_that_do(need, fleet, period, budget)
+    enough = tallies_that_do(need, fleet, period, allowed_miss(need, fleet, period), budget)
     var next = Map<Tally, Int>()
     for so_far, cost in costs {
       paid = bill(need, fleet, so_far)
@@ -43,9 +43,41 @@ pub fn least_cost(need: Need, satellites: [Satellite], budget: Int) -> Int? {
   costs.values().min()
 }
 
-// The tallies within the budget that give the period what it's owed, and have no pass to spare.
-fn tallies_that_do(need: Need, fleet: [Satellite], period: Period, budget: Int) -> List<Tally> {
-  allowed = allowed_miss(need, fleet, period) + 1e-12
+// The least that it costs to cover 0, 1, 2… periods, for as far as `budget` goes.
+pub fn costs_of_covering(need: Need, satellites: [Satellite], budget: Int) -> List<Int> {
+  fleet = satellites.filter(satellite => shows_subject(need, satellite))
+  filled = fleet.map(satellite => satellite.minimum_scenes.ceil_div(grid(need, satellite)))
+
+  // This is as above, except that any period may be left, and those that aren't are counted.
+  var costs = Map<(Int, Tally), Int>()
+  costs[(0, List.filled(fleet.size, 0))] = 0
+  for period in need.periods() {
+    enough = tallies_that_do(need, fleet, period, F64(100 - need.confidence) / 100.0, budget)
+    var next = copy costs
+    for (covered, so_far), cost in costs {
+      paid = bill(need, fleet, so_far)
+      for more in enough {
+        sum = List.filled_by(fleet.size, i => so_far[i] + more[i])
+        total = cost + bill(need, fleet, sum) - paid
+        if total > budget { continue }
+        capped = List.filled_by(fleet.size, i => min(sum[i], filled[i]))
+        edit least = next.get_or_insert((covered + 1, capped), total)
+        least = min(least, total)
+      }
+    }
+
+    costs = next
+  }
+
+  var least = Map<Int, Int>()
+  for (covered, _), cost in costs { least[covered] = min(cost, least.get(covered) else cost) }
+  List.filled_by(least.size, covered => least.get(covered) else panic("fewer can't cost more"))
+}
+
+// The tallies within the budget that leave no more than this chance of missing the period, and have
+// no pass to spare.
+fn tallies_that_do(need: Need, fleet: [Satellite], period: Period, most_miss: F64, budget: Int) -> List<Tally> {
+  allowed = most_miss + 1e-12
 
   // The least chance of no view that each tally can have by this day. No more than one pass is
   // bought on a day, since they'd share its sky.

@@ -1,17 +1,31 @@
 // All that an official tells the adviser, and some questions to start from.
 import ./advice { Advice, assess }
+import ./budget { Budget }
 import ./calendar { Month }
 import ./mix
 import ./need { Confidence, Need }
 import ./promises {
   has_real_passes, is_each_booked_once, meets_need, no_move_helps, takes_every_pass,
 }
-import ./satellites { catalog }
+import ./satellites { Satellite, catalog }
+import ./short_mix
 
 pub const confidences: List<Confidence> = [60, 70, 80, 90, 95]
 
-// `left_out` names the satellites that the ministry won't or can't use.
-pub data Question { need: Need, left_out: Set<Text> = Set() }
+// `left_out` names the satellites that the ministry won't or can't use. A budget of none is no
+// limit.
+pub data Question { need: Need, left_out: Set<Text> = Set(), budget: Budget? = none }
+
+pub fn Question.allowed(self) -> List<Satellite> {
+  catalog.filter(satellite => not @left_out.has(satellite.name))
+}
+
+pub fn Question.with_no_limit(self) -> Question { Question { ..self, budget: none } }
+
+// Whether the answer without a budget would cost more than the budget.
+pub fn Question.is_short(self) -> Bool {
+  @budget is some(limit) and mix.recommend(@need, @allowed()).cost > limit
+}
 
 pub fn Question.answer(self) -> Advice {
   // Orders go only to the catalog's satellites, and never to one that's unticked or can't show the
@@ -43,12 +57,14 @@ pub fn Question.answer(self) -> Advice {
     }
   }
 
-  // Each period reaches the confidence wherever the allowed satellites could.
-  claim meets_need(
-    @need,
-    catalog.filter(satellite => not @left_out.has(satellite.name)),
-    result.bookings,
-  )
+  // Unless the budget is short, each period reaches the confidence wherever the allowed satellites
+  // could.
+  claim @is_short()
+    or meets_need(
+      @need,
+      catalog.filter(satellite => not @left_out.has(satellite.name)),
+      result.bookings,
+    )
 
   // No move of a paid pass would raise its period's chance, or keep that and widen its gaps.
   claim no_move_helps(@need, result.bookings)
@@ -57,9 +73,13 @@ pub fn Question.answer(self) -> Advice {
   claim identical(result, assess(@need, result.bookings))
 
   proof satellites.catalog_has_no_repeats()
-  allowed = catalog.filter(satellite => not @left_out.has(satellite.name))
+  allowed = @allowed()
   prove satellites.have_distinct_names(allowed)
-  advice = mix.recommend(@need, allowed)
+  var advice = mix.recommend(@need, allowed)
+  if @budget is some(limit) and advice.cost > limit {
+    advice = short_mix.recommend_within(@need, allowed, limit)
+  }
+
   prove advice.orders.size == advice.bookings.size
   prove every i, order in advice.orders { identical(order.booking, advice.bookings[i]) }
   prove is_each_booked_once(advice.bookings)

@@ -5,6 +5,7 @@ import ./chance { Booking }
 import ./need { Kilometers, Need }
 import ./places { Place }
 import ./satellites { Satellite, catalog }
+import ./sky { Sensor }
 import ./subjects { Subject }
 
 pub fn named(name: Str) -> Satellite {
@@ -49,4 +50,25 @@ pub fn drawn_need(edit rng: random.Rng, most_months: Int) -> Need {
     confidence: 50 + rng.below(50),
     buys_long_shots: rng.below(2) == 0,
   }
+}
+
+// Most days have several of these to choose from, at prices and minimums that are often tied.
+fn busy_satellite(edit rng: random.Rng, name: Str) -> Satellite {
+  is_free = rng.below(8) == 0
+  Satellite {
+    name,
+    supplier: name,
+    sensor: [Sensor.camera, :camera, :infrared, :radar][rng.below(4)],
+    pixel_cm: 50,
+    revisit_days: 1 + rng.below(if is_free { 12 } else { 3 }),
+    scene_km: [12, 25, 60][rng.below(3)],
+    scene_price: if is_free { 0 } else { 1 + rng.below(9) },
+    minimum_scenes: 1 + rng.below(30),
+  }
+}
+
+pub fn busy_fleet(edit rng: random.Rng) -> List<Satellite> {
+  var fleet = List<Satellite>()
+  for name in ["a", "b", "c", "d"] { fleet.push(busy_satellite(edit rng, name)) }
+  fleet
 }

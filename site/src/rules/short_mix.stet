@@ -1,0 +1,39 @@
+// The mix for a budget that's too short for the whole answer.
+import ./advice { Advice, assess }
+import ./budget { Budget }
+import ./chance { Booking, one_percent, period_chance }
+import ./mix { booked, free_passes, goal_for, passes_on_offer }
+import ./moves { move_passes }
+import ./need { Need }
+import ./rationing
+import ./satellites { Dollars, Satellite }
+import ./search { Goal }
+import ./spares { add_spare_passes }
+
+pub fn recommend_within(need: Need, satellites: [Satellite], budget: Budget) -> Advice {
+  on_offer = passes_on_offer(need, satellites)
+  chosen = choose_passes(need, on_offer, budget)
+  assess(need, chosen.filter(booking => not booking.days.is_empty()))
+}
+
+// Returns a booking for each satellite on offer, which may be empty.
+fn choose_passes(need: Need, on_offer: [Booking], budget: Budget) -> List<Booking> {
+  basket = rationing.meet_most(goals_in_reach(need, on_offer), minimums(on_offer), budget)
+  var bookings = booked(free_passes(on_offer), basket.purchases())
+  loop {
+    add_spare_passes(need, edit bookings, on_offer)
+    if not move_passes(need, edit bookings) { return bookings }
+  }
+}
+
+// A goal for each period that some order could cover.
+fn goals_in_reach(need: Need, on_offer: [Booking]) -> List<Goal> {
+  free = free_passes(on_offer)
+  need.periods()
+    .filter(period => period_chance(need, on_offer, period) >= need.confidence * one_percent)
+    .map(period => goal_for(need, period, free, on_offer))
+}
+
+fn minimums(on_offer: [Booking]) -> List<Dollars> {
+  on_offer.map(all => all.satellite.minimum_bill())
+}

@@ -1,0 +1,112 @@
+import random
+import ./calendar { Month }
+import ./model { better_moves, costs_of_covering }
+import ./question { Example, Question }
+import ./samples { busy_fleet, drawn_need }
+import ./satellites { catalog }
+
+fn asked(example: Example, budget: Budget, buys_long_shots: Bool) -> Question {
+  Question { need: Need { ..example.question().need, buys_long_shots }, budget }
+}
+
+fn paid_passes(advice: Advice) -> List<(Text, Int)> {
+  advice.bookings
+    .filter(booking => not booking.satellite.is_free())
+    .map(booking => (booking.satellite.name, booking.days.size))
+}
+
+fn percentages(advice: Advice) -> List<Int> {
+  advice.months.map(month => Int(chance.whole_percent(month.weakest)))
+}
+
+test "a short budget covers the periods that it can, and spends no more" {
+  advice = asked(:town, 12_000, buys_long_shots: false).answer()
+  expect advice.cost == 9800 and paid_passes(advice) == [("Bateleur", 14)]
+  expect percentages(advice) == [83, 82, 90, 0]
+}
+
+test "a budget that's enough changes nothing" {
+  question = asked(each(Example.all), 0, buys_long_shots: each(true, false))
+  whole = question.with_no_limit().answer()
+  budget = Budget(whole.cost + each(0, 1, 900_000_000))
+  expect Question { ..question, budget }.answer() == whole
+}
+
+fn flood_for(budget: Budget) -> (Int, Int) {
+  advice = asked(:flood, budget, buys_long_shots: false).answer()
+  (advice.cost, advice.periods_covered())
+}
+
+test flood_for {
+  0      => (0, 8)
+  5599   => (0, 8)
+  5600   => (5600, 12)
+  39_999 => (21_000, 23)
+  40_000 => (40_000, 24)
+}
+
+test "one dollar more can change the supplier" {
+  need = Need {
+    ..Example.road.question().need,
+    place: :ashanti,
+    width_km: 50,
+    length_km: 50,
+    months: Set.of([:jan, :feb, :mar, :apr]),
+    buys_long_shots: false,
+  }
+
+  less = Question { need, budget: 5599 }.answer()
+  expect less.cost == 4320 and less.periods_covered() == 3 and paid_passes(less) == [("Weaver", 9)]
+  more = Question { need, budget: 5600 }.answer()
+  expect more.periods_covered() == 4 and paid_passes(more) == [("Nightjar", 4)]
+}
+
+// Compares the mix with the plain model, at a budget and just under what the mix needed of it.
+fn check_against_model(need: Need, fleet: [Satellite], budget: Budget) {
+  costs = costs_of_covering(need, fleet, budget)
+  for limit in [Int(budget), max(0, costs[costs.size - 1] - 1)] {
+    advice = recommend_within(need, fleet, Budget(limit))
+    most = costs.count(cost => cost <= limit) - 1
+    expect advice.cost <= limit and advice.periods_covered() == most
+    if not need.buys_long_shots { expect advice.cost == costs[most] }
+    expect better_moves(need, advice.bookings) == []
+  }
+}
+
+// Any sum up to the whole answer's, but often a small one, where minimums matter most.
+fn drawn_budget(edit rng: random.Rng, need: Need, fleet: [Satellite]) -> Budget {
+  most = min(mix.recommend(need, fleet).cost, [15_000, budget.largest_budget][rng.below(2)])
+  Budget(rng.below(most + 1))
+}
+
+test "no order from the real catalog covers more for the budget, or as much for less" (seed: u32) {
+  set_time_limit(120s)
+  var rng = random.new(seed)
+  need = drawn_need(edit rng, most_months: 6)
+  fleet = catalog.filter(_ => rng.below(5) > 0)
+  check_against_model(need, fleet, drawn_budget(edit rng, need, fleet))
+}
+
+test "nor does any, where paid passes compete on most days" (seed: u32) {
+  set_time_limit(120s)
+  var rng = random.new(seed)
+  need = drawn_need(edit rng, most_months: 2)
+  fleet = busy_fleet(edit rng)
+  check_against_model(need, fleet, drawn_budget(edit rng, need, fleet))
+}
+
+test "nor does any, for the hardest question that's known" {
+  set_time_limit(120s)
+  need = Need {
+    ..Example.maize.question().need,
+    needs_color: false,
+    pace: :three_days,
+    width_km: 10,
+    length_km: 10,
+    months: Set.of(Month.all),
+    confidence: 90,
+    buys_long_shots: false,
+  }
+
+  check_against_model(need, catalog, 107_279)
+}
