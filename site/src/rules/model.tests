@@ -150,16 +150,66 @@ fn bill(need: Need, fleet: [Satellite], tally: Tally) -> Int {
   total
 }
 
-data Pass { satellite: Satellite, day: Int }
+pub data Pass { satellite: Satellite, day: Int }
+
+fn passes_in(bookings: [Booking], period: Period) -> List<Pass> {
+  bookings
+    .flat_map(booking => booking.days.map(day => Pass { satellite: booking.satellite, day }))
+    .filter(pass => period.first <= pass.day < period.end)
+}
+
+// The passes that what's left of a budget might buy next. There are several if they tie.
+pub fn next_passes(need: Need, satellites: [Satellite], bookings: [Booking], budget: Int) -> List<Pass> {
+  fleet = satellites.filter(satellite => shows_subject(need, satellite))
+  tally = fleet.map(satellite => bookings.sum(one => if one.satellite == satellite { Int(one.days.size) } else { 0 }))
+
+  // Each affordable pass that would help an uncovered period, with that period's chance of no view,
+  // and the dollars that it takes for the chance that it adds.
+  var helpful = List<(Pass, F64, F64)>()
+  for period in need.periods() {
+    passes = passes_in(bookings, period)
+    miss = rough_miss(need, passes, period)
+    if miss <= F64(100 - need.confidence) / 100.0 + 1e-12 { continue }
+    for i, satellite in fleet {
+      total = bill(need, fleet, changed(tally, i, by: 1))
+      for day in period.first..period.end {
+        pass = Pass { satellite, day }
+        gain = miss - rough_miss(need, passes + [pass], period)
+        if total <= budget and gain > 1e-12 {
+          helpful.push((pass, miss, F64(total - bill(need, fleet, tally)) / gain))
+        }
+      }
+    }
+  }
+
+  // A period's chance is rounded to billionths, so those that are nearer than that may tie.
+  weakest = helpful.filter(one => every other in helpful { other.1 <= one.1 + 1e-7 })
+  weakest
+    .filter(one => every other in weakest {
+      period_of(need, other.0) != period_of(need, one.0) or one.2 <= other.2 * (1.0 + 1e-9)
+    })
+    .map(one => one.0)
+}
+
+fn period_of(need: Need, pass: Pass) -> Period? {
+  need.periods().first_where(period => period.first <= pass.day < period.end)
+}
+
+fn rough_miss(need: Need, passes: [Pass], period: Period) -> F64 {
+  var miss = 1.0
+  for day in period.first..period.end {
+    miss *= miss_on(need, passes.filter(pass => pass.day == day).map(pass => pass.satellite), period, day)
+  }
+
+  miss
+}
 
 // Tries every move of one paid pass within its period, and describes those that would raise its
 // chance, or keep a chance that's under 100% and widen its gaps.
 pub fn better_moves(need: Need, bookings: [Booking]) -> List<Text> {
   var found = List<Text>()
   for period in need.periods() {
-    passes = bookings
-      .flat_map(booking => booking.days.map(day => Pass { satellite: booking.satellite, day }))
-      .filter(pass => period.first <= pass.day < period.end)
+    passes = passes_in(bookings, period)
     miss = exact_miss(need, passes, period)
     for i, pass in passes {
       if pass.satellite.scene_price == 0 { continue }

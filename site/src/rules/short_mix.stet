@@ -2,6 +2,7 @@
 import ./advice { Advice, assess }
 import ./budget { Budget }
 import ./chance { Booking, one_percent, period_chance }
+import ./leftovers { spend_leftovers }
 import ./mix { booked, free_passes, goal_for, passes_on_offer }
 import ./moves { move_passes }
 import ./need { Need }
@@ -21,6 +22,7 @@ fn choose_passes(need: Need, on_offer: [Booking], budget: Budget) -> List<Bookin
   basket = rationing.meet_most(goals_in_reach(need, on_offer), minimums(on_offer), budget)
   var bookings = booked(free_passes(on_offer), basket.purchases())
   loop {
+    if need.buys_long_shots { spend_leftovers(need, edit bookings, on_offer, budget) }
     add_spare_passes(need, edit bookings, on_offer)
     if not move_passes(need, edit bookings) { return bookings }
   }

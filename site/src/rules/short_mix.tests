@@ -1,6 +1,6 @@
 import random
 import ./calendar { Month }
-import ./model { better_moves, costs_of_covering }
+import ./model { better_moves, costs_of_covering, next_passes }
 import ./question { Example, Question }
 import ./samples { busy_fleet, drawn_need }
 import ./satellites { catalog }
@@ -23,6 +23,27 @@ test "a short budget covers the periods that it can, and spends no more" {
   advice = asked(:town, 12_000, buys_long_shots: false).answer()
   expect advice.cost == 9800 and paid_passes(advice) == [("Bateleur", 14)]
   expect percentages(advice) == [83, 82, 90, 0]
+}
+
+test "what's left goes to the period that couldn't be covered" {
+  advice = asked(:town, 12_000, buys_long_shots: true).answer()
+  expect advice.cost == 11_900 and paid_passes(advice) == [("Bateleur", 17)]
+  expect percentages(advice) == [83, 82, 90, 38] and advice.months_judged(:blind) == [:nov]
+
+  nearly = asked(:town, 17_399, buys_long_shots: true).answer()
+  expect nearly.cost == 15_400 and paid_passes(nearly) == [("Bateleur", 22)]
+  expect percentages(nearly)[3] == 72 and nearly.months_judged(:at_risk) == [:nov]
+}
+
+test "a budget that's under every minimum orders nothing" {
+  expect asked(:town, 2799, buys_long_shots: true).answer().orders == []
+  expect asked(:town, 2800, buys_long_shots: true).answer().months_judged(:covered) == [:aug]
+}
+
+test "long shots take what's left of the maize's budget, until no pass is affordable" {
+  expect asked(:maize, 30_000, buys_long_shots: true).answer().periods_covered() == 20
+  advice = asked(:maize, 50_000, buys_long_shots: true).answer()
+  expect advice.periods_covered() == 22 and 50_000 - 380 < advice.cost <= 50_000
 }
 
 test "a budget that's enough changes nothing" {
@@ -68,7 +89,12 @@ fn check_against_model(need: Need, fleet: [Satellite], budget: Budget) {
     advice = recommend_within(need, fleet, Budget(limit))
     most = costs.count(cost => cost <= limit) - 1
     expect advice.cost <= limit and advice.periods_covered() == most
-    if not need.buys_long_shots { expect advice.cost == costs[most] }
+    if need.buys_long_shots {
+      expect next_passes(need, fleet, advice.bookings, limit) == []
+    } else {
+      expect advice.cost == costs[most]
+    }
+
     expect better_moves(need, advice.bookings) == []
   }
 }
