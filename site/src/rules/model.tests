@@ -229,6 +229,23 @@ pub fn better_moves(need: Need, bookings: [Booking]) -> List<Text> {
   found
 }
 
+// Describes each paid pass that could be dropped, and leave its period the same chance.
+pub fn idle_passes(need: Need, bookings: [Booking]) -> List<Text> {
+  var found = List<Text>()
+  for period in need.periods() {
+    passes = passes_in(bookings, period)
+    miss = exact_miss(need, passes, period)
+    for pass in passes {
+      without = exact_miss(need, passes.filter(other => other != pass), period)
+      if pass.satellite.scene_price > 0 and without.compare(miss) == 0 {
+        found.push("{pass.satellite.name} on day {pass.day}")
+      }
+    }
+  }
+
+  found
+}
+
 // The product of each day's percent chance of no view. Nothing is rounded, so a tie is a tie.
 fn exact_miss(need: Need, passes: [Pass], period: Period) -> big.Integer {
   cloudy = 100 - need.place.clear_days(period.month)

@@ -147,7 +147,7 @@ fn best_move(
 }
 
 // The chance of each of the period's days, if this satellite's pass on `from` weren't booked.
-fn chances_without(
+pub fn chances_without(
   need: Need,
   bookings: [Booking],
   period: Period,

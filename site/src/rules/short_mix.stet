@@ -2,6 +2,7 @@
 import ./advice { Advice, assess }
 import ./budget { Budget }
 import ./chance { Booking, one_percent, period_chance }
+import ./idle { drop_idle_passes }
 import ./leftovers { spend_leftovers }
 import ./mix { booked, free_passes, goal_for, passes_on_offer }
 import ./moves { move_passes }
@@ -21,10 +22,15 @@ pub fn recommend_within(need: Need, satellites: [Satellite], budget: Budget) -> 
 fn choose_passes(need: Need, on_offer: [Booking], budget: Budget) -> List<Booking> {
   basket = rationing.meet_most(goals_in_reach(need, on_offer), minimums(on_offer), budget)
   var bookings = booked(free_passes(on_offer), basket.purchases())
+
+  // A move can free a day, and a dropped pass frees money. Every round but the last improves a
+  // period, or keeps its chance with fewer passes, so they come to an end.
   loop {
     if need.buys_long_shots { spend_leftovers(need, edit bookings, on_offer, budget) }
     add_spare_passes(need, edit bookings, on_offer)
-    if not move_passes(need, edit bookings) { return bookings }
+    has_moved = move_passes(need, edit bookings)
+    has_dropped = drop_idle_passes(need, edit bookings)
+    if not (has_moved or has_dropped) { return bookings }
   }
 }
 

@@ -1,6 +1,6 @@
 import random
 import ./calendar { Month }
-import ./model { better_moves, costs_of_covering, next_passes }
+import ./model { better_moves, costs_of_covering, idle_passes, next_passes }
 import ./question { Example, Question }
 import ./samples { busy_fleet, drawn_need }
 import ./satellites { catalog }
@@ -44,6 +44,14 @@ test "long shots take what's left of the maize's budget, until no pass is afford
   expect asked(:maize, 30_000, buys_long_shots: true).answer().periods_covered() == 20
   advice = asked(:maize, 50_000, buys_long_shots: true).answer()
   expect advice.periods_covered() == 22 and 50_000 - 380 < advice.cost <= 50_000
+}
+
+test "a camera's pass isn't kept once infrared is bought for its day" {
+  // Over a small area Weaver is the better value, so it takes every day before Sunbird gets one.
+  need = Need { ..Example.maize.question().need, width_km: 10, length_km: 10 }
+  advice = Question { need, budget: 40_000 }.answer()
+  expect paid_passes(advice).size == 2 and idle_passes(need, advice.bookings) == []
+  expect 40_000 - 380 < advice.cost <= 40_000
 }
 
 test "a budget that's enough changes nothing" {
@@ -96,6 +104,7 @@ fn check_against_model(need: Need, fleet: [Satellite], budget: Budget) {
     }
 
     expect better_moves(need, advice.bookings) == []
+    expect idle_passes(need, advice.bookings) == []
   }
 }
 
@@ -119,6 +128,22 @@ test "nor does any, where paid passes compete on most days" (seed: u32) {
   need = drawn_need(edit rng, most_months: 2)
   fleet = busy_fleet(edit rng)
   check_against_model(need, fleet, drawn_budget(edit rng, need, fleet))
+}
+
+test "nor does any, where most of the money goes on long shots" (seed: u32) {
+  set_time_limit(120s)
+  var rng = random.new(seed)
+  need = Need {
+    ..drawn_need(edit rng, most_months: 6),
+    subject_meters: 15,
+    needs_color: true,
+    pace: :three_days,
+    length_km: 20,
+    confidence: 95,
+    buys_long_shots: true,
+  }
+
+  check_against_model(need, catalog, Budget(rng.below(mix.recommend(need, catalog).cost + 1)))
 }
 
 test "nor does any, for the hardest question that's known" {
