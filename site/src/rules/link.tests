@@ -4,8 +4,9 @@ const maize =
   "plot.color.five_days.ashanti.50.50.mar-apr-may-jun-jul-aug-sep-oct.80.none.long_shots"
 
 expect write(Example.maize.question()) == maize
+expect write(Question { ..Example.maize.question(), budget: 12_000 }) == "usd12000.{maize}"
 
-data Form { need: Need, subject: Subject, level: u8, left_out: List<u8> }
+data Form { need: Need, subject: Subject, level: u8, left_out: List<u8>, budget: Budget? }
 
 fn Form.question(self) -> Question {
   Question {
@@ -15,6 +16,7 @@ fn Form.question(self) -> Question {
       confidence: confidences[Int(@level) % confidences.size],
     },
     left_out: Set.of(@left_out.map(n => catalog[Int(n) % catalog.size].name)),
+    budget: @budget,
   }
 }
 
@@ -34,6 +36,10 @@ test "a link that's cut short isn't taken for another question" {
 expect read(maize.replace("50.50", "0.50")) is none
 expect read(maize.replace(".80.", ".100.")) is none
 expect read(maize.replace("apr", "april")) is none
+
+test "a budget that the field wouldn't take, or that's damaged, isn't read" {
+  expect read("usd{each("", "-5", "+5", "05", "1,000", "12.50", "1000000000")}.{maize}") is none
+}
 
 test "a link from when the unticked satellites came last still opens its question" {
   maize_need = Example.maize.question().need
