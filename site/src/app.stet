@@ -75,7 +75,7 @@ view Page() {
   <Masthead question={@question} on.ask={ask(value)}/>
   <div class="desk">
     <div class="asking">
-      <Questions need={edit @question.need}/>
+      <Questions question={edit @question}/>
       <Ticker advice={if @obstacle is none { @advice } else { none }}/>
     </div>
     <main id="advice">

@@ -16,6 +16,17 @@ pub fn open_january() -> BrowserTab {
   tab
 }
 
+pub fn open_town() -> BrowserTab {
+  tab = open_tab("/")
+  tab.click("How fast is the town growing?")
+  tab
+}
+
+pub fn set_budget(tab: BrowserTab, text: Str) {
+  tab.type("Budget in dollars", text)
+  tab.press("enter")
+}
+
 // The cost, the periods that are covered and the blind months.
 pub fn figures(tab: BrowserTab) -> List<Text> { tab.texts(css(".figure")) }
 

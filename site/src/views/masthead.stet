@@ -19,7 +19,7 @@ pub view Masthead(question: Question, on.ask: Question) {
           class="plain"
           aria-label={example.title}
           aria-pressed={question.need == example.question().need}
-          on.click={on.ask(Question { ..question, need: example.question().need })}
+          on.click={on.ask(Question { ..example.question(), left_out: question.left_out })}
         >
           <Icon name={icon_for(example)}/>
           <span><small>{example.ministry}</small>{example.title}</span>

@@ -1,20 +1,22 @@
-// The form, which asks how small, how fast, where, when and how sure.
+// The form, which asks how small, how fast, where, when, how sure and for how much.
 import browser
 import ../rules/calendar { Month, Pace }
 import ../rules/need { Kilometers, Need, longest_side_km }
 import ../rules/places { Place }
-import ../rules/question { confidences }
+import ../rules/question { Question, confidences }
 import ../rules/subjects { Subject }
 import ../rules/wording
+import ./budget_field { BudgetField }
 import ./map { CloudMap }
 
-pub view Questions(edit need: Need) {
+pub view Questions(edit question: Question) {
   <aside class="questions" aria-label="Your question">
-    <Step number={1} title="How small is it?"><SubjectSize need={edit @need}/></Step>
-    <Step number={2} title="How fast does it change?"><HowOften need={edit @need}/></Step>
-    <Step number={3} title="Where does it lie?"><Whereabouts need={edit @need}/></Step>
-    <Step number={4} title="In which months does it matter?"><Months need={edit @need}/></Step>
-    <Step number={5} title="How sure must you be?"><HowSure need={edit @need}/></Step>
+    <Step number={1} title="How small is it?"><SubjectSize need={edit @question.need}/></Step>
+    <Step number={2} title="How fast does it change?"><HowOften need={edit @question.need}/></Step>
+    <Step number={3} title="Where does it lie?"><Whereabouts need={edit @question.need}/></Step>
+    <Step number={4} title="In which months does it matter?"><Months need={edit @question.need}/></Step>
+    <Step number={5} title="How sure must you be?"><HowSure need={edit @question.need}/></Step>
+    <Step number={6} title="How much can you spend?"><BudgetField question={edit @question}/></Step>
   </aside>
 }
 
