@@ -84,7 +84,7 @@ view Page() {
           <div class="empty" role="status"><Icon name={icons.satellite_dish}/><p>{why}</p></div>
         </section>
       } else {
-        <Summary advice={@advice} left_out={@question.left_out}>
+        <Summary question={@question} advice={@advice}>
           <Sharing question={@question}/>
         </Summary>
         <Season advice={@advice}/>

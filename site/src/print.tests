@@ -1,5 +1,5 @@
 import test_tabs { BrowserTab, css, open_tab }
-import ./steps { figures, open_january, rows }
+import ./steps { figures, open_january, open_town, rows, set_budget }
 import ./views/sharing { Printer }
 
 data FakePrinter {}
@@ -42,6 +42,14 @@ test "a printout has the question, the advice and what it assumes" with test_tab
   expect tab.texts(css(".verdict")) == ["Covered"]
   expect rows(tab, "#fleet").size == 9
   expect tab.is_visible("The satellites, suppliers, prices and cloud figures are all invented.")
+}
+
+test "a printout has the budget, and what it leaves uncovered" with test_tabs {
+  tab = open_town()
+  set_budget(tab, "12000")
+  on_screen = tab.texts(css(".budget"))
+  put_on_paper(tab)
+  expect on_screen.size == 1 and tab.texts(css(".budget")) == on_screen
 }
 
 test "a printout begins with a title, and says there that the figures are invented" with test_tabs {

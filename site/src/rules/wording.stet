@@ -2,6 +2,7 @@
 import ./advice { Advice }
 import ./calendar { Month, Period }
 import ./chance { Chance, certain, whole_percent }
+import ./funding { Funding }
 import ./need { Need }
 import ./question { Question }
 import ./satellites { catalog }
@@ -97,7 +98,19 @@ pub fn requirement(need: Need) -> Text {
   "You need {kind} {detail}, {need.pace.how_often}, over {area}, {season(need.season())}."
 }
 
-pub fn headline(advice: Advice) -> Text {
+pub fn headline(advice: Advice, funding: Funding?) -> Text {
+  if advice.periods_covered() > 0 { return what_to_order(advice) }
+
+  is_budget_to_blame = funding?.shortfall is some(shortfall) and shortfall.in_reach > 0
+  match (advice.orders.is_empty(), is_budget_to_blame) {
+    (true, true) => "Order nothing: the budget covers no period."
+    (true, false) => "Order nothing: no mix can reach your confidence in any period."
+    (false, true) => "The budget covers no period. {what_to_order(advice)}"
+    (false, false) => "No period is covered, as no mix can reach your confidence. {what_to_order(advice)}"
+  }
+}
+
+fn what_to_order(advice: Advice) -> Text {
   dearest_first =
     advice.orders.sorted_by(order => -order.bill.cost).map(order => order.booking.satellite)
   paid = listed(
@@ -105,12 +118,17 @@ pub fn headline(advice: Advice) -> Text {
   )
   free =
     listed(dearest_first.filter(satellite => satellite.is_free()).map(satellite => satellite.name))
-  match (paid.is_empty(), free.is_empty()) {
-    (true, true) => "Order nothing: no mix can reach your confidence in any period."
-    (true, false) => "Buy nothing, and use the free pictures from {free}."
-    (false, true) => "Buy pictures from {paid}."
-    (false, false) => "Buy from {paid}, and add the free pictures from {free}."
-  }
+  if paid.is_empty() { return "Buy nothing, and use the free pictures from {free}." }
+  if free.is_empty() { return "Buy pictures from {paid}." }
+  "Buy from {paid}, and add the free pictures from {free}."
+}
+
+pub fn budget_note(funding: Funding) -> Text {
+  opening = "Your budget of {dollars(funding.budget)}"
+  unspent = "{dollars(funding.unspent)} is unspent"
+  shortfall = funding.shortfall else return "{opening} is enough, and {unspent}."
+  uncovered = (shortfall.in_reach + shortfall.out_of_reach).with_noun("uncovered period", "uncovered periods")
+  "{opening} is short, and {unspent}. Of the {uncovered}, more money could cover {shortfall.in_reach}, and no money could cover {shortfall.out_of_reach}."
 }
 
 // Says why a question can't be answered at all, if it can't.

@@ -1,6 +1,7 @@
 header { display: flex; flex-wrap: wrap; gap: 0.5rem 1.5rem; align-items: start; margin: 0 }
 .requirement { flex: 1 1 22rem; margin: 0; color: var(--muted-foreground) }
 .headline { margin: 0; font-size: clamp(1.35rem, 2.4vw, 1.75rem); line-height: 1.2 }
+.budget { margin: 0; padding-inline-start: 0.75rem; border-inline-start: 3px solid var(--fill, var(--border)) }
 
 .figures {
   display: grid;

@@ -1,8 +1,11 @@
 // The advice in a sentence and three figures.
 import ../rules/advice { Advice }
+import ../rules/funding { funding_of }
+import ../rules/question { Question }
 import ../rules/wording
 
-pub view Summary(advice: Advice, left_out: Set<Text>, children: view()) {
+pub view Summary(question: Question, advice: Advice, children: view()) {
+  live funding = funding_of(question, advice)
   live blind = advice.months_judged(:blind)
   live at_risk = advice.months_judged(:at_risk)
 
@@ -10,11 +13,18 @@ pub view Summary(advice: Advice, left_out: Set<Text>, children: view()) {
     <header>
       <p class="requirement">
         {wording.requirement(advice.need)}
-        if not left_out.is_empty() { " You've left out {wording.satellite_names(left_out)}." }
+        if not question.left_out.is_empty() {
+          " You've left out {wording.satellite_names(question.left_out)}."
+        }
       </p>
       children()
     </header>
-    <h2 class="headline">{wording.headline(advice)}</h2>
+    <h2 class="headline">{wording.headline(advice, @funding)}</h2>
+    if @funding is some(funding) {
+      <p class="budget" class.at_risk={funding.shortfall is not none}>
+        {wording.budget_note(funding)}
+      </p>
+    }
     <dl class="figures">
       <div id="cost">
         <dt>"Cost for the season"</dt>
