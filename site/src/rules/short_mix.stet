@@ -1,6 +1,6 @@
 // The mix for a budget that's too short for the whole answer.
 import ./advice { Advice, assess }
-import ./budget { Budget }
+import ./budget { Budget, largest_budget }
 import ./chance { Booking, one_percent, period_chance }
 import ./idle { drop_idle_passes }
 import ./leftovers { spend_leftovers }
@@ -16,6 +16,14 @@ pub fn recommend_within(need: Need, satellites: [Satellite], budget: Budget) -> 
   on_offer = passes_on_offer(need, satellites)
   chosen = choose_passes(need, on_offer, budget)
   assess(need, chosen.filter(booking => not booking.days.is_empty()))
+}
+
+// The least budget that covers this many periods, if any does.
+pub fn least_budget(need: Need, satellites: [Satellite], periods: Size) -> Budget? {
+  on_offer = passes_on_offer(need, satellites)
+  goals = goals_in_reach(need, on_offer)
+  basket = try rationing.meet_some(goals, periods, minimums(on_offer), largest_budget)
+  Budget(basket.bill(minimums(on_offer)))
 }
 
 // Returns a booking for each satellite on offer, which may be empty.

@@ -2,7 +2,7 @@ import random
 import ./calendar { Month }
 import ./model { better_moves, costs_of_covering, idle_passes, next_passes }
 import ./question { Example, Question }
-import ./samples { busy_fleet, drawn_need }
+import ./samples { busy_fleet, drawn_need, named }
 import ./satellites { catalog }
 
 fn asked(example: Example, budget: Budget, buys_long_shots: Bool) -> Question {
@@ -90,6 +90,19 @@ test "one dollar more can change the supplier" {
   expect more.periods_covered() == 4 and paid_passes(more) == [("Nightjar", 4)]
 }
 
+test "no budget is named that the field wouldn't take" {
+  // Each of Fish Owl's passes takes 10,000 scenes, for $19 million.
+  need = Need {
+    ..Example.flood.question().need,
+    width_km: 1000,
+    length_km: 1000,
+    months: Set.of(Month.all),
+  }
+
+  expect least_budget(need, [named("Fish Owl")], 52) == 988_000_000
+  expect least_budget(need, [named("Fish Owl")], 53) is none
+}
+
 // Compares the mix with the plain model, at a budget and just under what the mix needed of it.
 fn check_against_model(need: Need, fleet: [Satellite], budget: Budget) {
   costs = costs_of_covering(need, fleet, budget)
@@ -101,6 +114,10 @@ fn check_against_model(need: Need, fleet: [Satellite], budget: Budget) {
       expect next_passes(need, fleet, advice.bookings, limit) == []
     } else {
       expect advice.cost == costs[most]
+    }
+
+    if most + 1 < costs.size {
+      expect least_budget(need, fleet, most + 1) == costs[most + 1]
     }
 
     expect better_moves(need, advice.bookings) == []

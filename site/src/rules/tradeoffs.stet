@@ -4,6 +4,7 @@ import ./calendar { Pace }
 import ./need { Need }
 import ./question { Question, confidences }
 import ./satellites { catalog }
+import ./short_mix
 import ./subjects { Subject }
 import ./wording
 
@@ -32,17 +33,38 @@ pub fn tradeoffs(question: Question, advice: Advice) -> List<Tradeoff> {
     allow_everything(question),
   ]
 
-  changes
+  is_short = question.is_short()
+  var offers = changes
     .filter_map(change => change)
-    .map(change => Tradeoff { change, advice: change.question.answer() })
-    .filter(tradeoff => is_improvement(tradeoff.advice, advice))
-    .sorted_by(tradeoff => tradeoff.advice.cost)
+    .map(answered)
+    .filter(tradeoff => is_improvement(tradeoff, advice, is_short))
+  if is_short { offers += more_money(question, advice) }
+  offers.sorted_by(tradeoff => tradeoff.advice.cost)
 }
 
-fn is_improvement(after: Advice, before: Advice) -> Bool {
-  after.cost < before.cost
-    or after.months_judged(:covered).size > before.months_judged(:covered).size
+fn answered(change: Change) -> Tradeoff { Tradeoff { change, advice: change.question.answer() } }
+
+// A short budget can leave more unspent for a worse answer, so then a lower cost is no reason.
+fn is_improvement(tradeoff: Tradeoff, before: Advice, is_short: Bool) -> Bool {
+  after = tradeoff.advice
+  after.months_judged(:covered).size > before.months_judged(:covered).size
     or after.months_judged(:blind).size < before.months_judged(:blind).size
+    or (if is_short { not tradeoff.change.question.is_short() } else { after.cost < before.cost })
+}
+
+// The least budget that covers more periods, and no limit, unless that's the same order.
+fn more_money(question: Question, advice: Advice) -> List<Tradeoff> {
+  no_limit = answered(Change { title: "Spend with no limit", question: question.with_no_limit() })
+  budget = short_mix.least_budget(question.need, question.allowed(), advice.periods_covered() + 1)
+    else return [no_limit]
+
+  title = "Raise the budget to {wording.dollars(budget)}"
+  raised = Question { ..question, budget }
+  if budget < no_limit.advice.cost {
+    return [answered(Change { title, question: raised }), no_limit]
+  }
+
+  [answered(Change { title: "{title}, which buys the same as no limit", question: raised })]
 }
 
 fn change_need(title: Str, question: Question, need: Need) -> Change? {
@@ -100,5 +122,5 @@ fn skip_long_shots(question: Question) -> Change? {
 
 fn allow_everything(question: Question) -> Change? {
   if question.left_out.is_empty() { return none }
-  Change { title: "Allow every satellite", question: Question { need: question.need } }
+  Change { title: "Allow every satellite", question: Question { ..question, left_out: Set() } }
 }

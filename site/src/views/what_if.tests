@@ -1,5 +1,5 @@
 import test_tabs { BrowserTab, css, open_tab, wait }
-import ../steps { figures, open_january }
+import ../steps { figures, open_january, open_town, set_budget }
 
 with test_tabs
 
@@ -74,6 +74,69 @@ test "a dearer change is offered if it lights up blind months" {
   expect tab.texts(css("#what-if button")).has(
     "Do without color, so that radar counts $64,200 $30,560 more 48 of 48 periods covered. No blind months."
   )
+}
+
+fn titles(tab: BrowserTab) -> List<Text> { tab.texts(css("#what-if button b")) }
+
+// The cards that change the budget.
+fn money_cards(tab: BrowserTab) -> List<Text> {
+  tab.texts(css("#what-if button"))
+    .filter(card => card.contains("budget") or card.contains("limit"))
+}
+
+test "a short budget is offered the least that covers more, and no limit" {
+  tab = open_town()
+  expect money_cards(tab) == []
+  set_budget(tab, "2799")
+  expect money_cards(tab) == [
+    "Raise the budget to $2,800 $2,800 $2,800 more 1 of 4 periods covered. Likely blind: February, May and November.",
+    "Spend with no limit $17,400 $17,400 more 4 of 4 periods covered. No blind months.",
+  ]
+  tab.click(css("#what-if button", showing: "Raise the budget"))
+  expect tab.value("Budget in dollars") == "2,800" and figures(tab)[..2] == ["$2,800", "1 of 4"]
+  tab.click(css("#what-if button", showing: "no limit"))
+  expect tab.value("Budget in dollars") == "" and figures(tab)[..2] == ["$17,400", "4 of 4"]
+}
+
+test "if those are the same order, it's offered once" {
+  tab = open_town()
+  tab.click("Where that's out of reach, buy the best chance")
+  set_budget(tab, "12000")
+  expect money_cards(tab) == [
+    "Raise the budget to $17,400, which buys the same as no limit $17,400 $7,600 more 4 of 4 periods covered. No blind months.",
+  ]
+  set_budget(tab, "17400")
+  expect money_cards(tab) == []
+}
+
+test "the flood's next period takes a second radar" {
+  tab = open_tab(
+    "/?q=usd39999.flooded_field.any.three_days.benue.20.50.aug-sep-oct.90.none.no_long_shots"
+  )
+  expect figures(tab)[..2] == ["$21,000", "23 of 30"]
+  expect money_cards(tab)[0]
+    .starts_with("Raise the budget to $40,000 $40,000 $19,000 more 24 of 30")
+}
+
+test "no larger budget is offered once it has covered all that money can" {
+  tab = open_tab("/")
+  set_budget(tab, "30000")
+  expect money_cards(tab)[0].starts_with("Raise the budget to $31,340 $31,340 ")
+  expect money_cards(tab)[0].contains(" 21 of 48 ")
+  set_budget(tab, "50000")
+  [only] = money_cards(tab) else panic("just no limit should be offered")
+  expect only.starts_with("Spend with no limit $83,580 ") and only.contains(" 22 of 48 ")
+}
+
+test "a change whose whole answer would fit is offered, and keeps the budget" {
+  // Giving up the long shots covers no more months, and blinds more. It costs $33,640.
+  give_up = "Give up on periods that can't reach 80%"
+  tab = open_tab("/")
+  set_budget(tab, "33639")
+  expect not titles(tab).has(give_up)
+  set_budget(tab, "33640")
+  tab.click(css("#what-if button", showing: give_up))
+  expect tab.texts(css(".budget")) == ["Your budget of $33,640 is enough, and $0 is unspent."]
 }
 
 test "your own question can be had back after browsing the examples" {
