@@ -20,7 +20,8 @@ import ./views/what_if { WhatIf }
 with Printer = BrowserPrinter {}
 
 var question = question_to_open()
-live advice = @question.answer()
+live answer = @question.answer()
+live advice = @answer.advice
 live obstacle = wording.obstacle(@question)
 
 // The question before and after it was last replaced at one click.
@@ -84,12 +85,12 @@ view Page() {
           <div class="empty" role="status"><Icon name={icons.satellite_dish}/><p>{why}</p></div>
         </section>
       } else {
-        <Summary question={@question} advice={@advice}>
+        <Summary answer={@answer}>
           <Sharing question={@question}/>
         </Summary>
         <Season advice={@advice}/>
         <Orders advice={@advice}/>
-        <WhatIf question={@question} advice={@advice} on.ask={ask(value)}/>
+        <WhatIf answer={@answer} on.ask={ask(value)}/>
       }
       <Gallery need={@question.need}/>
       <Fleet advice={@advice} left_out={edit @question.left_out}/>

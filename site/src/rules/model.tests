@@ -76,7 +76,13 @@ pub fn costs_of_covering(need: Need, satellites: [Satellite], budget: Int) -> Li
 
 // The tallies within the budget that leave no more than this chance of missing the period, and have
 // no pass to spare.
-fn tallies_that_do(need: Need, fleet: [Satellite], period: Period, most_miss: F64, budget: Int) -> List<Tally> {
+fn tallies_that_do(
+  need: Need,
+  fleet: [Satellite],
+  period: Period,
+  most_miss: F64,
+  budget: Int,
+) -> List<Tally> {
   allowed = most_miss + 1e-12
 
   // The least chance of no view that each tally can have by this day. No more than one pass is
@@ -159,9 +165,18 @@ fn passes_in(bookings: [Booking], period: Period) -> List<Pass> {
 }
 
 // The passes that what's left of a budget might buy next. There are several if they tie.
-pub fn next_passes(need: Need, satellites: [Satellite], bookings: [Booking], budget: Int) -> List<Pass> {
+pub fn next_passes(
+  need: Need,
+  satellites: [Satellite],
+  bookings: [Booking],
+  budget: Int,
+) -> List<Pass> {
   fleet = satellites.filter(satellite => shows_subject(need, satellite))
-  tally = fleet.map(satellite => bookings.sum(one => if one.satellite == satellite { Int(one.days.size) } else { 0 }))
+  tally = fleet.map(satellite => bookings.sum(one => if one.satellite == satellite {
+    Int(one.days.size)
+  } else {
+    0
+  }))
 
   // Each affordable pass that would help an uncovered period, with that period's chance of no view,
   // and the dollars that it takes for the chance that it adds.
@@ -198,7 +213,12 @@ fn period_of(need: Need, pass: Pass) -> Period? {
 fn rough_miss(need: Need, passes: [Pass], period: Period) -> F64 {
   var miss = 1.0
   for day in period.first..period.end {
-    miss *= miss_on(need, passes.filter(pass => pass.day == day).map(pass => pass.satellite), period, day)
+    miss *= miss_on(
+      need,
+      passes.filter(pass => pass.day == day).map(pass => pass.satellite),
+      period,
+      day,
+    )
   }
 
   miss

@@ -20,31 +20,32 @@ pub fn Question.allowed(self) -> List<Satellite> {
   catalog.filter(satellite => not @left_out.has(satellite.name))
 }
 
-pub fn Question.with_no_limit(self) -> Question { Question { ..self, budget: none } }
-
-// Whether the answer without a budget would cost more than the budget.
-pub fn Question.is_short(self) -> Bool {
-  @budget is some(limit) and mix.recommend(@need, @allowed()).cost > limit
+// `whole` is the advice that there would be with no limit. It can take a while to find, so it's
+// kept for trying other budgets.
+pub type Answer {
+  pub readonly question: Question,
+  pub readonly whole: Advice,
+  pub readonly advice: Advice,
 }
 
-pub fn Question.answer(self) -> Advice {
+pub fn Question.answer(self) -> Answer {
   // Orders go only to the catalog's satellites, and never to one that's unticked or can't show the
   // subject.
-  claim every order in result.orders {
+  claim every order in result.advice.orders {
     catalog.has(order.booking.satellite)
       and not @left_out.has(order.booking.satellite.name)
       and @need.can_use(order.booking.satellite)
   }
 
   // No supplier gets two orders, and each order is for passes that really take place.
-  claim every later in 0..result.orders.size {
+  claim every later in 0..result.advice.orders.size {
     every earlier in 0..later {
-      result.orders[earlier].booking.satellite.supplier
-        != result.orders[later].booking.satellite.supplier
+      result.advice.orders[earlier].booking.satellite.supplier
+        != result.advice.orders[later].booking.satellite.supplier
     }
   }
 
-  claim every order in result.orders {
+  claim every order in result.advice.orders {
     not order.booking.days.is_empty() and has_real_passes(@need, order.booking)
   }
 
@@ -53,38 +54,53 @@ pub fn Question.answer(self) -> Advice {
     if satellite.scene_price == 0
         and @need.can_use(satellite)
         and not @left_out.has(satellite.name) {
-      takes_every_pass(@need, result.bookings, satellite)
+      takes_every_pass(@need, result.advice.bookings, satellite)
     }
   }
 
   // Unless the budget is short, each period reaches the confidence wherever the allowed satellites
   // could.
-  claim @is_short()
+  claim result.is_short()
     or meets_need(
       @need,
       catalog.filter(satellite => not @left_out.has(satellite.name)),
-      result.bookings,
+      result.advice.bookings,
     )
 
   // No move of a paid pass would raise its period's chance, or keep that and widen its gaps.
-  claim no_move_helps(@need, result.bookings)
+  claim no_move_helps(@need, result.advice.bookings)
 
   // The figures are for this need, and for these bookings.
-  claim identical(result, assess(@need, result.bookings))
+  claim identical(result.advice, assess(@need, result.advice.bookings))
 
   proof satellites.catalog_has_no_repeats()
-  allowed = @allowed()
-  prove satellites.have_distinct_names(allowed)
-  var advice = mix.recommend(@need, allowed)
-  if @budget is some(limit) and advice.cost > limit {
-    advice = short_mix.recommend_within(@need, allowed, limit)
+  @answer_from(mix.recommend(@need, @allowed()))
+}
+
+fn Question.answer_from(self, whole: Advice) -> Answer {
+  if @budget is some(limit) and whole.cost > limit {
+    return Answer {
+      question: self,
+      whole,
+      advice: short_mix.recommend_within(@need, @allowed(), limit),
+    }
   }
 
-  prove advice.orders.size == advice.bookings.size
-  prove every i, order in advice.orders { identical(order.booking, advice.bookings[i]) }
-  prove is_each_booked_once(advice.bookings)
-  prove every booking in advice.bookings { catalog.has(booking.satellite) }
-  advice
+  Answer { question: self, whole, advice: whole }
+}
+
+pub fn Answer.with_budget(self, budget: Budget?) -> Answer {
+  Question { ..@question, budget }.answer_from(@whole)
+}
+
+pub fn Answer.is_short(self) -> Bool { @question.budget is some(limit) and @whole.cost > limit }
+
+// The uncovered periods that more money could cover.
+pub fn Answer.periods_in_reach(self) -> Int { @whole.periods_covered() - @advice.periods_covered() }
+
+// The periods that no money could cover.
+pub fn Answer.periods_out_of_reach(self) -> Int {
+  @whole.outlooks().size - @whole.periods_covered()
 }
 
 pub table Example | ministry: Str     | title: Str {

@@ -3,7 +3,7 @@ import ./model { least_cost }
 import ./samples { drawn_need, sample_need }
 
 fn is_cheapest(question: Question) -> Bool {
-  cost = question.answer().cost
+  cost = question.answer().advice.cost
   allowed = catalog.filter(satellite => not question.left_out.has(satellite.name))
   least_cost(question.need, allowed, budget: cost) == cost
 }

@@ -37,7 +37,7 @@ test listed_months {
 
 test "ordering just what the sheet says gives the bills and chances that were shown" (seed: u32) {
   var rng = random.new(seed)
-  shown = Question { need: drawn_need(edit rng, most_months: 12) }.answer()
+  shown = Question { need: drawn_need(edit rng, most_months: 12) }.answer().advice
   need = shown.need
 
   var days = Map<Text, List<Day>>(), taken = Map<Text, Int>(), billed = Map<Text, Int>(), total = 0

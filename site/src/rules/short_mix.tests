@@ -20,49 +20,49 @@ fn percentages(advice: Advice) -> List<Int> {
 }
 
 test "a short budget covers the periods that it can, and spends no more" {
-  advice = asked(:town, 12_000, buys_long_shots: false).answer()
+  advice = asked(:town, 12_000, buys_long_shots: false).answer().advice
   expect advice.cost == 9800 and paid_passes(advice) == [("Bateleur", 14)]
   expect percentages(advice) == [83, 82, 90, 0]
 }
 
 test "what's left goes to the period that couldn't be covered" {
-  advice = asked(:town, 12_000, buys_long_shots: true).answer()
+  advice = asked(:town, 12_000, buys_long_shots: true).answer().advice
   expect advice.cost == 11_900 and paid_passes(advice) == [("Bateleur", 17)]
   expect percentages(advice) == [83, 82, 90, 38] and advice.months_judged(:blind) == [:nov]
 
-  nearly = asked(:town, 17_399, buys_long_shots: true).answer()
+  nearly = asked(:town, 17_399, buys_long_shots: true).answer().advice
   expect nearly.cost == 15_400 and paid_passes(nearly) == [("Bateleur", 22)]
   expect percentages(nearly)[3] == 72 and nearly.months_judged(:at_risk) == [:nov]
 }
 
 test "a budget that's under every minimum orders nothing" {
-  expect asked(:town, 2799, buys_long_shots: true).answer().orders == []
-  expect asked(:town, 2800, buys_long_shots: true).answer().months_judged(:covered) == [:aug]
+  expect asked(:town, 2799, buys_long_shots: true).answer().advice.orders == []
+  expect asked(:town, 2800, buys_long_shots: true).answer().advice.months_judged(:covered) == [:aug]
 }
 
 test "long shots take what's left of the maize's budget, until no pass is affordable" {
-  expect asked(:maize, 30_000, buys_long_shots: true).answer().periods_covered() == 20
-  advice = asked(:maize, 50_000, buys_long_shots: true).answer()
+  expect asked(:maize, 30_000, buys_long_shots: true).answer().advice.periods_covered() == 20
+  advice = asked(:maize, 50_000, buys_long_shots: true).answer().advice
   expect advice.periods_covered() == 22 and 50_000 - 380 < advice.cost <= 50_000
 }
 
 test "a camera's pass isn't kept once infrared is bought for its day" {
   // Over a small area Weaver is the better value, so it takes every day before Sunbird gets one.
   need = Need { ..Example.maize.question().need, width_km: 10, length_km: 10 }
-  advice = Question { need, budget: 40_000 }.answer()
+  advice = Question { need, budget: 40_000 }.answer().advice
   expect paid_passes(advice).size == 2 and idle_passes(need, advice.bookings) == []
   expect 40_000 - 380 < advice.cost <= 40_000
 }
 
 test "a budget that's enough changes nothing" {
   question = asked(each(Example.all), 0, buys_long_shots: each(true, false))
-  whole = question.with_no_limit().answer()
+  whole = mix.recommend(question.need, catalog)
   budget = Budget(whole.cost + each(0, 1, 900_000_000))
-  expect Question { ..question, budget }.answer() == whole
+  expect Question { ..question, budget }.answer().advice == whole
 }
 
 fn flood_for(budget: Budget) -> (Int, Int) {
-  advice = asked(:flood, budget, buys_long_shots: false).answer()
+  advice = asked(:flood, budget, buys_long_shots: false).answer().advice
   (advice.cost, advice.periods_covered())
 }
 
@@ -84,9 +84,9 @@ test "one dollar more can change the supplier" {
     buys_long_shots: false,
   }
 
-  less = Question { need, budget: 5599 }.answer()
+  less = Question { need, budget: 5599 }.answer().advice
   expect less.cost == 4320 and less.periods_covered() == 3 and paid_passes(less) == [("Weaver", 9)]
-  more = Question { need, budget: 5600 }.answer()
+  more = Question { need, budget: 5600 }.answer().advice
   expect more.periods_covered() == 4 and paid_passes(more) == [("Nightjar", 4)]
 }
 

@@ -1,29 +1,29 @@
 // Changes to a question that would cost less, or leave fewer months in doubt.
-import ./advice { Advice }
 import ./calendar { Pace }
 import ./need { Need }
-import ./question { Question, confidences }
+import ./question { Answer, Question, confidences }
 import ./satellites { catalog }
 import ./short_mix
 import ./subjects { Subject }
 import ./wording
 
-pub data Change { title: Text, question: Question }
-pub data Tradeoff { change: Change, advice: Advice }
+data Change { title: Text, question: Question }
+pub data Tradeoff { title: Text, answer: Answer }
 
-// `advice` is the answer to the question as it stands. The cheapest change comes first.
-pub fn tradeoffs(question: Question, advice: Advice) -> List<Tradeoff> {
+// The cheapest change comes first.
+pub fn tradeoffs(now: Answer) -> List<Tradeoff> {
   // Each card's figures are the answer that picking it will give.
   claim every tradeoff in result {
-    identical(tradeoff.advice, tradeoff.change.question.answer())
+    identical(tradeoff.answer, tradeoff.answer.question.answer())
   }
 
   // No change both alters the need and quietly brings back a satellite that was unticked.
   claim every tradeoff in result {
-    identical(tradeoff.change.question.left_out, question.left_out)
-      or identical(tradeoff.change.question.need, question.need)
+    identical(tradeoff.answer.question.left_out, now.question.left_out)
+      or identical(tradeoff.answer.question.need, now.question.need)
   }
 
+  question = now.question
   changes = [
     do_without_color(question),
     look_less_often(question),
@@ -33,38 +33,33 @@ pub fn tradeoffs(question: Question, advice: Advice) -> List<Tradeoff> {
     allow_everything(question),
   ]
 
-  is_short = question.is_short()
   var offers = changes
     .filter_map(change => change)
-    .map(answered)
-    .filter(tradeoff => is_improvement(tradeoff, advice, is_short))
-  if is_short { offers += more_money(question, advice) }
-  offers.sorted_by(tradeoff => tradeoff.advice.cost)
+    .map(change => Tradeoff { title: change.title, answer: change.question.answer() })
+    .filter(tradeoff => is_improvement(tradeoff.answer, now))
+  if now.is_short() { offers += more_money(now) }
+  offers.sorted_by(tradeoff => tradeoff.answer.advice.cost)
 }
 
-fn answered(change: Change) -> Tradeoff { Tradeoff { change, advice: change.question.answer() } }
-
 // A short budget can leave more unspent for a worse answer, so then a lower cost is no reason.
-fn is_improvement(tradeoff: Tradeoff, before: Advice, is_short: Bool) -> Bool {
-  after = tradeoff.advice
+fn is_improvement(changed: Answer, now: Answer) -> Bool {
+  (after, before) = (changed.advice, now.advice)
   after.months_judged(:covered).size > before.months_judged(:covered).size
     or after.months_judged(:blind).size < before.months_judged(:blind).size
-    or (if is_short { not tradeoff.change.question.is_short() } else { after.cost < before.cost })
+    or (if now.is_short() { not changed.is_short() } else { after.cost < before.cost })
 }
 
 // The least budget that covers more periods, and no limit, unless that's the same order.
-fn more_money(question: Question, advice: Advice) -> List<Tradeoff> {
-  no_limit = answered(Change { title: "Spend with no limit", question: question.with_no_limit() })
-  budget = short_mix.least_budget(question.need, question.allowed(), advice.periods_covered() + 1)
-    else return [no_limit]
+fn more_money(now: Answer) -> List<Tradeoff> {
+  no_limit = Tradeoff { title: "Spend with no limit", answer: now.with_budget(none) }
+  more = now.advice.periods_covered() + 1
+  budget =
+    short_mix.least_budget(now.question.need, now.question.allowed(), more) else return [no_limit]
 
   title = "Raise the budget to {wording.dollars(budget)}"
-  raised = Question { ..question, budget }
-  if budget < no_limit.advice.cost {
-    return [answered(Change { title, question: raised }), no_limit]
-  }
-
-  [answered(Change { title: "{title}, which buys the same as no limit", question: raised })]
+  answer = now.with_budget(budget)
+  if answer.is_short() { return [Tradeoff { title, answer }, no_limit] }
+  [Tradeoff { title: "{title}, which buys the same as no limit", answer }]
 }
 
 fn change_need(title: Str, question: Question, need: Need) -> Change? {

@@ -1,5 +1,5 @@
 import random
-import ./advice { Verdict }
+import ./advice { Advice, Verdict }
 import ./budget { Budget }
 import ./samples { drawn_need }
 
@@ -14,27 +14,28 @@ test "while a budget is short, each suggestion either raises it, or keeps it and
   var rng = random.new(seed)
   need = drawn_need(edit rng, most_months: 6)
   left_out = Set.of(catalog.map(satellite => satellite.name).filter(_ => rng.below(5) == 0))
-  whole = Question { need, left_out }.answer()
+  whole = Question { need, left_out }.answer().advice
   if whole.cost == 0 { return }
   budget = Budget(rng.below(min(whole.cost, 1_000_000_000)))
   question = Question { need, left_out, budget }
-  advice = question.answer()
+  advice = question.answer().advice
 
-  offers = tradeoffs(question, advice)
+  offers = tradeoffs(question.answer())
   for offer in offers {
-    (asked, after) = (offer.change.question, offer.advice)
+    (asked, after) = (offer.answer.question, offer.answer.advice)
     if asked.need != need or asked.left_out != left_out {
       expect asked.budget == budget
       expect months(after, :covered) > months(advice, :covered)
         or months(after, :blind) < months(advice, :blind)
-        or asked.with_no_limit().answer().cost <= budget
+        or Question { ..asked, budget: none }.answer().advice.cost <= budget
     } else if asked.budget is some(raised) {
       expect after.cost == raised and after.periods_covered() > advice.periods_covered()
-      expect Question { ..asked, budget: raised - 1 }.answer().periods_covered()
+      expect Question { ..asked, budget: raised - 1 }.answer().advice.periods_covered()
         == advice.periods_covered()
     }
   }
 
-  expect offers.count(offer => offer.change.question.budget != budget and offer.advice == whole)
-    == 1
+  expect offers.count(
+    offer => offer.answer.question.budget != budget and offer.answer.advice == whole
+  ) == 1
 }

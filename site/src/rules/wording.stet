@@ -2,9 +2,8 @@
 import ./advice { Advice }
 import ./calendar { Month, Period }
 import ./chance { Chance, certain, whole_percent }
-import ./funding { Funding }
 import ./need { Need }
-import ./question { Question }
+import ./question { Answer, Question }
 import ./satellites { catalog }
 
 pub fn dollars(amount: Int) -> Text { "${amount.with_commas()}" }
@@ -98,15 +97,17 @@ pub fn requirement(need: Need) -> Text {
   "You need {kind} {detail}, {need.pace.how_often}, over {area}, {season(need.season())}."
 }
 
-pub fn headline(advice: Advice, funding: Funding?) -> Text {
+pub fn headline(answer: Answer) -> Text {
+  advice = answer.advice
   if advice.periods_covered() > 0 { return what_to_order(advice) }
 
-  is_budget_to_blame = funding?.shortfall is some(shortfall) and shortfall.in_reach > 0
+  is_budget_to_blame = answer.periods_in_reach() > 0
   match (advice.orders.is_empty(), is_budget_to_blame) {
     (true, true) => "Order nothing: the budget covers no period."
     (true, false) => "Order nothing: no mix can reach your confidence in any period."
     (false, true) => "The budget covers no period. {what_to_order(advice)}"
-    (false, false) => "No period is covered, as no mix can reach your confidence. {what_to_order(advice)}"
+    (false, false) =>
+      "No period is covered, as no mix can reach your confidence. {what_to_order(advice)}"
   }
 }
 
@@ -123,12 +124,16 @@ fn what_to_order(advice: Advice) -> Text {
   "Buy from {paid}, and add the free pictures from {free}."
 }
 
-pub fn budget_note(funding: Funding) -> Text {
-  opening = "Your budget of {dollars(funding.budget)}"
-  unspent = "{dollars(funding.unspent)} is unspent"
-  shortfall = funding.shortfall else return "{opening} is enough, and {unspent}."
-  uncovered = (shortfall.in_reach + shortfall.out_of_reach).with_noun("uncovered period", "uncovered periods")
-  "{opening} is short, and {unspent}. Of the {uncovered}, more money could cover {shortfall.in_reach}, and no money could cover {shortfall.out_of_reach}."
+// Returns none if there's no limit.
+pub fn budget_note(answer: Answer) -> Text? {
+  budget = try answer.question.budget
+  opening = "Your budget of {dollars(budget)}"
+  unspent = "{dollars(budget - answer.advice.cost)} is unspent"
+  if not answer.is_short() { return "{opening} is enough, and {unspent}." }
+
+  (in_reach, out_of_reach) = (answer.periods_in_reach(), answer.periods_out_of_reach())
+  uncovered = (in_reach + out_of_reach).with_noun("uncovered period", "uncovered periods")
+  "{opening} is short, and {unspent}. Of the {uncovered}, more money could cover {in_reach}, and no money could cover {out_of_reach}."
 }
 
 // Says why a question can't be answered at all, if it can't.

@@ -14,7 +14,9 @@ pub view Questions(edit question: Question) {
     <Step number={1} title="How small is it?"><SubjectSize need={edit @question.need}/></Step>
     <Step number={2} title="How fast does it change?"><HowOften need={edit @question.need}/></Step>
     <Step number={3} title="Where does it lie?"><Whereabouts need={edit @question.need}/></Step>
-    <Step number={4} title="In which months does it matter?"><Months need={edit @question.need}/></Step>
+    <Step number={4} title="In which months does it matter?">
+      <Months need={edit @question.need}/>
+    </Step>
     <Step number={5} title="How sure must you be?"><HowSure need={edit @question.need}/></Step>
     <Step number={6} title="How much can you spend?"><BudgetField question={edit @question}/></Step>
   </aside>

@@ -1,42 +1,38 @@
 // The advice in a sentence and three figures.
-import ../rules/advice { Advice }
-import ../rules/funding { funding_of }
-import ../rules/question { Question }
+import ../rules/question { Answer }
 import ../rules/wording
 
-pub view Summary(question: Question, advice: Advice, children: view()) {
-  live funding = funding_of(question, advice)
-  live blind = advice.months_judged(:blind)
-  live at_risk = advice.months_judged(:at_risk)
+pub view Summary(answer: Answer, children: view()) {
+  live advice = answer.advice
+  live left_out = answer.question.left_out
+  live blind = @advice.months_judged(:blind)
+  live at_risk = @advice.months_judged(:at_risk)
 
   <section>
     <header>
       <p class="requirement">
-        {wording.requirement(advice.need)}
-        if not question.left_out.is_empty() {
-          " You've left out {wording.satellite_names(question.left_out)}."
-        }
+        {wording.requirement(@advice.need)}
+        if not @left_out.is_empty() { " You've left out {wording.satellite_names(@left_out)}." }
       </p>
       children()
     </header>
-    <h2 class="headline">{wording.headline(advice, @funding)}</h2>
-    if @funding is some(funding) {
-      <p class="budget" class.at_risk={funding.shortfall is not none}>
-        {wording.budget_note(funding)}
-      </p>
+    <h2 class="headline">{wording.headline(answer)}</h2>
+    if wording.budget_note(answer) is some(note) {
+      <p class="budget" class.at_risk={answer.is_short()}>{note}</p>
     }
     <dl class="figures">
       <div id="cost">
         <dt>"Cost for the season"</dt>
-        <dd class="figure">{wording.dollars(advice.cost)}</dd>
+        <dd class="figure">{wording.dollars(@advice.cost)}</dd>
         <dd>
-          {advice.orders.sum(order => order.booking.days.size).with_noun("pass", "passes")}" in all"
+          {@advice.orders.sum(order => order.booking.days.size).with_noun("pass", "passes")}
+          " in all"
         </dd>
       </div>
       <div id="covered">
         <dt>"Periods covered"</dt>
-        <dd class="figure">"{advice.periods_covered()} of {advice.outlooks().size}"</dd>
-        <dd>"Chance of a view {advice.need.confidence}% or better"</dd>
+        <dd class="figure">"{@advice.periods_covered()} of {@advice.outlooks().size}"</dd>
+        <dd>"Chance of a view {@advice.need.confidence}% or better"</dd>
       </div>
       <div id="blind" class={if @blind.is_empty() { "covered" } else { "blind" }}>
         <dt>"Likely blind months"</dt>

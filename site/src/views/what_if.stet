@@ -1,11 +1,10 @@
 // What the ministry would gain by asking for a little less.
-import ../rules/advice { Advice }
-import ../rules/question { Question }
+import ../rules/question { Answer, Question }
 import ../rules/tradeoffs { Tradeoff, tradeoffs }
 import ../rules/wording
 
-pub view WhatIf(question: Question, advice: Advice, on.ask: Question) {
-  live options = tradeoffs(question, advice)
+pub view WhatIf(answer: Answer, on.ask: Question) {
+  live options = tradeoffs(answer)
 
   <section id="what-if" tabindex="-1">
     <hgroup>
@@ -21,9 +20,13 @@ pub view WhatIf(question: Question, advice: Advice, on.ask: Question) {
     </hgroup>
     if not @options.is_empty() {
       <ul>
-        for option in @options key option.change.title {
+        for option in @options key option.title {
           <li>
-            <Card option={option} cost_now={advice.cost} on.pick={on.ask(option.change.question)}/>
+            <Card
+              option={option}
+              cost_now={answer.advice.cost}
+              on.pick={on.ask(option.answer.question)}
+            />
           </li>
         }
       </ul>
@@ -32,11 +35,11 @@ pub view WhatIf(question: Question, advice: Advice, on.ask: Question) {
 }
 
 view Card(option: Tradeoff, cost_now: Int, on.pick) {
-  after = option.advice
+  after = option.answer.advice
   blind = after.months_judged(:blind)
 
   <button class="plain" on.click={on.pick()}>
-    <b>{option.change.title}</b>
+    <b>{option.title}</b>
     " "
     <span class="price" class.covered={after.cost < cost_now}>
       {wording.dollars(after.cost)}" "<small>{difference(after.cost - cost_now)}</small>
