@@ -9,22 +9,24 @@ pub type Basket {
   contents: Frozen<Contents>,
   // The price of each supplier's passes, before its order is raised to its minimum.
   pub readonly spends: List<Dollars>,
+  pub readonly spent: Dollars,
 }
 
 pub fn Basket.empty(suppliers: Size) -> Basket {
-  Basket { contents: Frozen.of(:nothing), spends: List.filled(suppliers, 0) }
+  Basket { contents: Frozen.of(:nothing), spends: List.filled(suppliers, 0), spent: 0 }
 }
 
 pub fn Basket.adding(self, purchase: Purchase) -> Basket {
   var spends = copy @spends
   spends[purchase.offer.supplier] += purchase.offer.price
-  Basket { contents: Frozen.of(:both(@contents, Frozen.of(:one(purchase)))), spends }
+  Basket { contents: Frozen.of(:both(@contents, Frozen.of(:one(purchase)))), spends, spent: @spent + purchase.offer.price }
 }
 
 pub fn Basket.joined(self, other: Basket) -> Basket {
   Basket {
     contents: Frozen.of(:both(@contents, other.contents)),
     spends: List.filled_by(@spends.size, i => @spends[i] + other.spends[i]),
+    spent: @spent + other.spent,
   }
 }
 
@@ -44,8 +46,6 @@ fn Contents.add_to(self, edit purchases: List<Purchase>) {
     }
   }
 }
-
-pub fn Basket.spent(self) -> Int { @spends.sum() }
 
 // `minimums` has each supplier's smallest bill.
 pub fn Basket.bill(self, minimums: [Dollars]) -> Int {

@@ -7,11 +7,14 @@ import ./chance { Chance, certain, miss_after }
 import ./satellites { Dollars }
 import ./search { Goal, Market, Purchase, without_outclassed }
 
-// The ways of meeting one goal, and the least that one of them spends.
-data Menu { ways: List<Basket>, cheapest: Basket, least: Int }
+// The ways of meeting one goal.
+data Menu { ways: List<Basket>, cheapest: Basket }
 
 // Some passes in a goal's first few days, and the chance that they leave of no view.
 data Attempt { basket: Basket, miss: Chance }
+
+// Of the baskets that are equally far toward each minimum, only the cheapest can matter.
+type Shelf = Map<List<Int>, Basket>
 
 // Meets as many of the goals as the budget can, for the least that so many can cost. Every goal has
 // to be within reach, and `minimums` has each supplier's smallest bill.
@@ -33,7 +36,7 @@ pub fn meet_some(goals: [Goal], wanted: Size, minimums: [Dollars], budget: Dolla
 fn ranked_menus(goals: [Goal], minimums: [Dollars]) -> List<Menu> {
   without_outclassed(goals, minimums)
     .map(goal => menu_for(goal, minimums.size))
-    .sorted_by(menu => menu.least)
+    .sorted_by(menu => menu.cheapest.spent)
 }
 
 fn menu_for(goal: Goal, suppliers: Size) -> Menu {
@@ -44,8 +47,8 @@ fn menu_for(goal: Goal, suppliers: Size) -> Menu {
 
   ways =
     attempts.filter(attempt => attempt.miss <= goal.allowed_miss).map(attempt => attempt.basket)
-  cheapest = ways.min_by(way => way.spent()) else panic("a goal is out of reach")
-  Menu { ways, cheapest, least: cheapest.spent() }
+  cheapest = ways.min_by(way => way.spent) else panic("a goal is out of reach")
+  Menu { ways, cheapest }
 }
 
 // An attempt can go without on this day, or buy any one pass.
@@ -90,36 +93,40 @@ fn cheapest_of(menus: [Menu], wanted: Size, minimums: [Dollars], budget: Dollars
 }
 
 // No way of meeting this many of the goals spends less.
-fn least_for(menus: [Menu], wanted: Size) -> Int { menus[..wanted].sum(menu => menu.least) }
+fn least_for(menus: [Menu], wanted: Size) -> Int {
+  menus[..wanted].sum(menu => menu.cheapest.spent)
+}
 
 fn cheapest_up_to(ceiling: Int, menus: [Menu], wanted: Size, minimums: [Dollars]) -> Basket? {
   // The baskets on shelves[n] still lack n goals.
-  var shelves: List<List<Basket>> = List.filled(wanted + 2, [])
-  shelves[wanted].push(Basket.empty(minimums.size))
+  var shelves = List.filled(wanted + 2, Shelf())
+  stock(edit shelves[wanted], Basket.empty(minimums.size), minimums)
   for i, menu in menus {
     later = menus[i + 1..]
     for lacking in 0..=min(wanted, later.size) {
-      baskets = shelves[lacking]
-        + shelves[lacking + 1].flat_map(basket => menu.ways.map(way => basket.joined(way)))
-      if baskets.is_empty() { continue }
-      to_come = least_for(later, lacking)
-      shelves[lacking] = worth_keeping(
-        baskets.filter(basket => max(basket.bill(minimums), basket.spent() + to_come) <= ceiling),
-        minimums,
-      )
+      if shelves[lacking].is_empty() and shelves[lacking + 1].is_empty() { continue }
+
+      // Those that are here skip the goal, and those on the next shelf meet it and join them.
+      most_spent = ceiling - least_for(later, lacking)
+      var shelf = replace(edit shelves[lacking], Shelf())
+      shelf.retain((_, basket) => basket.spent <= most_spent)
+      for _, start in shelves[lacking + 1] {
+        for way in menu.ways {
+          if start.spent + way.spent > most_spent { continue }
+          basket = start.joined(way)
+          if basket.bill(minimums) <= ceiling { stock(edit shelf, basket, minimums) }
+        }
+      }
+
+      shelves[lacking] = shelf
     }
   }
 
-  shelves[0].min_by(basket => basket.bill(minimums))
+  shelves[0].values().min_by(basket => basket.bill(minimums))
 }
 
-// Of the baskets that are equally far toward each minimum, only the cheapest can matter.
-fn worth_keeping(baskets: [Basket], minimums: [Dollars]) -> List<Basket> {
-  var cheapest = Map<List<Int>, Basket>()
-  for basket in baskets {
-    edit kept = cheapest.get_or_insert(basket.toward(minimums), basket)
-    if basket.spent() < kept.spent() { kept = basket }
-  }
-
-  cheapest.values()
+fn stock(edit shelf: Shelf, take basket: Basket, minimums: [Dollars]) {
+  toward = basket.toward(minimums)
+  if shelf.get(toward) is some(rival) and rival.spent <= basket.spent { return }
+  shelf[toward] = basket
 }
