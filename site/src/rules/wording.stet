@@ -131,9 +131,13 @@ pub fn budget_note(answer: Answer) -> Text? {
   unspent = "{dollars(budget - answer.advice.cost)} is unspent"
   if not answer.is_short() { return "{opening} is enough, and {unspent}." }
 
-  (in_reach, out_of_reach) = (answer.periods_in_reach(), answer.periods_out_of_reach())
-  uncovered = (in_reach + out_of_reach).with_noun("uncovered period", "uncovered periods")
-  "{opening} is short, and {unspent}. Of the {uncovered}, more money could cover {in_reach}, and no money could cover {out_of_reach}."
+  uncovered = match (answer.periods_in_reach(), answer.periods_out_of_reach()) {
+    (1, 0) => "More money could cover the 1 period that's left."
+    (0, 1) => "No money could cover the 1 period that's left."
+    (in_reach, out_of_reach) => "Of the {in_reach + out_of_reach} uncovered periods, more money could cover {in_reach}, and no money could cover {out_of_reach}."
+  }
+
+  "{opening} is short, and {unspent}. {uncovered}"
 }
 
 // Says why a question can't be answered at all, if it can't.

@@ -13,7 +13,7 @@ test "a short budget says so, with what's unspent and what more money could cove
   expect headline(tab) == "Buy pictures from Bateleur."
   expect figures(tab) == ["$9,800", "3 of 4", "November"]
   expect budget_note(tab)
-    == "Your budget of $12,000 is short, and $2,200 is unspent. Of the 1 uncovered period, more money could cover 1, and no money could cover 0."
+    == "Your budget of $12,000 is short, and $2,200 is unspent. More money could cover the 1 period that's left."
   expect tab.texts(css(".weakest")) == ["83%", "82%", "90%", "0%"]
   expect rows(tab, "#orders") == ["Bateleur Savanna Optics | 1 | 14 | 14 | $700 | $9,800"]
 }
@@ -41,6 +41,15 @@ test "periods that no money could cover are counted apart" {
   expect budget_note(tab).ends_with(
     "Of the 28 uncovered periods, more money could cover 2, and no money could cover 26."
   )
+}
+
+test "a budget can be short of a long shot alone" {
+  // Eight passes of Bateleur leave November at 72%, and that's all there are.
+  tab = open_town()
+  tab.click("Allow Kestrel")
+  tab.click("Allow Fish Owl")
+  set_budget(tab, "12000")
+  expect budget_note(tab).ends_with("No money could cover the 1 period that's left.")
 }
 
 test "a budget that's enough says so, even if some periods are out of reach" {
