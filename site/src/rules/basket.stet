@@ -11,18 +11,56 @@ pub type Basket {
   pub readonly spends: List<Dollars>,
   pub readonly spent: Dollars,
 }
+  claim every supplier, spend in @spends { spend == spend_with(@contents.value.listed(), supplier) }
+  claim @spent == @spends.sum()
+
+pub spec fn Basket.bought(self) -> [Purchase] { @contents.value.listed() }
+
+spec fn Contents.listed(self) -> [Purchase] {
+  match self {
+    :nothing => []
+    :one(purchase) => [purchase]
+    :both(first, second) => first.value.listed() + second.value.listed()
+  }
+}
+
+pub spec fn spend_with(purchases: [Purchase], supplier: Int) -> Int {
+  purchases.sum(one => if one.offer.supplier == supplier { Int(one.offer.price) } else { 0 })
+}
+
+// What a supplier bills for passes of this price.
+pub spec fn charge(spend: Int, minimum: Int) -> Int {
+  if spend > 0 { max(spend, minimum) } else { 0 }
+}
+
+pub spec fn Basket.billed(self, minimums: [Dollars]) -> Int {
+  require @spends.size == minimums.size
+
+  range_list(0, minimums.size).sum(supplier => charge(@spends[supplier], minimums[supplier]))
+}
 
 pub fn Basket.empty(suppliers: Size) -> Basket {
+  claim result.bought() == [] and result.spends.size == suppliers
+
   Basket { contents: Frozen.of(:nothing), spends: List.filled(suppliers, 0), spent: 0 }
 }
 
 pub fn Basket.adding(self, purchase: Purchase) -> Basket {
+  claim result.bought() == @bought() + [purchase] and result.spends.size == @spends.size
+
   var spends = copy @spends
   spends[purchase.offer.supplier] += purchase.offer.price
-  Basket { contents: Frozen.of(:both(@contents, Frozen.of(:one(purchase)))), spends, spent: @spent + purchase.offer.price }
+  Basket {
+    contents: Frozen.of(:both(@contents, Frozen.of(:one(purchase)))),
+    spends,
+    spent: @spent + purchase.offer.price,
+  }
 }
 
 pub fn Basket.joined(self, other: Basket) -> Basket {
+  require other.spends.size == @spends.size
+  claim result.bought() == @bought() + other.bought() and result.spends.size == @spends.size
+
   Basket {
     contents: Frozen.of(:both(@contents, other.contents)),
     spends: List.filled_by(@spends.size, i => @spends[i] + other.spends[i]),
@@ -31,12 +69,16 @@ pub fn Basket.joined(self, other: Basket) -> Basket {
 }
 
 pub fn Basket.purchases(self) -> List<Purchase> {
+  claim result == @bought()
+
   var purchases = List<Purchase>()
   @contents.value.add_to(edit purchases)
   purchases
 }
 
 fn Contents.add_to(self, edit purchases: List<Purchase>) {
+  claim purchases == old purchases + @listed()
+
   match self {
     :nothing => {}
     :one(purchase) => purchases.push(purchase)
@@ -49,8 +91,13 @@ fn Contents.add_to(self, edit purchases: List<Purchase>) {
 
 // `minimums` has each supplier's smallest bill.
 pub fn Basket.bill(self, minimums: [Dollars]) -> Int {
+  require @spends.size == minimums.size
+  claim result == @billed(minimums)
+
   var total = 0
   for supplier, spend in @spends {
+    invariant total == range_list(0, supplier).sum(done => charge(@spends[done], minimums[done]))
+
     if spend > 0 { total += max(spend, minimums[supplier]) }
   }
 

@@ -158,13 +158,44 @@ pub fn free_passes(on_offer: [Booking]) -> List<Booking> {
 }
 
 pub fn booked(free: [Booking], purchases: [Purchase]) -> List<Booking> {
+  claim is_within(free, result)
+  claim every purchase in purchases {
+    purchase.offer.supplier < result.size and result[purchase.offer.supplier].days.has(purchase.day)
+  }
+
+  // Nothing else is booked.
+  claim every i, booking in result {
+    booking.days.size <= free[i].days.size + purchases.count(one => one.offer.supplier == i)
+      and (every day in booking.days {
+        free[i].days.has(day)
+          or (any one in purchases { one.offer.supplier == i and one.day == day })
+      })
+  }
+
   var bookings = free.list()
-  for purchase in purchases { bookings[purchase.offer.supplier].days.add(purchase.day) }
+  for at, purchase in purchases {
+    invariant is_within(free, bookings)
+    invariant every done in purchases[..at] {
+      done.offer.supplier < bookings.size and bookings[done.offer.supplier].days.has(done.day)
+    }
+
+    invariant every i, booking in bookings {
+      booking.days.size <= free[i].days.size + purchases[..at].count(one => one.offer.supplier == i)
+        and (every day in booking.days {
+          free[i].days.has(day)
+            or (any one in purchases { one.offer.supplier == i and one.day == day })
+        })
+    }
+
+    bookings[purchase.offer.supplier].days.add(purchase.day)
+  }
+
   bookings
 }
 
 pub fn goal_for(need: Need, period: Period, free: [Booking], on_offer: [Booking]) -> Goal {
   claim describes(need, period, free, on_offer, result)
+  claim every market in result.markets { has_every_price(need, on_offer, market) }
 
   aim = aim_for(need, period_chance(need, on_offer, period))
   clear = need.place.clear_days(period.month)

@@ -1,6 +1,7 @@
 // What an order has to be, in the terms that the claims about a mix use. None of this runs.
 import ./calendar { Day, Period }
-import ./chance { Booking, Chance, day_chances, one_percent, period_chance }
+import ./chance { Booking, Chance, day_chance, day_chances, one_percent, period_chance }
+import ./cost { scenes_a_pass, scenes_for }
 import ./moves { Move }
 import ./need { Need }
 import ./satellites { Satellite }
@@ -68,6 +69,94 @@ pub spec fn is_within(fewer: [Booking], more: [Booking]) -> Bool {
 
 pub spec fn has_pass(bookings: [Booking], satellite: Satellite, day: Day) -> Bool {
   any booking in bookings { booking.satellite == satellite and booking.days.has(day) }
+}
+
+pub spec fn price_of_pass(need: Need, satellite: Satellite) -> Int {
+  scenes_a_pass(need, satellite) * satellite.scene_price
+}
+
+pub spec fn cost_of(need: Need, satellite: Satellite, passes: Int) -> Int {
+  scenes_for(need, satellite, passes) * satellite.scene_price
+}
+
+pub spec fn total_cost(need: Need, bookings: [Booking]) -> Int {
+  bookings.sum(booking => cost_of(need, booking.satellite, booking.days.size))
+}
+
+pub spec fn is_covered(need: Need, bookings: [Booking], period: Period) -> Bool {
+  period_chance(need, bookings, period) >= need.confidence * one_percent
+}
+
+// Whether a pass of this satellite's would raise the chance of some day in the period.
+pub spec fn could_help(need: Need, bookings: [Booking], all: Booking, period: Period) -> Bool {
+  clear = need.place.clear_days(period.month)
+  any day in period.first..period.end {
+    all.chance_on(need, day, clear) > day_chance(need, bookings, day, clear)
+  }
+}
+
+// Whether the budget has room for no more passes that would help an uncovered period.
+pub spec fn is_spent(need: Need, bookings: [Booking], on_offer: [Booking], budget: Int) -> Bool {
+  every period in need.periods() {
+    is_covered(need, bookings, period) or is_beyond_help(need, bookings, on_offer, budget, period)
+  }
+}
+
+pub spec fn is_beyond_help(
+  need: Need,
+  bookings: [Booking],
+  on_offer: [Booking],
+  budget: Int,
+  period: Period,
+) -> Bool {
+  bookings.size == on_offer.size
+    and (every i, booking in bookings {
+      total_cost(need, bookings) + added_cost(need, booking) > budget
+        or not could_help(need, bookings, on_offer[i], period)
+    })
+}
+
+// What one more pass would add to the bill.
+pub spec fn added_cost(need: Need, booking: Booking) -> Int {
+  cost_of(need, booking.satellite, booking.days.size + 1)
+    - cost_of(need, booking.satellite, booking.days.size)
+}
+
+// Whether `after` has just the passes of `before`, apart from this one.
+pub spec fn drops(satellite: Satellite, day: Day, before: [Booking], after: [Booking]) -> Bool {
+  every other: Satellite {
+    every other_day: Day {
+      has_pass(after, other, other_day)
+        == (has_pass(before, other, other_day) and not (other == satellite and other_day == day))
+    }
+  }
+}
+
+// Whether dropping this pass would lower its period's exact chance.
+pub spec fn is_needed(
+  need: Need,
+  bookings: [Booking],
+  period: Period,
+  satellite: Satellite,
+  day: Day,
+) -> Bool {
+  every after: List<Booking> {
+    if drops(satellite, day, bookings, after) {
+      exact_miss(day_chances(need, after, period)) > exact_miss(day_chances(need, bookings, period))
+    }
+  }
+}
+
+pub spec fn no_pass_is_idle(need: Need, bookings: [Booking]) -> Bool {
+  every period in need.periods() {
+    every booking in bookings {
+      every day in period.first..period.end {
+        if booking.satellite.scene_price > 0 and booking.days.has(day) {
+          is_needed(need, bookings, period, booking.satellite, day)
+        }
+      }
+    }
+  }
 }
 
 // Whether a move takes a paid pass to a day of the same period on which its satellite is overhead

@@ -5,7 +5,8 @@ import ./calendar { Month }
 import ./mix
 import ./need { Confidence, Need }
 import ./promises {
-  has_real_passes, is_each_booked_once, meets_need, no_move_helps, takes_every_pass,
+  has_real_passes, is_each_booked_once, meets_need, no_move_helps, no_pass_is_idle,
+  takes_every_pass,
 }
 import ./satellites { Satellite, catalog }
 import ./short_mix
@@ -27,8 +28,28 @@ pub type Answer {
   pub readonly whole: Advice,
   pub readonly advice: Advice,
 }
+  claim identical(@whole, mix.recommend(@question.need, @question.allowed()))
+  claim if @question.budget is some(limit) and @whole.cost > limit {
+    identical(@advice, short_mix.recommend_within(@question.need, @question.allowed(), limit))
+  } else {
+    identical(@advice, @whole)
+  }
 
 pub fn Question.answer(self) -> Answer {
+  claim identical(result.question, self)
+
+  // The total never exceeds the budget.
+  claim if @budget is some(limit) { result.advice.cost <= limit }
+
+  // With no budget, or one that's enough, the budget changes nothing.
+  claim identical(result.whole, mix.recommend(@need, @allowed()))
+  claim if not (@budget is some(limit) and limit < result.whole.cost) {
+    not result.is_short() and identical(result.advice, result.whole)
+  }
+
+  // A short budget buys no pass that could be dropped for the same chances.
+  claim if result.is_short() { no_pass_is_idle(@need, result.advice.bookings) }
+
   // Orders go only to the catalog's satellites, and never to one that's unticked or can't show the
   // subject.
   claim every order in result.advice.orders {
@@ -74,10 +95,19 @@ pub fn Question.answer(self) -> Answer {
   claim identical(result.advice, assess(@need, result.advice.bookings))
 
   proof satellites.catalog_has_no_repeats()
-  @answer_from(mix.recommend(@need, @allowed()))
+  prove satellites.have_distinct_names(@allowed())
+  answer = @answer_from(mix.recommend(@need, @allowed()))
+  spec advice = answer.advice
+  prove advice.orders.size == advice.bookings.size
+  prove every i, order in advice.orders { identical(order.booking, advice.bookings[i]) }
+  prove is_each_booked_once(advice.bookings)
+  prove every booking in advice.bookings { catalog.has(booking.satellite) }
+  answer
 }
 
 fn Question.answer_from(self, whole: Advice) -> Answer {
+  proved require identical(whole, mix.recommend(@need, @allowed()))
+
   if @budget is some(limit) and whole.cost > limit {
     return Answer {
       question: self,
@@ -90,7 +120,14 @@ fn Question.answer_from(self, whole: Advice) -> Answer {
 }
 
 pub fn Answer.with_budget(self, budget: Budget?) -> Answer {
+  claim identical(result.question, Question { ..@question, budget })
+
   Question { ..@question, budget }.answer_from(@whole)
+}
+
+// However an answer was reached, it's the one that asking its question gives.
+pub proof fn each_question_has_one_answer(answer: Answer) {
+  claim if answer.question.answer() returns again { identical(answer, again) }
 }
 
 pub fn Answer.is_short(self) -> Bool { @question.budget is some(limit) and @whole.cost > limit }

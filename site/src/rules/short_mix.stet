@@ -1,20 +1,57 @@
 // The mix for a budget that's too short for the whole answer.
 import ./advice { Advice, assess }
+import ./basket { Basket, charge, spend_with }
 import ./budget { Budget, largest_budget }
+import ./calendar { Day, Period }
 import ./chance { Booking, one_percent, period_chance }
 import ./idle { drop_idle_passes }
 import ./leftovers { spend_leftovers }
-import ./mix { booked, free_passes, goal_for, passes_on_offer }
+import ./mix {
+  booked, describes, free_passes, goal_for, has_every_price, has_free_passes, offers_every_pass,
+  passes_on_offer,
+}
 import ./moves { move_passes }
 import ./need { Need }
-import ./rationing
-import ./satellites { Dollars, Satellite }
-import ./search { Goal }
-import ./spares { add_spare_passes }
+import ./promises {
+  cost_of, drops, has_pass, has_real_passes, is_covered, is_each_booked_once, is_needed, is_spent,
+  is_within, no_move_helps, no_pass_is_idle, price_of_pass, takes_every_pass, total_cost,
+}
+import ./rationing { goals_met, serves }
+import ./satellites { Dollars, Satellite, have_distinct_names }
+import ./search { Goal, Purchase }
+import ./spares { add_spare_passes, is_used_up }
+
+part proofs/short_mix
 
 pub fn recommend_within(need: Need, satellites: [Satellite], budget: Budget) -> Advice {
+  claim result.cost <= budget
+
+  // No paid pass could be dropped, and leave its period the same chance.
+  claim no_pass_is_idle(need, result.bookings)
+
+  // The rest is as for a mix that has no budget.
+  claim every order in result.orders { need.can_use(order.booking.satellite) }
+  claim every booking in result.bookings { satellites.has(booking.satellite) }
+  claim if have_distinct_names(satellites) { is_each_booked_once(result.bookings) }
+  claim every booking in result.bookings {
+    not booking.days.is_empty() and has_real_passes(need, booking)
+  }
+
+  claim every satellite in satellites {
+    if satellite.is_free() and need.can_use(satellite) {
+      takes_every_pass(need, result.bookings, satellite)
+    }
+  }
+
+  claim no_move_helps(need, result.bookings)
+  claim identical(result, assess(need, result.bookings))
+
   on_offer = passes_on_offer(need, satellites)
   chosen = choose_passes(need, on_offer, budget)
+  proof mix.each_is_booked_once(need, satellites, chosen)
+  proof moves.still_no_move_helps(need, chosen)
+  proof free_passes_are_kept(need, satellites, on_offer, chosen)
+  proof empty_bookings_change_nothing(need, chosen)
   assess(need, chosen.filter(booking => not booking.days.is_empty()))
 }
 
@@ -28,22 +65,61 @@ pub fn least_budget(need: Need, satellites: [Satellite], periods: Size) -> Budge
 
 // Returns a booking for each satellite on offer, which may be empty.
 fn choose_passes(need: Need, on_offer: [Booking], budget: Budget) -> List<Booking> {
-  basket = rationing.meet_most(goals_in_reach(need, on_offer), minimums(on_offer), budget)
-  var bookings = booked(free_passes(on_offer), basket.purchases())
+  proved require offers_every_pass(need, on_offer)
+  claim is_within(result, on_offer) and has_free_passes(result, on_offer)
+  claim total_cost(need, result) <= budget
+  claim no_move_helps(need, result) and no_pass_is_idle(need, result)
+
+  // No spare pass is left unused while it could help, and nor is any money that was to be spent.
+  claim every i, all in on_offer { is_used_up(need, result, result[i], all) }
+  claim if need.buys_long_shots { is_spent(need, result, on_offer, budget) }
+
+  var bookings = covering_passes(need, on_offer, budget)
+  spec bought = bookings
+  _ = spend_leftovers(need, edit bookings, on_offer, budget)
+  proof more_passes_keep_it(need, on_offer, bought, bought, bookings)
 
   // A move can free a day, and a dropped pass frees money. Every round but the last improves a
   // period, or keeps its chance with fewer passes, so they come to an end.
   loop {
-    if need.buys_long_shots { spend_leftovers(need, edit bookings, on_offer, budget) }
+    invariant builds_on(need, on_offer, bought, bookings) and total_cost(need, bookings) <= budget
+    invariant need.buys_long_shots or total_cost(need, bookings) <= total_cost(need, bought)
+
+    spec before = bookings
     add_spare_passes(need, edit bookings, on_offer)
+    proof more_passes_keep_it(need, on_offer, bought, before, bookings)
+    proof no_dearer(need, bookings, before)
+    spec filled = bookings
     has_moved = move_passes(need, edit bookings)
+    proof moves_keep_it(need, on_offer, bought, filled, bookings)
+    spec moved = bookings
     has_dropped = drop_idle_passes(need, edit bookings)
-    if not (has_moved or has_dropped) { return bookings }
+    proof drops_keep_it(need, on_offer, bought, moved, bookings)
+    spec thinned = bookings
+    has_bought = spend_leftovers(need, edit bookings, on_offer, budget)
+    proof more_passes_keep_it(need, on_offer, bought, thinned, bookings)
+    if not (has_moved or has_dropped or has_bought) { return bookings }
   }
+}
+
+// The free passes, and the cheapest of the others that cover as many periods as the budget can.
+fn covering_passes(need: Need, on_offer: [Booking], budget: Budget) -> List<Booking> {
+  claim is_within(result, on_offer) and has_free_passes(result, on_offer)
+  claim total_cost(need, result) <= budget
+
+  goals = goals_in_reach(need, on_offer)
+  basket = rationing.meet_most(goals, minimums(on_offer), budget)
+  free = free_passes(on_offer)
+  bookings = booked(free, basket.purchases())
+  proof purchases_are_true(need, on_offer, free, goals, basket.bought())
+  proof costs_its_bill(need, on_offer, minimums(on_offer), basket, bookings)
+  bookings
 }
 
 // A goal for each period that some order could cover.
 fn goals_in_reach(need: Need, on_offer: [Booking]) -> List<Goal> {
+  claim are_the_goals(need, on_offer, free_passes(on_offer), result)
+
   free = free_passes(on_offer)
   need.periods()
     .filter(period => period_chance(need, on_offer, period) >= need.confidence * one_percent)

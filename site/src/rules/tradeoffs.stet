@@ -1,7 +1,7 @@
 // Changes to a question that would cost less, or leave fewer months in doubt.
 import ./calendar { Pace }
 import ./need { Need }
-import ./question { Answer, Question, confidences }
+import ./question { Answer, Question, confidences, each_question_has_one_answer }
 import ./satellites { catalog }
 import ./short_mix
 import ./subjects { Subject }
@@ -14,13 +14,21 @@ pub data Tradeoff { title: Text, answer: Answer }
 pub fn tradeoffs(now: Answer) -> List<Tradeoff> {
   // Each card's figures are the answer that picking it will give.
   claim every tradeoff in result {
-    identical(tradeoff.answer, tradeoff.answer.question.answer())
+    if tradeoff.answer.question.answer() returns again { identical(tradeoff.answer, again) }
+  } by {
+    each_question_has_one_answer(tradeoff.answer)
   }
 
   // No change both alters the need and quietly brings back a satellite that was unticked.
   claim every tradeoff in result {
     identical(tradeoff.answer.question.left_out, now.question.left_out)
       or identical(tradeoff.answer.question.need, now.question.need)
+  }
+
+  // Nor does one both alter the budget and change something else.
+  claim every tradeoff in result {
+    tradeoff.answer.question.budget == now.question.budget
+      or has_only_another_budget(tradeoff.answer, now)
   }
 
   question = now.question
@@ -33,12 +41,23 @@ pub fn tradeoffs(now: Answer) -> List<Tradeoff> {
     allow_everything(question),
   ]
 
-  var offers = changes
-    .filter_map(change => change)
+  tried = changes.filter_map(change => change)
+  prove every change in tried {
+    change.question.budget == question.budget
+      and (identical(change.question.left_out, question.left_out)
+        or identical(change.question.need, question.need))
+  }
+
+  var offers = tried
     .map(change => Tradeoff { title: change.title, answer: change.question.answer() })
     .filter(tradeoff => is_improvement(tradeoff.answer, now))
   if now.is_short() { offers += more_money(now) }
   offers.sorted_by(tradeoff => tradeoff.answer.advice.cost)
+}
+
+spec fn has_only_another_budget(changed: Answer, now: Answer) -> Bool {
+  identical(changed.question.need, now.question.need)
+    and identical(changed.question.left_out, now.question.left_out)
 }
 
 // A short budget can leave more unspent for a worse answer, so then a lower cost is no reason.
@@ -51,6 +70,8 @@ fn is_improvement(changed: Answer, now: Answer) -> Bool {
 
 // The least budget that covers more periods, and no limit, unless that's the same order.
 fn more_money(now: Answer) -> List<Tradeoff> {
+  claim every tradeoff in result { has_only_another_budget(tradeoff.answer, now) }
+
   no_limit = Tradeoff { title: "Spend with no limit", answer: now.with_budget(none) }
   more = now.advice.periods_covered() + 1
   budget =
@@ -85,7 +106,10 @@ fn look_less_often(question: Question) -> Change? {
 // Finds the smallest size at which another satellite becomes usable. Something that's more than
 // twice as wide would be a different question.
 fn look_for_larger(question: Question) -> Change? {
-  claim if result is some(change) { identical(change.question.left_out, question.left_out) }
+  claim if result is some(change) {
+    identical(change.question.left_out, question.left_out)
+      and change.question.budget == question.budget
+  }
 
   var need = question.need
   for subject in Subject.all {

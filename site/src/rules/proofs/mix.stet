@@ -1,7 +1,7 @@
 // Why bookings meet the need, if the purchases that they came from meet the search's goals.
 part of mix
 
-spec fn has_free_passes(bookings: [Booking], on_offer: [Booking]) -> Bool {
+pub spec fn has_free_passes(bookings: [Booking], on_offer: [Booking]) -> Bool {
   bookings.size == on_offer.size
     and (every i, all in on_offer {
       if all.satellite.is_free() {
@@ -10,7 +10,7 @@ spec fn has_free_passes(bookings: [Booking], on_offer: [Booking]) -> Bool {
     })
 }
 
-spec fn offers_every_pass(need: Need, on_offer: [Booking]) -> Bool {
+pub spec fn offers_every_pass(need: Need, on_offer: [Booking]) -> Bool {
   every all in on_offer {
     every day: Day { all.days.has(day) == is_pass(need, all.satellite, day) }
   }
@@ -26,7 +26,7 @@ spec fn meets_aims(need: Need, on_offer: [Booking], bookings: [Booking]) -> Bool
 }
 
 // Whether an offer is for a pass that its supplier makes on this day, and has that pass's chance.
-spec fn is_true_offer(
+pub spec fn is_true_offer(
   need: Need,
   on_offer: [Booking],
   offer: Offer,
@@ -39,7 +39,7 @@ spec fn is_true_offer(
 }
 
 // Whether a goal asks for what the period is owed, and has a true market for each of its days.
-spec fn describes(
+pub spec fn describes(
   need: Need,
   period: Period,
   free: [Booking],
@@ -58,7 +58,21 @@ spec fn describes(
     })
 }
 
-proof fn each_is_booked_once(need: Need, satellites: [Satellite], chosen: [Booking]) {
+// Whether a market offers just the paid passes of its day, each at its price.
+pub spec fn has_every_price(need: Need, on_offer: [Booking], market: Market) -> Bool {
+  (every offer in market.offers {
+    offer.supplier < on_offer.size
+      and on_offer[offer.supplier].satellite.scene_price > 0
+      and offer.price == promises.price_of_pass(need, on_offer[offer.supplier].satellite)
+  })
+    and (every i, all in on_offer {
+      if all.days.has(market.day) and all.satellite.scene_price > 0 {
+        any offer in market.offers { offer.supplier == i }
+      }
+    })
+}
+
+pub proof fn each_is_booked_once(need: Need, satellites: [Satellite], chosen: [Booking]) {
   spec usable = satellites.filter(satellite => need.can_use(satellite))
 
   require chosen.size == usable.size
@@ -176,7 +190,7 @@ proof fn purchases_count(
 }
 
 // A pass that's bought for a day in this period was priced on this month's cloud.
-proof fn offers_are_true(
+pub proof fn offers_are_true(
   need: Need,
   free: [Booking],
   on_offer: [Booking],
@@ -200,7 +214,7 @@ proof fn offers_are_true(
   }
 }
 
-proof fn goal_is_reached(
+pub proof fn goal_is_reached(
   need: Need,
   period: Period,
   free: [Booking],

@@ -36,7 +36,7 @@ spec fn stays_put(
 }
 
 // Whether these are the chances of the period's days, without the satellite's pass on `from`.
-spec fn leaves_out(
+pub spec fn leaves_out(
   need: Need,
   bookings: [Booking],
   period: Period,
@@ -125,7 +125,13 @@ pub proof fn same_passes_same_chances(
 }
 
 // On any one day, bookings that have all of another lot's passes see as much.
-proof fn day_is_no_worse(need: Need, fewer: [Booking], more: [Booking], day: Day, clear: Percent) {
+pub proof fn day_is_no_worse(
+  need: Need,
+  fewer: [Booking],
+  more: [Booking],
+  day: Day,
+  clear: Percent,
+) {
   require every satellite: Satellite {
     not has_pass(fewer, satellite, day) or has_pass(more, satellite, day)
   }

@@ -2,7 +2,7 @@
 part of placement
 
 // A pass changes just its own day's factor.
-proof fn one_factor_changes(chances: [Percent], day: Int, raised: Percent) {
+pub proof fn one_factor_changes(chances: [Percent], day: Int, raised: Percent) {
   require 0 <= day < chances.size
   claim exact_miss(chances.with_item_at(day, raised)) * (100 - chances[day])
     == exact_miss(chances) * (100 - raised)

@@ -24,7 +24,7 @@ spec fn Draft.follows(self, start: Draft, goal: Goal) -> Bool {
 }
 
 // Whether a goal is the same as another, except that it may have fewer offers.
-spec fn Goal.narrows(self, whole: Goal) -> Bool {
+pub spec fn Goal.narrows(self, whole: Goal) -> Bool {
   @allowed_miss == whole.allowed_miss
     and @markets.size == whole.markets.size
     and (every i, market in @markets { market.narrows(whole.markets[i]) })
@@ -37,7 +37,7 @@ spec fn Market.narrows(self, whole: Market) -> Bool {
 }
 
 // Buying more never makes a period likelier to be missed.
-proof fn more_miss_less(goal: Goal, fewer: [Purchase], more: [Purchase], days: Int) {
+pub proof fn more_miss_less(goal: Goal, fewer: [Purchase], more: [Purchase], days: Int) {
   require 0 <= days <= goal.markets.size
   require every purchase in fewer { more.has(purchase) }
   claim goal.miss_with(more, days) <= goal.miss_with(fewer, days)
@@ -54,7 +54,7 @@ proof fn more_miss_less(goal: Goal, fewer: [Purchase], more: [Purchase], days: I
   }
 }
 
-proof fn stays_met(goal: Goal, fewer: [Purchase], more: [Purchase]) {
+pub proof fn stays_met(goal: Goal, fewer: [Purchase], more: [Purchase]) {
   about goal.is_met_by(fewer), goal.is_met_by(more)
 
   require goal.is_met_by(fewer) and (every purchase in fewer { more.has(purchase) })
@@ -70,6 +70,18 @@ proof fn same_miss(goal: Goal, whole: Goal, purchases: [Purchase], days: Int) {
   claim goal.miss_with(purchases, days) == whole.miss_with(purchases, days)
 
   if days > 0 { same_miss(goal, whole, purchases, days - 1) }
+}
+
+pub proof fn same_goals_met(goals: [Goal], wholes: [Goal], purchases: [Purchase]) {
+  require goals.size == wholes.size and (every i, goal in goals { goal.narrows(wholes[i]) })
+  claim goals.count(goal => goal.is_met_by(purchases))
+    == wholes.count(whole => whole.is_met_by(purchases))
+
+  if goals.size > 0 {
+    last = goals.size - 1
+    same_goals_met(goals[..last], wholes[..last], purchases)
+    same_miss(goals[last], wholes[last], purchases, goals[last].markets.size)
+  }
 }
 
 proof fn stays_honest(goal: Goal, days: Int, draft: Draft, choice: Draft) {
