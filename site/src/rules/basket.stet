@@ -47,6 +47,9 @@ pub fn Basket.empty(suppliers: Size) -> Basket {
 
 pub fn Basket.adding(self, purchase: Purchase) -> Basket {
   claim result.bought() == @bought() + [purchase] and result.spends.size == @spends.size
+  claim every i, spend in result.spends {
+    spend == @spends[i] + (if i == purchase.offer.supplier { Int(purchase.offer.price) } else { 0 })
+  }
 
   var spends = copy @spends
   spends[purchase.offer.supplier] += purchase.offer.price
@@ -60,6 +63,8 @@ pub fn Basket.adding(self, purchase: Purchase) -> Basket {
 pub fn Basket.joined(self, other: Basket) -> Basket {
   require other.spends.size == @spends.size
   claim result.bought() == @bought() + other.bought() and result.spends.size == @spends.size
+  claim every i, spend in result.spends { spend == @spends[i] + other.spends[i] }
+  claim result.spent == @spent + other.spent
 
   Basket {
     contents: Frozen.of(:both(@contents, other.contents)),

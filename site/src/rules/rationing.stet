@@ -2,12 +2,17 @@
 //
 // It first lists the few ways of meeting each goal that could be worth having. Then it goes through
 // the goals, cheapest first, and either meets each in one of those ways or skips it.
-import ./basket { Basket }
+import ./basket { Basket, charge }
 import ./chance { Chance, certain, miss_after }
+import ./picks {
+  can_meet, do_it, is_picked, loses_nothing, picked, picked_bill, picked_chance, picked_miss,
+  picked_price, spend_on, spend_over,
+}
 import ./satellites { Dollars }
 import ./search { Goal, Market, Purchase, are_on_sale, without_outclassed }
 
 part proofs/rationing
+part proofs/rationing_is_best
 
 // The ways of meeting one goal.
 data Menu { goal: Goal, ways: List<Basket>, cheapest: Basket }
@@ -29,17 +34,45 @@ pub spec fn serves(basket: Basket, goals: [Goal], wanted: Int, suppliers: Int) -
     and goals_met(goals, basket) >= wanted
 }
 
+// Whether no choice of passes within the budget meets so many goals for less than what was found.
+pub spec fn is_cheapest(
+  found: Basket?,
+  goals: [Goal],
+  wanted: Int,
+  minimums: [Dollars],
+  budget: Int,
+) -> Bool {
+  every limit: Int {
+    if limit <= budget and can_meet(goals, wanted, minimums, limit) {
+      found is some(basket)
+        and basket.spends.size == minimums.size
+        and basket.billed(minimums) <= limit
+    }
+  }
+}
+
 // Meets as many of the goals as the budget can, for the least that so many can cost. Every goal has
 // to be within reach, and `minimums` has each supplier's smallest bill.
 pub fn meet_most(goals: [Goal], minimums: [Dollars], budget: Dollars) -> Basket {
   claim serves(result, goals, 0, minimums.size) and result.billed(minimums) <= budget
 
+  // No choice of passes within the budget meets more of them, or as many for less.
+  claim every more in goals_met(goals, result) + 1..=goals.size {
+    not can_meet(goals, more, minimums, budget)
+  }
+
+  claim every met in 0..=goals.size {
+    met != goals_met(goals, result) or is_cheapest(result, goals, met, minimums, budget)
+  }
+
   menus = ranked_menus(goals, minimums)
-  for wanted in reverse 1..=goals.size {
+  for wanted in reverse 0..goals.size + 1 {
+    invariant every more in wanted..=goals.size { not can_meet(goals, more, minimums, budget) }
+
     if cheapest_of(menus, wanted, minimums, budget) is some(basket) { return basket }
   }
 
-  Basket.empty(minimums.size)
+  panic("meeting no goal costs nothing")
 }
 
 // The cheapest way to meet this many of the goals, unless that's over the budget.
@@ -48,12 +81,15 @@ pub fn meet_some(goals: [Goal], wanted: Size, minimums: [Dollars], budget: Dolla
     serves(basket, goals, wanted, minimums.size) and basket.billed(minimums) <= budget
   }
 
+  claim is_cheapest(result, goals, wanted, minimums, budget)
+
   if wanted > goals.size { return none }
   cheapest_of(ranked_menus(goals, minimums), wanted, minimums, budget)
 }
 
 fn ranked_menus(goals: [Goal], minimums: [Dollars]) -> List<Menu> {
   claim are_ranked(result, minimums.size) and result.size == goals.size
+  claim loses_nothing(goals_of(result), goals, minimums)
   claim every basket: Basket {
     goals_met(goals_of(result), basket) == goals_met(goals, basket)
       and (if are_on_sale(goals_of(result), basket.bought()) {
@@ -67,15 +103,21 @@ fn ranked_menus(goals: [Goal], minimums: [Dollars]) -> List<Menu> {
     search.same_goals_met(narrowed, goals, basket.bought())
   }
 
+  prove is_permutation(goals_of(menus), narrowed)
+  proof order_makes_no_difference(goals_of(menus), narrowed, minimums)
   menus
 }
 
 fn menu_for(goal: Goal, suppliers: Size) -> Menu {
   claim identical(result.goal, goal) and result.is_sound(suppliers)
+  claim result.is_complete(suppliers)
 
   var attempts: List<Attempt> = [Attempt { basket: Basket.empty(suppliers), miss: certain }]
   for days, market in goal.markets {
     invariant every attempt in attempts { attempt.is_honest(goal, days, suppliers) }
+    invariant every picks: List<Int> {
+      any attempt in attempts { attempt.keeps_up(goal, days, picks) }
+    }
 
     prove every attempt in attempts {
       every choice in attempt.choices(market) { choice.is_honest(goal, days + 1, suppliers) }
@@ -83,7 +125,11 @@ fn menu_for(goal: Goal, suppliers: Size) -> Menu {
       search.more_miss_less(goal, attempt.basket.bought(), choice.basket.bought(), days)
     }
 
-    attempts = unbeaten(attempts.flat_map(attempt => attempt.choices(market)), goal.allowed_miss)
+    spec before = attempts
+    choices = attempts.flat_map(attempt => attempt.choices(market))
+    prove every attempt in before { has_choices(choices, attempt, market) }
+    attempts = unbeaten(choices, goal.allowed_miss)
+    proof some_attempt_keeps_up(goal, days, before, choices, attempts)
   }
 
   ways =
@@ -95,19 +141,31 @@ fn menu_for(goal: Goal, suppliers: Size) -> Menu {
 // An attempt can go without on this day, or buy any one pass.
 fn Attempt.choices(self, market: Market) -> List<Attempt> {
   claim every choice in result { choice.follows(self, market) }
+  claim has_choices(result, self, market)
 
-  [Attempt { ..self, miss: miss_after(@miss, market.free_chance) }]
+  choices = [Attempt { ..self, miss: miss_after(@miss, market.free_chance) }]
     + market.offers.map(offer => Attempt {
       basket: @basket.adding(Purchase { day: market.day, offer }),
       miss: miss_after(@miss, offer.chance),
     })
+
+  prove choices[0].goes_without(self, market)
+  prove every i, offer in market.offers { choices[i + 1].buys(self, offer) }
+  choices
 }
 
 fn unbeaten(attempts: [Attempt], allowed_miss: Chance) -> List<Attempt> {
   claim every attempt in result { attempts.has(attempt) }
+  claim every attempt in attempts {
+    any other in result { other.outdoes(attempt, allowed_miss) }
+  }
 
   var kept = List<Attempt>()
-  for attempt in attempts {
+  for i, attempt in attempts {
+    invariant every done in attempts[..i] {
+      any other in kept { other.outdoes(done, allowed_miss) }
+    }
+
     if kept.any(other => other.beats(attempt, allowed_miss)) { continue }
     kept.retain(other => not attempt.beats(other, allowed_miss))
     kept.push(attempt)
@@ -118,7 +176,10 @@ fn unbeaten(attempts: [Attempt], allowed_miss: Chance) -> List<Attempt> {
 
 // Whether it's as near to the goal as the other, and spends no more with any supplier.
 fn Attempt.beats(self, other: Attempt, allowed_miss: Chance) -> Bool {
+  claim result == @outdoes(other, allowed_miss)
+
   @miss <= max(other.miss, allowed_miss)
+    and @basket.spends.size == other.basket.spends.size
     and (every supplier, spend in @basket.spends { spend <= other.basket.spends[supplier] })
 }
 
@@ -130,6 +191,9 @@ fn cheapest_of(menus: [Menu], wanted: Size, minimums: [Dollars], budget: Dollars
     serves(basket, goals_of(menus), wanted, minimums.size) and basket.billed(minimums) <= budget
   }
 
+  claim is_cheapest(result, goals_of(menus), wanted, minimums, budget)
+
+  proof nothing_costs_less(menus, wanted, minimums)
   if least_for(menus, wanted) > budget { return none }
 
   var guess = Basket.empty(minimums.size)
@@ -152,6 +216,8 @@ fn cheapest_of(menus: [Menu], wanted: Size, minimums: [Dollars], budget: Dollars
 
 // No way of meeting this many of the goals spends less.
 fn least_for(menus: [Menu], wanted: Size) -> Int {
+  claim wanted <= menus.size and result == least_of(menus, wanted)
+
   menus[..wanted].sum(menu => menu.cheapest.spent)
 }
 
@@ -161,19 +227,26 @@ fn cheapest_up_to(ceiling: Int, menus: [Menu], wanted: Size, minimums: [Dollars]
     serves(basket, goals_of(menus), wanted, minimums.size) and basket.billed(minimums) <= ceiling
   }
 
+  claim is_cheapest(result, goals_of(menus), wanted, minimums, ceiling)
+
   if ceiling < 0 { return none }
 
   // The baskets on shelves[n] still lack n goals.
   var shelves = List.filled(wanted + 2, Shelf())
   stock(edit shelves[wanted], Basket.empty(minimums.size), minimums)
+  proof starts_on_track(shelves, menus, wanted, ceiling, minimums)
   for i, menu in menus {
     invariant are_sound(shelves, menus, i, wanted, ceiling, minimums)
+    invariant every shelf in shelves { is_labeled(shelf, minimums) }
+    invariant misses_nothing(shelves, menus, i, wanted, ceiling, minimums)
 
     spec before = shelves
     move_on(edit shelves, menu, menus[i + 1..], ceiling, minimums)
     proof shelves_stay_sound(before, shelves, menus, i, wanted, ceiling, minimums)
+    proof still_misses_nothing(before, shelves, menus, i, wanted, ceiling, minimums)
   }
 
+  proof ends_on_track(shelves, menus, wanted, ceiling, minimums)
   best = try shelves[0].values().min_by(basket => basket.bill(minimums))
   proof serves_them_all(best, menus, menus.size, wanted, minimums.size)
   best
@@ -187,7 +260,13 @@ fn move_on(
   ceiling: Int,
   minimums: [Dollars],
 ) {
+  proved require every shelf in shelves { is_labeled(shelf, minimums) }
   claim shelves.size == old shelves.size
+    and (every shelf in shelves { is_labeled(shelf, minimums) })
+  claim every lacking in 0..min(shelves.size - 1, later.size + 1) {
+    has_moved_on(shelves, old shelves, lacking, menu, later, ceiling, minimums)
+  }
+
   claim every lacking, shelf in shelves {
     identical(shelf, (old shelves)[lacking])
       or (lacking + 1 < shelves.size
@@ -203,6 +282,11 @@ fn move_on(
 
   for lacking in 0..min(shelves.size - 1, later.size + 1) {
     invariant shelves.size == old shelves.size
+      and (every shelf in shelves { is_labeled(shelf, minimums) })
+    invariant every at in 0..lacking {
+      has_moved_on(shelves, old shelves, at, menu, later, ceiling, minimums)
+    }
+
     invariant every at, shelf in shelves {
       identical(shelf, (old shelves)[at])
         or (at < lacking
@@ -226,23 +310,48 @@ fn restock(
   ceiling: Int,
   minimums: [Dollars],
 ) {
-  claim comes_from(shelf, old shelf, starts, menu, ceiling, minimums)
+  proved require is_labeled(shelf, minimums)
+  claim is_labeled(shelf, minimums)
+    and comes_from(shelf, old shelf, starts, menu, ceiling, minimums)
+  claim is_restocked(shelf, old shelf, starts, menu, most_spent, ceiling, minimums)
 
   shelf.retain((_, basket) => basket.spent <= most_spent)
+  spec kept = shelf
   for _, start in starts {
-    invariant comes_from(shelf, old shelf, starts, menu, ceiling, minimums)
+    invariant is_labeled(shelf, minimums)
+      and comes_from(shelf, old shelf, starts, menu, ceiling, minimums)
+    invariant improves_on(shelf, kept)
+    invariant every label, done in starts {
+      _rest.has(label)
+        or (every way in menu.ways { has_tried(shelf, done, way, most_spent, ceiling, minimums) })
+    }
 
-    for way in menu.ways {
-      invariant comes_from(shelf, old shelf, starts, menu, ceiling, minimums)
+    spec before = shelf
+    for i, way in menu.ways {
+      invariant is_labeled(shelf, minimums)
+        and comes_from(shelf, old shelf, starts, menu, ceiling, minimums)
+      invariant improves_on(shelf, before)
+      invariant every done in menu.ways[..i] {
+        has_tried(shelf, start, done, most_spent, ceiling, minimums)
+      }
 
       if start.spent + way.spent > most_spent { continue }
       basket = start.joined(way)
+      prove basket.spends == plus(start, way)
       if basket.bill(minimums) <= ceiling { stock(edit shelf, basket, minimums) }
     }
   }
 }
 
 fn stock(edit shelf: Shelf, take basket: Basket, minimums: [Dollars]) {
+  proved require is_labeled(shelf, minimums) and basket.spends.size == minimums.size
+  claim is_labeled(shelf, minimums)
+    and improves_on(shelf, old shelf)
+    and holds(shelf, (old basket).spends, minimums)
+  claim every label, kept in shelf {
+    identical(kept, old basket) or ((old shelf).get(label) is some(same) and identical(same, kept))
+  }
+
   toward = basket.toward(minimums)
   if shelf.get(toward) is some(rival) and rival.spent <= basket.spent { return }
   shelf[toward] = basket

@@ -3,11 +3,17 @@
 // If there were no minimum orders, each period could be settled by itself. A minimum ties them
 // together, since a pass is free until its supplier's minimum is used up. So the search first
 // settles each period alone, and then goes through the whole season looking for something cheaper.
+import ./basket { charge }
 import ./calendar { Day }
 import ./chance { Chance, certain, miss_after }
+import ./picks {
+  can_meet, do_it, is_picked, loses_nothing, pick_on, picked, picked_chance, picked_miss,
+  picked_price, spend_on, spend_over,
+}
 import ./satellites { Dollars }
 import ./sky { Percent }
 
+part proofs/outclassed
 part proofs/search
 
 const stages = 4
@@ -39,6 +45,10 @@ data Draft {
 
 pub spec fn Market.sells(self, purchase: Purchase) -> Bool {
   purchase.day == @day and @offers.has(purchase.offer)
+}
+
+pub spec fn Market.offer_of(self, supplier: Int) -> Offer? {
+  @offers.first_where(offer => offer.supplier == supplier)
 }
 
 pub spec fn Goal.sells(self, purchase: Purchase) -> Bool {
@@ -113,24 +123,46 @@ pub fn cheapest_purchases(all_goals: [Goal], minimums: [Dollars]) -> List<Purcha
 pub fn without_outclassed(all_goals: [Goal], minimums: [Dollars]) -> List<Goal> {
   claim result.size == all_goals.size
   claim every i, goal in result { goal.narrows(all_goals[i]) }
+  claim loses_nothing(result, all_goals, minimums)
 
   var goals = all_goals.list()
   for supplier in 0..minimums.size {
-    is_outclassed = any rival in 0..minimums.size {
-      minimums[rival] < minimums[supplier] and always_matches(goals, rival, supplier)
-    }
+    invariant goals.size == all_goals.size and loses_nothing(goals, all_goals, minimums)
+    invariant every i, goal in goals { goal.narrows(all_goals[i]) }
 
-    if not is_outclassed { continue }
-    for edit goal in goals {
-      for edit market in goal.markets { market.offers.retain(offer => offer.supplier != supplier) }
+    for rival in 0..minimums.size {
+      if minimums[rival] < minimums[supplier] and always_matches(goals, rival, supplier) {
+        spec before = goals
+        goals = goals.map(goal => goal.without(supplier))
+        proof rival_takes_over(goals, before, rival, supplier, minimums)
+        break
+      }
     }
   }
 
   goals
 }
 
+fn Goal.without(self, supplier: Int) -> Goal {
+  claim result.is_without(self, supplier)
+
+  Goal { ..self, markets: @markets.map(market => market.without(supplier)) }
+}
+
+fn Market.without(self, supplier: Int) -> Market {
+  claim result.is_without(self, supplier)
+
+  Market { ..self, offers: @offers.filter(offer => offer.supplier != supplier) }
+}
+
 // Whether the rival has a pass that sees as much and costs no more, whenever the supplier has one.
 fn always_matches(goals: [Goal], rival: Int, supplier: Int) -> Bool {
+  claim if result {
+    every goal in goals {
+      every market in goal.markets { market.is_matched(rival, supplier) }
+    }
+  }
+
   for goal in goals {
     for market in goal.markets {
       offer = market.offer_from(supplier) else continue
@@ -143,6 +175,8 @@ fn always_matches(goals: [Goal], rival: Int, supplier: Int) -> Bool {
 }
 
 fn Market.offer_from(self, supplier: Int) -> Offer? {
+  claim result == @offer_of(supplier)
+
   @offers.first_where(offer => offer.supplier == supplier)
 }
 

@@ -33,7 +33,7 @@ spec fn Menu.is_sound(self, suppliers: Int) -> Bool {
 }
 
 spec fn are_ranked(menus: [Menu], suppliers: Int) -> Bool {
-  (every menu in menus { menu.is_sound(suppliers) })
+  (every menu in menus { menu.is_sound(suppliers) and menu.is_complete(suppliers) })
     and (every later in 0..menus.size {
       every earlier in 0..later { menus[earlier].cheapest.spent <= menus[later].cheapest.spent }
     })
