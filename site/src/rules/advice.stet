@@ -4,6 +4,7 @@ import ./calendar { Month, Period }
 import ./chance { Booking, Chance, one_percent, period_chance, whole_percent }
 import ./cost { Bill, bill_for }
 import ./need { Need }
+import ./promises { total_cost }
 
 pub data Order { booking: Booking, bill: Bill }
 pub data Outlook { period: Period, chance: Chance }
@@ -136,6 +137,10 @@ pub proof fn blind_months_are_listed(need: Need, bookings: [Booking], month: Mon
       and (any period in month.periods(need.pace) {
         2 * period_chance(need, bookings, period) < chance.certain
       }))
+}
+
+pub proof fn cost_is_the_total(need: Need, bookings: [Booking]) {
+  claim if assess(need, bookings) returns advice { advice.cost == total_cost(need, bookings) }
 }
 
 // In "5 of 6 periods covered", both figures count each of the season's periods once.

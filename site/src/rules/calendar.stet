@@ -59,6 +59,12 @@ pub fn Month.period_count(self, pace: Pace) -> Int {
 // A run of days in which one usable view is needed. It stops just before `end`.
 pub data Period { month: Month, first: Int, end: Int } where 0 <= first < end <= days_in_year
 
+// Whether each period is over before the next begins, and the last is over by `end`.
+pub spec fn run_in_order(periods: [Period], end: Int) -> Bool {
+  (every i in 1..periods.size { periods[i - 1].end <= periods[i].first })
+    and (periods.size == 0 or periods[periods.size - 1].end <= end)
+}
+
 // Cuts a month into periods that are as even as whole days allow.
 pub fn Month.periods(self, pace: Pace) -> List<Period> {
   // No day is left out, and none is in two periods.

@@ -138,7 +138,7 @@ fn needed_passes(need: Need, on_offer: [Booking]) -> List<Booking> {
     period_chance(need, bookings, period)
       >= chance_owed(need, period_chance(need, on_offer, period))
   } by {
-    offers_are_true(need, free, on_offer, goals, purchases, period)
+    offers_are_true(need, free, on_offer, need.periods(), goals, purchases, period)
     goal_is_reached(
       need,
       period,

@@ -115,3 +115,19 @@ proof fn joins_periods(months: [Month], pace: Pace) {
 
   if months.size > 0 { joins_periods(months[..months.size - 1], pace) }
 }
+
+pub proof fn periods_run_in_order(need: Need) {
+  claim calendar.run_in_order(need.periods(), calendar.days_in_year)
+
+  months_run_in_order(need.season(), need.pace)
+}
+
+proof fn months_run_in_order(months: [Month], pace: Pace) {
+  require every i in 1..months.size { Int(months[i - 1]) < Int(months[i]) }
+  claim calendar.run_in_order(
+    months.flat_map(month => month.periods(pace)),
+    if months.last() is some(last) { last.end_day() } else { 0 },
+  )
+
+  if months.size > 0 { months_run_in_order(months[..months.size - 1], pace) }
+}

@@ -87,6 +87,34 @@ pub spec fn is_covered(need: Need, bookings: [Booking], period: Period) -> Bool 
   period_chance(need, bookings, period) >= need.confidence * one_percent
 }
 
+pub spec fn covered_count(need: Need, bookings: [Booking]) -> Int {
+  need.periods().count(period => is_covered(need, bookings, period))
+}
+
+// Whether no order within the budget covers more periods.
+pub spec fn covers_most(
+  need: Need,
+  satellites: [Satellite],
+  budget: Int,
+  bookings: [Booking],
+) -> Bool {
+  every rival: List<Booking> {
+    if can_be_ordered(need, satellites, rival) and total_cost(need, rival) <= budget {
+      covered_count(need, rival) <= covered_count(need, bookings)
+    }
+  }
+}
+
+// Whether no order covers as many periods for less.
+pub spec fn costs_least(need: Need, satellites: [Satellite], bookings: [Booking]) -> Bool {
+  every rival: List<Booking> {
+    if can_be_ordered(need, satellites, rival)
+        and covered_count(need, rival) >= covered_count(need, bookings) {
+      total_cost(need, rival) >= total_cost(need, bookings)
+    }
+  }
+}
+
 // Whether a pass of this satellite's would raise the chance of some day in the period.
 pub spec fn could_help(need: Need, bookings: [Booking], all: Booking, period: Period) -> Bool {
   clear = need.place.clear_days(period.month)

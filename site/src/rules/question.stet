@@ -1,12 +1,13 @@
 // All that an official tells the adviser, and some questions to start from.
-import ./advice { Advice, assess }
+import ./advice { Advice, assess, cost_is_the_total }
 import ./budget { Budget }
 import ./calendar { Month }
+import ./chance { Booking }
 import ./mix
 import ./need { Confidence, Need }
 import ./promises {
-  has_real_passes, is_each_booked_once, meets_need, no_move_helps, no_pass_is_idle,
-  takes_every_pass,
+  can_be_ordered, costs_least, covered_count, covers_most, total_cost, has_real_passes,
+  is_each_booked_once, meets_need, no_move_helps, no_pass_is_idle, takes_every_pass,
 }
 import ./satellites { Satellite, catalog }
 import ./short_mix
@@ -40,6 +41,16 @@ pub fn Question.answer(self) -> Answer {
 
   // The total never exceeds the budget.
   claim if @budget is some(limit) { result.advice.cost <= limit }
+
+  // No order within the budget covers more periods. If it's short and long shots aren't wanted,
+  // none covers as many for less.
+  claim if @budget is some(limit) {
+    covers_most(@need, @allowed(), limit, result.advice.bookings)
+  }
+
+  claim if result.is_short() and not @need.buys_long_shots {
+    costs_least(@need, @allowed(), result.advice.bookings)
+  }
 
   // With no budget, or one that's enough, the budget changes nothing.
   claim identical(result.whole, mix.recommend(@need, @allowed()))
@@ -92,12 +103,19 @@ pub fn Question.answer(self) -> Answer {
   claim no_move_helps(@need, result.advice.bookings)
 
   // The figures are for this need, and for these bookings.
+  claim can_be_ordered(@need, @allowed(), result.advice.bookings)
+  claim result.advice.cost == total_cost(@need, result.advice.bookings)
   claim identical(result.advice, assess(@need, result.advice.bookings))
 
   proof satellites.catalog_has_no_repeats()
   prove satellites.have_distinct_names(@allowed())
   answer = @answer_from(mix.recommend(@need, @allowed()))
   spec advice = answer.advice
+  if @budget is some(limit) {
+    proof whole_covers_most(@need, @allowed(), limit, answer.whole.bookings)
+  }
+
+  proof cost_is_the_total(@need, advice.bookings)
   prove advice.orders.size == advice.bookings.size
   prove every i, order in advice.orders { identical(order.booking, advice.bookings[i]) }
   prove is_each_booked_once(advice.bookings)
@@ -123,6 +141,37 @@ pub fn Answer.with_budget(self, budget: Budget?) -> Answer {
   claim identical(result.question, Question { ..@question, budget })
 
   Question { ..@question, budget }.answer_from(@whole)
+}
+
+proof fn whole_covers_most(need: Need, allowed: [Satellite], budget: Int, whole: [Booking]) {
+  require meets_need(need, allowed, whole)
+  claim covers_most(need, allowed, budget, whole)
+}
+
+// More money never covers fewer periods, and nor does having no limit.
+pub proof fn more_money_covers_no_fewer(poorer: Answer, richer: Answer, less: Budget) {
+  spec question = richer.question
+
+  require identical(richer, question.answer())
+  require identical(poorer, Question { ..question, budget: less }.answer())
+  require less <= (question.budget else less)
+
+  claim covered_count(question.need, poorer.advice.bookings)
+    <= covered_count(question.need, richer.advice.bookings)
+
+  prove identical(poorer.question.allowed(), question.allowed())
+  prove can_be_ordered(question.need, question.allowed(), poorer.advice.bookings)
+  prove total_cost(question.need, poorer.advice.bookings) <= less
+  if question.budget is none {
+    whole_covers_most(question.need, question.allowed(), less, richer.advice.bookings)
+  }
+
+  prove covers_most(
+    question.need,
+    question.allowed(),
+    question.budget else less,
+    richer.advice.bookings,
+  )
 }
 
 // However an answer was reached, it's the one that asking its question gives.

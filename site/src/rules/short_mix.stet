@@ -2,8 +2,9 @@
 import ./advice { Advice, assess }
 import ./basket { Basket, charge, spend_with }
 import ./budget { Budget, largest_budget }
-import ./calendar { Day, Period }
+import ./calendar { Day, Period, days_in_year }
 import ./chance { Booking, one_percent, period_chance }
+import ./cost { scenes_for }
 import ./idle { drop_idle_passes }
 import ./leftovers { spend_leftovers }
 import ./mix {
@@ -11,20 +12,33 @@ import ./mix {
   passes_on_offer,
 }
 import ./moves { move_passes }
-import ./need { Need }
+import ./need { Need, periods_run_in_order }
+import ./picks {
+  can_meet, do_it, is_picked, pick_on, picked, picked_bill, picked_chance, picked_miss,
+  picked_price, spend_on, spend_over,
+}
 import ./promises {
-  cost_of, drops, has_pass, has_real_passes, is_covered, is_each_booked_once, is_needed, is_spent,
-  is_within, no_move_helps, no_pass_is_idle, price_of_pass, takes_every_pass, total_cost,
+  can_be_ordered, cost_of, costs_least, covered_count, covers_most, drops, has_pass,
+  has_real_passes, is_covered, is_each_booked_once, is_needed, is_spent, is_within, no_move_helps,
+  no_pass_is_idle, price_of_pass, takes_every_pass, total_cost,
 }
 import ./rationing { goals_met, serves }
 import ./satellites { Dollars, Satellite, have_distinct_names }
 import ./search { Goal, Purchase }
 import ./spares { add_spare_passes, is_used_up }
 
+part proofs/rivals
 part proofs/short_mix
 
 pub fn recommend_within(need: Need, satellites: [Satellite], budget: Budget) -> Advice {
   claim result.cost <= budget
+
+  // No order within the budget covers more periods. Without long shots, none covers as many for
+  // less.
+  claim if have_distinct_names(satellites) {
+    covers_most(need, satellites, budget, result.bookings)
+      and (need.buys_long_shots or costs_least(need, satellites, result.bookings))
+  }
 
   // No paid pass could be dropped, and leave its period the same chance.
   claim no_pass_is_idle(need, result.bookings)
@@ -52,13 +66,32 @@ pub fn recommend_within(need: Need, satellites: [Satellite], budget: Budget) -> 
   proof moves.still_no_move_helps(need, chosen)
   proof free_passes_are_kept(need, satellites, on_offer, chosen)
   proof empty_bookings_change_nothing(need, chosen)
+  proof no_order_does_better(need, satellites, on_offer, budget, chosen)
   assess(need, chosen.filter(booking => not booking.days.is_empty()))
 }
 
 // The least budget that covers this many periods, if any does.
 pub fn least_budget(need: Need, satellites: [Satellite], periods: Size) -> Budget? {
+  // No order covers that many for less, or for any budget if there's none.
+  claim every rival: List<Booking> {
+    if have_distinct_names(satellites)
+        and can_be_ordered(need, satellites, rival)
+        and covered_count(need, rival) >= periods {
+      total_cost(need, rival) >= (result else (largest_budget + 1))
+    }
+  }
+
   on_offer = passes_on_offer(need, satellites)
   goals = goals_in_reach(need, on_offer)
+  proof orders_meet_the_goals(
+    need,
+    satellites,
+    on_offer,
+    free_passes(on_offer),
+    goals,
+    minimums(on_offer),
+    periods,
+  )
   basket = try rationing.meet_some(goals, periods, minimums(on_offer), largest_budget)
   Budget(basket.bill(minimums(on_offer)))
 }
@@ -68,6 +101,8 @@ fn choose_passes(need: Need, on_offer: [Booking], budget: Budget) -> List<Bookin
   proved require offers_every_pass(need, on_offer)
   claim is_within(result, on_offer) and has_free_passes(result, on_offer)
   claim total_cost(need, result) <= budget
+  claim covers_most_of(need, on_offer, budget, result)
+  claim need.buys_long_shots or costs_least_of(need, on_offer, result)
   claim no_move_helps(need, result) and no_pass_is_idle(need, result)
 
   // No spare pass is left unused while it could help, and nor is any money that was to be spent.
@@ -98,6 +133,7 @@ fn choose_passes(need: Need, on_offer: [Booking], budget: Budget) -> List<Bookin
     spec thinned = bookings
     has_bought = spend_leftovers(need, edit bookings, on_offer, budget)
     proof more_passes_keep_it(need, on_offer, bought, thinned, bookings)
+    proof still_the_best(need, on_offer, budget, bought, bookings)
     if not (has_moved or has_dropped or has_bought) { return bookings }
   }
 }
@@ -106,6 +142,7 @@ fn choose_passes(need: Need, on_offer: [Booking], budget: Budget) -> List<Bookin
 fn covering_passes(need: Need, on_offer: [Booking], budget: Budget) -> List<Booking> {
   claim is_within(result, on_offer) and has_free_passes(result, on_offer)
   claim total_cost(need, result) <= budget
+  claim covers_most_of(need, on_offer, budget, result) and costs_least_of(need, on_offer, result)
 
   goals = goals_in_reach(need, on_offer)
   basket = rationing.meet_most(goals, minimums(on_offer), budget)
@@ -113,6 +150,17 @@ fn covering_passes(need: Need, on_offer: [Booking], budget: Budget) -> List<Book
   bookings = booked(free, basket.purchases())
   proof purchases_are_true(need, on_offer, free, goals, basket.bought())
   proof costs_its_bill(need, on_offer, minimums(on_offer), basket, bookings)
+  proof covers_what_it_meets(need, on_offer, free, goals, basket, bookings)
+  proof basket_beats_every_order(
+    need,
+    on_offer,
+    free,
+    goals,
+    minimums(on_offer),
+    budget,
+    basket,
+    bookings,
+  )
   bookings
 }
 

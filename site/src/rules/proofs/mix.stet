@@ -194,12 +194,16 @@ pub proof fn offers_are_true(
   need: Need,
   free: [Booking],
   on_offer: [Booking],
+  periods: [Period],
   goals: [Goal],
   purchases: [Purchase],
   period: Period,
 ) {
-  require goals.size == need.periods().size and need.periods().has(period)
-  require every i, goal in goals { describes(need, need.periods()[i], free, on_offer, goal) }
+  require goals.size == periods.size and need.periods().has(period)
+  require every i, goal in goals {
+    need.periods().has(periods[i]) and describes(need, periods[i], free, on_offer, goal)
+  }
+
   require search.are_on_sale(goals, purchases)
   claim every purchase in purchases {
     if period.first <= purchase.day < period.end {
