@@ -2,9 +2,10 @@
 
 A web page that turns a ministry's practical question into imaging needs, and finds the cheapest mix of satellites that's likely to meet them. It runs in the browser, with no server. The satellites, suppliers, prices and cloud figures are all invented.
 
-Pick an example, or say how small the subject is, how fast it changes, where it lies, in which months it matters and how sure you must be. The page gives:
+Pick an example, or say how small the subject is, how fast it changes, where it lies, in which months it matters, how sure you must be and, if there's a limit, how much you can spend. The page gives:
 
 - what to order from whom, its cost, and the months that are likely to be blind
+- with a budget, what's unspent, and how many more periods more money could cover
 - the chance of a usable view in every period, and any month's passes day by day
 - a year of random weather to try the mix against
 - small changes that would cost less or cover more
@@ -41,7 +42,7 @@ The brief left these open, and this is what was chosen:
 - A better chance comes before a wider gap. Chances are compared before any rounding. One question always gets the same dates.
 - If a move leaves a day on which an unused spare pass would help, that pass is ordered.
 
-**The budget** is blank for no limit, or whole dollars from 0 to 999,999,999. It may begin with $, and any commas have to be between its thousands. Anything else is refused, and the last good budget stays.
+**The budget** is blank for no limit, or whole dollars from 0 to 999,999,999. It may begin with $, and any commas have to be between its thousands. Anything else is refused, and the last good budget stays. An entry is taken at Enter, on leaving the field, or after a short pause in typing.
 
 - The total never exceeds the budget. If the answer without a budget fits, that's the answer, dates included. Otherwise the budget is *short*.
 - A short budget covers as many periods as any order within it could, with minimums counted, at the least cost for that many. With "buy the best chance" off, it spends no more.
@@ -84,37 +85,48 @@ These hold for every input on which the calculation finishes. That it does finis
 **Costs**
 
 - A pass takes the smallest grid of whole scenes that covers the area, lined up with its sides. A supplier is paid for the scenes taken or for its minimum, whichever is more, and nothing if it isn't used. The total is the sum of those bills.
-- Adding the spare passes and moving passes change no bill, and in the end no spare pass is left unordered while it could help. As each is added, it goes to the weakest period that it can help, on whichever of its days there has the least chance so far. These are claims on the steps that choose the passes, and not on `Question.answer`. They don't say that the mix gives the best chances that its price could buy.
+- Adding the spare passes and moving passes change no bill, and in the end no spare pass is left unordered while it could help. As each is added at that step, it goes to the weakest period that it can help, on whichever of its days there has the least chance so far. These are claims on the steps that choose the passes, and not on `Question.answer`. They don't say that the mix gives the best chances that its price could buy.
 
 **The mix**
 
 - No order goes to a satellite that's unticked, too coarse or not in the catalog, or to radar where color matters. No supplier gets two orders, and no order is empty.
 - Every pass that's ordered is on a day when its satellite is overhead, in a month that matters. Every free pass of a usable satellite that's ticked is taken.
 - A satellite is overhead just once in any run of days as long as its revisit time. If it comes as often as was asked, it has a pass in every period. No period is more than a day longer than was asked.
-- Each period reaches the confidence if any order from the ticked satellites could bring it there. Otherwise, with "buy the best chance" on, no order could give it a better chance.
+- Unless the budget is short, each period reaches the confidence if any order from the ticked satellites could bring it there. Otherwise, with "buy the best chance" on, no order could give it a better chance.
 - No move is left that would raise a period's exact chance, or keep one that's under 100% and widen its gaps. That leaves out a move whose rounding, in billionths, would take the period below the chance that it's owed. A test shows that these cloud figures allow no such move.
+
+**The budget**
+
+- The total never exceeds it. If the answer without a budget fits, that's the answer.
+- No order of the ticked satellites' passes that's within the budget covers more periods. So more money never covers fewer.
+- If it's short and "buy the best chance" is off, no order covers as many periods for less.
+- If it's short, dropping any paid pass would lower its period's exact chance.
+- If it's short and "buy the best chance" is on, the periods are first covered at the least cost for that many, and in the end no affordable pass could help an uncovered one. These are claims on the steps that choose the passes. Which pass is bought next is only tested.
+- No smaller budget than the one that's worked out for a number of periods could cover that many, and if none is found, none up to $999,999,999 could. That it does cover them, and is the one that's suggested, is only tested.
 
 **The figures,** up to where they're put into words
 
 - A mix's chances and bills are worked out from its own passes. The periods take in every day of the months that matter, and no other.
 - A month is called covered or likely blind exactly as above, and its percentage is its weakest period's, rounded down. The list of blind months has just the months that matter and are likely blind, and the count of periods covered is of just those that reach the confidence.
-- Each suggestion comes with the answer to its own question, and one that changes the need keeps the same satellites unticked.
+- Each suggestion comes with the answer to its own question, and one that changes the need keeps the same satellites unticked. One that changes the budget changes nothing else.
 - The dates of a supplier's lines in the download are its booked days, each once, and in order round the year from the month that's described above.
 - A line's cost is its scenes times their price, and a supplier's lines add up to its bill, in scenes and in dollars. One undated line follows its dates just when scenes go unused.
 
 ## What's only tested
 
-- **That the mix is the cheapest.** Its cost has to equal that of a plain model, in site/src/rules/model.tests, which shares no chance, cost or search code with it. They're compared on the six examples, the hardest question that's known, and thousands of drawn questions: with the real catalog over as many as twelve months, and with fleets of four that compete on most days. Those vary the area and "buy the best chance". Both are also compared with trying every set of passes, for three satellites over one month.
+- **That the mix with no budget is the cheapest.** Its cost has to equal that of a plain model, in site/src/rules/model.tests, which shares no chance, cost or search code with it. They're compared on the six examples, the hardest question that's known, and thousands of drawn questions: with the real catalog over as many as twelve months, and with fleets of four that compete on most days. Those vary the area and "buy the best chance". Both are also compared with trying every set of passes, for three satellites over one month.
+- **How a short budget's leftovers are spent.** For drawn questions, each pass has to be one that the plain model would buy next. The model also checks the periods covered, their cost and the least budget for one more, as a second opinion on what's proved.
+- **Speed.** That was measured by hand, and no test holds it. The slowest questions that were found have twelve months of three-day periods over a small, cloudy area, and take about 0.7 seconds with their suggestions. Most take under 0.1.
 - **That the proof about moves means what the rule says.** Its claim counts the gaps of each length. The plain model sorts them as the rule does, and tries every move: for a small area in every place and month, and for drawn questions with the real catalog and with fleets of four. That the order in which months are ticked changes no date is tested too.
 - **The download's text.** It's read back for drawn questions, and ordering just what it says has to give the bills and chances that were shown. Its costs have to add up to the total, and each line has to have the place and both sides.
-- **Everything that's drawn or worded:** the figures, charts, tables, map, trial weather, which suggestions are offered, and links. Page tests read them back, mostly against answers that were worked out by hand. The wording of a list of months is read back for every possible list.
-- **Printing.** With Chromium's print styles at the width of A4, the advice shows, the form doesn't, and nothing runs off the side. Print has to ask a fake printer for one printout. The browser's own dialog, and where the sheets break, aren't tested.
+- **Everything that's drawn or worded:** the figures, charts, tables, map, trial weather, the budget's field and note, the headline, which suggestions are offered, and links. Page tests read them back, mostly against answers that were worked out by hand. The wording of a list of months is read back for every possible list.
+- **Printing.** With Chromium's print styles at the width of A4, the title and the advice show, the form doesn't, and nothing runs off the side. Print has to ask a fake printer for one printout. The browser's own dialog, and where the sheets break, aren't tested.
 
 The thumbnails, and the map's shading between places, are only illustrations.
 
 ## The code
 
-- site/src/rules has the calculations, with no vars or views. Start at mix.stet, which calls search.stet to choose the passes, spares.stet to fill out the minimums, moves.stet to put the passes on their best days and advice.stet to assess them. placement.stet judges which day is best, and schedule.stet writes the download. promises.stet defines the terms that their claims use, and the longer lemmas are in site/src/rules/proofs. Stet itself writes proofs/found, at the top.
+- site/src/rules has the calculations, with no vars or views. Start at mix.stet, which calls search.stet to choose the passes, spares.stet to fill out the minimums, moves.stet to put the passes on their best days and advice.stet to assess them. placement.stet judges which day is best, and schedule.stet writes the download. For a short budget, short_mix.stet calls rationing.stet to choose the periods, leftovers.stet to spend the rest and idle.stet to drop what adds nothing. promises.stet and picks.stet define the terms that their claims use, and the longer lemmas are in site/src/rules/proofs. Stet itself writes proofs/found, at the top.
 - site/src/art makes the map and the thumbnails.
 - site/src/views has each part of the page, with its styles and tests. site/src/app.stet holds the question and lays them out.
 
