@@ -62,6 +62,12 @@ pub fn recommend_within(need: Need, satellites: [Satellite], budget: Budget) -> 
 
   on_offer = passes_on_offer(need, satellites)
   chosen = choose_passes(need, on_offer, budget)
+
+  // Each booking is within its offer.
+  prove every i, booking in chosen {
+    has_real_passes(need, on_offer[i]) and has_real_passes(need, booking)
+  }
+
   proof mix.each_is_booked_once(need, satellites, chosen)
   proof moves.still_no_move_helps(need, chosen)
   proof free_passes_are_kept(need, satellites, on_offer, chosen)
