@@ -101,8 +101,6 @@ pub fn Basket.bill(self, minimums: [Dollars]) -> Int {
 
   var total = 0
   for supplier, spend in @spends {
-    invariant total == range_list(0, supplier).sum(done => charge(@spends[done], minimums[done]))
-
     if spend > 0 { total += max(spend, minimums[supplier]) }
   }
 

@@ -27,6 +27,8 @@ pub fn spend_leftovers(
   var has_bought = false
   while next_bargain(need, bookings, on_offer, budget) is some(bargain) {
     invariant is_within(old bookings, bookings) and is_within(bookings, on_offer)
+
+    // Each pass is affordable when it's bought.
     invariant total_cost(need, bookings) <= budget
 
     bookings[bargain.supplier].days.add(bargain.day)

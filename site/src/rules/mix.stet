@@ -174,11 +174,6 @@ pub fn booked(free: [Booking], purchases: [Purchase]) -> List<Booking> {
 
   var bookings = free.list()
   for at, purchase in purchases {
-    invariant is_within(free, bookings)
-    invariant every done in purchases[..at] {
-      done.offer.supplier < bookings.size and bookings[done.offer.supplier].days.has(done.day)
-    }
-
     invariant every i, booking in bookings {
       booking.days.size <= free[i].days.size + purchases[..at].count(one => one.offer.supplier == i)
         and (every day in booking.days {

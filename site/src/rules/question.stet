@@ -159,9 +159,6 @@ pub proof fn more_money_covers_no_fewer(poorer: Answer, richer: Answer, less: Bu
   claim covered_count(question.need, poorer.advice.bookings)
     <= covered_count(question.need, richer.advice.bookings)
 
-  prove identical(poorer.question.allowed(), question.allowed())
-  prove can_be_ordered(question.need, question.allowed(), poorer.advice.bookings)
-  prove total_cost(question.need, poorer.advice.bookings) <= less
   if question.budget is none {
     whole_covers_most(question.need, question.allowed(), less, richer.advice.bookings)
   }

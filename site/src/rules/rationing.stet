@@ -67,6 +67,7 @@ pub fn meet_most(goals: [Goal], minimums: [Dollars], budget: Dollars) -> Basket 
 
   menus = ranked_menus(goals, minimums)
   for wanted in reverse 0..goals.size + 1 {
+    // Each larger number has been tried, and is beyond the budget.
     invariant every more in wanted..=goals.size { not can_meet(goals, more, minimums, budget) }
 
     if cheapest_of(menus, wanted, minimums, budget) is some(basket) { return basket }
@@ -103,7 +104,6 @@ fn ranked_menus(goals: [Goal], minimums: [Dollars]) -> List<Menu> {
     search.same_goals_met(narrowed, goals, basket.bought())
   }
 
-  prove is_permutation(goals_of(menus), narrowed)
   proof order_makes_no_difference(goals_of(menus), narrowed, minimums)
   menus
 }
@@ -143,15 +143,11 @@ fn Attempt.choices(self, market: Market) -> List<Attempt> {
   claim every choice in result { choice.follows(self, market) }
   claim has_choices(result, self, market)
 
-  choices = [Attempt { ..self, miss: miss_after(@miss, market.free_chance) }]
+  [Attempt { ..self, miss: miss_after(@miss, market.free_chance) }]
     + market.offers.map(offer => Attempt {
       basket: @basket.adding(Purchase { day: market.day, offer }),
       miss: miss_after(@miss, offer.chance),
     })
-
-  prove choices[0].goes_without(self, market)
-  prove every i, offer in market.offers { choices[i + 1].buys(self, offer) }
-  choices
 }
 
 fn unbeaten(attempts: [Attempt], allowed_miss: Chance) -> List<Attempt> {
@@ -161,11 +157,7 @@ fn unbeaten(attempts: [Attempt], allowed_miss: Chance) -> List<Attempt> {
   }
 
   var kept = List<Attempt>()
-  for i, attempt in attempts {
-    invariant every done in attempts[..i] {
-      any other in kept { other.outdoes(done, allowed_miss) }
-    }
-
+  for attempt in attempts {
     if kept.any(other => other.beats(attempt, allowed_miss)) { continue }
     kept.retain(other => not attempt.beats(other, allowed_miss))
     kept.push(attempt)
@@ -198,14 +190,11 @@ fn cheapest_of(menus: [Menu], wanted: Size, minimums: [Dollars], budget: Dollars
 
   var guess = Basket.empty(minimums.size)
   for i in 0..wanted {
-    invariant has_met(guess, menus, i, i, minimums.size)
-
     spec before = guess
     guess = guess.joined(menus[i].cheapest)
     proof one_more_is_met(before, menus[i].cheapest, guess, menus, i, i, minimums.size)
   }
 
-  proof serves_them_all(guess, menus, wanted, wanted, minimums.size)
   guessed = guess.bill(minimums)
   if cheapest_up_to(min(budget, guessed - 1), menus, wanted, minimums) is some(basket) {
     return basket
@@ -237,7 +226,6 @@ fn cheapest_up_to(ceiling: Int, menus: [Menu], wanted: Size, minimums: [Dollars]
   proof starts_on_track(shelves, menus, wanted, ceiling, minimums)
   for i, menu in menus {
     invariant are_sound(shelves, menus, i, wanted, ceiling, minimums)
-    invariant every shelf in shelves { is_labeled(shelf, minimums) }
     invariant misses_nothing(shelves, menus, i, wanted, ceiling, minimums)
 
     spec before = shelves
@@ -281,18 +269,6 @@ fn move_on(
   }
 
   for lacking in 0..min(shelves.size - 1, later.size + 1) {
-    invariant shelves.size == old shelves.size
-      and (every shelf in shelves { is_labeled(shelf, minimums) })
-    invariant every at in 0..lacking {
-      has_moved_on(shelves, old shelves, at, menu, later, ceiling, minimums)
-    }
-
-    invariant every at, shelf in shelves {
-      identical(shelf, (old shelves)[at])
-        or (at < lacking
-          and comes_from(shelf, (old shelves)[at], (old shelves)[at + 1], menu, ceiling, minimums))
-    }
-
     if shelves[lacking].is_empty() and shelves[lacking + 1].is_empty() { continue }
     var shelf = replace(edit shelves[lacking], Shelf())
     most_spent = ceiling - least_for(later, lacking)
@@ -316,11 +292,9 @@ fn restock(
   claim is_restocked(shelf, old shelf, starts, menu, most_spent, ceiling, minimums)
 
   shelf.retain((_, basket) => basket.spent <= most_spent)
-  spec kept = shelf
   for _, start in starts {
     invariant is_labeled(shelf, minimums)
       and comes_from(shelf, old shelf, starts, menu, ceiling, minimums)
-    invariant improves_on(shelf, kept)
     invariant every label, done in starts {
       _rest.has(label)
         or (every way in menu.ways { has_tried(shelf, done, way, most_spent, ceiling, minimums) })

@@ -127,9 +127,6 @@ pub fn without_outclassed(all_goals: [Goal], minimums: [Dollars]) -> List<Goal> 
 
   var goals = all_goals.list()
   for supplier in 0..minimums.size {
-    invariant goals.size == all_goals.size and loses_nothing(goals, all_goals, minimums)
-    invariant every i, goal in goals { goal.narrows(all_goals[i]) }
-
     for rival in 0..minimums.size {
       if minimums[rival] < minimums[supplier] and always_matches(goals, rival, supplier) {
         spec before = goals

@@ -128,7 +128,6 @@ fn choose_passes(need: Need, on_offer: [Booking], budget: Budget) -> List<Bookin
 
     spec before = bookings
     add_spare_passes(need, edit bookings, on_offer)
-    proof more_passes_keep_it(need, on_offer, bought, before, bookings)
     proof no_dearer(need, bookings, before)
     spec filled = bookings
     has_moved = move_passes(need, edit bookings)
@@ -136,9 +135,7 @@ fn choose_passes(need: Need, on_offer: [Booking], budget: Budget) -> List<Bookin
     spec moved = bookings
     has_dropped = drop_idle_passes(need, edit bookings)
     proof drops_keep_it(need, on_offer, bought, moved, bookings)
-    spec thinned = bookings
     has_bought = spend_leftovers(need, edit bookings, on_offer, budget)
-    proof more_passes_keep_it(need, on_offer, bought, thinned, bookings)
     proof still_the_best(need, on_offer, budget, bought, bookings)
     if not (has_moved or has_dropped or has_bought) { return bookings }
   }

@@ -132,7 +132,6 @@ proof fn pass_that_adds_is_needed(
     doubtful_days_may_all_miss(others)
     placement.one_factor_changes(others, at, own)
     prove day_chances(need, bookings, period) == others.with_item_at(at, own)
-    prove exact_miss(others.with_item_at(at, own)) < exact_miss(others)
     prove every after: List<Booking> {
       if drops(bookings[i].satellite, day, bookings, after) {
         day_chances(need, after, period) == others

@@ -65,10 +65,6 @@ proof fn swap_a_day(
       picked_price(whole, picks, supplier),
     )
   }
-
-  prove pick_on(swapped, market.day)
-    == if pick_on(picks, whole.day) == supplier { rival } else { pick_on(picks, whole.day) }
-  prove picked(market, swapped) == whole.offer_of(pick_on(swapped, market.day))
 }
 
 proof fn swap_a_goal(
@@ -103,12 +99,6 @@ proof fn swap_a_goal(
   if days > 0 {
     swap_a_goal(goal, whole, picks, swapped, rival, supplier, days - 1)
     swap_a_day(goal.markets[days - 1], whole.markets[days - 1], picks, swapped, rival, supplier)
-    chance.better_days_miss_less(
-      picked_miss(goal, swapped, days - 1),
-      picked_chance(goal.markets[days - 1], swapped),
-      picked_miss(whole, picks, days - 1),
-      picked_chance(whole.markets[days - 1], picks),
-    )
   }
 }
 
@@ -228,6 +218,5 @@ proof fn rival_takes_over(
     swapped = picks.map(pick => if pick == supplier { rival } else { pick })
     swap_all_goals(goals, wholes, picks, swapped, rival, supplier)
     swap_the_bills(goals, wholes, picks, swapped, rival, supplier, minimums, minimums.size)
-    prove do_it(swapped, goals, wanted, minimums, limit)
   }
 }

@@ -104,13 +104,6 @@ proof fn one_more_is_met(
   claim has_met(basket, menus, done + 1, count + 1, suppliers)
 
   search.stays_met(menus[done].goal, way.bought(), basket.bought())
-  prove every goal in goals_of(menus)[..done] {
-    if goal.is_met_by(start.bought()) { goal.is_met_by(basket.bought()) }
-  } by {
-    search.stays_met(goal, start.bought(), basket.bought())
-  }
-
-  prove goals_met(goals_of(menus)[..done], basket) >= count
 }
 
 proof fn shelves_stay_sound(

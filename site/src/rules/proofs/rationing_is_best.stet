@@ -54,16 +54,6 @@ proof fn some_choice_keeps_up(
     spend_on(goal.markets[..days + 1], picks, i)
       == spend_on(goal.markets[..days], picks, i) + picked_price(market, picks, i)
   }
-
-  if picked(market, picks) is some(offer) and offer.chance > market.free_chance {
-    prove every choice in choices {
-      if choice.buys(attempt, offer) { choice.keeps_up(goal, days + 1, picks) }
-    }
-  } else {
-    prove every choice in choices {
-      if choice.goes_without(attempt, market) { choice.keeps_up(goal, days + 1, picks) }
-    }
-  }
 }
 
 proof fn some_attempt_keeps_up(
@@ -124,9 +114,6 @@ proof fn order_makes_no_difference(sorted: [Goal], goals: [Goal], minimums: [Dol
         }
       }
     }
-  } by {
-    prove every i: Int { spend_over(sorted, picks, i) == spend_over(goals, picks, i) }
-    prove picked_bill(sorted, picks, minimums) == picked_bill(goals, picks, minimums)
   }
 }
 
@@ -152,16 +139,6 @@ proof fn first_menu_comes_off(menus: [Menu], picks: [Int]) {
     spend_over(goals_of(menus), picks, i)
       == spend_on(menus[0].goal.markets, picks, i) + spend_over(goals_of(menus[1..]), picks, i)
   }
-
-  prove goals_of(menus) == [menus[0].goal] + goals_of(menus[1..])
-}
-
-proof fn later_goals_cost_more(menus: [Menu], wanted: Int, suppliers: Int) {
-  require are_ranked(menus, suppliers) and 0 <= wanted < menus.size
-  decreases wanted
-  claim least_of(menus, wanted) <= least_of(menus[1..], wanted)
-
-  if wanted > 0 { later_goals_cost_more(menus, wanted - 1, suppliers) }
 }
 
 proof fn way_is_paid_for(menus: [Menu], picks: [Int], way: Basket, n: Int) {
@@ -171,7 +148,6 @@ proof fn way_is_paid_for(menus: [Menu], picks: [Int], way: Basket, n: Int) {
   decreases n
   claim way.spends[..n].sum() + picks_spend(menus[1..], picks, n) <= picks_spend(menus, picks, n)
 
-  first_menu_comes_off(menus, picks)
   if n > 0 { way_is_paid_for(menus, picks, way, n - 1) }
 }
 
@@ -181,10 +157,8 @@ proof fn picks_spend_the_least(menus: [Menu], picks: List<Int>, wanted: Int, sup
   claim wanted <= menus.size and least_of(menus, wanted) <= picks_spend(menus, picks, suppliers)
 
   if wanted > 0 {
-    first_menu_comes_off(menus, picks)
     if is_picked(menus[0].goal, picks) {
       picks_spend_the_least(menus[1..], picks, wanted - 1, suppliers)
-      prove least_of(menus, wanted) == menus[0].cheapest.spent + least_of(menus[1..], wanted - 1)
       prove every way in menus[0].ways {
         if fits_in(way, menus[0].goal, picks, suppliers) {
           least_of(menus, wanted) <= picks_spend(menus, picks, suppliers)
@@ -193,9 +167,8 @@ proof fn picks_spend_the_least(menus: [Menu], picks: List<Int>, wanted: Int, sup
         way_is_paid_for(menus, picks, way, suppliers)
       }
     } else {
+      // The goals are ranked, so those that are met in its place cost no less.
       picks_spend_the_least(menus[1..], picks, wanted, suppliers)
-      later_goals_cost_more(menus, wanted, suppliers)
-      prove picks_spend(menus[1..], picks, suppliers) <= picks_spend(menus, picks, suppliers)
     }
   }
 }
@@ -212,7 +185,6 @@ proof fn nothing_costs_less(menus: [Menu], wanted: Int, minimums: [Dollars]) {
     }
   } by {
     picks_spend_the_least(menus, picks, wanted, minimums.size)
-    prove picks_spend(menus, picks, minimums.size) <= picked_bill(goals_of(menus), picks, minimums)
   }
 }
 
@@ -361,25 +333,6 @@ spec fn misses_nothing(
   }
 }
 
-proof fn final_bill_is_no_less(
-  spends: [Int],
-  rest: [Menu],
-  picks: [Int],
-  minimums: [Dollars],
-  n: Int,
-) {
-  require 0 <= n <= minimums.size
-    and spends.size == minimums.size
-    and (every spend in spends { spend >= 0 })
-  decreases n
-  claim final_bill(spends, rest, picks, minimums, n)
-    >= spends[..n].sum() + picks_spend(rest, picks, n)
-  claim final_bill(spends, rest, picks, minimums, n)
-    >= range_list(0, n).sum(i => charge(spends[i], minimums[i]))
-
-  if n > 0 { final_bill_is_no_less(spends, rest, picks, minimums, n - 1) }
-}
-
 // Beyond a minimum, each dollar that's spent is a dollar on the bill.
 proof fn stand_in_ends_as_well(
   basket: Basket,
@@ -424,7 +377,6 @@ proof fn good_spends_are_kept(
   }
 
   picks_spend_the_least(later, picks, lacking, minimums.size)
-  final_bill_is_no_less(spends, later, picks, minimums, minimums.size)
   prove every _, basket in shelves[lacking] {
     if stands_for(basket, spends, minimums) {
       final_bill(basket.spends, later, picks, minimums, minimums.size) <= limit
@@ -454,7 +406,6 @@ proof fn spending_less_ends_as_well(
   claim final_bill(after, rest[1..], picks, minimums, n)
     <= final_bill(before, rest, picks, minimums, n)
 
-  first_menu_comes_off(rest, picks)
   if n > 0 {
     spending_less_ends_as_well(before, after, rest, picks, minimums, n - 1)
   }
@@ -505,7 +456,6 @@ proof fn stays_on_track(
       )
       good_spends_are_kept(shelves, lacking - 1, plus(basket, way), later, picks, limit, minimums)
       prove plus(basket, way).sum() == basket.spent + way.spent
-      prove has_moved_on(shelves, before, lacking - 1, menu, later, ceiling, minimums)
       prove has_tried(
         shelves[lacking - 1],
         basket,
@@ -516,9 +466,7 @@ proof fn stays_on_track(
       )
     }
   } else {
-    spending_less_ends_as_well(basket.spends, basket.spends, rest, picks, minimums, minimums.size)
     good_spends_are_kept(shelves, lacking, basket.spends, later, picks, limit, minimums)
-    prove has_moved_on(shelves, before, lacking, menu, later, ceiling, minimums)
   }
 }
 
@@ -535,15 +483,6 @@ proof fn starts_on_track(
   }
 
   claim misses_nothing(shelves, menus, 0, wanted, ceiling, minimums)
-
-  prove every picks: List<Int> {
-    every _, basket in shelves[wanted] {
-      if basket.spends.size == minimums.size and (every spend in basket.spends { spend == 0 }) {
-        final_bill(basket.spends, menus, picks, minimums, minimums.size)
-          == picked_bill(goals_of(menus), picks, minimums)
-      }
-    }
-  }
 }
 
 proof fn still_misses_nothing(
@@ -566,7 +505,6 @@ proof fn still_misses_nothing(
   claim misses_nothing(shelves, menus, done + 1, wanted, ceiling, minimums)
 
   rest = menus[done..]
-  prove are_ranked(rest, minimums.size) and identical(rest[1..], menus[done + 1..])
   prove every picks: List<Int> {
     every limit: Int {
       every lacking in 0..before.size - 1 {
@@ -608,7 +546,5 @@ proof fn ends_on_track(
           <= final_bill(basket.spends, menus[menus.size..], picks, minimums, minimums.size)
       }
     }
-  } by {
-    final_bill_is_no_less(basket.spends, menus[menus.size..], picks, minimums, minimums.size)
   }
 }

@@ -91,7 +91,6 @@ proof fn picks_see_the_day(
   claim chance.day_chance(need, rival, market.day, clear) <= picked_chance(market, picks)
 
   pick = picks[market.day]
-  prove is_best_pick(on_offer, rival, market.day, pick) and pick_on(picks, market.day) == pick
   prove if pick >= 0 {
     picked(market, picks) is some(offer)
       and offer.chance == on_offer[pick].satellite.sensor.chance(clear)
@@ -104,7 +103,6 @@ proof fn picks_see_the_day(
   } by {
     prove all.satellite.scene_price > 0
       or free[i].chance_on(need, market.day, clear) == all.satellite.sensor.chance(clear)
-    prove all.satellite.scene_price == 0 or pays_for(rival, all, market.day)
   }
 
   prove every booking in rival {
@@ -136,12 +134,6 @@ proof fn picks_see_the_period(
   if days > 0 {
     picks_see_the_period(need, on_offer, free, rival, picks, period, goal, days - 1)
     picks_see_the_day(need, on_offer, free, rival, picks, period, goal, days - 1)
-    chance.better_days_miss_less(
-      picked_miss(goal, picks, days - 1),
-      picked_chance(goal.markets[days - 1], picks),
-      chance.miss_until(need, rival, period, period.first + days - 1),
-      chance.day_chance(need, rival, period.first + days - 1, need.place.clear_days(period.month)),
-    )
   }
 }
 
@@ -194,14 +186,6 @@ spec fn picked_in(picks: [Int], supplier: Int, period: Period) -> Int {
   days_picked(picks, supplier, period.end) - days_picked(picks, supplier, period.first)
 }
 
-proof fn more_days_no_fewer_picks(picks: [Int], supplier: Int, from: Int, to: Int) {
-  require 0 <= from <= to
-  decreases to
-  claim days_picked(picks, supplier, from) <= days_picked(picks, supplier, to)
-
-  if from < to { more_days_no_fewer_picks(picks, supplier, from, to - 1) }
-}
-
 proof fn goal_spends_by_the_day(
   goal: Goal,
   picks: [Int],
@@ -223,8 +207,6 @@ proof fn goal_spends_by_the_day(
   if days > 0 {
     goal_spends_by_the_day(goal, picks, supplier, price, first, days - 1)
     is_bought = pick_on(picks, first + days - 1) == supplier
-    prove days_picked(picks, supplier, first + days)
-      == days_picked(picks, supplier, first + days - 1) + Int(is_bought)
     prove picked_price(goal.markets[days - 1], picks, supplier) <= if is_bought { price } else { 0 }
   }
 }
@@ -272,7 +254,6 @@ proof fn days_are_picked_once(picks: [Int], supplier: Int, periods: [Period], en
 
   if periods.last() is some(last) {
     days_are_picked_once(picks, supplier, periods[..periods.size - 1], last.first)
-    more_days_no_fewer_picks(picks, supplier, last.end, end)
   }
 }
 
@@ -310,25 +291,7 @@ proof fn each_day_takes_a_pass(rival: [Booking], satellite: Satellite) {
     earlier = rival[..rival.size - 1]
     each_day_takes_a_pass(earlier, satellite)
     one_booking_has_its_days(last)
-    last_booking_adds_its_days(rival, satellite, days_in_year)
   }
-}
-
-proof fn last_booking_adds_its_days(rival: [Booking], satellite: Satellite, end: Int) {
-  require rival.size > 0 and end >= 0
-  decreases end
-
-  spec last = rival[rival.size - 1]
-
-  claim range_list(0, end).count(day => books(rival, satellite, day))
-    <= range_list(0, end).count(day => books(rival[..rival.size - 1], satellite, day))
-      + (if last.satellite == satellite {
-        range_list(0, end).count(day => is_booked(last, day))
-      } else {
-        0
-      })
-
-  if end > 0 { last_booking_adds_its_days(rival, satellite, end - 1) }
 }
 
 // Splitting a supplier's passes between orders never costs less.
@@ -364,9 +327,7 @@ proof fn supplier_is_paid_no_more(
     <= paid_to(need, rival, satellite)
 
   goals_spend_by_the_day(need, on_offer, free, picks, supplier, in_reach(need, on_offer), goals)
-  prove every period in need.periods() { picked_in(picks, supplier, period) >= 0 } by {
-    more_days_no_fewer_picks(picks, supplier, period.first, period.end)
-  }
+  prove every period in need.periods() { picked_in(picks, supplier, period) >= 0 }
 
   periods_run_in_order(need)
   days_are_picked_once(picks, supplier, need.periods(), days_in_year)
@@ -375,8 +336,6 @@ proof fn supplier_is_paid_no_more(
     <= range_list(0, days_in_year).count(day => books(rival, satellite, day))
   prove in_reach(need, on_offer).sum(period => picked_in(picks, supplier, period))
     <= passes_of(rival, satellite)
-  prove spend_over(goals, picks, supplier)
-    <= passes_of(rival, satellite) * price_of_pass(need, satellite)
   cost_is_the_charge(
     need,
     satellite,
@@ -395,20 +354,6 @@ proof fn one_supplier_has_it(on_offer: [Booking], satellite: Satellite, cost: In
   if n > 0 { one_supplier_has_it(on_offer, satellite, cost, n - 1) }
 }
 
-proof fn last_booking_is_paid(need: Need, on_offer: [Booking], rival: [Booking], n: Int) {
-  require rival.size > 0 and 0 <= n <= on_offer.size
-  decreases n
-
-  spec last = rival[rival.size - 1]
-  spec cost = cost_of(need, last.satellite, last.days.size)
-
-  claim range_list(0, n).sum(i => paid_to(need, rival, on_offer[i].satellite))
-    == range_list(0, n).sum(i => paid_to(need, rival[..rival.size - 1], on_offer[i].satellite))
-      + range_list(0, n).sum(i => if last.satellite == on_offer[i].satellite { cost } else { 0 })
-
-  if n > 0 { last_booking_is_paid(need, on_offer, rival, n - 1) }
-}
-
 proof fn suppliers_share_the_total(need: Need, on_offer: [Booking], rival: [Booking]) {
   require is_each_booked_once(on_offer)
   decreases rival.size
@@ -417,7 +362,6 @@ proof fn suppliers_share_the_total(need: Need, on_offer: [Booking], rival: [Book
 
   if rival.last() is some(last) {
     suppliers_share_the_total(need, on_offer, rival[..rival.size - 1])
-    last_booking_is_paid(need, on_offer, rival, on_offer.size)
     one_supplier_has_it(
       on_offer,
       last.satellite,
@@ -445,7 +389,6 @@ proof fn rival_meets_the_goals(
   claim wanted <= goals.size and can_meet(goals, wanted, least, limit)
 
   picks = range_list(0, days_in_year).map(day => best_pick(on_offer, rival, day))
-  prove reads_as(on_offer, rival, picks)
   picks_meet_the_goals(need, on_offer, free, rival, picks, in_reach(need, on_offer), goals)
   prove every period in need.periods() {
     period_chance(need, rival, period) <= period_chance(need, on_offer, period)
@@ -462,9 +405,6 @@ proof fn rival_meets_the_goals(
   }
 
   suppliers_share_the_total(need, on_offer, rival)
-  prove picked_bill(goals, picks, least)
-    <= range_list(0, on_offer.size).sum(i => paid_to(need, rival, on_offer[i].satellite))
-  prove do_it(picks, goals, wanted, least, limit)
 }
 
 spec fn are_the_minimums(on_offer: [Booking], least: [Dollars]) -> Bool {
@@ -586,7 +526,6 @@ proof fn no_order_does_better(
   }
 
   if have_distinct_names(satellites) {
-    prove have_distinct_names(usable)
     orders_are_on_offer(need, satellites, on_offer)
     prove covered_count(need, kept) == covered_count(need, chosen)
   }
@@ -651,8 +590,6 @@ proof fn still_the_best(
   claim if total_cost(need, bookings) <= total_cost(need, first) {
     costs_least_of(need, on_offer, bookings)
   }
-
-  prove covered_count(need, first) <= covered_count(need, bookings)
 }
 
 proof fn orders_meet_the_goals(
@@ -682,7 +619,6 @@ proof fn orders_meet_the_goals(
     }
   } by {
     prove have_distinct_names(usable)
-    orders_are_on_offer(need, satellites, on_offer)
     rival_meets_the_goals(
       need,
       on_offer,

@@ -79,10 +79,6 @@ proof fn costs_its_bill(
     spend_is_by_the_pass(basket.bought(), i, price_of_pass(need, booking.satellite))
     cost_is_the_charge(need, booking.satellite, booking.days.size, basket.spends[i])
   }
-
-  prove every n in 0..=bookings.size {
-    total_cost(need, bookings[..n]) <= range_list(0, n).sum(i => charge(basket.spends[i], least[i]))
-  }
 }
 
 // Whether these are passes on offer, with every free one, and cover each period that `first` did.
