@@ -10,7 +10,7 @@ pub view BudgetField(edit question: Question) {
   fn take_entry() {
     entry = read_budget(@typed)
     @is_refused = entry is none and not @typed.is_blank()
-    if not @is_refused { @question.budget = entry }
+    if not @is_refused and entry != @question.budget { @question.budget = entry }
   }
 
   // This waits for a pause, or "12.50" would leave a budget of $12 on its way to being refused.
