@@ -32,7 +32,7 @@ The brief left these open, and this is what was chosen:
 - Different days have independent skies. Real cloud lingers, and no figure allows for it, so a chance that rests on neighboring days is hopeful. The page warns of that, and says that passes are spread out where that costs nothing.
 - A supplier's minimum applies to the whole season's order. Passes that it has already paid for go one at a time to the weakest periods that they can help, radar's first and cameras' last. Every usable free pass is taken.
 - A month is *covered* if every period reaches the confidence, *likely blind* if any is under 50%, and otherwise *at risk*.
-- A period that no mix can bring up to the confidence gets the best chance that can be bought, unless you turn that off.
+- A period that no mix can bring up to the confidence gets the best chance that can be bought, unless you turn that off or the budget is short.
 - Chances are rounded down.
 
 **The days that are ordered.** A *move* takes one paid pass, needed or spare, to another day of the same period on which its satellite is overhead and not yet booked. It changes no bill.
@@ -116,7 +116,7 @@ These hold for every input on which the calculation finishes. That it does finis
 
 - **That the mix with no budget is the cheapest.** Its cost has to equal that of a plain model, in site/src/rules/model.tests, which shares no chance, cost or search code with it. They're compared on the six examples, the hardest question that's known, and thousands of drawn questions: with the real catalog over as many as twelve months, and with fleets of four that compete on most days. Those vary the area and "buy the best chance". Both are also compared with trying every set of passes, for three satellites over one month.
 - **How a short budget's leftovers are spent.** For drawn questions, each pass has to be one that the plain model would buy next. The model also checks the periods covered, their cost and the least budget for one more, as a second opinion on what's proved.
-- **Speed.** That was measured by hand, and no test holds it. The slowest questions that were found have twelve months of three-day periods over a small, cloudy area, and take about 0.7 seconds with their suggestions. Most take under 0.1.
+- **Speed.** That was measured by hand, and no test holds it. The slowest questions that were found have twelve months of three-day periods over a small, cloudy area, and take about half a second in Chromium, with their suggestions. Most take under a tenth.
 - **That the proof about moves means what the rule says.** Its claim counts the gaps of each length. The plain model sorts them as the rule does, and tries every move: for a small area in every place and month, and for drawn questions with the real catalog and with fleets of four. That the order in which months are ticked changes no date is tested too.
 - **The download's text.** It's read back for drawn questions, and ordering just what it says has to give the bills and chances that were shown. Its costs have to add up to the total, and each line has to have the place and both sides.
 - **Everything that's drawn or worded:** the figures, charts, tables, map, trial weather, the budget's field and note, the headline, which suggestions are offered, and links. Page tests read them back, mostly against answers that were worked out by hand. The wording of a list of months is read back for every possible list.
