@@ -2,9 +2,9 @@
 
 A web page that turns a ministry's practical question into imaging needs, and finds the cheapest mix of satellites that's likely to meet them. It runs in the browser, with no server. The satellites, suppliers, prices and cloud figures are all invented.
 
-Pick an example, or say how small the subject is, how fast it changes, where it lies, in which months it matters, how sure you must be and, if there's a limit, how much you can spend. The page gives:
+Pick an example, or say how small the subject is, how fast it changes, where it lies, in which months it matters, how sure you must be, how much you can spend if there's a limit, and any rate of tax. The page gives:
 
-- what to order from whom, its cost, and the months that are likely to be blind
+- what to order from whom, its cost with any tax, and the months that are likely to be blind
 - with a budget, what's unspent, and how many more periods more money could cover
 - the chance of a usable view in every period, and any month's passes day by day
 - a year of random weather to try the mix against
@@ -20,6 +20,10 @@ The question is kept in the address, so a link shares it. A link that's cut shor
 
 It's written in Stet, whose pages are experimental. It has only been tried in Chromium.
 
+## A question for the owner
+
+**Does the budget have to pay the tax too?** The ticket for the tax didn't mention the budget. Here it does, because the total never exceeds the budget, and the total now includes the tax. So with a budget, a higher rate can mean a smaller order. A ministry whose tax is paid from another fund would have to enter a larger budget.
+
 ## Its rules
 
 1. **A source that's too coarse never counts.** A subject has to be three pixels across. Where its color matters, radar doesn't count either.
@@ -34,6 +38,7 @@ The brief left these open, and this is what was chosen:
 - A month is *covered* if every period reaches the confidence, *likely blind* if any is under 50%, and otherwise *at risk*.
 - A period that no mix can bring up to the confidence gets the best chance that can be bought, unless you turn that off or the budget is short.
 - Chances are rounded down.
+- A width or length that's left blank is put back, with no notice.
 
 **The days that are ordered.** A *move* takes one paid pass, needed or spare, to another day of the same period on which its satellite is overhead and not yet booked. It changes no bill.
 
@@ -44,22 +49,33 @@ The brief left these open, and this is what was chosen:
 
 **The budget** is blank for no limit, or whole dollars from 0 to 999,999,999. It may begin with $, and any commas have to be between its thousands. Anything else is refused, and the last good budget stays. An entry is taken at Enter, on leaving the field, or after a short pause in typing.
 
-- The total never exceeds the budget. If the answer without a budget fits, that's the answer, dates included. Otherwise the budget is *short*.
-- A short budget covers as many periods as any order within it could, with minimums counted, at the least cost for that many. With "buy the best chance" off, it spends no more.
+- The total, tax included, never exceeds the budget. If the answer without a budget fits with its tax, that's the answer, dates included. Otherwise the budget is *short*.
+- A short budget covers as many periods as any order within it could, with minimums and tax counted, at the least cost for that many. Every period counts the same. With "buy the best chance" off, it spends no more.
 - With that on, what's left buys one pass at a time, for the weakest uncovered period that an affordable pass can help. It takes the pass that adds the most chance for each dollar that it adds to the bill, so one that a minimum has paid for comes first.
 - Spare passes and moves then follow the rules above. A paid pass that has come to add nothing is dropped, and what that saves is used in the same way.
-- The advice gives the budget and what's unspent. If it's short, it says how many of the uncovered periods more money could cover, and how many no money could, with the satellites that are ticked.
+- The advice gives the budget and what's unspent after tax. If it's short, it says how many of the uncovered periods more money could cover, and how many no money could, with the satellites that are ticked.
 - The headline says when no period is covered. It blames the budget just if more money would cover one.
-- A short budget is offered the least budget that covers more periods, and no limit. If those are the same order, it's offered once.
+- A short budget is offered the least budget that covers more periods and pays their tax, and no limit. If those are the same order, it's offered once.
 - The other suggestions keep the budget. While it's short, one is offered only if more months would be covered, fewer would be likely blind, or its whole answer would fit.
 - A link holds the budget, and a question without one has the link that it always had. Picking an example clears the budget.
+
+**The tax** is a whole percentage from 0 to 50, with or without a trailing %. Blank means 0. Anything else is refused with a note of what's allowed, and the last good rate stays. An entry is taken when a budget's would be.
+
+- The tax is that share of all the suppliers' bills together, worked out once, and rounded up to a whole dollar.
+- The total is the bills plus the tax, to the dollar, wherever it's shown. Scene prices and each supplier's bill are shown before tax.
+- The rate is no reason to prefer a supplier. It changes the order only by leaving less of a budget for the bills.
+- With a rate above 0, "What to order" gives the sum before tax, the tax with its rate, and the total, on the screen and in print. "Cost for the season" is the total, and says what rate it includes.
+- Suggestions keep the rate, and their costs and differences include it.
+- A link holds the rate. Picking an example clears it, and going back restores it.
+- With a rate of 0, every answer, link and download is as it was before there was a tax, so old links mean what they did.
 
 **The download** begins with a UTF-8 byte-order mark. It has these columns, and a line for each pass, supplier by supplier:
 
     Supplier,Satellite,Month,Day,Scenes,Cost in dollars,Place,Width in km,Length in km,Note
 
-- Cost is the line's scenes times the price of a scene, as a plain whole number. Every line has the place and both sides.
-- Where a supplier bills more scenes than are taken, one more line follows its dates, with no date and the note `Unused part of the minimum order`. So the costs add up to the page's total, and each supplier's scenes to those that it bills.
+- A supplier's line costs its scenes times the price of a scene, as a plain whole number. Every line has the place and both sides.
+- Where a supplier bills more scenes than are taken, one more line follows its dates, with no date and the note `Unused part of the minimum order`. So each supplier's scenes add up to those that it bills.
+- Where the tax is more than $0, one last line has it as its cost, with the place, both sides and a note such as `Tax at 18%`. Its other columns are empty. So the costs add up to the page's total.
 - If December and January both matter, and some month doesn't, each supplier's dates begin with the first month of the unbroken run that has December, and go round the year. Otherwise they begin from January, as the chart always does.
 
 ## Its limits
@@ -69,7 +85,7 @@ The brief left these open, and this is what was chosen:
 - There are no real dates, and no year. Every orbit starts afresh on 1 January, so the gap between passes there can be shorter or longer than the revisit time. Satellites with the same revisit time always pass on the same days.
 - A short budget counts periods, and every period counts the same. So it goes to the cheapest ones, which are often the clearest, and may leave whole months blind. A larger budget never covers fewer periods, but it may cover different ones.
 - What's left of a short budget is spent a pass at a time, with no looking ahead. That needn't give the best chances that it could buy, and it can pay a supplier's whole minimum for little gain.
-- If covering another period would take more than $999,999,999, only no limit is offered.
+- If covering another period would take more than $999,999,999 with its tax, only no limit is offered.
 - No smaller area is suggested, though one kilometer less can halve a bill where a side is just over a scene's.
 
 ## What's proved
