@@ -27,6 +27,7 @@ pub data Advice {
   need: Need,
   bookings: List<Booking>,
   orders: List<Order>,
+  // The suppliers' bills together, before tax.
   cost: Int,
   months: List<MonthOutlook>,
 }
@@ -34,7 +35,7 @@ pub data Advice {
 pub fn assess(need: Need, bookings: [Booking]) -> Advice {
   claim identical(result.need, need) and identical(result.bookings, bookings)
 
-  // Each booking is billed for all of its days, and the total is the sum of the bills.
+  // Each booking is billed for all of its days, and the cost is the sum of the bills.
   claim result.orders.size == bookings.size
   claim every i, order in result.orders {
     identical(order.booking, bookings[i])

@@ -11,12 +11,18 @@ import ./promises {
 }
 import ./satellites { Satellite, catalog }
 import ./short_mix
+import ./tax { Rate, most_before_tax, tax_on, with_tax }
 
 pub const confidences: List<Confidence> = [60, 70, 80, 90, 95]
 
-// `left_out` names the satellites that the ministry won't or can't use. A budget of none is no
-// limit.
-pub data Question { need: Need, left_out: Set<Text> = Set(), budget: Budget? = none }
+// `left_out` names the satellites that the ministry won't or can't use. A budget has to pay the tax
+// as well as the bills, and none is no limit.
+pub data Question {
+  need: Need,
+  left_out: Set<Text> = Set(),
+  budget: Budget? = none,
+  tax_rate: Rate = 0,
+}
 
 pub fn Question.allowed(self) -> List<Satellite> {
   catalog.filter(satellite => not @left_out.has(satellite.name))
@@ -30,8 +36,15 @@ pub type Answer {
   pub readonly advice: Advice,
 }
   claim identical(@whole, mix.recommend(@question.need, @question.allowed()))
-  claim if @question.budget is some(limit) and @whole.cost > limit {
-    identical(@advice, short_mix.recommend_within(@question.need, @question.allowed(), limit))
+  claim if @question.budget is some(limit) and with_tax(@whole.cost, @question.tax_rate) > limit {
+    identical(
+      @advice,
+      short_mix.recommend_within(
+        @question.need,
+        @question.allowed(),
+        most_before_tax(limit, @question.tax_rate),
+      ),
+    )
   } else {
     identical(@advice, @whole)
   }
@@ -126,11 +139,11 @@ pub fn Question.answer(self) -> Answer {
 fn Question.answer_from(self, whole: Advice) -> Answer {
   proved require identical(whole, mix.recommend(@need, @allowed()))
 
-  if @budget is some(limit) and whole.cost > limit {
+  if @budget is some(limit) and with_tax(whole.cost, @tax_rate) > limit {
     return Answer {
       question: self,
       whole,
-      advice: short_mix.recommend_within(@need, @allowed(), limit),
+      advice: short_mix.recommend_within(@need, @allowed(), most_before_tax(limit, @tax_rate)),
     }
   }
 
@@ -176,7 +189,14 @@ pub proof fn each_question_has_one_answer(answer: Answer) {
   claim if answer.question.answer() returns again { identical(answer, again) }
 }
 
-pub fn Answer.is_short(self) -> Bool { @question.budget is some(limit) and @whole.cost > limit }
+pub fn Answer.tax(self) -> Int { tax_on(@advice.cost, @question.tax_rate) }
+
+// What the ministry pays.
+pub fn Answer.total(self) -> Int { with_tax(@advice.cost, @question.tax_rate) }
+
+pub fn Answer.is_short(self) -> Bool {
+  @question.budget is some(limit) and with_tax(@whole.cost, @question.tax_rate) > limit
+}
 
 // The uncovered periods that more money could cover.
 pub fn Answer.periods_in_reach(self) -> Int { @whole.periods_covered() - @advice.periods_covered() }

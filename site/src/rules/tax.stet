@@ -1,0 +1,19 @@
+// The tax on an order. It's worked out once, on all the suppliers' bills together.
+import ./budget { Budget }
+
+pub const highest_rate = 50
+
+// In percent.
+pub type Rate = Int where 0 <= it <= highest_rate
+
+pub fn tax_on(bills: Int, rate: Rate) -> Int {
+  // It's the rate's share of the bills, rounded up to a whole dollar.
+  claim bills * rate <= 100 * result < bills * rate + 100
+
+  (bills * rate).ceil_div(100)
+}
+
+pub fn with_tax(bills: Int, rate: Rate) -> Int { bills + tax_on(bills, rate) }
+
+// The most that the bills can come to, if the budget is to pay their tax as well.
+pub fn most_before_tax(budget: Budget, rate: Rate) -> Budget { budget * 100 / (100 + rate) }
