@@ -1,4 +1,5 @@
-// The mix for a budget that's too short for the whole answer.
+// The mix for a budget that's too short for the whole answer. Here a budget is what may go on the
+// suppliers' bills, once any tax has been set aside.
 import ./advice { Advice, assess }
 import ./basket { Basket, charge, spend_with }
 import ./budget { Budget, largest_budget }

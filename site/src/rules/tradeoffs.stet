@@ -1,10 +1,12 @@
 // Changes to a question that would cost less, or leave fewer months in doubt.
+import ./budget { Budget }
 import ./calendar { Pace }
 import ./need { Need }
 import ./question { Answer, Question, confidences, each_question_has_one_answer }
 import ./satellites { catalog }
 import ./short_mix
 import ./subjects { Subject }
+import ./tax { with_tax }
 import ./wording
 
 data Change { title: Text, question: Question }
@@ -31,6 +33,9 @@ pub fn tradeoffs(now: Answer) -> List<Tradeoff> {
       or has_only_another_budget(tradeoff.answer, now)
   }
 
+  // Every change keeps the rate of tax.
+  claim every tradeoff in result { tradeoff.answer.question.tax_rate == now.question.tax_rate }
+
   question = now.question
   changes = [
     do_without_color(question),
@@ -44,6 +49,7 @@ pub fn tradeoffs(now: Answer) -> List<Tradeoff> {
   tried = changes.filter_map(change => change)
   prove every change in tried {
     change.question.budget == question.budget
+      and change.question.tax_rate == question.tax_rate
       and (identical(change.question.left_out, question.left_out)
         or identical(change.question.need, question.need))
   }
@@ -52,12 +58,13 @@ pub fn tradeoffs(now: Answer) -> List<Tradeoff> {
     .map(change => Tradeoff { title: change.title, answer: change.question.answer() })
     .filter(tradeoff => is_improvement(tradeoff.answer, now))
   if now.is_short() { offers += more_money(now) }
-  offers.sorted_by(tradeoff => tradeoff.answer.advice.cost)
+  offers.sorted_by(tradeoff => tradeoff.answer.total())
 }
 
 spec fn has_only_another_budget(changed: Answer, now: Answer) -> Bool {
   identical(changed.question.need, now.question.need)
     and identical(changed.question.left_out, now.question.left_out)
+    and changed.question.tax_rate == now.question.tax_rate
 }
 
 // A short budget can leave more unspent for a worse answer, so then a lower cost is no reason.
@@ -65,7 +72,7 @@ fn is_improvement(changed: Answer, now: Answer) -> Bool {
   (after, before) = (changed.advice, now.advice)
   after.months_judged(:covered).size > before.months_judged(:covered).size
     or after.months_judged(:blind).size < before.months_judged(:blind).size
-    or (if now.is_short() { not changed.is_short() } else { after.cost < before.cost })
+    or (if now.is_short() { not changed.is_short() } else { changed.total() < now.total() })
 }
 
 // The least budget that covers more periods, and no limit, unless that's the same order.
@@ -74,8 +81,9 @@ fn more_money(now: Answer) -> List<Tradeoff> {
 
   no_limit = Tradeoff { title: "Spend with no limit", answer: now.with_budget(none) }
   more = now.advice.periods_covered() + 1
-  budget =
+  bills =
     short_mix.least_budget(now.question.need, now.question.allowed(), more) else return [no_limit]
+  budget = Budget.of(with_tax(bills, now.question.tax_rate)) else return [no_limit]
 
   title = "Raise the budget to {wording.dollars(budget)}"
   answer = now.with_budget(budget)
@@ -109,6 +117,7 @@ fn look_for_larger(question: Question) -> Change? {
   claim if result is some(change) {
     identical(change.question.left_out, question.left_out)
       and change.question.budget == question.budget
+      and change.question.tax_rate == question.tax_rate
   }
 
   var need = question.need
