@@ -1,6 +1,7 @@
 // A question as a short text that can go in the page's address, such as
-// "plot.color.five_days.ashanti.50.50.mar-apr.80.fish_owl.long_shots". A budget goes in front,
-// as in "usd12000.plot.color…", where a link that's cut short can't lose it and still be read.
+// "plot.color.five_days.ashanti.50.50.mar-apr.80.fish_owl.long_shots". A budget and a rate of
+// tax go in front, as in "usd12000.tax18.plot.color…", where a link that's cut short can't lose
+// them and still be read.
 import ./budget { Budget }
 import ./calendar { Month, Pace }
 import ./need { Kilometers, Need }
@@ -8,6 +9,7 @@ import ./places { Place }
 import ./question { Question, confidences }
 import ./satellites { Satellite, catalog }
 import ./subjects { Subject }
+import ./tax { Rate }
 
 pub fn write(question: Question) -> Text {
   need = question.need
@@ -25,8 +27,9 @@ pub fn write(question: Question) -> Text {
     // A list can't come last, since one that's cut short is still a list.
     if need.buys_long_shots { "long_shots" } else { "no_long_shots" },
   ]
-  lead = if question.budget is some(limit) { "usd{limit}." } else { "" }
-  lead + parts.join(".")
+  budget = if question.budget is some(limit) { "usd{limit}." } else { "" }
+  rate = if question.tax_rate > 0 { "tax{question.tax_rate}." } else { "" }
+  budget + rate + parts.join(".")
 }
 
 // Returns none unless the whole text is one that `write` could have made, now or in the past.
@@ -36,11 +39,19 @@ pub fn read(text: Str) -> Question? {
   // Links that were shared earlier have their last two parts the other way round.
   if parts.size == 10 and parts[8].ends_with("long_shots") { parts.swap(8, 9) }
 
-  var budget: Budget? = none
-  if parts[0].strip_prefix("usd") is some(digits) { budget = try Budget.of(try digits.to_int()) }
+  var budget: Budget? = none, tax_rate: Rate = 0, first = 0
+  if parts[first].strip_prefix("usd") is some(digits) {
+    budget = try Budget.of(try digits.to_int())
+    first += 1
+  }
+
+  if (try parts.get(first)).strip_prefix("tax") is some(digits) {
+    tax_rate = try Rate.of(try digits.to_int())
+    first += 1
+  }
 
   [subject, color, pace, place, width, length, months, sure, left_out, long_shots] =
-    parts[if budget is none { 0 } else { 1 }..] else return none
+    parts[first..] else return none
   need = Need {
     subject_meters: (try Subject.from_name(subject)).meters,
     needs_color: color == "color",
@@ -54,7 +65,12 @@ pub fn read(text: Str) -> Question? {
   }
 
   unwanted = catalog.filter(satellite => has_word(left_out, word_for(satellite)))
-  question = Question { need, left_out: Set.of(unwanted.map(satellite => satellite.name)), budget }
+  question = Question {
+    need,
+    left_out: Set.of(unwanted.map(satellite => satellite.name)),
+    budget,
+    tax_rate,
+  }
 
   // A word that was mistyped or cut short doesn't survive being written again.
   if write(question) == parts.join(".") { question } else { none }

@@ -5,8 +5,17 @@ const maize =
 
 expect write(Example.maize.question()) == maize
 expect write(Question { ..Example.maize.question(), budget: 12_000 }) == "usd12000.{maize}"
+expect write(Question { ..Example.maize.question(), tax_rate: 18 }) == "tax18.{maize}"
+expect write(Question { ..Example.maize.question(), budget: 0, tax_rate: 7 }) == "usd0.tax7.{maize}"
 
-data Form { need: Need, subject: Subject, level: u8, left_out: List<u8>, budget: Budget? }
+data Form {
+  need: Need,
+  subject: Subject,
+  level: u8,
+  left_out: List<u8>,
+  budget: Budget?,
+  tax_rate: Rate,
+}
 
 fn Form.question(self) -> Question {
   Question {
@@ -17,6 +26,7 @@ fn Form.question(self) -> Question {
     },
     left_out: Set.of(@left_out.map(n => catalog[Int(n) % catalog.size].name)),
     budget: @budget,
+    tax_rate: @tax_rate,
   }
 }
 
@@ -39,6 +49,11 @@ expect read(maize.replace("apr", "april")) is none
 
 test "a budget that the field wouldn't take, or that's damaged, isn't read" {
   expect read("usd{each("", "-5", "+5", "05", "1,000", "12.50", "1000000000")}.{maize}") is none
+}
+
+test "nor is such a rate of tax" {
+  expect read("tax{each("", "-1", "+5", "0", "05", "7.5", "18%", "51", "18.tax18")}.{maize}")
+    is none
 }
 
 test "a link from when the unticked satellites came last still opens its question" {
