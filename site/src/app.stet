@@ -77,7 +77,7 @@ view Page() {
   <div class="desk">
     <div class="asking">
       <Questions question={edit @question}/>
-      <Ticker advice={if @obstacle is none { @advice } else { none }}/>
+      <Ticker answer={if @obstacle is none { @answer } else { none }}/>
     </div>
     <main id="advice">
       if @obstacle is some(why) {
@@ -89,7 +89,7 @@ view Page() {
           <Sharing question={@question}/>
         </Summary>
         <Season advice={@advice}/>
-        <Orders advice={@advice}/>
+        <Orders answer={@answer}/>
         <WhatIf answer={@answer} on.ask={ask(value)}/>
       }
       <Gallery need={@question.need}/>

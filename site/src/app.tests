@@ -1,5 +1,5 @@
 import test_tabs { css, open_tab }
-import ./steps { figures, headline, open_january }
+import ./steps { figures, headline, open_january, open_taxed_town }
 
 with test_tabs
 
@@ -123,6 +123,13 @@ test "on a phone, nothing overflows and the gist stays beside the questions" {
   expect tab.texts(css(".ticker p")) == ["{figures(tab)[0]} {figures(tab)[1]} periods covered"]
   tab.click("No months")
   expect tab.is_visible("This can't be answered yet.")
+}
+
+test "the gist on a phone includes the tax" {
+  tab = open_taxed_town()
+  tab.resize(360, 740)
+  expect tab.texts(css(".ticker p")) == ["$20,532 4 of 4 periods covered"]
+  expect not tab.overflows_horizontally(css("html"))
 }
 
 test "no run of clicks and typing makes the page panic" {

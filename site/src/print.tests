@@ -1,5 +1,5 @@
 import test_tabs { BrowserTab, css, open_tab }
-import ./steps { figures, open_january, open_town, rows, set_budget }
+import ./steps { figures, open_january, open_taxed_town, open_town, rows, set_budget, sums }
 import ./views/sharing { Printer }
 
 data FakePrinter {}
@@ -52,6 +52,13 @@ test "a printout has the budget, and what it leaves uncovered" with test_tabs {
   expect on_screen.size == 1 and tab.texts(css(".budget")) == on_screen
 }
 
+test "a printout has the sum before tax, the tax with its rate, and the total" with test_tabs {
+  tab = open_taxed_town()
+  put_on_paper(tab)
+  expect sums(tab) == ["Before tax $17,400", "Tax at 18% $3,132", "Total $20,532"]
+  expect figures(tab)[0] == "$20,532" and tab.is_visible("Includes tax at 18%")
+}
+
 test "a printout begins with a title, and says there that the figures are invented" with test_tabs {
   tab = open_tab("/")
   caveat = "Every satellite, price and cloud figure in this advice is invented."
@@ -80,7 +87,7 @@ test "a printout leaves out the form, the examples and the buttons, until it's d
 }
 
 test "nothing runs off the paper, or would have to be scrolled to" with test_tabs {
-  tab = open_tab(each("/", widest))
+  tab = open_tab(each("/", widest, widest.replace("q=", "q=tax50.")))
   tab.click("Try a year of weather")
   put_on_paper(tab)
   expect not tab.overflows_horizontally(css("html, .scroller, .figure"))

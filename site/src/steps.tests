@@ -22,6 +22,11 @@ pub fn open_town() -> BrowserTab {
   tab
 }
 
+pub const town_link = "house.any.month.kigali.20.20.feb-may-aug-nov.80.none.long_shots"
+
+// The town example, with 18% of tax.
+pub fn open_taxed_town() -> BrowserTab { open_tab("/?q=tax18.{town_link}") }
+
 pub fn set_budget(tab: BrowserTab, text: Str) {
   tab.type("Budget in dollars", text)
   tab.press("enter")
@@ -29,6 +34,9 @@ pub fn set_budget(tab: BrowserTab, text: Str) {
 
 // The cost, the periods that are covered and the blind months.
 pub fn figures(tab: BrowserTab) -> List<Text> { tab.texts(css(".figure")) }
+
+// The lines under the table of orders.
+pub fn sums(tab: BrowserTab) -> List<Text> { tab.texts(css(".sums p")) }
 
 pub fn headline(tab: BrowserTab) -> Text { tab.texts(css(".headline")).join("") }
 

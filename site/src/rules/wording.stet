@@ -5,12 +5,15 @@ import ./chance { Chance, certain, whole_percent }
 import ./need { Need }
 import ./question { Answer, Question }
 import ./satellites { catalog }
+import ./tax { Rate }
 
 pub fn dollars(amount: Int) -> Text { "${amount.with_commas()}" }
 
 pub fn price(amount: Int) -> Text {
   if amount == 0 { "Free" } else { dollars(amount) }
 }
+
+pub fn tax_name(rate: Rate) -> Text { "Tax at {rate}%" }
 
 pub fn percent(chance: Chance) -> Text {
   if 0 < chance < certain / 100 { "under 1%" } else { "{whole_percent(chance)}%" }
@@ -128,7 +131,7 @@ fn what_to_order(advice: Advice) -> Text {
 pub fn budget_note(answer: Answer) -> Text? {
   budget = try answer.question.budget
   opening = "Your budget of {dollars(budget)}"
-  unspent = "{dollars(budget - answer.advice.cost)} is unspent"
+  unspent = "{dollars(budget - answer.total())} is unspent"
   if not answer.is_short() { return "{opening} is enough, and {unspent}." }
 
   uncovered = match (answer.periods_in_reach(), answer.periods_out_of_reach()) {

@@ -5,5 +5,7 @@
 path { fill: none; stroke: var(--sensor); vector-effect: non-scaling-stroke }
 path.dense { stroke-width: 0.25 }
 
-.total { margin: 0 0 0 auto; color: var(--muted-foreground) }
-.total strong { margin-left: 0.5rem; font-size: 1.2rem; color: var(--foreground) }
+.sums { margin-left: auto; color: var(--muted-foreground); font-variant-numeric: tabular-nums }
+.sums p { display: flex; gap: 0.75rem; justify-content: space-between; align-items: baseline; margin: 0 }
+.sums :is(span, strong) { color: var(--foreground) }
+.total strong { font-size: 1.2rem }

@@ -3,9 +3,10 @@ import browser
 import fields
 import icons { Icon }
 import extra/data_table
-import ../rules/advice { Advice, Order }
+import ../rules/advice { Order }
 import ../rules/cost { scenes_a_pass, scenes_along }
 import ../rules/need { Need }
+import ../rules/question { Answer }
 import ../rules/satellites { Satellite }
 import ../rules/schedule { schedule_csv }
 import ../rules/wording
@@ -25,7 +26,9 @@ fn row_for(need: Need, order: Order) -> Row {
   }
 }
 
-pub view Orders(advice: Advice) {
+pub view Orders(answer: Answer) {
+  live advice = answer.advice
+  live rate = answer.question.tax_rate
   live columns = [
     data_table.column("name", "Satellite"),
     data_table.column("scenes_a_pass", "Scenes a pass"),
@@ -34,7 +37,7 @@ pub view Orders(advice: Advice) {
     data_table.column("scene_price", "Price a scene"),
     data_table.column("cost", "Cost"),
   ]
-  live rows = advice.orders.map(order => row_for(advice.need, order))
+  live rows = @advice.orders.map(order => row_for(@advice.need, order))
   live table = data_table.table(@rows, row => row.name, @columns, default_sort: "-cost")
 
   <section id="orders">
@@ -46,19 +49,26 @@ pub view Orders(advice: Advice) {
     </hgroup>
     <data_table.Table table={@table} label="Orders" empty="There's nothing to order.">
       view cell(row, field) {
-        order = advice.orders.first_where(one => one.booking.satellite.name == row.name) else return
-        <Cell need={advice.need} order={order} row={row} field={field}/>
+        order =
+          @advice.orders.first_where(one => one.booking.satellite.name == row.name) else return
+        <Cell need={@advice.need} order={order} row={row} field={field}/>
       }
     </data_table.Table>
     <div class="row">
       <button
         class="small screen-only"
-        disabled={advice.orders.is_empty()}
-        on.click={Files.download(File([schedule_csv(advice)], "passes-to-order.csv"))}
+        disabled={@advice.orders.is_empty()}
+        on.click={Files.download(File([schedule_csv(@advice)], "passes-to-order.csv"))}
       >
         <Icon name={icons.download}/>"Download the order"
       </button>
-      <p class="total">"Total "<strong>{wording.dollars(advice.cost)}</strong></p>
+      <div class="sums">
+        if @rate > 0 {
+          <p>"Before tax "<span>{wording.dollars(@advice.cost)}</span></p>
+          <p>"{wording.tax_name(@rate)} "<span>{wording.dollars(answer.tax())}</span></p>
+        }
+        <p class="total">"Total "<strong>{wording.dollars(answer.total())}</strong></p>
+      </div>
     </div>
   </section>
 }

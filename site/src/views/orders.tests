@@ -1,5 +1,5 @@
 import test_tabs { BrowserTab, css, open_tab }
-import ../steps { open_january, rows }
+import ../steps { open_january, open_taxed_town, open_town, rows, sums }
 
 with test_tabs
 
@@ -12,6 +12,18 @@ test "the order lists each supplier's bill, dearest first, and they add up" {
     "Ibis Open Earth Program | 1 | 49 | 49 | Free | $0",
   ]
   expect tab.texts(css(".total")) == ["Total $83,580"]
+}
+
+test "the bills are shown before tax, and the tax is added below them" {
+  untaxed = open_town()
+  expect sums(untaxed) == ["Total $17,400"]
+  tab = open_taxed_town()
+  expect rows(tab, "#orders") == [
+    "Bateleur Savanna Optics | 1 | 14 | 14 | $700 | $9,800",
+    "Fish Owl Atlantic Radar | 4 | 1 | 4 | $1,900 | $7,600",
+  ]
+  expect rows(tab, "#fleet") == rows(untaxed, "#fleet")
+  expect sums(tab) == ["Before tax $17,400", "Tax at 18% $3,132", "Total $20,532"]
 }
 
 test "scenes that are paid for only to reach the minimum are pointed out" {

@@ -5,6 +5,7 @@ import ../rules/wording
 pub view Summary(answer: Answer, children: view()) {
   live advice = answer.advice
   live left_out = answer.question.left_out
+  live rate = answer.question.tax_rate
   live blind = @advice.months_judged(:blind)
   live at_risk = @advice.months_judged(:at_risk)
 
@@ -23,7 +24,8 @@ pub view Summary(answer: Answer, children: view()) {
     <dl class="figures">
       <div id="cost">
         <dt>"Cost for the season"</dt>
-        <dd class="figure">{wording.dollars(@advice.cost)}</dd>
+        <dd class="figure">{wording.dollars(answer.total())}</dd>
+        if @rate > 0 { <dd>"Includes tax at {@rate}%"</dd> }
         <dd>
           {@advice.orders.sum(order => order.booking.days.size).with_noun("pass", "passes")}
           " in all"

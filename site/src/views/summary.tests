@@ -1,5 +1,5 @@
 import test_tabs { BrowserTab, css, open_tab }
-import ../steps { figures, headline, open_january, open_town, rows, set_budget }
+import ../steps { figures, headline, open_january, open_taxed_town, open_town, rows, set_budget }
 
 with test_tabs
 
@@ -58,6 +58,23 @@ test "a budget that's enough says so, even if some periods are out of reach" {
   expect budget_note(tab) == "Your budget of $83,580 is enough, and $0 is unspent."
   set_budget(tab, "100000")
   expect budget_note(tab) == "Your budget of $100,000 is enough, and $16,420 is unspent."
+}
+
+test "the cost for the season is the total, and says what rate it includes" {
+  expect open_town().texts(css("#cost dd")) == ["$17,400", "15 passes in all"]
+  expect open_taxed_town().texts(css("#cost dd"))
+    == ["$20,532", "Includes tax at 18%", "15 passes in all"]
+}
+
+test "a budget has to pay the tax, and what's unspent is what the total leaves" {
+  tab = open_taxed_town()
+  set_budget(tab, "20532")
+  expect budget_note(tab) == "Your budget of $20,532 is enough, and $0 is unspent."
+
+  // This would pay the bills alone. With their tax, it pays for 22 of Bateleur's passes at $826.
+  set_budget(tab, "20000")
+  expect figures(tab)[..2] == ["$18,172", "3 of 4"]
+  expect budget_note(tab).starts_with("Your budget of $20,000 is short, and $1,828 is unspent.")
 }
 
 test "the headline says when the budget covers no period" {

@@ -24,7 +24,7 @@ pub view WhatIf(answer: Answer, on.ask: Question) {
           <li>
             <Card
               option={option}
-              cost_now={answer.advice.cost}
+              total_now={answer.total()}
               on.pick={on.ask(option.answer.question)}
             />
           </li>
@@ -34,15 +34,16 @@ pub view WhatIf(answer: Answer, on.ask: Question) {
   </section>
 }
 
-view Card(option: Tradeoff, cost_now: Int, on.pick) {
+view Card(option: Tradeoff, total_now: Int, on.pick) {
   after = option.answer.advice
+  total = option.answer.total()
   blind = after.months_judged(:blind)
 
   <button class="plain" on.click={on.pick()}>
     <b>{option.title}</b>
     " "
-    <span class="price" class.covered={after.cost < cost_now}>
-      {wording.dollars(after.cost)}" "<small>{difference(after.cost - cost_now)}</small>
+    <span class="price" class.covered={total < total_now}>
+      {wording.dollars(total)}" "<small>{difference(total - total_now)}</small>
     </span>
     " "
     <small>

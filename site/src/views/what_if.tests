@@ -1,5 +1,5 @@
 import test_tabs { BrowserTab, css, open_tab, wait }
-import ../steps { figures, open_january, open_town, set_budget }
+import ../steps { figures, open_january, open_taxed_town, open_town, set_budget, sums }
 
 with test_tabs
 
@@ -34,6 +34,16 @@ test "each change gives the figures that it promised" {
   tab.click(card)
   expect promised.contains(" {figures(tab)[0]} ")
   expect promised.contains(" {figures(tab)[1]} periods covered")
+}
+
+test "suggestions keep the rate, and their costs and differences include the tax" {
+  tab = open_taxed_town()
+  expect tab.texts(css("#what-if button")) == [
+    "Settle for things 10 m across $3,399 $17,133 less 4 of 4 periods covered. No blind months.",
+    "Accept a chance of 70% $15,694 $4,838 less 4 of 4 periods covered. No blind months.",
+  ]
+  tab.click(css("#what-if li:first-child button"))
+  expect sums(tab) == ["Before tax $2,880", "Tax at 18% $519", "Total $3,399"]
 }
 
 test "a change can be undone" {
@@ -96,6 +106,17 @@ test "a short budget is offered the least that covers more, and no limit" {
   expect tab.value("Budget in dollars") == "2,800" and figures(tab)[..2] == ["$2,800", "1 of 4"]
   tab.click(css("#what-if button", showing: "no limit"))
   expect tab.value("Budget in dollars") == "" and figures(tab)[..2] == ["$17,400", "4 of 4"]
+}
+
+test "the budget that's offered pays the tax too" {
+  tab = open_taxed_town()
+  set_budget(tab, "2800")
+  expect money_cards(tab) == [
+    "Raise the budget to $3,304 $3,304 $3,304 more 1 of 4 periods covered. Likely blind: February, May and November.",
+    "Spend with no limit $20,532 $20,532 more 4 of 4 periods covered. No blind months.",
+  ]
+  tab.click(css("#what-if button", showing: "Raise the budget"))
+  expect tab.value("Budget in dollars") == "3,304" and figures(tab)[..2] == ["$3,304", "1 of 4"]
 }
 
 test "if those are the same order, it's offered once" {
