@@ -1,10 +1,12 @@
-// The order, as a spreadsheet that the suppliers can work from and that adds up to the bill.
+// The order, as a spreadsheet that the suppliers can work from and that adds up to the total.
 import csv
 import ./advice { Advice, Order }
 import ./calendar { Day, Month }
 import ./chance { Booking }
 import ./cost { bill_for, scenes_a_pass }
 import ./need { Need }
+import ./tax { Rate, tax_on }
+import ./wording
 
 // Without this, a spreadsheet may not take the file for UTF-8.
 const byte_order_mark = "\u{feff}"
@@ -15,7 +17,7 @@ type Date { month: Month, day: Day }
 // One pass, or with no date, the scenes that are billed only to reach a minimum.
 data Line { date: Date?, scenes: Int, cost: Int }
 
-pub fn schedule_csv(advice: Advice) -> Text {
+pub fn schedule_csv(advice: Advice, tax_rate: Rate) -> Text {
   need = advice.need
   var sheet = csv.Writer.for_programs(',')
   sheet.write_row([
@@ -52,6 +54,22 @@ pub fn schedule_csv(advice: Advice) -> Text {
         note,
       ])
     }
+  }
+
+  tax = tax_on(advice.cost, tax_rate)
+  if tax > 0 {
+    sheet.write_row([
+      "",
+      "",
+      "",
+      "",
+      "",
+      "{tax}",
+      need.place.title,
+      "{need.width_km}",
+      "{need.length_km}",
+      wording.tax_name(tax_rate),
+    ])
   }
 
   "{byte_order_mark}{sheet.take_text()}"

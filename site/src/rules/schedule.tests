@@ -6,7 +6,7 @@ import ./samples { booking, drawn_need, named, sample_need }
 test "dates are listed by satellite and then in the season's order, across the ends of the year" {
   need = Need { ..sample_need(), length_km: 61, months: Set.of([:dec, :jan, :mar]) }
   advice = assess(need, [booking("Weaver", [364, 59, 30, 0]), booking("Sunbird", [0])])
-  expect csv.rows(schedule_csv(advice), ',').map(row => row.join(" | ")) == [
+  expect csv.rows(schedule_csv(advice, 0), ',').map(row => row.join(" | ")) == [
     "Supplier | Satellite | Month | Day | Scenes | Cost in dollars | Place | Width in km | Length in km | Note",
     "Flock Labs | Weaver | December | 31 | 3 | 360 | Atlas foothills | 10 | 61 | ",
     "Flock Labs | Weaver | January | 1 | 3 | 360 | Atlas foothills | 10 | 61 | ",
@@ -41,7 +41,7 @@ test "ordering just what the sheet says gives the bills and chances that were sh
   need = shown.need
 
   var days = Map<Text, List<Day>>(), taken = Map<Text, Int>(), billed = Map<Text, Int>(), total = 0
-  for row in csv.rows(schedule_csv(shown), ',')[1..] {
+  for row in csv.rows(schedule_csv(shown, 0), ',')[1..] {
     [supplier, name, title, date, count, cost, place, width, length, note] =
       row else panic("a row should have ten cells")
     scenes = number(count)
@@ -68,12 +68,27 @@ test "ordering just what the sheet says gives the bills and chances that were sh
   expect total == shown.cost
 }
 
+test "a tax adds one last line, and the costs still add up to the total" (seed: u32) {
+  var rng = random.new(seed)
+  need = drawn_need(edit rng, most_months: 4)
+  tax_rate = Rate(rng.below(51))
+  answer = Question { need, tax_rate }.answer()
+  untaxed = csv.rows(schedule_csv(Question { need }.answer().advice, 0), ',')
+  rows = csv.rows(schedule_csv(answer.advice, tax_rate), ',')
+
+  expect rows[1..].sum(row => number(row[5])) == answer.total()
+  expect rows[..untaxed.size] == untaxed
+  line =
+    "|||||{answer.tax()}|{need.place.title}|{need.width_km}|{need.length_km}|Tax at {tax_rate}%"
+  expect rows[untaxed.size..].map(row => row.join("|")) == [line].filter(_ => answer.tax() > 0)
+}
+
 fn number(cell: Str) -> Int {
   cell.parse_digits(10) else panic("this should be a plain number")
 }
 
 test "the sheet begins with a byte-order mark, so that a spreadsheet reads its dash" {
-  sheet = schedule_csv(assess(Need { ..sample_need(), place: :benue }, [booking("Ibis", [1])]))
+  sheet = schedule_csv(assess(Need { ..sample_need(), place: :benue }, [booking("Ibis", [1])]), 0)
   expect sheet.bytes.starts_with(concat([[u8(0xef), 0xbb, 0xbf], "Supplier,"]))
   expect sheet.contains(",Niger–Benue confluence,")
 }

@@ -1,5 +1,7 @@
 import test_tabs { BrowserTab, css, open_tab }
-import ../steps { open_january, open_taxed_town, open_town, rows, sums }
+import ../rules/link
+import ../rules/question { Example }
+import ../steps { open_january, open_taxed_town, open_town, rows, sums, town_link }
 
 with test_tabs
 
@@ -102,6 +104,20 @@ fn lines_for(lines: [Text], satellite: Str) -> List<Text> {
 
 fn column(lines: [Text], index: Int) -> List<Text> {
   lines.map(line => Text(line.split(',').list()[index]))
+}
+
+test "the download ends with the tax, so that its costs add up to the total" {
+  untaxed = downloaded(open_town())
+  lines = downloaded(open_tab("/?q=tax18.{town_link}", browser: "colleague"))
+  expect lines == untaxed + [",,,,,3132,Rwandan hills,20,20,Tax at 18%"]
+  expect column(lines, 5).sum(cost => cost.to_int() else panic("a cost is a number")) == 20532
+}
+
+test "a free order has $0 of tax, and its download has no line for that" {
+  grazing = Example.grazing.question()
+  tab = open_tab("/?q=tax18.{link.write(grazing)}")
+  expect sums(tab) == ["Before tax $0", "Tax at 18% $0", "Total $0"]
+  expect downloaded(tab) == downloaded(open_tab("/?q={link.write(grazing)}", browser: "colleague"))
 }
 
 test "a season that crosses New Year is ordered from its first month, and charted from January" {
