@@ -1,0 +1,58 @@
+// A field for a number in the question, which keeps its last good value while an entry is refused.
+import ../rules/question { Question }
+
+// `enter` gives the question that an entry would make, or none if it's refused. `shown` is the
+// number that the question has now, as it would be typed.
+pub view TypedField(
+  edit question: Question,
+  enter: fn(Question, Str) -> Question?,
+  shown: Str,
+  label: Str,
+  placeholder: Str,
+  hint_id: Literal,
+  hint: Str,
+  refusal: Str,
+) {
+  var typed: Text = shown
+  var is_refused = false
+
+  fn take_entry() {
+    entered = enter(@question, @typed)
+    @is_refused = entered is none
+    if entered is some(next) and next != @question { @question = next }
+  }
+
+  // This waits for a pause, or "12.50" would be taken for 12 on its way to being refused.
+  task follow_typing {
+    restart on @typed
+
+    await sleep(600ms)
+    take_entry()
+  }
+
+  // Whatever else changes the question, the field then shows its number.
+  task follow_question {
+    restart on @question
+
+    if @is_refused or enter(@question, @typed) != @question {
+      @typed = shown
+      @is_refused = false
+    }
+  }
+
+  <label>
+    {label}
+    <input
+      inputmode="numeric"
+      autocomplete="off"
+      placeholder={placeholder}
+      aria-describedby={hint_id}
+      aria-invalid={@is_refused}
+      value={edit @typed}
+      on.change={take_entry()}
+    />
+  </label>
+  <small id={hint_id} role="status" class.refused={@is_refused}>
+    if @is_refused { {refusal} } else { {hint} }
+  </small>
+}
