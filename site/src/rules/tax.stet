@@ -6,6 +6,13 @@ pub const highest_rate = 50
 // In percent.
 pub type Rate = Int where 0 <= it <= highest_rate
 
+// Reads a whole percentage, such as "18" or "18%". A blank is no tax.
+pub fn read_rate(typed: Str) -> Rate? {
+  text = typed.trim()
+  if text.is_empty() { return 0 }
+  Rate.of(try (text.strip_suffix("%") else text).parse_digits(10))
+}
+
 pub fn tax_on(bills: Int, rate: Rate) -> Int {
   // It's the rate's share of the bills, rounded up to a whole dollar.
   claim bills * rate <= 100 * result < bills * rate + 100

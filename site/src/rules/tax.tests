@@ -1,3 +1,15 @@
+test "a rate reads the same with or without a percent sign" {
+  rate = each(0..=50)
+  expect read_rate("{rate}") == rate and read_rate(" {rate}% ") == rate
+}
+
+expect read_rate("") == 0 and read_rate("  ") == 0
+
+test "anything else is refused" {
+  expect read_rate(each("-1", "+1", "7.5", "7,5", "18.0", "51", "51%", "9".repeat(40))) is none
+  expect read_rate(each("vat", "%", "%18", "18%%", "1 8", "1e1")) is none
+}
+
 test tax_on {
   17_400, 18 => 3132
   2880, 18   => 519

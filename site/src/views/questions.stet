@@ -1,4 +1,4 @@
-// The form, which asks how small, how fast, where, when, how sure and for how much.
+// The form, which asks how small, how fast, where, when, how sure, for how much and with what tax.
 import browser
 import ../rules/calendar { Month, Pace }
 import ../rules/need { Kilometers, Need, longest_side_km }
@@ -8,6 +8,7 @@ import ../rules/subjects { Subject }
 import ../rules/wording
 import ./budget_field { BudgetField }
 import ./map { CloudMap }
+import ./tax_field { TaxField }
 
 pub view Questions(edit question: Question) {
   <aside class="questions" aria-label="Your question">
@@ -19,6 +20,7 @@ pub view Questions(edit question: Question) {
     </Step>
     <Step number={5} title="How sure must you be?"><HowSure need={edit @question.need}/></Step>
     <Step number={6} title="How much can you spend?"><BudgetField question={edit @question}/></Step>
+    <Step number={7} title="Is there tax to pay?"><TaxField question={edit @question}/></Step>
   </aside>
 }
 

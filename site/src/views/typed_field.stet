@@ -40,6 +40,7 @@ pub view TypedField(
     }
   }
 
+  // on.change wouldn't do, since it misses an entry that's typed back to what was last entered.
   <label>
     {label}
     <input
@@ -49,7 +50,8 @@ pub view TypedField(
       aria-describedby={hint_id}
       aria-invalid={@is_refused}
       value={edit @typed}
-      on.change={take_entry()}
+      on.keydown.enter={take_entry()}
+      on.blur={take_entry()}
     />
   </label>
   <small id={hint_id} role="status" class.refused={@is_refused}>
