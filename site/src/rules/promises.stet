@@ -83,6 +83,11 @@ pub spec fn total_cost(need: Need, bookings: [Booking]) -> Int {
   bookings.sum(booking => cost_of(need, booking.satellite, booking.days.size))
 }
 
+// The least whole number of dollars that pays these bills and this percentage more.
+pub spec fn total_with_tax(bills: Int, rate: Int) -> Int {
+  (bills * (100 + rate) + 99).floor_div(100)
+}
+
 pub spec fn is_covered(need: Need, bookings: [Booking], period: Period) -> Bool {
   period_chance(need, bookings, period) >= need.confidence * one_percent
 }
@@ -100,6 +105,22 @@ pub spec fn covers_most(
 ) -> Bool {
   every rival: List<Booking> {
     if can_be_ordered(need, satellites, rival) and total_cost(need, rival) <= budget {
+      covered_count(need, rival) <= covered_count(need, bookings)
+    }
+  }
+}
+
+// The same, for a budget that has to pay the tax as well.
+pub spec fn covers_most_with_tax(
+  need: Need,
+  satellites: [Satellite],
+  budget: Int,
+  rate: Int,
+  bookings: [Booking],
+) -> Bool {
+  every rival: List<Booking> {
+    if can_be_ordered(need, satellites, rival)
+        and total_with_tax(total_cost(need, rival), rate) <= budget {
       covered_count(need, rival) <= covered_count(need, bookings)
     }
   }

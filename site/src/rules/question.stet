@@ -6,8 +6,9 @@ import ./chance { Booking }
 import ./mix
 import ./need { Confidence, Need }
 import ./promises {
-  can_be_ordered, costs_least, covered_count, covers_most, total_cost, has_real_passes,
-  is_each_booked_once, meets_need, no_move_helps, no_pass_is_idle, takes_every_pass,
+  can_be_ordered, costs_least, covered_count, covers_most, covers_most_with_tax, total_cost,
+  total_with_tax, has_real_passes, is_each_booked_once, meets_need, no_move_helps, no_pass_is_idle,
+  takes_every_pass,
 }
 import ./satellites { Satellite, catalog }
 import ./short_mix
@@ -28,6 +29,8 @@ pub fn Question.allowed(self) -> List<Satellite> {
   catalog.filter(satellite => not @left_out.has(satellite.name))
 }
 
+fn Question.limit_on_bills(self) -> Budget? { most_before_tax(try @budget, @tax_rate) }
+
 // `whole` is the advice that there would be with no limit. It can take a while to find, so it's
 // kept for trying other budgets.
 pub type Answer {
@@ -36,15 +39,8 @@ pub type Answer {
   pub readonly advice: Advice,
 }
   claim identical(@whole, mix.recommend(@question.need, @question.allowed()))
-  claim if @question.budget is some(limit) and with_tax(@whole.cost, @question.tax_rate) > limit {
-    identical(
-      @advice,
-      short_mix.recommend_within(
-        @question.need,
-        @question.allowed(),
-        most_before_tax(limit, @question.tax_rate),
-      ),
-    )
+  claim if @question.limit_on_bills() is some(limit) and @whole.cost > limit {
+    identical(@advice, short_mix.recommend_within(@question.need, @question.allowed(), limit))
   } else {
     identical(@advice, @whole)
   }
@@ -52,22 +48,24 @@ pub type Answer {
 pub fn Question.answer(self) -> Answer {
   claim identical(result.question, self)
 
-  // The total never exceeds the budget.
-  claim if @budget is some(limit) { result.advice.cost <= limit }
+  // The total is the suppliers' bills plus the tax, and never exceeds the budget.
+  claim result.total() == result.advice.orders.sum(order => order.bill.cost) + result.tax()
+  claim result.total() == total_with_tax(total_cost(@need, result.advice.bookings), @tax_rate)
+  claim if @budget is some(limit) { result.advice.cost <= result.total() <= limit }
 
-  // No order within the budget covers more periods. If it's short and long shots aren't wanted,
-  // none covers as many for less.
+  // No order that the budget could pay for, with its tax, covers more periods. If it's short and
+  // long shots aren't wanted, none covers as many for less.
   claim if @budget is some(limit) {
-    covers_most(@need, @allowed(), limit, result.advice.bookings)
+    covers_most_with_tax(@need, @allowed(), limit, @tax_rate, result.advice.bookings)
   }
 
   claim if result.is_short() and not @need.buys_long_shots {
     costs_least(@need, @allowed(), result.advice.bookings)
   }
 
-  // With no budget, or one that's enough, the budget changes nothing.
+  // With no budget, or one that's enough, neither the budget nor the tax changes the order.
   claim identical(result.whole, mix.recommend(@need, @allowed()))
-  claim if not (@budget is some(limit) and limit < result.whole.cost) {
+  claim if not (@budget is some(limit) and limit < total_with_tax(result.whole.cost, @tax_rate)) {
     not result.is_short() and identical(result.advice, result.whole)
   }
 
@@ -124,7 +122,7 @@ pub fn Question.answer(self) -> Answer {
   prove satellites.have_distinct_names(@allowed())
   answer = @answer_from(mix.recommend(@need, @allowed()))
   spec advice = answer.advice
-  if @budget is some(limit) {
+  if @limit_on_bills() is some(limit) {
     proof whole_covers_most(@need, @allowed(), limit, answer.whole.bookings)
   }
 
@@ -139,11 +137,11 @@ pub fn Question.answer(self) -> Answer {
 fn Question.answer_from(self, whole: Advice) -> Answer {
   proved require identical(whole, mix.recommend(@need, @allowed()))
 
-  if @budget is some(limit) and with_tax(whole.cost, @tax_rate) > limit {
+  if @limit_on_bills() is some(limit) and whole.cost > limit {
     return Answer {
       question: self,
       whole,
-      advice: short_mix.recommend_within(@need, @allowed(), most_before_tax(limit, @tax_rate)),
+      advice: short_mix.recommend_within(@need, @allowed(), limit),
     }
   }
 
@@ -173,13 +171,19 @@ pub proof fn more_money_covers_no_fewer(poorer: Answer, richer: Answer, less: Bu
     <= covered_count(question.need, richer.advice.bookings)
 
   if question.budget is none {
-    whole_covers_most(question.need, question.allowed(), less, richer.advice.bookings)
+    whole_covers_most(
+      question.need,
+      question.allowed(),
+      most_before_tax(less, question.tax_rate),
+      richer.advice.bookings,
+    )
   }
 
-  prove covers_most(
+  prove covers_most_with_tax(
     question.need,
     question.allowed(),
     question.budget else less,
+    question.tax_rate,
     richer.advice.bookings,
   )
 }
@@ -189,13 +193,17 @@ pub proof fn each_question_has_one_answer(answer: Answer) {
   claim if answer.question.answer() returns again { identical(answer, again) }
 }
 
-pub fn Answer.tax(self) -> Int { tax_on(@advice.cost, @question.tax_rate) }
+pub fn Answer.tax(self) -> Int {
+  claim if @question.tax_rate == 0 { result == 0 }
+
+  tax_on(@advice.cost, @question.tax_rate)
+}
 
 // What the ministry pays.
 pub fn Answer.total(self) -> Int { with_tax(@advice.cost, @question.tax_rate) }
 
 pub fn Answer.is_short(self) -> Bool {
-  @question.budget is some(limit) and with_tax(@whole.cost, @question.tax_rate) > limit
+  @question.limit_on_bills() is some(limit) and @whole.cost > limit
 }
 
 // The uncovered periods that more money could cover.

@@ -1,5 +1,6 @@
 // The tax on an order. It's worked out once, on all the suppliers' bills together.
 import ./budget { Budget }
+import ./promises { total_with_tax }
 
 pub const highest_rate = 50
 
@@ -20,7 +21,20 @@ pub fn tax_on(bills: Int, rate: Rate) -> Int {
   (bills * rate).ceil_div(100)
 }
 
-pub fn with_tax(bills: Int, rate: Rate) -> Int { bills + tax_on(bills, rate) }
+pub fn with_tax(bills: Int, rate: Rate) -> Int {
+  claim result == total_with_tax(bills, rate)
+
+  bills + tax_on(bills, rate)
+}
 
 // The most that the bills can come to, if the budget is to pay their tax as well.
-pub fn most_before_tax(budget: Budget, rate: Rate) -> Budget { budget * 100 / (100 + rate) }
+pub fn most_before_tax(budget: Budget, rate: Rate) -> Budget {
+  claim every bills: Int { (total_with_tax(bills, rate) <= budget) == (bills <= result) }
+
+  budget * 100 / (100 + rate)
+}
+
+// Larger bills always make a larger total, so the rate is no reason to prefer one order to another.
+pub proof fn tax_keeps_the_cheaper_order(bills: Int, other_bills: Int, rate: Rate) {
+  claim (total_with_tax(bills, rate) < total_with_tax(other_bills, rate)) == (bills < other_bills)
+}
