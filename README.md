@@ -100,7 +100,9 @@ These hold for every input on which the calculation finishes. That it does finis
 
 **Costs**
 
-- A pass takes the smallest grid of whole scenes that covers the area, lined up with its sides. A supplier is paid for the scenes taken or for its minimum, whichever is more, and nothing if it isn't used. The total is the sum of those bills.
+- A pass takes the smallest grid of whole scenes that covers the area, lined up with its sides. A supplier is paid for the scenes taken or for its minimum, whichever is more, and nothing if it isn't used.
+- The total is the sum of those bills plus the tax. The tax is the rate's share of that sum, rounded up once to a whole dollar, and nothing at a rate of 0.
+- Larger bills always make a larger total. With no budget, or one that's enough, the rate doesn't change the order.
 - Adding the spare passes and moving passes change no bill, and in the end no spare pass is left unordered while it could help. As each is added at that step, it goes to the weakest period that it can help, on whichever of its days there has the least chance so far. These are claims on the steps that choose the passes, and not on `Question.answer`. They don't say that the mix gives the best chances that its price could buy.
 
 **The mix**
@@ -113,36 +115,36 @@ These hold for every input on which the calculation finishes. That it does finis
 
 **The budget**
 
-- The total never exceeds it. If the answer without a budget fits, that's the answer.
-- No order of the ticked satellites' passes that's within the budget covers more periods. So more money never covers fewer.
+- The total, tax included, never exceeds it. If the answer without a budget fits with its tax, that's the answer.
+- No order of the ticked satellites' passes that's within the budget, with its tax, covers more periods. So at any one rate, more money never covers fewer.
 - If it's short and "buy the best chance" is off, no order covers as many periods for less.
 - If it's short, dropping any paid pass would lower its period's exact chance.
 - If it's short and "buy the best chance" is on, the periods are first covered at the least cost for that many, and in the end no affordable pass could help an uncovered one. These are claims on the steps that choose the passes. Which pass is bought next is only tested.
-- No smaller budget than the one that's worked out for a number of periods could cover that many, and if none is found, none up to $999,999,999 could. That it does cover them, and is the one that's suggested, is only tested.
+- No smaller sum before tax than the one that's worked out for a number of periods could cover that many, and if none is found, none up to $999,999,999 could. That it does cover them, and that the suggested budget is that sum with its tax, is only tested.
 
 **The figures,** up to where they're put into words
 
 - A mix's chances and bills are worked out from its own passes. The periods take in every day of the months that matter, and no other.
 - A month is called covered or likely blind exactly as above, and its percentage is its weakest period's, rounded down. The list of blind months has just the months that matter and are likely blind, and the count of periods covered is of just those that reach the confidence.
-- Each suggestion comes with the answer to its own question, and one that changes the need keeps the same satellites unticked. One that changes the budget changes nothing else.
+- Each suggestion comes with the answer to its own question, and one that changes the need keeps the same satellites unticked. One that changes the budget changes nothing else. All of them keep the rate of tax.
 - The dates of a supplier's lines in the download are its booked days, each once, and in order round the year from the month that's described above.
 - A line's cost is its scenes times their price, and a supplier's lines add up to its bill, in scenes and in dollars. One undated line follows its dates just when scenes go unused.
 
 ## What's only tested
 
 - **That the mix with no budget is the cheapest.** Its cost has to equal that of a plain model, in site/src/rules/model.tests, which shares no chance, cost or search code with it. They're compared on the six examples, the hardest question that's known, and thousands of drawn questions: with the real catalog over as many as twelve months, and with fleets of four that compete on most days. Those vary the area and "buy the best chance". Both are also compared with trying every set of passes, for three satellites over one month.
-- **How a short budget's leftovers are spent.** For drawn questions, each pass has to be one that the plain model would buy next. The model also checks the periods covered, their cost and the least budget for one more, as a second opinion on what's proved.
+- **How a short budget's leftovers are spent.** For drawn questions, each pass has to be one that the plain model would buy next. The model also checks the periods covered, their cost and the least budget for one more, as a second opinion on what's proved. The periods covered are checked at drawn rates of tax too.
 - **Speed.** That was measured by hand, and no test holds it. The slowest questions that were found have twelve months of three-day periods over a small, cloudy area, and take about half a second in Chromium, with their suggestions. Most take under a tenth.
 - **That the proof about moves means what the rule says.** Its claim counts the gaps of each length. The plain model sorts them as the rule does, and tries every move: for a small area in every place and month, and for drawn questions with the real catalog and with fleets of four. That the order in which months are ticked changes no date is tested too.
-- **The download's text.** It's read back for drawn questions, and ordering just what it says has to give the bills and chances that were shown. Its costs have to add up to the total, and each line has to have the place and both sides.
-- **Everything that's drawn or worded:** the figures, charts, tables, map, trial weather, the budget's field and note, the headline, which suggestions are offered, and links. Page tests read them back, mostly against answers that were worked out by hand. The wording of a list of months is read back for every possible list.
+- **The download's text.** It's read back for drawn questions, and ordering just what it says has to give the bills and chances that were shown. Its costs have to add up to the total, and each line has to have the place and both sides. A tax has to add its one line, and change no other.
+- **Everything that's drawn or worded:** the figures, charts, tables, map, trial weather, the budget's field and note, the tax's field, the headline, which suggestions are offered, and links. That includes showing the total, and not the sum before tax, in each place. Page tests read them back, mostly against answers that were worked out by hand. The wording of a list of months is read back for every possible list.
 - **Printing.** With Chromium's print styles at the width of A4, the title and the advice show, the form doesn't, and nothing runs off the side. Print has to ask a fake printer for one printout. The browser's own dialog, and where the sheets break, aren't tested.
 
 The thumbnails, and the map's shading between places, are only illustrations.
 
 ## The code
 
-- site/src/rules has the calculations, with no vars or views. Start at mix.stet, which calls search.stet to choose the passes, spares.stet to fill out the minimums, moves.stet to put the passes on their best days and advice.stet to assess them. placement.stet judges which day is best, and schedule.stet writes the download. For a short budget, short_mix.stet calls rationing.stet to choose the periods, leftovers.stet to spend the rest and idle.stet to drop what adds nothing. promises.stet and picks.stet define the terms that their claims use, and the longer lemmas are in site/src/rules/proofs. Stet itself writes proofs/found, at the top.
+- site/src/rules has the calculations, with no vars or views. Start at mix.stet, which calls search.stet to choose the passes, spares.stet to fill out the minimums, moves.stet to put the passes on their best days and advice.stet to assess them. placement.stet judges which day is best, and schedule.stet writes the download. For a short budget, short_mix.stet calls rationing.stet to choose the periods, leftovers.stet to spend the rest and idle.stet to drop what adds nothing. All of those work before tax: question.stet uses tax.stet to set the tax aside from a budget, and to add it to the total. promises.stet and picks.stet define the terms that their claims use, and the longer lemmas are in site/src/rules/proofs. Stet itself writes proofs/found, at the top.
 - site/src/art makes the map and the thumbnails.
 - site/src/views has each part of the page, with its styles and tests. site/src/app.stet holds the question and lays them out.
 
