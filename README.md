@@ -90,7 +90,15 @@ The brief left these open, and this is what was chosen:
 
 ## What's proved
 
-These hold for every input on which the calculation finishes. That it does finish, without a panic, is only tested. The claims are in site/src/rules, and those about the whole mix are on `Question.answer`, which is what the page calls.
+The proofs are about the calculation, from the question that the page has accepted to the figures that it works out. They hold for every question, and share these gaps:
+
+- Reading the form or a link, and showing or downloading the answer, are only tested. So "the budget" and "the rate" are the last ones accepted, which may not be what was last typed.
+- That the calculation finishes, without a panic, is only tested.
+- Every chance takes different days to have independent skies.
+
+**That the mix is the cheapest is only tested,** except where "The budget" below says otherwise.
+
+The claims are in site/src/rules. Those about the whole mix are on `Question.answer`, which is what the page calls. Those about spare passes, and about spending what a budget has left, are only on the steps that choose the passes.
 
 **Chances**
 
@@ -103,32 +111,33 @@ These hold for every input on which the calculation finishes. That it does finis
 - A pass takes the smallest grid of whole scenes that covers the area, lined up with its sides. A supplier is paid for the scenes taken or for its minimum, whichever is more, and nothing if it isn't used.
 - The total is the sum of those bills plus the tax. The tax is the rate's share of that sum, rounded up once to a whole dollar, and nothing at a rate of 0.
 - Larger bills always make a larger total. With no budget, or one that's enough, the rate doesn't change the order.
-- Adding the spare passes and moving passes change no bill, and in the end no spare pass is left unordered while it could help. As each is added at that step, it goes to the weakest period that it can help, on whichever of its days there has the least chance so far. These are claims on the steps that choose the passes, and not on `Question.answer`. They don't say that the mix gives the best chances that its price could buy.
+- A *spare* pass is one that a minimum has already paid for. Adding those, and moving passes, change no bill. No spare pass is left unordered while it could help.
+- The day that's found for a spare pass is in the weakest period that it can help, and has the least chance so far of the days that it can help there. A move may then change the day. The mix needn't give the best chances that its price could buy.
 
 **The mix**
 
 - No order goes to a satellite that's unticked, too coarse or not in the catalog, or to radar where color matters. No supplier gets two orders, and no order is empty.
 - Every pass that's ordered is on a day when its satellite is overhead, in a month that matters. Every free pass of a usable satellite that's ticked is taken.
-- A satellite is overhead just once in any run of days as long as its revisit time. If it comes as often as was asked, it has a pass in every period. No period is more than a day longer than was asked.
-- Unless the budget is short, each period reaches the confidence if any order from the ticked satellites could bring it there. Otherwise, with "buy the best chance" on, no order could give it a better chance.
-- No move is left that would raise a period's exact chance, or keep one that's under 100% and widen its gaps. That leaves out a move whose rounding, in billionths, would take the period below the chance that it's owed. A test shows that these cloud figures allow no such move.
+- A satellite is overhead just once in any run of days as long as its revisit time, unless the run crosses New Year. If it comes as often as was asked, it has a pass in every period. No period is more than a day longer than was asked.
+- Unless the budget is short, each period reaches the confidence if any order from the ticked satellites could bring it there. If none could, and "buy the best chance" is on, it gets the best chance that any could give.
+- No move is left that would raise a period's exact chance, or keep one that's under 100% and widen its gaps. The proof leaves out a move that rounding, in billionths, would take below the confidence, or below the best chance that was bought. A test shows that these cloud figures allow no such move.
 
 **The budget**
 
 - The total, tax included, never exceeds it. If the answer without a budget fits with its tax, that's the answer.
-- No order of the ticked satellites' passes that's within the budget, with its tax, covers more periods. So at any one rate, more money never covers fewer.
+- No order of the ticked satellites' passes that's within the budget, with its tax, covers more periods. So at any one rate, more money never covers fewer. It can still leave more months likely blind.
 - If it's short and "buy the best chance" is off, no order covers as many periods for less.
 - If it's short, dropping any paid pass would lower its period's exact chance.
-- If it's short and "buy the best chance" is on, the periods are first covered at the least cost for that many, and in the end no affordable pass could help an uncovered one. These are claims on the steps that choose the passes. Which pass is bought next is only tested.
-- No smaller sum before tax than the one that's worked out for a number of periods could cover that many, and if none is found, none up to $999,999,999 could. That it does cover them, and that the suggested budget is that sum with its tax, is only tested.
+- If it's short and "buy the best chance" is on, it first covers as many periods as it can, at the least cost. What's left is spent until no affordable pass could help an uncovered period. Which passes it buys is only tested.
+- "Raise the budget to…" starts from a sum before tax, and no smaller sum could cover the number of periods that it's worked out for. If no sum is found, none up to $999,999,999 would do. That the suggestion adds the tax to that sum, and does cover more periods, is only tested.
 
-**The figures,** up to where they're put into words
+**The figures**
 
 - A mix's chances and bills are worked out from its own passes. The periods take in every day of the months that matter, and no other.
 - A month is called covered or likely blind exactly as above, and its percentage is its weakest period's, rounded down. The list of blind months has just the months that matter and are likely blind, and the count of periods covered is of just those that reach the confidence.
-- Each suggestion comes with the answer to its own question, and one that changes the need keeps the same satellites unticked. One that changes the budget changes nothing else. All of them keep the rate of tax.
+- A suggestion's figures are those of the question that it offers. Every suggestion keeps the rate of tax. One that changes the budget, or which satellites are ticked, changes nothing else.
 - The dates of a supplier's lines in the download are its booked days, each once, and in order round the year from the month that's described above.
-- A line's cost is its scenes times their price, and a supplier's lines add up to its bill, in scenes and in dollars. One undated line follows its dates just when scenes go unused.
+- Each of a supplier's lines costs its scenes times their price, and they add up to its bill, in scenes and in dollars. One undated line follows its dates just when scenes go unused. The line for tax is only tested.
 
 ## What's only tested
 
