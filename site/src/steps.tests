@@ -32,6 +32,15 @@ pub fn set_budget(tab: BrowserTab, text: Str) {
   tab.press("enter")
 }
 
+pub fn set_rate(tab: BrowserTab, text: Str) {
+  tab.type("Tax in percent", text)
+  tab.press("enter")
+}
+
+pub fn pick_suggestion(tab: BrowserTab, title: Str) {
+  tab.click(css("#what-if button", showing: title))
+}
+
 // The cost, the periods that are covered and the blind months.
 pub fn figures(tab: BrowserTab) -> List<Text> { tab.texts(css(".figure")) }
 

@@ -1,15 +1,10 @@
 import test_tabs { BrowserTab, css, open_tab, wait }
-import ../steps { figures, open_taxed_town, open_town, set_budget, sums, town_link }
+import ../steps { figures, open_taxed_town, open_town, set_budget, set_rate, sums, town_link }
 
 with test_tabs
 
 const field = "Tax in percent"
 const at_18: List<Text> = ["Before tax $17,400", "Tax at 18% $3,132", "Total $20,532"]
-
-fn set_rate(tab: BrowserTab, text: Str) {
-  tab.type(field, text)
-  tab.press("enter")
-}
 
 fn hint(tab: BrowserTab) -> Text { tab.texts(css("#tax-limits")).join("") }
 
