@@ -1,5 +1,6 @@
 import test_tabs { BrowserTab, css, open_tab, wait }
-import ../steps { figures, open_town, pick_suggestion, set_budget, set_rate }
+import ../rules/link
+import ../steps { figures, open_town, pick_suggestion, set_budget, set_rate, town_link }
 
 with test_tabs
 
@@ -80,4 +81,91 @@ test "Back replaces a refused entry, even if it leads to the same question" {
   tab.back()
   wait(1s)
   expect figures(tab)[0] == "$17,400" and entries(tab) == ["", ""] and notes(tab) == []
+}
+
+// `number` is what's in force while the field has this entry. A blank budget's is 0.
+table Entry      | is_budget: Bool | typed: Str | is_refused: Bool | number: Int {
+  short_budget   | true            | "$12000"   | false            | 12000
+  blank_budget   | true            | ""         | false            | 0
+  refused_budget | true            | "12 000"   | true             | 0
+  rate           | false           | "18%"      | false            | 18
+  blank_rate     | false           | ""         | false            | 0
+  refused_rate   | false           | "7.5"      | true             | 0
+}
+
+type Move = pause | change_form | untick | suggestion | example | undo | back | forward
+
+// Each move follows its entries at once, before any pause has taken them.
+data Turn { entries: List<Entry> where it.size <= 2, move: Move }
+type Turns = List<Turn> where it.size <= 6
+
+// `entry` is the last that was typed in this field, or none if that has been replaced.
+fn expect_field(tab: BrowserTab, label: Str, note: Str, entry: Entry?, in_force: Int) {
+  is_refused = entry?.is_refused else false
+  expect tab.count(css("{note}.refused")) == if is_refused { 1 } else { 0 }
+  expect (tab.attribute(label, "aria-invalid") == "true") == is_refused
+  if entry is some(last) {
+    expect tab.value(label) == last.typed
+    expect is_refused or in_force == last.number
+  } else {
+    expect tab.value(label) == if in_force == 0 { "" } else { in_force.with_commas() }
+  }
+}
+
+test "what's typed is in force, or in its field with a note, until it's replaced" (turns: Turns) {
+  set_time_limit(120s)
+  tab = open_tab("/?q={town_link}")
+  pick_suggestion(tab, "Accept a chance of 70%")
+  var last_budget: Entry? = none
+  var last_rate: Entry? = none
+
+  // There are at least this many steps to go back, and forward.
+  var behind = 1, ahead = 0
+  for turn in turns {
+    for entry in turn.entries {
+      tab.type(if entry.is_budget { budget } else { tax }, entry.typed)
+      if entry.is_budget { last_budget = entry } else { last_rate = entry }
+    }
+
+    match turn.move {
+      :pause => {}
+      :change_form => tab.click("January")
+      :untick => tab.click("Allow Fish Owl")
+      :suggestion => {
+        tab.focus(css("#what-if"))
+        if tab.texts(css("#what-if button b")).last() is some(title) {
+          tab.click(css("#what-if li:last-child button"))
+          if title.starts_with("Raise the budget") or title == "Spend with no limit" {
+            last_budget = none
+          }
+
+          (behind, ahead) = (behind + 1, 0)
+        }
+      }
+      :example => {
+        tab.click("How fast is the town growing?")
+        (last_budget, last_rate, ahead) = (none, none, 0)
+      }
+      :undo => {
+        tab.focus(css("#what-if"))
+        if tab.is_visible("Undo") {
+          tab.click("Undo")
+          (last_budget, last_rate) = (none, none)
+        }
+      }
+      :back => if behind > 0 {
+        tab.back()
+        (last_budget, last_rate, behind, ahead) = (none, none, behind - 1, ahead + 1)
+      }
+      :forward => if ahead > 0 {
+        tab.forward()
+        (last_budget, last_rate, behind, ahead) = (none, none, behind + 1, ahead - 1)
+      }
+    }
+
+    wait(1s)
+    asked = link.read(tab.address().cut('=').1 else "") else panic("the address has the question")
+    expect_field(tab, budget, "#budget-limits", last_budget, asked.budget else 0)
+    expect_field(tab, tax, "#tax-limits", last_rate, asked.tax_rate)
+  }
 }
