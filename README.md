@@ -69,6 +69,11 @@ The brief left these open, and this is what was chosen:
 - A link holds the rate. Picking an example clears it, and going back restores it.
 - With a rate of 0, every answer, link and download is as it was before there was a tax, so old links mean what they did.
 
+**A refused budget or rate** stays in its field, marked and with its note, until it's changed. So what was typed is always either in force or seen to be refused.
+
+- Other changes to the form or the satellites leave it there, and so does a suggestion that doesn't set that field.
+- An example, Back, Forward, Undo, or a suggestion that sets that field replaces it, even if the question stays the same.
+
 **The download** begins with a UTF-8 byte-order mark. It has these columns, and a line for each pass, supplier by supplier:
 
     Supplier,Satellite,Month,Day,Scenes,Cost in dollars,Place,Width in km,Length in km,Note
@@ -147,6 +152,7 @@ The claims are in site/src/rules. Those about the whole mix are on `Question.ans
 - **That the proof about moves means what the rule says.** Its claim counts the gaps of each length. The plain model sorts them as the rule does, and tries every move: for a small area in every place and month, and for drawn questions with the real catalog and with fleets of four. That the order in which months are ticked changes no date is tested too.
 - **The download's text.** It's read back for drawn questions, and ordering just what it says has to give the bills and chances that were shown. Its costs have to add up to the total, and each line has to have the place and both sides. A tax has to add its one line, and change no other.
 - **Everything that's drawn or worded:** the figures, charts, tables, map, trial weather, the budget's field and note, the tax's field, the headline, which suggestions are offered, and links. That includes showing the total, and not the sum before tax, in each place. Page tests read them back, mostly against answers that were worked out by hand. The wording of a list of months is read back for every possible list.
+- **That an entry is in force, or in its field with a note.** That's read back after each move in drawn runs of typing, other changes, suggestions, examples, Undo, Back and Forward.
 - **Printing.** With Chromium's print styles at the width of A4, the title and the advice show, the form doesn't, and nothing runs off the side. Print has to ask a fake printer for one printout. The browser's own dialog, and where the sheets break, aren't tested.
 
 The thumbnails, and the map's shading between places, are only illustrations.

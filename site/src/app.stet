@@ -15,6 +15,7 @@ import ./views/season { Season }
 import ./views/sharing { BrowserPrinter, Printer, Sharing }
 import ./views/summary { Summary }
 import ./views/ticker { Ticker }
+import ./views/typed_field { replace_entries }
 import ./views/what_if { WhatIf }
 
 with Printer = BrowserPrinter {}
@@ -36,6 +37,11 @@ fn ask(next: Question) {
   @question = next
 }
 
+fn ask_example(example: Question) {
+  ask(example)
+  replace_entries()
+}
+
 // Undo is only on offer until the next change, which it would otherwise take away too.
 task offer_undo {
   restart on @question
@@ -45,6 +51,7 @@ task offer_undo {
     @replacement = none
   } else if await toasts.show_with_button("The question has changed.", "Undo") {
     @question = before
+    replace_entries()
   }
 }
 
@@ -72,8 +79,16 @@ task follow_back_and_forward {
   if router.arrival == :back_forward { @question = question_to_open() }
 }
 
+// Back or Forward may lead to the same address, which the task above wouldn't notice.
+task replace_entries_on_back_and_forward {
+  loop {
+    await Window.wait_for(["popstate"])
+    replace_entries()
+  }
+}
+
 view Page() {
-  <Masthead question={@question} on.ask={ask(value)}/>
+  <Masthead question={@question} on.ask={ask_example(value)}/>
   <div class="desk">
     <div class="asking">
       <Questions question={edit @question}/>

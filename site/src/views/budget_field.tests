@@ -41,7 +41,7 @@ test "anything else says what's allowed, and keeps the last good budget" {
   expect hint(tab) == "For the whole season. Leave it blank for no limit."
 }
 
-test "a refused entry is put back once something else changes" {
+test "a refused entry is put back once an example is picked" {
   tab = open_town()
   set_budget(tab, "lots")
   expect hint(tab).ends_with("There's still no limit.") and figures(tab) == whole_answer

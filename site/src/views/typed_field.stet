@@ -1,6 +1,11 @@
 // A field for a number in the question, which keeps its last good value while an entry is refused.
 import ../rules/question { Question }
 
+var replacements = 0
+
+// Has every field show the question's number, in place of anything that was typed there.
+pub fn replace_entries() { @replacements += 1 }
+
 // `enter` gives the question that an entry would make, or none if it's refused. `shown` is the
 // number that the question has now, as it would be typed.
 pub view TypedField(
@@ -30,9 +35,9 @@ pub view TypedField(
     take_entry()
   }
 
-  // Whatever else changes the question, the field then shows its number.
-  task follow_question {
-    restart on @question
+  // An entry outlasts any change to the rest of the question.
+  task follow_number {
+    restart on shown, @replacements
 
     if @is_refused or enter(@question, @typed) != @question {
       @typed = shown
