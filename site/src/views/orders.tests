@@ -1,4 +1,4 @@
-import test_tabs { BrowserTab, css, open_tab }
+import test_tabs { BrowserTab, css, open_tab, wait }
 import ../rules/link
 import ../rules/question { Example }
 import ../steps { open_january, open_taxed_town, open_town, rows, sums, town_link }
@@ -111,6 +111,22 @@ test "the download ends with the tax, so that its costs add up to the total" {
   lines = downloaded(open_tab("/?q=tax18.{town_link}", browser: "colleague"))
   expect lines == untaxed + [",,,,,3132,Rwandan hills,20,20,Tax at 18%"]
   expect column(lines, 5).sum(cost => cost.to_int() else panic("a cost is a number")) == 20532
+}
+
+test "one click downloads the order, with what has just been typed counted in it" {
+  (field, entry, total) =
+    each(("Tax in percent", "18", 20532), ("Budget in dollars", "12000", 11900))
+  tab = open_town()
+  tab.type(field, entry)
+  tab.hover("Download the order")
+  tab.pointer_down()
+  wait(100ms)
+  tab.pointer_up()
+
+  [file] = tab.downloads() else panic("one file should be downloaded")
+  lines = file.text().lines()[1..].map(line => Text(line))
+  expect (lines.last() == ",,,,,3132,Rwandan hills,20,20,Tax at 18%") == (entry == "18")
+  expect column(lines, 5).sum(cost => cost.to_int() else panic("a cost is a number")) == total
 }
 
 test "a free order has $0 of tax, and its download has no line for that" {
