@@ -169,3 +169,64 @@ test "what's typed is in force, or in its field with a note, until it's replaced
     expect_field(tab, tax, "#tax-limits", last_rate, asked.tax_rate)
   }
 }
+
+type Press = quick | held_past_the_pause | tap
+type Width = Int where 320 <= it <= 1400
+
+// Every kind of control that acts at the end of a press. The suggestion is on offer after any
+// entry.
+const controls: List<Text> = [
+  "Download the order",
+  "Copy link",
+  "Try a year of weather",
+  "Allow Fish Owl",
+  "Where has the river flooded?",
+  "90%",
+  "January",
+  "Where that's out of reach, buy the best chance",
+]
+
+fn outcome(tab: BrowserTab) -> List<Text> {
+  wait(1s)
+  [tab.address(), tab.copied() else ""]
+    + entries(tab)
+    + tab.texts(css(".refused, .figure, .days h3, .draw button, #fleet tbody th"))
+    + tab.downloads().map(file => file.text())
+}
+
+test "a click straight after typing does what it would after Enter" (
+  entry: Entry,
+  press: Press,
+  width: Width,
+) {
+  set_time_limit(120s)
+  control = each(
+    controls + [
+      css("[data-month=aug]"),
+      css("#fleet th button", showing: "Satellite"),
+      css("#what-if button", showing: "Settle for things 10 m across"),
+    ]
+  )
+  var outcomes = List<List<Text>>()
+  for is_hasty in [false, true] {
+    tab = open_tab("/?q=usd30000.tax5.{town_link}", browser: "hasty: {is_hasty}")
+    tab.resize(width, 800)
+    tab.type(if entry.is_budget { budget } else { tax }, entry.typed)
+    if not is_hasty { tab.press("enter") }
+    match press {
+      :quick => tab.click(control)
+      :tap => tab.tap(control)
+      :held_past_the_pause => {
+        tab.hover(control)
+        tab.pointer_down()
+        wait(1s)
+        tab.pointer_up()
+      }
+    }
+
+    outcomes.push(outcome(tab))
+    tab.close()
+  }
+
+  expect outcomes[1] == outcomes[0]
+}
