@@ -47,7 +47,7 @@ The brief left these open, and this is what was chosen:
 - A better chance comes before a wider gap. Chances are compared before any rounding. One question always gets the same dates.
 - If a move leaves a day on which an unused spare pass would help, that pass is ordered.
 
-**The budget** is blank for no limit, or whole dollars from 0 to 999,999,999. It may begin with $, and any commas have to be between its thousands. Anything else is refused, and the last good budget stays. An entry is taken at Enter, on leaving the field, or after a short pause in typing.
+**The budget** is blank for no limit, or whole dollars from 0 to 999,999,999. It may begin with $, and any commas have to be between its thousands. Anything else is refused, and the last good budget stays. An entry is taken at Enter, on leaving the field, or after a short pause in typing. If a click leaves the field, the entry is taken at the release, so the click lands where it was aimed and counts what was typed.
 
 - The total, tax included, never exceeds the budget. If the answer without a budget fits with its tax, that's the answer, dates included. Otherwise the budget is *short*.
 - A short budget covers as many periods as any order within it could, with minimums and tax counted, at the least cost for that many. Every period counts the same. With "buy the best chance" off, it spends no more.
@@ -152,7 +152,7 @@ The claims are in site/src/rules. Those about the whole mix are on `Question.ans
 - **That the proof about moves means what the rule says.** Its claim counts the gaps of each length. The plain model sorts them as the rule does, and tries every move: for a small area in every place and month, and for drawn questions with the real catalog and with fleets of four. That the order in which months are ticked changes no date is tested too.
 - **The download's text.** It's read back for drawn questions, and ordering just what it says has to give the bills and chances that were shown. Its costs have to add up to the total, and each line has to have the place and both sides. A tax has to add its one line, and change no other.
 - **Everything that's drawn or worded:** the figures, charts, tables, map, trial weather, the budget's field and note, the tax's field, the headline, which suggestions are offered, and links. That includes showing the total, and not the sum before tax, in each place. Page tests read them back, mostly against answers that were worked out by hand. The wording of a list of months is read back for every possible list.
-- **That an entry is in force, or in its field with a note.** That's read back after each move in drawn runs of typing, other changes, suggestions, examples, Undo, Back and Forward.
+- **That an entry is in force, or in its field with a note.** That's read back after each move in drawn runs of typing, other changes, suggestions, examples, Undo, Back and Forward. A click, a long press or a tap straight after typing has to do what it would after Enter, for eleven controls from all over the page.
 - **Printing.** With Chromium's print styles at the width of A4, the title and the advice show, the form doesn't, and nothing runs off the side. Print has to ask a fake printer for one printout. The browser's own dialog, and where the sheets break, aren't tested.
 
 The thumbnails, and the map's shading between places, are only illustrations.

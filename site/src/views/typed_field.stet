@@ -1,5 +1,6 @@
 // A field for a number in the question, which keeps its last good value while an entry is refused.
 import ../rules/question { Question }
+import ./mouse
 
 var replacements = 0
 
@@ -21,7 +22,12 @@ pub view TypedField(
   var typed: Text = shown
   var is_refused = false
 
-  fn take_entry() {
+  // Taking an entry can move whatever is being pressed, and the click would miss it. So this waits
+  // for the release, which comes just before the click is acted on.
+  action take_entry() {
+    restart if running
+
+    await until not mouse.is_pressed
     entered = enter(@question, @typed)
     @is_refused = entered is none
     if entered is some(next) and next != @question { @question = next }

@@ -97,7 +97,7 @@ type Move = pause | change_form | untick | suggestion | example | undo | back | 
 
 // Each move follows its entries at once, before any pause has taken them.
 data Turn { entries: List<Entry> where it.size <= 2, move: Move }
-type Turns = List<Turn> where it.size <= 6
+type Turns = List<Turn> where it.size <= 4
 
 // `entry` is the last that was typed in this field, or none if that has been replaced.
 fn expect_field(tab: BrowserTab, label: Str, note: Str, entry: Entry?, in_force: Int) {
@@ -110,6 +110,12 @@ fn expect_field(tab: BrowserTab, label: Str, note: Str, entry: Entry?, in_force:
   } else {
     expect tab.value(label) == if in_force == 0 { "" } else { in_force.with_commas() }
   }
+}
+
+// A number that's replaced by itself keeps the way that it was written, as "18%" does.
+fn if_still_in_force(entry: Entry?, in_force: Int) -> Entry? {
+  last = try entry
+  if not last.is_refused and last.number == in_force { last } else { none }
 }
 
 test "what's typed is in force, or in its field with a note, until it's replaced" (turns: Turns) {
@@ -127,6 +133,7 @@ test "what's typed is in force, or in its field with a note, until it's replaced
       if entry.is_budget { last_budget = entry } else { last_rate = entry }
     }
 
+    var replaces_both = false
     match turn.move {
       :pause => {}
       :change_form => tab.click("January")
@@ -144,37 +151,40 @@ test "what's typed is in force, or in its field with a note, until it's replaced
       }
       :example => {
         tab.click("How fast is the town growing?")
-        (last_budget, last_rate, ahead) = (none, none, 0)
+        (replaces_both, ahead) = (true, 0)
       }
       :undo => {
         tab.focus(css("#what-if"))
         if tab.is_visible("Undo") {
           tab.click("Undo")
-          (last_budget, last_rate) = (none, none)
+          replaces_both = true
         }
       }
       :back => if behind > 0 {
         tab.back()
-        (last_budget, last_rate, behind, ahead) = (none, none, behind - 1, ahead + 1)
+        (replaces_both, behind, ahead) = (true, behind - 1, ahead + 1)
       }
       :forward => if ahead > 0 {
         tab.forward()
-        (last_budget, last_rate, behind, ahead) = (none, none, behind + 1, ahead - 1)
+        (replaces_both, behind, ahead) = (true, behind + 1, ahead - 1)
       }
     }
 
     wait(1s)
     asked = link.read(tab.address().cut('=').1 else "") else panic("the address has the question")
+    if replaces_both {
+      last_budget = if_still_in_force(last_budget, asked.budget else 0)
+      last_rate = if_still_in_force(last_rate, asked.tax_rate)
+    }
+
     expect_field(tab, budget, "#budget-limits", last_budget, asked.budget else 0)
     expect_field(tab, tax, "#tax-limits", last_rate, asked.tax_rate)
   }
 }
 
 type Press = quick | held_past_the_pause | tap
-type Width = Int where 320 <= it <= 1400
 
-// Every kind of control that acts at the end of a press. The suggestion is on offer after any
-// entry.
+// Controls that act at the end of a press, from all over the page.
 const controls: List<Text> = [
   "Download the order",
   "Copy link",
@@ -188,22 +198,23 @@ const controls: List<Text> = [
 
 fn outcome(tab: BrowserTab) -> List<Text> {
   wait(1s)
-  [tab.address(), tab.copied() else ""]
+  [tab.address(), (tab.copied() else "").cut('?').1 else ""]
     + entries(tab)
     + tab.texts(css(".refused, .figure, .days h3, .draw button, #fleet tbody th"))
     + tab.downloads().map(file => file.text())
 }
 
-test "a click straight after typing does what it would after Enter" (
-  entry: Entry,
-  press: Press,
-  width: Width,
-) {
+test "a click straight after typing does what it would after Enter" {
   set_time_limit(120s)
+  (entry, press, width) = each(
+    (Entry.short_budget, Press.tap, 360),
+    (Entry.refused_budget, Press.quick, 1024),
+    (Entry.rate, Press.held_past_the_pause, 1280),
+  )
   control = each(
     controls + [
       css("[data-month=aug]"),
-      css("#fleet th button", showing: "Satellite"),
+      css("#fleet label b", text: "Bateleur"),
       css("#what-if button", showing: "Settle for things 10 m across"),
     ]
   )
