@@ -74,6 +74,10 @@ The brief left these open, and this is what was chosen:
 - Other changes to the form or the satellites leave it there, and so does a suggestion that doesn't set that field.
 - An example, Back, Forward, Undo, or a suggestion that sets that field replaces it, even if the question stays the same.
 
+**On any screen**
+
+- A control that's tabbed to is clear of the bar with the total. A field's refusal is brought into view while you type there.
+
 **The download** begins with a UTF-8 byte-order mark. It has these columns, and a line for each pass, supplier by supplier:
 
     Supplier,Satellite,Month,Day,Scenes,Cost in dollars,Place,Width in km,Length in km,Note
@@ -153,6 +157,7 @@ The claims are in site/src/rules. Those about the whole mix are on `Question.ans
 - **The download's text.** It's read back for drawn questions, and ordering just what it says has to give the bills and chances that were shown. Its costs have to add up to the total, and each line has to have the place and both sides. A tax has to add its one line, and change no other.
 - **Everything that's drawn or worded:** the figures, charts, tables, map, trial weather, the budget's field and note, the tax's field, the headline, which suggestions are offered, and links. That includes showing the total, and not the sum before tax, in each place. Page tests read them back, mostly against answers that were worked out by hand. The wording of a list of months is read back for every possible list.
 - **That an entry is in force, or in its field with a note.** That's read back after each move in drawn runs of typing, other changes, suggestions, examples, Undo, Back and Forward. A click, a long press or a tap straight after typing has to do what it would after Enter, for eleven controls from all over the page.
+- **What can be seen.** In Chromium windows of nine sizes, each control of the form is measured as it's tabbed to, and each field with its refusal as it's typed in. A real phone's keyboard hasn't been tried.
 - **Printing.** With Chromium's print styles at the width of A4, the title and the advice show, the form doesn't, and nothing runs off the side. Print has to ask a fake printer for one printout. The browser's own dialog, and where the sheets break, aren't tested.
 
 The thumbnails, and the map's shading between places, are only illustrations.

@@ -96,6 +96,9 @@ main hgroup p { margin: 0.15rem 0 0; font-size: 0.85rem; color: var(--muted-fore
 
 @media (max-width: 70rem) {
   .desk { grid-template-columns: minmax(0, 1fr) }
+
+  /* Whatever is scrolled into view stops clear of the bar with the total. */
+  html { scroll-padding-bottom: 6rem }
 }
 
 @media print {

@@ -68,7 +68,7 @@ view Whereabouts(edit need: Need) {
   </select>
   <div class="area">
     <CloudMap place={edit @need.place} months={@need.season()}/>
-    <div class="sides">
+    <div id="sides" class="sides">
       <Side label="Width in km" km={edit @need.width_km}/>
       <Side label="Length in km" km={edit @need.length_km}/>
       <small id="side-limits">"Whole numbers, 1 to {longest_side_km}"</small>
@@ -82,6 +82,7 @@ view Side(label: Str, edit km: Kilometers) {
     field = typing?.target?.as<HTMLInputElement>() else return
     if field.validity.custom_error {
       field.set_custom_validity("Use a whole number from 1 to {longest_side_km}.")
+      Window.scroll_into_view("sides")
     }
   }
 

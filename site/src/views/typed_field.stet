@@ -21,6 +21,7 @@ pub view TypedField(
 ) {
   var typed: Text = shown
   var is_refused = false
+  var has_focus = false
 
   // Taking an entry can move whatever is being pressed, and the click would miss it. So this waits
   // for the release, which comes just before the click is acted on.
@@ -51,21 +52,34 @@ pub view TypedField(
     }
   }
 
+  // The browser only keeps the caret in view.
+  task keep_refusal_in_view {
+    restart on @typed, @is_refused
+
+    if @is_refused and @has_focus {
+      await next_draw()
+      Window.scroll_into_view("{hint_id}-field")
+    }
+  }
+
   // on.change wouldn't do, since it misses an entry that's typed back to what was last entered.
-  <label>
-    {label}
-    <input
-      inputmode="numeric"
-      autocomplete="off"
-      placeholder={placeholder}
-      aria-describedby={hint_id}
-      aria-invalid={@is_refused}
-      value={edit @typed}
-      on.keydown.enter={take_entry()}
-      on.blur={take_entry()}
-    />
-  </label>
-  <small id={hint_id} role="status" class.refused={@is_refused}>
-    if @is_refused { {refusal} } else { {hint} }
-  </small>
+  <div id="{hint_id}-field" class="typed-field">
+    <label>
+      {label}
+      <input
+        inputmode="numeric"
+        autocomplete="off"
+        placeholder={placeholder}
+        aria-describedby={hint_id}
+        aria-invalid={@is_refused}
+        value={edit @typed}
+        on.keydown.enter={take_entry()}
+        on.focus={@has_focus = true}
+        on.blur={@has_focus = false; take_entry()}
+      />
+    </label>
+    <small id={hint_id} role="status" class.refused={@is_refused}>
+      if @is_refused { {refusal} } else { {hint} }
+    </small>
+  </div>
 }
