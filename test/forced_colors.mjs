@@ -1,0 +1,75 @@
+#!/usr/bin/env node
+// Looks at the page's pixels under a high-contrast theme, which a page test can't turn on.
+import assert from "node:assert/strict";
+import { withPage } from "./support/chromium.mjs";
+
+const town = "house.any.month.kigali.20.20.feb-may-aug-nov.80.none.long_shots";
+
+// Runs in the page. For each match, `ink` is the share of its box that stands out by 3 to 1 from
+// the picture without it.
+async function measure(selector, pictures) {
+  const [shown, hidden] = await Promise.all(pictures.map(async base64 => {
+    const bytes = Uint8Array.from(atob(base64), letter => letter.charCodeAt(0));
+    const bitmap = await createImageBitmap(new Blob([bytes]));
+    const pen = new OffscreenCanvas(bitmap.width, bitmap.height).getContext("2d");
+    pen.drawImage(bitmap, 0, 0);
+    return pen;
+  }));
+
+  const linear = value => (value <= 10 ? value / 3295 : ((value / 255 + 0.055) / 1.055) ** 2.4);
+  const light = ([r, g, b]) => 0.2126 * linear(r) + 0.7152 * linear(g) + 0.0722 * linear(b) + 0.05;
+  const contrast = (a, b) => Math.max(light(a) / light(b), light(b) / light(a));
+
+  return [...document.querySelectorAll(selector)].map(element => {
+    const { x, y, width, height } = element.getBoundingClientRect();
+    const [pixels, behind] = [shown, hidden].map(pen => {
+      const { data } = pen.getImageData(...[x, y, width, height].map(Math.round));
+      return Array.from({ length: data.length / 4 }, (_, i) => [...data.slice(4 * i, 4 * i + 3)]);
+    });
+    const ink = pixels.filter((pixel, i) => contrast(pixel, behind[i]) >= 3).length / pixels.length;
+    return { html: element.outerHTML, date: Number(element.dataset.date), ink };
+  });
+}
+
+await withPage(async ({ send, run, open }) => {
+  async function look(selector) {
+    const pictures = [];
+    for (const opacity of ["", "0"]) {
+      await setOpacity(selector, opacity);
+      pictures.push((await send("Page.captureScreenshot")).data);
+    }
+    await setOpacity(selector, "");
+    return run(measure, selector, pictures);
+  }
+
+  const setOpacity = (...values) => run((selector, opacity) => {
+    for (const element of document.querySelectorAll(selector)) element.style.opacity = opacity;
+  }, ...values);
+
+  // The window is tall enough for the whole page.
+  const size = { width: 1280, height: 3200, deviceScaleFactor: 1, mobile: false };
+  await send("Emulation.setDeviceMetricsOverride", size);
+
+  for (const scheme of ["light", "dark"]) {
+    await send("Emulation.setEmulatedMedia", {
+      features: [
+        { name: "forced-colors", value: "active" },
+        { name: "prefers-color-scheme", value: scheme },
+        { name: "prefers-reduced-motion", value: "reduce" },
+      ],
+    });
+
+    await open(town);
+    const bars = await look(".bar");
+    assert.deepEqual(bars.map(bar => bar.ink > 0.9), [true, true, true, true], `${scheme} bars`);
+
+    // An ordered pass is a disk, and one that isn't is a dot.
+    const passes = await look(".passes.camera .mark");
+    const dates = test => passes.filter(pass => test(pass.ink)).map(pass => pass.date);
+    assert.deepEqual(dates(ink => ink > 0.6), [1, 9, 13, 17, 21, 29], `${scheme} ordered passes`);
+    assert.deepEqual(dates(ink => ink > 0 && ink < 0.2), [5, 25], `${scheme} other passes`);
+
+    const keys = await look(".legend i, figcaption i");
+    assert.equal(keys.filter(key => key.ink > 0).length, 8, `${scheme} keys`);
+  }
+});
