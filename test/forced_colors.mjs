@@ -5,8 +5,14 @@ import { withPage } from "./support/chromium.mjs";
 
 const town = "house.any.month.kigali.20.20.feb-may-aug-nov.80.none.long_shots";
 
+// This has every verdict, and passes that share their cloud.
+const maize = "plot.color.five_days.ashanti.50.50.mar-apr-may-jun-jul-aug-sep-oct.80.none.long_shots";
+
+// Anything that has neither words nor parts can only be there to be seen. An SVG keeps its colors.
+const shapes = ":is(.questions, main) :is(i, span, div):empty:not(svg *)";
+
 // Runs in the page. For each match, `ink` is the share of its box that stands out by 3 to 1 from
-// the picture without it.
+// the picture without it, and `color` is the average over its box.
 async function measure(selector, pictures) {
   const [shown, hidden] = await Promise.all(pictures.map(async base64 => {
     const bytes = Uint8Array.from(atob(base64), letter => letter.charCodeAt(0));
@@ -20,15 +26,26 @@ async function measure(selector, pictures) {
   const light = ([r, g, b]) => 0.2126 * linear(r) + 0.7152 * linear(g) + 0.0722 * linear(b) + 0.05;
   const contrast = (a, b) => Math.max(light(a) / light(b), light(b) / light(a));
 
-  return [...document.querySelectorAll(selector)].map(element => {
+  const hasArea = element => element.offsetWidth > 1 && element.offsetHeight > 1;
+  return [...document.querySelectorAll(selector)].filter(hasArea).map(element => {
     const { x, y, width, height } = element.getBoundingClientRect();
     const [pixels, behind] = [shown, hidden].map(pen => {
       const { data } = pen.getImageData(...[x, y, width, height].map(Math.round));
       return Array.from({ length: data.length / 4 }, (_, i) => [...data.slice(4 * i, 4 * i + 3)]);
     });
     const ink = pixels.filter((pixel, i) => contrast(pixel, behind[i]) >= 3).length / pixels.length;
-    return { html: element.outerHTML, date: Number(element.dataset.date), ink };
+    const color = [0, 1, 2].map(i => pixels.reduce((sum, one) => sum + one[i], 0) / pixels.length);
+    return { html: element.outerHTML, date: Number(element.dataset.date), ink, color };
   });
+}
+
+function assertToldApart(kinds, what) {
+  for (const [i, one] of kinds.entries()) {
+    for (const other of kinds.slice(0, i)) {
+      const distance = Math.hypot(...one.color.map((value, part) => value - other.color[part]));
+      assert.ok(distance > 30, `${what}: ${one.html} looks like ${other.html}`);
+    }
+  }
 }
 
 await withPage(async ({ send, run, open }) => {
@@ -71,5 +88,28 @@ await withPage(async ({ send, run, open }) => {
 
     const keys = await look(".legend i, figcaption i");
     assert.equal(keys.filter(key => key.ink > 0).length, 8, `${scheme} keys`);
+
+    // A trial year adds a kind of bar, and it's rare for one to miss no period.
+    await open(maize);
+    await run(async () => {
+      while (!document.querySelector(".bar.missed")) {
+        document.querySelector(".draw button").click();
+        await new Promise(requestAnimationFrame);
+      }
+    });
+
+    const drawn = await look(shapes);
+    const unseen = drawn.filter(shape => shape.ink === 0).map(shape => shape.html);
+    assert.ok(drawn.length > 100, `${scheme}: the shapes should be found`);
+    assert.equal(unseen.length, 0, `${scheme}: ${unseen.length} shapes don't show: ${unseen[0]}`);
+
+    for (const key of [".season > .legend i", ".days .legend i", "figcaption i"]) {
+      assertToldApart(await look(key), `${scheme} keys`);
+    }
+
+    const kinds = [".covered:not(.missed)", ".at_risk:not(.missed)", ".blind:not(.missed)", ".missed"];
+    const barsOfKinds = [];
+    for (const kind of kinds) barsOfKinds.push(...(await look(`.bar${kind}`)).slice(0, 1));
+    assertToldApart(barsOfKinds, `${scheme} bars`);
   }
 });
