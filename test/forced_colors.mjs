@@ -59,6 +59,12 @@ await withPage(async ({ send, run, open }) => {
     return run(measure, selector, pictures);
   }
 
+  async function lookAtOneOfEach(selectors) {
+    const found = [];
+    for (const selector of selectors) found.push((await look(selector))[0]);
+    return found;
+  }
+
   const setOpacity = (...values) => run((selector, opacity) => {
     for (const element of document.querySelectorAll(selector)) element.style.opacity = opacity;
   }, ...values);
@@ -89,14 +95,19 @@ await withPage(async ({ send, run, open }) => {
     const keys = await look(".legend i, figcaption i");
     assert.equal(keys.filter(key => key.ink > 0).length, 8, `${scheme} keys`);
 
-    // A trial year adds a kind of bar, and it's rare for one to miss no period.
     await open(maize);
-    await run(async () => {
-      while (!document.querySelector(".bar.missed")) {
+    const verdicts = [".bar.covered", ".bar.at_risk", ".bar.blind"];
+    assertToldApart(await lookAtOneOfEach(verdicts), `${scheme} bars`);
+
+    // A trial year adds a kind of bar. This takes one that misses some of the covered periods.
+    const outcomes = [".bar.covered.missed", ".bar.covered:not(.missed)"];
+    await run(async kinds => {
+      while (!kinds.every(kind => document.querySelector(kind))) {
         document.querySelector(".draw button").click();
         await new Promise(requestAnimationFrame);
       }
-    });
+    }, outcomes);
+    assertToldApart(await lookAtOneOfEach(outcomes), `${scheme} bars`);
 
     const drawn = await look(shapes);
     const unseen = drawn.filter(shape => shape.ink === 0).map(shape => shape.html);
@@ -106,10 +117,5 @@ await withPage(async ({ send, run, open }) => {
     for (const key of [".season > .legend i", ".days .legend i", "figcaption i"]) {
       assertToldApart(await look(key), `${scheme} keys`);
     }
-
-    const kinds = [".covered:not(.missed)", ".at_risk:not(.missed)", ".blind:not(.missed)", ".missed"];
-    const barsOfKinds = [];
-    for (const kind of kinds) barsOfKinds.push(...(await look(`.bar${kind}`)).slice(0, 1));
-    assertToldApart(barsOfKinds, `${scheme} bars`);
   }
 });

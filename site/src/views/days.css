@@ -59,3 +59,9 @@ th small { font-size: 0.7rem; font-weight: 400; color: var(--sensor) }
 .skipped { background: radial-gradient(circle, var(--muted-foreground) 1.5px, transparent 2px) }
 
 @media print { table { min-width: 0 } }
+
+@media (forced-colors: active) {
+  .mark { forced-color-adjust: none; color: var(--sensor, CanvasText) }
+  .skipped { --muted-foreground: CanvasText }
+  .period-chances b { forced-color-adjust: none }
+}

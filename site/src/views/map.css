@@ -24,3 +24,5 @@ figcaption {
 }
 
 i { display: inline-block; width: 0.55rem; height: 0.55rem; margin-right: 0.3rem; border-radius: 50%; background: var(--shade) }
+
+@media (forced-colors: active) { i { forced-color-adjust: none; border: 1px solid CanvasText } }

@@ -79,3 +79,19 @@
   /* There's no room for the verdict, but a screen reader still gets it. */
   .verdict { position: absolute; width: 1px; height: 1px; overflow: hidden; clip-path: inset(50%) }
 }
+
+/* A high-contrast theme would paint these over. The tones stand out from a light or a dark one, and
+   stripes tell them apart for those who can't go by color. */
+@media (forced-colors: active) {
+  .unchosen, .bar, .legend i { forced-color-adjust: none }
+  .unchosen { border-color: GrayText }
+  .bar, .legend i { --fill: var(--tone, CanvasText) }
+
+  .bar.at_risk:not(.missed), .legend .at_risk i {
+    background: repeating-linear-gradient(45deg, var(--fill) 0 4px, Canvas 4px 6px);
+  }
+
+  .bar.blind:not(.missed), .legend .blind i {
+    background: repeating-linear-gradient(0deg, var(--fill) 0 3px, Canvas 3px 4px);
+  }
+}

@@ -5,3 +5,6 @@ small { color: var(--muted-foreground) }
 
 /* Tabbing to a refused entry brings its note into view too. */
 input[aria-invalid="true"] { scroll-margin-bottom: 4.5rem }
+
+/* A high-contrast theme takes the red away. */
+@media (forced-colors: active) { input[aria-invalid="true"] { border: 2px dashed } }
