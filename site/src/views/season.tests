@@ -1,4 +1,4 @@
-import test_tabs { BrowserTab, css, open_tab }
+import test_tabs { BoundingBox, BrowserTab, css, open_tab }
 import ../steps { figures, open_january }
 
 with test_tabs
@@ -99,4 +99,22 @@ test "passes are spread only to days when their satellite is overhead" {
   tab.click(css("[data-month=aug]"))
   expect tab.texts(css(".period-chances td")) == ["90%"]
   expect dates(tab, "Bateleur") is [1, 13 | 17, 29]
+}
+
+fn is_inside(inner: BoundingBox, outer: BoundingBox) -> Bool {
+  outer.x <= inner.x
+    and inner.x + inner.width <= outer.x + outer.width
+    and outer.y <= inner.y
+    and inner.y + inner.height <= outer.y + outer.height
+}
+
+test "on a phone, the months' figures are apart, and the open month's bars are in its frame" {
+  tab = open_tab("/")
+  tab.click(each("Who is clearing the forest?", "Where has the river flooded?"))
+  tab.resize(each(320, 360, 390), 740)
+  boxes = tab.bounding_boxes(css(".weakest"))
+  expect boxes.all(box => boxes.count(other => other.overlaps(box)) == 1)
+  frame = tab.bounding_box(css("[role=tab][aria-selected=true]"))
+  expect tab.bounding_boxes(css("[aria-selected=true] .bar")).all(bar => is_inside(bar, frame))
+  expect not tab.overflows_horizontally(css("html"))
 }
