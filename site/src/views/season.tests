@@ -118,3 +118,41 @@ test "on a phone, the months' figures are apart, and the open month's bars are i
   expect tab.bounding_boxes(css("[aria-selected=true] .bar")).all(bar => is_inside(bar, frame))
   expect not tab.overflows_horizontally(css("html"))
 }
+
+// The box, less the width of a frame's line all round.
+fn within_frame(box: BoundingBox) -> BoundingBox {
+  BoundingBox { x: box.x + 1.5, y: box.y + 1.5, width: box.width - 3.0, height: box.height - 3.0 }
+}
+
+test "at any width from 320 px, each month is large enough to read, and keeps to its own frame" {
+  set_time_limit(120s)
+
+  // One has 100% in every month. The other has the most bars, and the longest verdicts.
+  need = each("flooded_field.any.month.ashanti.10.10", "plot.color.three_days.ashanti.50.50")
+  tab = open_tab("/?q={need}.jan-feb-mar-apr-may-jun-jul-aug-sep-oct-nov-dec.80.none.long_shots")
+
+  // Each layout is at its tightest just past a whole number of rems.
+  for width in [320] + List.filled_by(28, i => 321 + 32 * i) {
+    tab.resize(width, 800)
+    frames = tab.bounding_boxes(css("[role=tab]")).map(frame => within_frame(frame))
+    expect frames.size == 12
+    expect frames.all(frame => frames.count(other => other.overlaps(frame)) == 1)
+    for part in [".bars", ".name", ".weakest"] {
+      boxes = tab.bounding_boxes(css(".column {part}"))
+      expect boxes.size == 12
+      for i, box in boxes { expect is_inside(box, frames[i]) }
+    }
+
+    expect not tab.overflows_horizontally(css("html, .column, .bars, .name, .weakest"))
+    expect tab.bounding_boxes(css(".bar")).all(bar => bar.width >= 2.0)
+
+    // That's a line of 12 px type.
+    expect tab.bounding_boxes(css(".name, .weakest")).all(text => text.height >= 15.0)
+
+    // The line for 80% crosses every month at that height.
+    aims = tab.bounding_boxes(css(".aim")).map(aim => aim.y + aim.height / 2.0)
+    for bars in tab.bounding_boxes(css(".bars")) {
+      expect aims.any(aim => (aim - (bars.y + 0.2 * bars.height)).abs() < 1.0)
+    }
+  }
+}
