@@ -78,6 +78,7 @@ The brief left these open, and this is what was chosen:
 
 - A control that's tabbed to is clear of the bar with the total. A field's refusal is brought into view while you type there.
 - With a high-contrast theme, light or dark, every bar, mark and key shows. Bars that are at risk or likely blind then have stripes of their own, as well as colors.
+- From 320 px up, each month's name, figure and bars keep to its own frame, and the page doesn't scroll sideways. On a phone, the chart has two rows of six months.
 
 **The download** begins with a UTF-8 byte-order mark. It has these columns, and a line for each pass, supplier by supplier:
 
@@ -158,7 +159,7 @@ The claims are in site/src/rules. Those about the whole mix are on `Question.ans
 - **The download's text.** It's read back for drawn questions, and ordering just what it says has to give the bills and chances that were shown. Its costs have to add up to the total, and each line has to have the place and both sides. A tax has to add its one line, and change no other.
 - **Everything that's drawn or worded:** the figures, charts, tables, map, trial weather, the budget's field and note, the tax's field, the headline, which suggestions are offered, and links. That includes showing the total, and not the sum before tax, in each place. Page tests read them back, mostly against answers that were worked out by hand. The wording of a list of months is read back for every possible list.
 - **That an entry is in force, or in its field with a note.** That's read back after each move in drawn runs of typing, other changes, suggestions, examples, Undo, Back and Forward. A click, a long press or a tap straight after typing has to do what it would after Enter, for eleven controls from all over the page.
-- **What can be seen.** In Chromium windows of nine sizes, each control of the form is measured as it's tabbed to, and each field with its refusal as it's typed in. A real phone's keyboard hasn't been tried.
+- **What can be seen.** In Chromium windows of nine sizes, each control of the form is measured as it's tabbed to, and each field with its refusal as it's typed in. The chart's months are measured at 29 widths. A real phone's keyboard hasn't been tried.
 - **High contrast.** test/forced_colors.mjs reads the page's pixels with Chromium's emulation of forced colors, light and dark. Every wordless shape has to show, and the kinds in each key have to differ. Windows' own themes haven't been tried.
 - **Printing.** With Chromium's print styles at the width of A4, the title and the advice show, the form doesn't, and nothing runs off the side. Print has to ask a fake printer for one printout. The browser's own dialog, and where the sheets break, aren't tested.
 

@@ -15,7 +15,7 @@
   height: auto;
   min-width: 0;
   margin: 0;
-  padding: var(--top) clamp(1px, 0.4vw, 6px);
+  padding: var(--top) clamp(3px, 0.4vw, 6px);
   border: 0;
   border-radius: 6px;
   opacity: 1;
@@ -27,11 +27,12 @@
   box-shadow: inset 0 0 0 1.5px var(--foreground);
 }
 
-/* The line that the bars should reach. */
-.aim {
+/* The line that the bars should reach. A second row of months has its own. */
+.aim, .second-aim {
+  --drop: calc(var(--top) + var(--bars) * (100 - var(--height)) / 100);
   position: absolute;
   z-index: 1;
-  inset: calc(var(--top) + var(--bars) * (100 - var(--height)) / 100) 0 auto;
+  inset: var(--drop) 0 auto;
   display: flex;
   gap: 0.3rem;
   align-items: center;
@@ -41,7 +42,14 @@
   pointer-events: none;
 }
 
-.aim::after { content: ""; flex: 1; border-top: 1.5px dashed var(--foreground); opacity: 0.65 }
+.aim::after, .second-aim::after {
+  content: "";
+  flex: 1;
+  border-top: 1.5px dashed var(--foreground);
+  opacity: 0.65;
+}
+
+.second-aim { display: none }
 
 .column { display: grid; flex: 1; min-width: 0; text-align: center; line-height: 1.3 }
 
@@ -72,12 +80,20 @@
   box-shadow: inset 0 0 0 1.5px var(--fill, var(--foreground));
 }
 
-@media (max-width: 40rem) {
-  .chart { padding-left: 1.7rem }
-  .name, .weakest, .aim { font-size: 0.62rem }
+@media (max-width: 40rem), screen and (max-width: 42rem) {
+  .chart { padding-left: 1.9rem }
+  .name, .weakest { font-size: 0.75rem }
+  .bar.missed { box-shadow: inset 0 0 0 1px var(--fill) }
 
   /* There's no room for the verdict, but a screen reader still gets it. */
   .verdict { position: absolute; width: 1px; height: 1px; overflow: hidden; clip-path: inset(50%) }
+}
+
+/* A phone has room for six months in a row. */
+@media (max-width: 36rem) {
+  .chart { --bars: 6rem; margin-inline: -0.25rem -0.5rem }
+  .chart :global([role="tablist"]) { grid-template: 1fr 1fr / repeat(6, minmax(0, 1fr)) }
+  .second-aim { display: flex; top: calc(50% + var(--drop)) }
 }
 
 /* A high-contrast theme would paint these over. The tones stand out from a light or a dark one, and

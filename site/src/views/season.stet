@@ -31,6 +31,9 @@ pub view Season(advice: Advice) {
         <span class="aim" style.--height="{advice.need.confidence}">
           "{advice.need.confidence}%"
         </span>
+        <span class="second-aim" aria-hidden="true" style.--height="{advice.need.confidence}">
+          "{advice.need.confidence}%"
+        </span>
         <tabs.Tabs
           id="months"
           aria-label="Months"

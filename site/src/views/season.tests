@@ -150,7 +150,7 @@ test "at any width from 320 px, each month is large enough to read, and keeps to
     expect tab.bounding_boxes(css(".name, .weakest")).all(text => text.height >= 15.0)
 
     // The line for 80% crosses every month at that height.
-    aims = tab.bounding_boxes(css(".aim")).map(aim => aim.y + aim.height / 2.0)
+    aims = tab.bounding_boxes(css(".aim, .second-aim")).map(aim => aim.y + aim.height / 2.0)
     for bars in tab.bounding_boxes(css(".bars")) {
       expect aims.any(aim => (aim - (bars.y + 0.2 * bars.height)).abs() < 1.0)
     }
