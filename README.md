@@ -20,10 +20,6 @@ The question is kept in the address, so a link shares it. A link that's cut shor
 
 It's written in Stet, whose pages are experimental. It has only been tried in Chromium.
 
-## A question for the owner
-
-**Does the budget have to pay the tax too?** The ticket for the tax didn't mention the budget. Here it does, because the total never exceeds the budget, and the total now includes the tax. So with a budget, a higher rate can mean a smaller order. A ministry whose tax is paid from another fund would have to enter a larger budget.
-
 ## Its rules
 
 1. **A source that's too coarse never counts.** A subject has to be three pixels across. Where its color matters, radar doesn't count either.
@@ -49,7 +45,7 @@ The brief left these open, and this is what was chosen:
 
 **The budget** is blank for no limit, or whole dollars from 0 to 999,999,999. It may begin with $, and any commas have to be between its thousands. Anything else is refused, and the last good budget stays. An entry is taken at Enter, on leaving the field, or after a short pause in typing. If a click leaves the field, the entry is taken at the release, so the click lands where it was aimed and counts what was typed.
 
-- The total, tax included, never exceeds the budget. If the answer without a budget fits with its tax, that's the answer, dates included. Otherwise the budget is *short*.
+- The budget pays the tax too, so a higher rate can mean a smaller order. The total, tax included, never exceeds the budget. If the answer without a budget fits with its tax, that's the answer, dates included. Otherwise the budget is *short*.
 - A short budget covers as many periods as any order within it could, with minimums and tax counted, at the least cost for that many. Every period counts the same. With "buy the best chance" off, it spends no more.
 - With that on, what's left buys one pass at a time, for the weakest uncovered period that an affordable pass can help. It takes the pass that adds the most chance for each dollar that it adds to the bill, so one that a minimum has paid for comes first.
 - Spare passes and moves then follow the rules above. A paid pass that has come to add nothing is dropped, and what that saves is used in the same way.
@@ -95,8 +91,11 @@ The brief left these open, and this is what was chosen:
 - Each period's passes are spread by themselves, so its last and the next period's first can be on neighboring days.
 - There are no real dates, and no year. Every orbit starts afresh on 1 January, so the gap between passes there can be shorter or longer than the revisit time. Satellites with the same revisit time always pass on the same days.
 - A short budget counts periods, and every period counts the same. So it goes to the cheapest ones, which are often the clearest, and may leave whole months blind. A larger budget never covers fewer periods, but it may cover different ones.
+- So more money can leave more months blind. The flood example has no blind month with $96,000. With $97,000 it covers one more period, and September and October are likely blind.
 - What's left of a short budget is spent a pass at a time, with no looking ahead. That needn't give the best chances that it could buy, and it can pay a supplier's whole minimum for little gain.
 - If covering another period would take more than $999,999,999 with its tax, only no limit is offered.
+- A pause in typing takes the entry so far. So a slowly typed `7.5` leaves 7% in force, and a slowly typed `12 000` leaves a budget of $12. The refusal's note says which value is in force.
+- The slowest questions can take about a second, and the page doesn't respond meanwhile.
 - No smaller area is suggested, though one kilometer less can halve a bill where a side is just over a scene's.
 
 ## What's proved
@@ -154,7 +153,7 @@ The claims are in site/src/rules. Those about the whole mix are on `Question.ans
 
 - **That the mix with no budget is the cheapest.** Its cost has to equal that of a plain model, in site/src/rules/model.tests, which shares no chance, cost or search code with it. They're compared on the six examples, the hardest question that's known, and thousands of drawn questions: with the real catalog over as many as twelve months, and with fleets of four that compete on most days. Those vary the area and "buy the best chance". Both are also compared with trying every set of passes, for three satellites over one month.
 - **How a short budget's leftovers are spent.** For drawn questions, each pass has to be one that the plain model would buy next. The model also checks the periods covered, their cost and the least budget for one more, as a second opinion on what's proved. The periods covered are checked at drawn rates of tax too.
-- **Speed.** That was measured by hand, and no test holds it. The slowest questions that were found have twelve months of three-day periods over a small, cloudy area, and take about half a second in Chromium, with their suggestions. Most take under a tenth.
+- **Speed.** That was measured by hand, and no test holds it. The slowest questions that were found have all twelve months over a small, cloudy area, and take about a second in Chromium, with their suggestions. Most take under a tenth.
 - **That the proof about moves means what the rule says.** Its claim counts the gaps of each length. The plain model sorts them as the rule does, and tries every move: for a small area in every place and month, and for drawn questions with the real catalog and with fleets of four. That the order in which months are ticked changes no date is tested too.
 - **The download's text.** It's read back for drawn questions, and ordering just what it says has to give the bills and chances that were shown. Its costs have to add up to the total, and each line has to have the place and both sides. A tax has to add its one line, and change no other.
 - **Everything that's drawn or worded:** the figures, charts, tables, map, trial weather, the budget's field and note, the tax's field, the headline, which suggestions are offered, and links. That includes showing the total, and not the sum before tax, in each place. Page tests read them back, mostly against answers that were worked out by hand. The wording of a list of months is read back for every possible list.
@@ -170,5 +169,6 @@ The thumbnails, and the map's shading between places, are only illustrations.
 - site/src/rules has the calculations, with no vars or views. Start at mix.stet, which calls search.stet to choose the passes, spares.stet to fill out the minimums, moves.stet to put the passes on their best days and advice.stet to assess them. placement.stet judges which day is best, and schedule.stet writes the download. For a short budget, short_mix.stet calls rationing.stet to choose the periods, leftovers.stet to spend the rest and idle.stet to drop what adds nothing. All of those work before tax: question.stet uses tax.stet to set the tax aside from a budget, and to add it to the total. promises.stet and picks.stet define the terms that their claims use, and the longer lemmas are in site/src/rules/proofs. Stet itself writes proofs/found, at the top.
 - site/src/art makes the map and the thumbnails.
 - site/src/views has each part of the page, with its styles and tests. site/src/app.stet holds the question and lays them out.
+- test has the script for what a page test can't set up.
 
 The page uses Stet's look, icons, tabs, toasts, tooltips and data_table. It leaves data_table out of the day-by-day view, which is a timeline whose cells span several days and has nothing to sort. It leaves out combobox, since a select serves for twenty places, range_slider, since the months needn't be one run, and zoomable, since the map has no more detail to show.
