@@ -75,7 +75,10 @@ pub view TypedField(
         value={edit @typed}
         on.keydown.enter={take_entry()}
         on.focus={@has_focus = true}
-        on.blur={@has_focus = false; take_entry()}
+        on.blur={
+          @has_focus = false
+          take_entry()
+        }
       />
     </label>
     <small id={hint_id} role="status" class.refused={@is_refused}>

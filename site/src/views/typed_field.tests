@@ -241,3 +241,39 @@ test "a click straight after typing does what it would after Enter" {
 
   expect outcomes[1] == outcomes[0]
 }
+
+test "a click picks a suggestion that the entry reorders, but not one that it withdraws" {
+  // With this budget, doing without color becomes the dearest of the four.
+  tab = open_tab("/")
+  tab.type(budget, "36000")
+  pick_suggestion(tab, "Do without color")
+  wait(1s)
+  expect not tab.is_checked("Its color matters, as for a crop's health")
+  expect tab.address().starts_with("/?q=usd36000.") and entries(tab) == ["36000", ""]
+
+  town = open_tab("/?q={town_link}", browser: "colleague")
+  town.type(budget, "3000")
+  pick_suggestion(town, "Accept a chance of 70%")
+  wait(1s)
+  expect town.address() == "/?q=usd3000.{town_link}" and entries(town) == ["3000", ""]
+}
+
+test "an entry is taken even if the press that left its field makes no click" {
+  tab = open_town()
+  tab.type(tax, "18")
+  tab.hover("Download the order")
+  tab.pointer_down()
+  tab.hover("Print")
+  tab.pointer_up()
+  wait(100ms)
+  expect figures(tab)[0] == "$20,532" and tab.downloads().is_empty()
+}
+
+test "a click downloads nothing if the entry leaves nothing to order" {
+  tab = open_town()
+  tab.type(budget, "0")
+  tab.hover("Download the order")
+  tab.pointer_down()
+  tab.pointer_up()
+  expect figures(tab)[0] == "$0" and tab.downloads().is_empty()
+}
