@@ -43,7 +43,7 @@ The brief left these open, and this is what was chosen:
 - A better chance comes before a wider gap. Chances are compared before any rounding. One question always gets the same dates.
 - If a move leaves a day on which an unused spare pass would help, that pass is ordered.
 
-**The budget** is blank for no limit, or whole dollars from 0 to 999,999,999. It may begin with $, and any commas have to be between its thousands. Anything else is refused, and the last good budget stays. An entry is taken at Enter, on leaving the field, or after a short pause in typing. If a click leaves the field, the entry is taken at the release, so the click lands where it was aimed and counts what was typed.
+**The budget** is blank for no limit, or whole dollars from 0 to 999,999,999. It may begin with $, and any commas have to be between its thousands. Anything else is refused, and the last good budget stays. An entry is taken at Enter, on leaving the field, or after a short pause in typing. If a click leaves the field, the entry is taken at the release, so the click lands where it was aimed and counts what was typed. A click on a suggestion that the entry withdraws picks nothing.
 
 - The budget pays the tax too, so a higher rate can mean a smaller order. The total, tax included, never exceeds the budget. If the answer without a budget fits with its tax, that's the answer, dates included. Otherwise the budget is *short*.
 - A short budget covers as many periods as any order within it could, with minimums and tax counted, at the least cost for that many. Every period counts the same. With "buy the best chance" off, it spends no more.

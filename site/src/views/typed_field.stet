@@ -24,7 +24,7 @@ pub view TypedField(
   var has_focus = false
 
   // Taking an entry can move whatever is being pressed, and the click would miss it. So this waits
-  // for the release, which comes just before the click is acted on.
+  // until the click has landed, and is in time to be counted by it.
   action take_entry() {
     restart if running
 

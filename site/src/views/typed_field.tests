@@ -277,3 +277,12 @@ test "a click downloads nothing if the entry leaves nothing to order" {
   tab.pointer_up()
   expect figures(tab)[0] == "$0" and tab.downloads().is_empty()
 }
+
+test "Undo straight after typing replaces a refused entry, and is withdrawn by a good one" {
+  (typed, total, left) = each(("vat", "$83,580", ""), ("18", "$20,532", "18"))
+  tab = open_town()
+  tab.type(tax, typed)
+  tab.click("Undo")
+  wait(1s)
+  expect figures(tab)[0] == total and entries(tab) == ["", left] and notes(tab) == []
+}
