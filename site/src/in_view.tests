@@ -1,10 +1,8 @@
 // What's being used has to be in the window, and clear of the bar with the total.
 import test_tabs { BrowserTab, css, open_blank_tab, wait }
-import ./steps { town_link }
+import ./steps { budget_label, tax_label, town_link }
 
 with test_tabs
-
-const tax = "Tax in percent"
 
 data Screen { tab: BrowserTab, height: Int }
 
@@ -26,11 +24,11 @@ fn Screen.shows(self, target: Str) -> Bool {
 test "the tax and its refusal aren't hidden by the bar" {
   screen = open_town_at(1024, 768)
   tab = screen.tab
-  while not tab.is_focused(tax) { tab.press("tab") }
-  expect screen.shows(tax)
+  while not tab.is_focused(tax_label) { tab.press("tab") }
+  expect screen.shows(tax_label)
   for key in ["7", ".", "5"] { tab.press(key) }
   wait(1s)
-  expect screen.shows(tax) and screen.shows(css("#tax-limits.refused"))
+  expect screen.shows(tax_label) and screen.shows(css("#tax-limits.refused"))
 }
 
 // These have one, two and three columns of questions above the advice, and then one beside it.
@@ -58,7 +56,7 @@ test "each control that's tabbed to is in view, on the way down the form and bac
   set_time_limit(120s)
   (width, height) = each(sizes)
   screen = open_town_at(width, height)
-  screen.walk("tab", tax)
+  screen.walk("tab", tax_label)
   screen.walk("shift+tab", "Is the maize failing?")
 }
 
@@ -66,8 +64,8 @@ test "each control that's tabbed to is in view, on the way down the form and bac
 const fields: List<(Text, Text)> = [
   ("Width in km", css(".sides:has(:invalid) small")),
   ("Length in km", css(".sides:has(:invalid) small")),
-  ("Budget in dollars", css("#budget-limits.refused")),
-  (tax, css("#tax-limits.refused")),
+  (budget_label, css("#budget-limits.refused")),
+  (tax_label, css("#tax-limits.refused")),
 ]
 
 fn Screen.press_keys(self, keys: [Str]) {
@@ -98,9 +96,9 @@ test "a refusal that appears on leaving a field doesn't hide the next, and shows
   set_time_limit(120s)
   (width, height) = each(sizes)
   screen = open_town_at(width, height)
-  screen.walk("tab", "Budget in dollars")
+  screen.walk("tab", budget_label)
   for key in ["l", "o", "t", "s"] { screen.tab.press(key) }
-  screen.walk("tab", tax)
+  screen.walk("tab", tax_label)
   screen.press_keys(["v", "a", "t"])
   screen.walk("shift+tab", "Is the maize failing?")
   for (field, note) in fields[2..] {

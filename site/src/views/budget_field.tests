@@ -1,22 +1,16 @@
 import test_tabs { BrowserTab, css, open_tab, wait }
-import ../steps { figures, open_town, set_budget }
+import ../steps { budget_label, copy_link, download_order, figures, open_town, set_budget }
 
 with test_tabs
 
-const field = "Budget in dollars"
 const whole_answer: List<Text> = ["$17,400", "4 of 4", "None"]
 const for_12000: List<Text> = ["$11,900", "3 of 4", "November"]
 
 fn hint(tab: BrowserTab) -> Text { tab.texts(css("#budget-limits")).join("") }
 
-fn order(tab: BrowserTab) -> Text {
-  tab.click("Download the order")
-  (tab.downloads().last() else panic("a file should be downloaded")).text()
-}
-
 test "a budget may have commas or a dollar sign, and a blank one is no limit" {
   tab = open_town()
-  expect tab.value(field) == "" and figures(tab) == whole_answer
+  expect tab.value(budget_label) == "" and figures(tab) == whole_answer
   set_budget(tab, each("$12,000", "12,000", "12000"))
   expect figures(tab) == for_12000
   set_budget(tab, "")
@@ -26,14 +20,14 @@ test "a budget may have commas or a dollar sign, and a blank one is no limit" {
 test "anything else says what's allowed, and keeps the last good budget" {
   // None of these is sent by Enter, and two of them begin with a good budget.
   tab = open_town()
-  tab.type(field, "$12,000")
+  tab.type(budget_label, "$12,000")
   wait(1s)
   for text in ["-5", "12.50", "lots", "1000000000"] {
-    tab.type(field, text)
+    tab.type(budget_label, text)
     wait(1s)
     expect hint(tab)
       == "Use whole dollars from 0 to 999,999,999, or leave it blank. The budget is still $12,000."
-    expect tab.value(field) == text and tab.attribute(field, "aria-invalid") == "true"
+    expect tab.value(budget_label) == text and tab.attribute(budget_label, "aria-invalid") == "true"
     expect figures(tab) == for_12000
   }
 
@@ -46,16 +40,15 @@ test "a refused entry is put back once an example is picked" {
   set_budget(tab, "lots")
   expect hint(tab).ends_with("There's still no limit.") and figures(tab) == whole_answer
   tab.click("Is the maize failing?")
-  expect tab.value(field) == "" and hint(tab).starts_with("For the whole season.")
+  expect tab.value(budget_label) == "" and hint(tab).starts_with("For the whole season.")
 }
 
 test "a link opens with the same budget and dates" {
   tab = open_town()
   set_budget(tab, "12000")
-  tab.click("Copy link")
-  other = open_tab("/?{(tab.copied() else "").cut('?').1 else ""}", browser: "colleague")
-  expect other.value(field) == "12,000" and figures(other) == for_12000
-  expect order(other) == order(tab)
+  other = open_tab("/?{copy_link(tab)}", browser: "colleague")
+  expect other.value(budget_label) == "12,000" and figures(other) == for_12000
+  expect download_order(other).text() == download_order(tab).text()
 }
 
 test "a link that's cut short is reported, and not taken for another budget or none" {
@@ -71,8 +64,8 @@ test "picking an example clears the budget, and going back restores it" {
   set_budget(tab, "12000")
   tab.click(each("How fast is the town growing?", "Where has the river flooded?"))
   wait(1s)
-  expect tab.value(field) == "" and ["$17,400", "$154,000"].has(figures(tab)[0])
+  expect tab.value(budget_label) == "" and ["$17,400", "$154,000"].has(figures(tab)[0])
   if each(true, false) { tab.back() } else { tab.click("Undo") }
   wait(1s)
-  expect tab.value(field) == "12,000" and figures(tab) == for_12000
+  expect tab.value(budget_label) == "12,000" and figures(tab) == for_12000
 }

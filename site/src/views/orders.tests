@@ -1,9 +1,20 @@
-import test_tabs { BrowserTab, css, open_tab, wait }
+import test_tabs { css, open_tab, wait }
 import ../rules/link
 import ../rules/question { Example }
-import ../steps { open_january, open_taxed_town, open_town, rows, sums, town_link }
+import ../steps {
+  budget_label, download_order, downloaded_lines, line_costs, open_january, open_taxed_town,
+  open_town, order_lines, rows, sums, tax_label, town_link,
+}
 
 with test_tabs
+
+fn lines_for(lines: [Text], satellite: Str) -> List<Text> {
+  lines.filter(line => line.contains(",{satellite},"))
+}
+
+fn column(lines: [Text], index: Int) -> List<Text> {
+  lines.map(line => Text(line.split(',').list()[index]))
+}
 
 test "the order lists each supplier's bill, dearest first, and they add up" {
   // Weaver's scenes are 25 km square, so 50 × 50 km takes four.
@@ -54,68 +65,48 @@ test "the download has a line for each pass that's ordered" {
   tab.click("January")
   tab.click("February")
   tab.click("Month")
-  tab.click("Download the order")
-  [file] = tab.downloads() else panic("one file should be downloaded")
-  lines = file.text().lines()
+  file = download_order(tab)
   expect file.name == "passes-to-order.csv"
   expect file.body[..4] == [0xef, 0xbb, 0xbf, 'S']
-  expect lines[0]
+  expect file.text().lines()[0]
     == "Supplier,Satellite,Month,Day,Scenes,Cost in dollars,Place,Width in km,Length in km,Note"
-  expect lines[1..].map(line => copy line) == [5, 10, 15, 20, 25].map(
+  expect order_lines(file) == [5, 10, 15, 20, 25].map(
     day => "Open Earth Program,Ibis,February,{day},2,0,Atlas foothills,111,10,"
   )
 }
 
 test "the download has each supplier's billed passes, and follows the question" {
   tab = open_tab("/")
-  tab.click("Download the order")
-  tab.click("Allow Weaver")
-  tab.click("Download the order")
-  [first, second] = tab.downloads() else panic("two files should be downloaded")
-  lines = first.text().lines()
-  expect lines.size == 1 + 240
-  expect ["Weaver", "Sunbird", "Ibis"].map(name => lines.count(line => line.contains(",{name},")))
-    == [110, 81, 49]
-  expect not second.text().contains("Weaver")
-  expect tab.is_visible("{second.text().lines().size - 1} passes in all")
-}
+  lines = downloaded_lines(tab)
+  expect lines.size == 240
+  expect ["Weaver", "Sunbird", "Ibis"].map(name => lines_for(lines, name).size) == [110, 81, 49]
 
-// The download's lines, after its heading.
-fn downloaded(tab: BrowserTab) -> List<Text> {
-  tab.click("Download the order")
-  [file] = tab.downloads() else panic("one file should be downloaded")
-  file.text().lines()[1..].map(line => Text(line))
+  tab.click("Allow Weaver")
+  second = download_order(tab)
+  expect not second.text().contains("Weaver")
+  expect tab.is_visible("{order_lines(second).size} passes in all")
 }
 
 test "the download bills the unused part of a minimum, after the supplier's dates" {
   // Six passes of three scenes leave two of Weaver's 20.
   tab = open_tab("/?q=road.any.month.gezira.25.75.jan.80.none.long_shots")
   expect tab.texts(css(".total")) == ["Total $2,400"]
-  lines = downloaded(tab)
+  lines = downloaded_lines(tab)
   passes = List.filled_by(31, i => "Flock Labs,Weaver,January,{i + 1},3,360,Gezira plain,25,75,")
   expect lines.size == 7 and lines[..6] == passes.filter(pass => lines.has(pass))
   expect lines[0] == passes[0] and lines[5] == passes[30]
   expect lines[6] == "Flock Labs,Weaver,,,2,240,Gezira plain,25,75,Unused part of the minimum order"
 }
 
-fn lines_for(lines: [Text], satellite: Str) -> List<Text> {
-  lines.filter(line => line.contains(",{satellite},"))
-}
-
-fn column(lines: [Text], index: Int) -> List<Text> {
-  lines.map(line => Text(line.split(',').list()[index]))
-}
-
 test "the download ends with the tax, so that its costs add up to the total" {
-  untaxed = downloaded(open_town())
-  lines = downloaded(open_tab("/?q=tax18.{town_link}", browser: "colleague"))
+  untaxed = downloaded_lines(open_town())
+  lines = downloaded_lines(open_tab("/?q=tax18.{town_link}", browser: "colleague"))
   expect lines == untaxed + [",,,,,3132,Rwandan hills,20,20,Tax at 18%"]
-  expect column(lines, 5).sum(cost => cost.to_int() else panic("a cost is a number")) == 20532
+  expect line_costs(lines).sum() == 20532
 }
 
 test "one click downloads the order, with what has just been typed counted in it" {
-  (field, entry, total) =
-    each(("Tax in percent", "18", 20532), ("Budget in dollars", "12000", 11900))
+  (field, entry, total) = each((tax_label, "18", 20532), (budget_label, "12000", 11900))
   tab = open_town()
   tab.type(field, entry)
   tab.hover("Download the order")
@@ -124,35 +115,36 @@ test "one click downloads the order, with what has just been typed counted in it
   tab.pointer_up()
 
   [file] = tab.downloads() else panic("one file should be downloaded")
-  lines = file.text().lines()[1..].map(line => Text(line))
+  lines = order_lines(file)
   expect (lines.last() == ",,,,,3132,Rwandan hills,20,20,Tax at 18%") == (entry == "18")
-  expect column(lines, 5).sum(cost => cost.to_int() else panic("a cost is a number")) == total
+  expect line_costs(lines).sum() == total
 }
 
 test "a free order has $0 of tax, and its download has no line for that" {
   grazing = Example.grazing.question()
   tab = open_tab("/?q=tax18.{link.write(grazing)}")
   expect sums(tab) == ["Before tax $0", "Tax at 18% $0", "Total $0"]
-  expect downloaded(tab) == downloaded(open_tab("/?q={link.write(grazing)}", browser: "colleague"))
+  expect downloaded_lines(tab)
+    == downloaded_lines(open_tab("/?q={link.write(grazing)}", browser: "colleague"))
 }
 
 test "a season that crosses New Year is ordered from its first month, and charted from January" {
   tab = open_tab("/?q=plot.color.ten_days.zambia.50.50.jan-feb-mar-apr-nov-dec.80.none.long_shots")
-  lines = downloaded(tab)
+  lines = downloaded_lines(tab)
   ibis = lines_for(lines, "Ibis")
   expect ibis.size == 36
   expect ibis[0] == "Open Earth Program,Ibis,November,2,1,0,Zambian maize belt,50,50,"
   expect ibis[11].contains(",December,27,") and ibis[12].contains(",January,1,")
   expect ibis[35].contains(",April,26,")
   expect column(lines, 9).all(note => note == "")
-  expect column(lines, 5).sum(cost => cost.to_int() else panic("a cost is a number")) == 16840
+  expect line_costs(lines).sum() == 16840
   expect tab.texts(css(".column"))[0].contains("Jan")
 }
 
 test "the months apart from the run across New Year follow it" {
   tab = open_tab("/?q=plot.color.ten_days.zambia.50.50.jan-jun-jul-dec.80.none.long_shots")
   expect tab.texts(css(".total")) == ["Total $8,100"]
-  var months = column(lines_for(downloaded(tab), "Ibis"), 2)
+  var months = column(lines_for(downloaded_lines(tab), "Ibis"), 2)
   months.dedup()
   expect months == ["December", "January", "June", "July"]
 }
@@ -160,11 +152,11 @@ test "the months apart from the run across New Year follow it" {
 test "a season with December but not January is ordered from the start of the year" {
   tab = open_tab("/")
   tab.click("Is there grass for the herds?")
-  expect downloaded(tab)[0] == "Open Earth Program,Ibis,March,2,12,0,Shebelle Valley,300,400,"
+  expect downloaded_lines(tab)[0] == "Open Earth Program,Ibis,March,2,12,0,Shebelle Valley,300,400,"
 }
 
 test "a season of every month is ordered from January" {
   tab = open_tab("/")
   tab.click("Who is clearing the forest?")
-  expect column(lines_for(downloaded(tab), "Ibis"), 2)[0] == "January"
+  expect column(lines_for(downloaded_lines(tab), "Ibis"), 2)[0] == "January"
 }

@@ -1,17 +1,16 @@
 import test_tabs { css, open_tab, wait }
-import ../steps { figures, open_january }
+import ../steps { copy_link, figures, open_january }
 
 with test_tabs
 
 test "a copied link opens the same question in another browser" {
   tab = open_january()
   tab.click("Allow Sunbird")
-  tab.click("Copy link")
+  query = copy_link(tab)
   expect tab.is_visible("The link is copied.")
-  copied = tab.copied() else ""
-  expect copied.starts_with("http")
+  expect (tab.copied() else "").starts_with("http")
 
-  other = open_tab("/?{copied.cut('?').1 else ""}", browser: "colleague")
+  other = open_tab("/?{query}", browser: "colleague")
   expect figures(other) == ["$2,400", "3 of 3", "None"]
   expect not other.is_checked("Allow Sunbird")
 }
@@ -43,8 +42,7 @@ test "a link that a mail program breaks at a hyphen doesn't bring back an untick
   tab = open_january()
   tab.click("Allow Weaver")
   tab.click("Allow Sunbird")
-  tab.click("Copy link")
-  query = (tab.copied() else "").cut('?').1 else ""
+  query = copy_link(tab)
 
   other = open_tab("/?{query.cut_last('-').0}", browser: "colleague")
   expect other.has_text(css("body"), "That link couldn't be read")

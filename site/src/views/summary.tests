@@ -1,5 +1,8 @@
 import test_tabs { BrowserTab, css, open_tab }
-import ../steps { figures, headline, open_january, open_taxed_town, open_town, rows, set_budget }
+import ../steps {
+  downloaded_lines, figures, headline, line_costs, open_january, open_taxed_town, open_town, rows,
+  set_budget,
+}
 
 with test_tabs
 
@@ -23,10 +26,7 @@ test "the chart, the trial weather and the download follow a short budget's mix"
   set_budget(tab, "12000")
   expect budget_note(tab).starts_with("Your budget of $12,000 is short, and $100 is unspent.")
   expect tab.texts(css(".weakest")) == ["83%", "82%", "90%", "38%"]
-  tab.click("Download the order")
-  [file] = tab.downloads() else panic("one file should be downloaded")
-  expect file.text().lines()[1..].map(line => line.split(',').list()[5].to_int())
-    == List.filled(17, 700)
+  expect line_costs(downloaded_lines(tab)) == List.filled(17, 700)
 
   tab.click("Try a year of weather")
   set_budget(tab, "0")

@@ -1,21 +1,18 @@
 import test_tabs { BrowserTab, css, open_tab, wait }
-import ../steps { figures, open_taxed_town, open_town, set_budget, set_rate, sums, town_link }
+import ../steps {
+  budget_label, copy_link, download_order, figures, open_taxed_town, open_town, pick_suggestion,
+  set_budget, set_rate, sums, tax_label, town_link,
+}
 
 with test_tabs
 
-const field = "Tax in percent"
 const at_18: List<Text> = ["Before tax $17,400", "Tax at 18% $3,132", "Total $20,532"]
 
 fn hint(tab: BrowserTab) -> Text { tab.texts(css("#tax-limits")).join("") }
 
-fn copied_query(tab: BrowserTab) -> Text {
-  tab.click("Copy link")
-  (tab.copied() else "").cut('?').1 else ""
-}
-
 test "the form ends with the rate, which may have a percent sign" {
   tab = open_town()
-  expect tab.texts(css(".step:last-child label")) == [field] and tab.value(field) == ""
+  expect tab.texts(css(".step:last-child label")) == [tax_label] and tab.value(tax_label) == ""
   set_rate(tab, each("18", "18%"))
   expect sums(tab) == at_18 and figures(tab)[0] == "$20,532"
   set_rate(tab, "50")
@@ -28,10 +25,10 @@ test "anything else says what's allowed, and keeps the last good rate" {
   set_rate(tab, each("18", "18%"))
   is_entered = each(true, false)
   for text in ["-1", "7.5", "51", "vat"] {
-    tab.type(field, text)
+    tab.type(tax_label, text)
     if is_entered { tab.press("enter") } else { wait(1s) }
     expect hint(tab) == "Use a whole number from 0 to 50, or leave it blank. The rate is still 18%."
-    expect tab.value(field) == text and tab.attribute(field, "aria-invalid") == "true"
+    expect tab.value(tax_label) == text and tab.attribute(tax_label, "aria-invalid") == "true"
     expect sums(tab) == at_18
   }
 
@@ -42,9 +39,9 @@ test "anything else says what's allowed, and keeps the last good rate" {
 test "a rate that's typed back after a pause is taken at once, by Enter or on leaving" {
   tab = open_town()
   set_rate(tab, "18")
-  tab.type(field, "50")
+  tab.type(tax_label, "50")
   wait(1s)
-  tab.type(field, "18")
+  tab.type(tax_label, "18")
   if each(true, false) { tab.press("enter") } else { tab.focus("Place") }
   expect sums(tab) == at_18
 }
@@ -53,42 +50,41 @@ test "0 and a blank each give no tax, and the link that there always was" {
   tab = open_taxed_town()
   set_rate(tab, each("0", ""))
   expect sums(tab) == ["Total $17,400"] and figures(tab)[0] == "$17,400"
-  expect copied_query(tab) == "q={town_link}"
-  tab.click("Download the order")
-  expect tab.downloads().map(file => file.text().contains("Tax")) == [false]
+  expect copy_link(tab) == "q={town_link}"
+  expect not download_order(tab).text().contains("Tax")
 }
 
 test "a link opens with the same rate, an example clears it, and going back restores it" {
   first = open_town()
   set_rate(first, "18%")
-  tab = open_tab("/?{copied_query(first)}", browser: "colleague")
-  expect tab.value(field) == "18" and sums(tab) == at_18
+  tab = open_tab("/?{copy_link(first)}", browser: "colleague")
+  expect tab.value(tax_label) == "18" and sums(tab) == at_18
 
   tab.click("Where has the river flooded?")
   wait(1s)
-  expect tab.value(field) == "" and sums(tab) == ["Total $154,000"]
+  expect tab.value(tax_label) == "" and sums(tab) == ["Total $154,000"]
   if each(true, false) { tab.back() } else { tab.click("Undo") }
   wait(1s)
-  expect tab.value(field) == "18" and sums(tab) == at_18
+  expect tab.value(tax_label) == "18" and sums(tab) == at_18
 }
 
 test "picking a suggestion leaves the rate in the field" {
   tab = open_town()
   set_rate(tab, "18")
-  tab.click(css("#what-if button", showing: "Settle for things 10 m across"))
+  pick_suggestion(tab, "Settle for things 10 m across")
   wait(1s)
-  expect tab.value(field) == "18" and figures(tab)[0] == "$3,399"
+  expect tab.value(tax_label) == "18" and figures(tab)[0] == "$3,399"
 }
 
 test "a budget and a rate that are typed with no pause between them are both taken" {
   tab = open_town()
-  var entries = [("Budget in dollars", "12000"), (field, "18")]
+  var entries = [(budget_label, "12000"), (tax_label, "18")]
   if each(true, false) { entries.reverse() }
   for (label, text) in entries { tab.type(label, text) }
   wait(1s)
-  expect tab.value("Budget in dollars") == "12000" and tab.value(field) == "18"
+  expect tab.value(budget_label) == "12000" and tab.value(tax_label) == "18"
   expect sums(tab) == ["Before tax $9,800", "Tax at 18% $1,764", "Total $11,564"]
-  expect copied_query(tab) == "q=usd12000.tax18.{town_link}"
+  expect copy_link(tab) == "q=usd12000.tax18.{town_link}"
 }
 
 test "a budget that was enough can be short once there's a tax" {

@@ -1,40 +1,40 @@
 import test_tabs { BrowserTab, css, open_tab, wait }
 import ../rules/link
-import ../steps { figures, open_town, pick_suggestion, set_budget, set_rate, town_link }
+import ../steps {
+  budget_label, copied_query, figures, open_town, pick_suggestion, set_budget, set_rate, suggestion,
+  suggestion_titles, tax_label, town_link,
+}
 
 with test_tabs
 
-const budget = "Budget in dollars"
-const tax = "Tax in percent"
-
 fn notes(tab: BrowserTab) -> List<Text> { tab.texts(css(".refused")) }
 
-fn entries(tab: BrowserTab) -> List<Text> { [tab.value(budget), tab.value(tax)] }
+fn entries(tab: BrowserTab) -> List<Text> { [tab.value(budget_label), tab.value(tax_label)] }
 
 test "a refused budget stays, with its note, when a rate is typed after it" {
   tab = open_town()
-  tab.type(budget, "12 000")
+  tab.type(budget_label, "12 000")
   tab.press("tab")
-  tab.type(tax, "18")
+  tab.type(tax_label, "18")
   wait(5s)
   expect figures(tab)[0] == "$20,532" and entries(tab) == ["12 000", "18"]
   expect notes(tab)
     == ["Use whole dollars from 0 to 999,999,999, or leave it blank. There's still no limit."]
 
-  tab.type(budget, "12000")
+  tab.type(budget_label, "12000")
   wait(1s)
   expect figures(tab)[..2] == ["$11,564", "3 of 4"] and notes(tab) == []
 }
 
 test "a refused rate stays, with its note, when the confidence is changed" {
   tab = open_town()
-  tab.type(tax, "7.5")
+  tab.type(tax_label, "7.5")
   tab.click("90%")
   wait(5s)
   expect figures(tab)[0] == "$22,200" and entries(tab) == ["", "7.5"]
   expect notes(tab) == ["Use a whole number from 0 to 50, or leave it blank. The rate is still 0%."]
 
-  tab.type(tax, "18")
+  tab.type(tax_label, "18")
   wait(1s)
   expect figures(tab)[0] == "$26,196" and notes(tab) == []
 }
@@ -129,7 +129,7 @@ test "what's typed is in force, or in its field with a note, until it's replaced
   var behind = 1, ahead = 0
   for turn in turns {
     for entry in turn.entries {
-      tab.type(if entry.is_budget { budget } else { tax }, entry.typed)
+      tab.type(if entry.is_budget { budget_label } else { tax_label }, entry.typed)
       if entry.is_budget { last_budget = entry } else { last_rate = entry }
     }
 
@@ -140,8 +140,8 @@ test "what's typed is in force, or in its field with a note, until it's replaced
       :untick => tab.click("Allow Fish Owl")
       :suggestion => {
         tab.focus(css("#what-if"))
-        if tab.texts(css("#what-if button b")).last() is some(title) {
-          tab.click(css("#what-if li:last-child button"))
+        if suggestion_titles(tab).last() is some(title) {
+          pick_suggestion(tab, title)
           if title.starts_with("Raise the budget") or title == "Spend with no limit" {
             last_budget = none
           }
@@ -177,8 +177,8 @@ test "what's typed is in force, or in its field with a note, until it's replaced
       last_rate = if_still_in_force(last_rate, asked.tax_rate)
     }
 
-    expect_field(tab, budget, "#budget-limits", last_budget, asked.budget else 0)
-    expect_field(tab, tax, "#tax-limits", last_rate, asked.tax_rate)
+    expect_field(tab, budget_label, "#budget-limits", last_budget, asked.budget else 0)
+    expect_field(tab, tax_label, "#tax-limits", last_rate, asked.tax_rate)
   }
 }
 
@@ -198,7 +198,7 @@ const controls: List<Text> = [
 
 fn outcome(tab: BrowserTab) -> List<Text> {
   wait(1s)
-  [tab.address(), (tab.copied() else "").cut('?').1 else ""]
+  [tab.address(), copied_query(tab)]
     + entries(tab)
     + tab.texts(css(".refused, .figure, .days h3, .draw button, #fleet tbody th"))
     + tab.downloads().map(file => file.text())
@@ -215,14 +215,14 @@ test "a click straight after typing does what it would after Enter" {
     controls + [
       css("[data-month=aug]"),
       css("#fleet label b", text: "Bateleur"),
-      css("#what-if button", showing: "Settle for things 10 m across"),
+      suggestion("Settle for things 10 m across"),
     ]
   )
   var outcomes = List<List<Text>>()
   for is_hasty in [false, true] {
     tab = open_tab("/?q=usd30000.tax5.{town_link}", browser: "hasty: {is_hasty}")
     tab.resize(width, 800)
-    tab.type(if entry.is_budget { budget } else { tax }, entry.typed)
+    tab.type(if entry.is_budget { budget_label } else { tax_label }, entry.typed)
     if not is_hasty { tab.press("enter") }
     match press {
       :quick => tab.click(control)
@@ -245,14 +245,14 @@ test "a click straight after typing does what it would after Enter" {
 test "a click picks a suggestion that the entry reorders, but not one that it withdraws" {
   // With this budget, doing without color becomes the dearest of the four.
   tab = open_tab("/")
-  tab.type(budget, "36000")
+  tab.type(budget_label, "36000")
   pick_suggestion(tab, "Do without color")
   wait(1s)
   expect not tab.is_checked("Its color matters, as for a crop's health")
   expect tab.address().starts_with("/?q=usd36000.") and entries(tab) == ["36000", ""]
 
   town = open_tab("/?q={town_link}", browser: "colleague")
-  town.type(budget, "3000")
+  town.type(budget_label, "3000")
   pick_suggestion(town, "Accept a chance of 70%")
   wait(1s)
   expect town.address() == "/?q=usd3000.{town_link}" and entries(town) == ["3000", ""]
@@ -260,7 +260,7 @@ test "a click picks a suggestion that the entry reorders, but not one that it wi
 
 test "an entry is taken even if the press that left its field makes no click" {
   tab = open_town()
-  tab.type(tax, "18")
+  tab.type(tax_label, "18")
   tab.hover("Download the order")
   tab.pointer_down()
   tab.hover("Print")
@@ -271,7 +271,7 @@ test "an entry is taken even if the press that left its field makes no click" {
 
 test "a click downloads nothing if the entry leaves nothing to order" {
   tab = open_town()
-  tab.type(budget, "0")
+  tab.type(budget_label, "0")
   tab.hover("Download the order")
   tab.pointer_down()
   tab.pointer_up()
@@ -281,7 +281,7 @@ test "a click downloads nothing if the entry leaves nothing to order" {
 test "Undo straight after typing replaces a refused entry, and is withdrawn by a good one" {
   (typed, total, left) = each(("vat", "$83,580", ""), ("18", "$20,532", "18"))
   tab = open_town()
-  tab.type(tax, typed)
+  tab.type(tax_label, typed)
   tab.click("Undo")
   wait(1s)
   expect figures(tab)[0] == total and entries(tab) == ["", left] and notes(tab) == []

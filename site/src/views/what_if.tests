@@ -1,5 +1,8 @@
 import test_tabs { BrowserTab, css, open_tab, wait }
-import ../steps { figures, open_january, open_taxed_town, open_town, set_budget, sums }
+import ../steps {
+  budget_label, figures, open_january, open_taxed_town, open_town, pick_suggestion, set_budget,
+  suggestion_titles, suggestions, sums,
+}
 
 with test_tabs
 
@@ -7,12 +10,12 @@ test "only the changes that help are offered" {
   // Each of these makes the free pictures enough. Color doesn't matter, and no period is a long
   // shot.
   tab = open_january()
-  expect tab.texts(css("#what-if button")) == [
+  expect suggestions(tab) == [
     "Look twice a month $0 $2,280 less 2 of 2 periods covered. No blind months.",
     "Settle for things 60 m across $0 $2,280 less 3 of 3 periods covered. No blind months.",
     "Accept a chance of 70% $0 $2,280 less 3 of 3 periods covered. No blind months.",
   ]
-  tab.click(css("#what-if li:first-child button"))
+  pick_suggestion(tab, "Look twice a month")
   expect tab.texts(css("#what-if p")) == [
     "None of the changes that were tried would cost less or cover more months. A smaller area and fewer months weren't tried.",
   ]
@@ -21,7 +24,7 @@ test "only the changes that help are offered" {
 test "with nothing to suggest, the page doesn't rule out changes that it never tried" {
   // Kestrel's scenes are 12 km square, so one kilometer less halves the bill.
   tab = open_tab("/?q=car.any.month.sahara.13.13.jan-feb-mar.60.none.long_shots")
-  expect figures(tab)[0] == "$10,800" and tab.count(css("#what-if li")) == 0
+  expect figures(tab)[0] == "$10,800" and suggestions(tab).size == 0
   expect tab.has_text(css("#what-if"), "A smaller area and fewer months weren't tried.")
   tab.type("Width in km", "12")
   expect figures(tab)[0] == "$5,400"
@@ -29,27 +32,27 @@ test "with nothing to suggest, the page doesn't rule out changes that it never t
 
 test "each change gives the figures that it promised" {
   tab = open_tab("/")
-  card = css("#what-if li:nth-child({each(1..=4)}) button")
-  promised = tab.texts(card).join("")
-  tab.click(card)
+  card = each(0..4)
+  promised = suggestions(tab)[card]
+  pick_suggestion(tab, suggestion_titles(tab)[card])
   expect promised.contains(" {figures(tab)[0]} ")
   expect promised.contains(" {figures(tab)[1]} periods covered")
 }
 
 test "suggestions keep the rate, and their costs and differences include the tax" {
   tab = open_taxed_town()
-  expect tab.texts(css("#what-if button")) == [
+  expect suggestions(tab) == [
     "Settle for things 10 m across $3,399 $17,133 less 4 of 4 periods covered. No blind months.",
     "Accept a chance of 70% $15,694 $4,838 less 4 of 4 periods covered. No blind months.",
   ]
-  tab.click(css("#what-if li:first-child button"))
+  pick_suggestion(tab, "Settle for things 10 m across")
   expect sums(tab) == ["Before tax $2,880", "Tax at 18% $519", "Total $3,399"]
 }
 
 test "a change can be undone" {
   tab = open_january()
   tab.click("Allow Sunbird")
-  tab.click(css("#what-if li:last-child button"))
+  pick_suggestion(tab, "Allow every satellite")
   expect figures(tab)[0] == "$2,280" and tab.is_checked("Allow Sunbird")
   tab.click("Undo")
   expect figures(tab)[0] == "$2,400" and not tab.is_checked("Allow Sunbird")
@@ -74,24 +77,21 @@ test "picking an example twice still lets you go back to your own question" {
 test "a subject that's many times larger isn't offered as a small change" {
   // Where color matters, the next satellite to help with a 30 m plot would need 750 m.
   tab = open_tab("/")
-  expect tab.count(css("#what-if li")) == 4 and not tab.has_text(css("#what-if"), "Settle for")
+  expect suggestions(tab).size == 4 and not tab.has_text(css("#what-if"), "Settle for")
 }
 
 test "a dearer change is offered if it lights up blind months" {
   tab = open_tab("/")
   tab.click("Where that's out of reach, buy the best chance")
   expect figures(tab) == ["$33,640", "22 of 48", "June to October"]
-  expect tab.texts(css("#what-if button")).has(
+  expect suggestions(tab).has(
     "Do without color, so that radar counts $64,200 $30,560 more 48 of 48 periods covered. No blind months."
   )
 }
 
-fn titles(tab: BrowserTab) -> List<Text> { tab.texts(css("#what-if button b")) }
-
 // The cards that change the budget.
 fn money_cards(tab: BrowserTab) -> List<Text> {
-  tab.texts(css("#what-if button"))
-    .filter(card => card.contains("budget") or card.contains("limit"))
+  suggestions(tab).filter(card => card.contains("budget") or card.contains("limit"))
 }
 
 test "a short budget is offered the least that covers more, and no limit" {
@@ -102,10 +102,10 @@ test "a short budget is offered the least that covers more, and no limit" {
     "Raise the budget to $2,800 $2,800 $2,800 more 1 of 4 periods covered. Likely blind: February, May and November.",
     "Spend with no limit $17,400 $17,400 more 4 of 4 periods covered. No blind months.",
   ]
-  tab.click(css("#what-if button", showing: "Raise the budget"))
-  expect tab.value("Budget in dollars") == "2,800" and figures(tab)[..2] == ["$2,800", "1 of 4"]
-  tab.click(css("#what-if button", showing: "no limit"))
-  expect tab.value("Budget in dollars") == "" and figures(tab)[..2] == ["$17,400", "4 of 4"]
+  pick_suggestion(tab, "Raise the budget")
+  expect tab.value(budget_label) == "2,800" and figures(tab)[..2] == ["$2,800", "1 of 4"]
+  pick_suggestion(tab, "no limit")
+  expect tab.value(budget_label) == "" and figures(tab)[..2] == ["$17,400", "4 of 4"]
 }
 
 test "the budget that's offered pays the tax too" {
@@ -115,8 +115,8 @@ test "the budget that's offered pays the tax too" {
     "Raise the budget to $3,304 $3,304 $3,304 more 1 of 4 periods covered. Likely blind: February, May and November.",
     "Spend with no limit $20,532 $20,532 more 4 of 4 periods covered. No blind months.",
   ]
-  tab.click(css("#what-if button", showing: "Raise the budget"))
-  expect tab.value("Budget in dollars") == "3,304" and figures(tab)[..2] == ["$3,304", "1 of 4"]
+  pick_suggestion(tab, "Raise the budget")
+  expect tab.value(budget_label) == "3,304" and figures(tab)[..2] == ["$3,304", "1 of 4"]
 }
 
 test "if those are the same order, it's offered once" {
@@ -154,9 +154,9 @@ test "a change whose whole answer would fit is offered, and keeps the budget" {
   give_up = "Give up on periods that can't reach 80%"
   tab = open_tab("/")
   set_budget(tab, "33639")
-  expect not titles(tab).has(give_up)
+  expect not suggestion_titles(tab).has(give_up)
   set_budget(tab, "33640")
-  tab.click(css("#what-if button", showing: give_up))
+  pick_suggestion(tab, give_up)
   expect tab.texts(css(".budget")) == ["Your budget of $33,640 is enough, and $0 is unspent."]
 }
 
@@ -190,7 +190,7 @@ test "Back returns to each question that a click replaced, whatever came between
           "Is there grass for the herds?",
         ][i]
       )
-      :pick_suggestion => tab.click(css("#what-if li:first-child button"))
+      :pick_suggestion => pick_suggestion(tab, suggestion_titles(tab)[0])
       :undo => if tab.is_visible("Undo") { tab.click("Undo") }
     }
   }
