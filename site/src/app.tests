@@ -1,4 +1,6 @@
 import test_tabs { css, open_tab }
+import ./rules/link
+import ./rules/samples { hard_need_for_no_limit }
 import ./steps { figures, headline, open_january, open_taxed_town }
 
 with test_tabs
@@ -137,12 +139,9 @@ test "no run of clicks and typing makes the page panic" {
   open_tab("/").run_random_steps(60)
 }
 
-test "the hardest question that's known is answered" {
-  // A small area all year makes nearly every supplier's minimum matter. question.tests checks
-  // its cost against the plain model.
-  tab = open_tab(
-    "/?q=plot.any.three_days.atlas.1.10.jan-feb-mar-apr-may-jun-jul-aug-sep-oct-nov-dec.90.none.long_shots"
-  )
+test "a need that's hard with no limit is answered" {
+  // rules/question.tests checks its cost against the plain model.
+  tab = open_tab("/?q={link.write(Question { need: hard_need_for_no_limit() })}")
   expect figures(tab)[1] == "119 of 119"
   tab.click("80%")
   expect figures(tab) == ["$22,080", "119 of 119", "None"]

@@ -51,7 +51,7 @@ test "a budget that the field wouldn't take, or that's damaged, isn't read" {
   expect read("usd{each("", "-5", "+5", "05", "1,000", "12.50", "1000000000")}.{maize}") is none
 }
 
-test "nor is such a rate of tax" {
+test "a rate of tax that the field wouldn't take, or that's damaged, isn't read" {
   expect read("tax{each("", "-1", "+5", "0", "05", "7.5", "18%", "51", "18.tax18")}.{maize}")
     is none
 }

@@ -1,9 +1,16 @@
-// Slow, plain ways to find the least that a need can cost, and any pass that should be moved, for
-// any fleet and season. They're written from README.md's rules, and share no chance, cost or search
-// code with the adviser.
+// A slow, plain model of the adviser, for any fleet and season. It's written from README.md's
+// rules, and has to go on sharing no chance, cost or search code with the adviser. It finds five
+// things:
 //
-// A bill depends only on how many passes each satellite sells. So this lists the tallies that would
-// do for each period, and then tries every way of adding them up.
+// - `least_cost`, the least that it costs to meet a need
+// - `costs_of_covering`, the least that it costs to cover each number of periods
+// - `next_passes`, the passes that what's left of a short budget might buy next
+// - `better_moves`, the paid passes that would do better on another day
+// - `idle_passes`, the paid passes that add nothing
+//
+// A bill depends only on how many passes each satellite sells. So the first two list the tallies
+// that would do for each period, and then try every way of adding them up. every_set_model.tests
+// checks `least_cost` against a still plainer model.
 import big
 import ./calendar { Period }
 import ./chance { Booking }

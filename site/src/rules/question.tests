@@ -1,6 +1,6 @@
 import random
 import ./model { costs_of_covering, least_cost }
-import ./samples { drawn_need, sample_need }
+import ./samples { drawn_need, hard_need_for_no_limit }
 
 fn is_cheapest(question: Question) -> Bool {
   cost = question.answer().advice.cost
@@ -21,17 +21,11 @@ test "no order from the real catalog meets a need for less" (seed: u32) {
   expect is_cheapest(Question { need, left_out })
 }
 
-test "no order meets the hardest need that's known for less" {
+test "no order costs less, for a need that's hard with no limit" {
   set_time_limit(120s)
-  need = Need {
-    ..sample_need(),
-    pace: :three_days,
-    width_km: 1,
-    months: Set.of(Month.all),
-    confidence: each(80, 90),
-  }
-
-  expect is_cheapest(Question { need })
+  expect is_cheapest(Question {
+    need: Need { ..hard_need_for_no_limit(), confidence: each(80, 90) },
+  })
 }
 
 fn taxed(example: Example, tax_rate: Rate) -> (Int, Int, Int) {

@@ -30,6 +30,23 @@ pub fn sample_need() -> Need {
   }
 }
 
+// A small area all year makes nearly every supplier's minimum matter, which is hard on both
+// searches. This one tries the search that has no limit.
+pub fn hard_need_for_no_limit() -> Need {
+  Need {
+    ..sample_need(),
+    pace: :three_days,
+    width_km: 1,
+    months: Set.of(Month.all),
+    confidence: 90,
+  }
+}
+
+// This one is cloudier, and tries the search that chooses periods for a short budget.
+pub fn hard_need_for_a_short_budget() -> Need {
+  Need { ..hard_need_for_no_limit(), place: :ashanti, width_km: 10, buys_long_shots: false }
+}
+
 // Minimum orders matter most for small areas, and these sides fall on and just past the scenes'
 // own.
 const sides: List<Kilometers> = [1, 10, 11, 12, 13, 25, 26, 40, 41, 50, 51, 60, 61, 120, 300, 1000]

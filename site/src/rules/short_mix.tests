@@ -2,7 +2,7 @@ import random
 import ./calendar { Month }
 import ./model { better_moves, costs_of_covering, idle_passes, next_passes }
 import ./question { Example, Question }
-import ./samples { busy_fleet, drawn_need, named }
+import ./samples { busy_fleet, drawn_need, hard_need_for_a_short_budget, named }
 import ./satellites { catalog }
 
 fn asked(example: Example, budget: Budget, buys_long_shots: Bool) -> Question {
@@ -131,7 +131,7 @@ fn drawn_budget(edit rng: random.Rng, need: Need, fleet: [Satellite]) -> Budget 
   Budget(rng.below(most + 1))
 }
 
-test "no order from the real catalog covers more for the budget, or as much for less" (seed: u32) {
+test "no order covers more, or as much for less, with the real catalog" (seed: u32) {
   set_time_limit(120s)
   var rng = random.new(seed)
   need = drawn_need(edit rng, most_months: 6)
@@ -139,7 +139,9 @@ test "no order from the real catalog covers more for the budget, or as much for 
   check_against_model(need, fleet, drawn_budget(edit rng, need, fleet))
 }
 
-test "nor does any, where paid passes compete on most days" (seed: u32) {
+test "no order covers more, or as much for less, where paid passes compete on most days" (
+  seed: u32,
+) {
   set_time_limit(120s)
   var rng = random.new(seed)
   need = drawn_need(edit rng, most_months: 2)
@@ -147,7 +149,9 @@ test "nor does any, where paid passes compete on most days" (seed: u32) {
   check_against_model(need, fleet, drawn_budget(edit rng, need, fleet))
 }
 
-test "nor does any, where most of the money goes on long shots" (seed: u32) {
+test "no order covers more, or as much for less, where most of the money goes on long shots" (
+  seed: u32,
+) {
   set_time_limit(120s)
   var rng = random.new(seed)
   need = Need {
@@ -163,18 +167,7 @@ test "nor does any, where most of the money goes on long shots" (seed: u32) {
   check_against_model(need, catalog, Budget(rng.below(mix.recommend(need, catalog).cost + 1)))
 }
 
-test "nor does any, for the hardest question that's known" {
+test "no order covers more, or as much for less, for a need that's hard with a short budget" {
   set_time_limit(120s)
-  need = Need {
-    ..Example.maize.question().need,
-    needs_color: false,
-    pace: :three_days,
-    width_km: 10,
-    length_km: 10,
-    months: Set.of(Month.all),
-    confidence: 90,
-    buys_long_shots: false,
-  }
-
-  check_against_model(need, catalog, 107_279)
+  check_against_model(hard_need_for_a_short_budget(), catalog, 107_279)
 }

@@ -5,7 +5,7 @@ test "a rate reads the same with or without a percent sign" {
 
 expect read_rate("") == 0 and read_rate("  ") == 0
 
-test "anything else is refused" {
+test "a rate that isn't a whole percentage from 0 to 50 is refused" {
   expect read_rate(each("-1", "+1", "7.5", "7,5", "18.0", "51", "51%", "9".repeat(40))) is none
   expect read_rate(each("vat", "%", "%18", "18%%", "1 8", "1e1")) is none
 }

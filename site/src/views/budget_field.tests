@@ -17,7 +17,7 @@ test "a budget may have commas or a dollar sign, and a blank one is no limit" {
   expect figures(tab) == whole_answer
 }
 
-test "anything else says what's allowed, and keeps the last good budget" {
+test "a budget that's refused says what's allowed, and keeps the last good budget" {
   // None of these is sent by Enter, and two of them begin with a good budget.
   tab = open_town()
   tab.type(budget_label, "$12,000")

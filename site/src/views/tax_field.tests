@@ -19,7 +19,7 @@ test "the form ends with the rate, which may have a percent sign" {
   expect figures(tab)[0] == "$26,100"
 }
 
-test "anything else says what's allowed, and keeps the last good rate" {
+test "a rate that's refused says what's allowed, and keeps the last good rate" {
   // Two of these begin with a good rate.
   tab = open_town()
   set_rate(tab, each("18", "18%"))

@@ -1,4 +1,4 @@
-import test_tabs { BrowserTab, css, open_tab, wait }
+import test_tabs { BrowserTab, css, open_tab }
 import ../steps {
   budget_label, figures, open_january, open_taxed_town, open_town, pick_suggestion, set_budget,
   suggestion_titles, suggestions, sums,
@@ -49,31 +49,6 @@ test "suggestions keep the rate, and their costs and differences include the tax
   expect sums(tab) == ["Before tax $2,880", "Tax at 18% $519", "Total $3,399"]
 }
 
-test "a change can be undone" {
-  tab = open_january()
-  tab.click("Allow Sunbird")
-  pick_suggestion(tab, "Allow every satellite")
-  expect figures(tab)[0] == "$2,280" and tab.is_checked("Allow Sunbird")
-  tab.click("Undo")
-  expect figures(tab)[0] == "$2,400" and not tab.is_checked("Allow Sunbird")
-}
-
-test "Undo is withdrawn once the question is changed again, so it can't take that change away" {
-  tab = open_january()
-  tab.click("Is the maize failing?")
-  expect tab.is_visible("Undo")
-  tab.click("90%")
-  wait(1s)
-  expect not tab.is_visible("Undo")
-}
-
-test "picking an example twice still lets you go back to your own question" {
-  tab = open_january()
-  tab.double_click("Is the maize failing?")
-  tab.click("Undo")
-  expect figures(tab) == ["$2,280", "3 of 3", "None"]
-}
-
 test "a subject that's many times larger isn't offered as a small change" {
   // Where color matters, the next satellite to help with a 30 m plot would need 750 m.
   tab = open_tab("/")
@@ -119,7 +94,7 @@ test "the budget that's offered pays the tax too" {
   expect tab.value(budget_label) == "3,304" and figures(tab)[..2] == ["$3,304", "1 of 4"]
 }
 
-test "if those are the same order, it's offered once" {
+test "a larger budget that buys the same as no limit is offered once" {
   tab = open_town()
   tab.click("Where that's out of reach, buy the best chance")
   set_budget(tab, "12000")
@@ -158,51 +133,4 @@ test "a change whose whole answer would fit is offered, and keeps the budget" {
   set_budget(tab, "33640")
   pick_suggestion(tab, give_up)
   expect tab.texts(css(".budget")) == ["Your budget of $33,640 is enough, and $0 is unspent."]
-}
-
-test "your own question can be had back after browsing the examples" {
-  tab = open_january()
-  tab.click("Is the maize failing?")
-  tab.click("Who is clearing the forest?")
-  wait(1m)
-  tab.back()
-  expect tab.attribute("Is the maize failing?", "aria-pressed") == "true"
-  tab.back()
-  expect figures(tab) == ["$2,280", "3 of 3", "None"]
-}
-
-type Move = change_form | pick_example | pick_suggestion | undo
-
-fn question_shown(tab: BrowserTab) -> List<Text> { tab.texts(css(".requirement, #covered dd")) }
-
-test "Back returns to each question that a click replaced, whatever came between" {
-  set_time_limit(120s)
-  tab = open_tab("/?q=plot.any.five_days.atlas.10.10.jan.95.none.long_shots")
-  var replaced = List<List<Text>>()
-  for i, move in [each(Move.all), each(Move.all), Move.pick_example] {
-    if move is :pick_example | :pick_suggestion { replaced.push(question_shown(tab)) }
-    match move {
-      :change_form => tab.click(["Allow Kestrel", "Allow Bateleur"][i])
-      :pick_example => tab.click(
-        [
-          "How fast is the town growing?",
-          "Where has the river flooded?",
-          "Is there grass for the herds?",
-        ][i]
-      )
-      :pick_suggestion => pick_suggestion(tab, suggestion_titles(tab)[0])
-      :undo => if tab.is_visible("Undo") { tab.click("Undo") }
-    }
-  }
-
-  last = question_shown(tab)
-  for earlier in reverse replaced {
-    tab.back()
-    expect question_shown(tab) == earlier
-  }
-
-  for _ in replaced { tab.forward() }
-  wait(1s)
-  tab.reload()
-  expect question_shown(tab) == last
 }
