@@ -1,7 +1,7 @@
-import test_tabs { css, open_tab }
+import test_tabs { css, open_tab, role }
 import ./rules/link
 import ./rules/samples { hard_need_for_no_limit }
-import ./steps { figures, headline, open_january, open_taxed_town }
+import ./steps { figures, headline, open_january, open_taxed_town, open_town }
 
 with test_tabs
 
@@ -96,8 +96,16 @@ test "a side that's left invalid is put back, with a notice of what's allowed" {
   tab.type(side, text)
   tab.focus("Place")
   expect tab.value(side) == "50"
-  expect tab.screen().contains("{side}: Use a whole number from 1 to 1000.")
+  expect tab.has_text(role(:alert), "{side}: Use a whole number from 1 to 1000.")
   expect tab.is_visible("Whole numbers, 1 to 1000")
+}
+
+test "a side that's left blank is put back, with no notice" {
+  tab = open_town()
+  tab.type("Width in km", "")
+  tab.press("tab")
+  expect tab.value("Width in km") == "20" and figures(tab)[0] == "$17,400"
+  expect tab.texts(role(:alert)).join("") == ""
 }
 
 test "a side that's mended is taken, with no notice" {

@@ -1,5 +1,5 @@
 import test_tabs { css, open_tab }
-import ../steps { figures, headline, open_january, rows }
+import ../steps { budget_label, figures, headline, open_january, rows, tax_label }
 
 with test_tabs
 
@@ -49,4 +49,15 @@ test "an unticked satellite stays out of the order when another example is picke
   expect not tab.has_text(css("#orders"), name)
   tab.click("Is there grass for the herds?")
   expect not tab.has_text(css("#orders"), name) and not tab.is_checked("Allow {name}")
+}
+
+test "an example replaces the budget, the rate and the long shots, but not what's unticked" {
+  tab = open_tab(
+    "/?q=usd12000.tax18.house.any.month.kigali.20.20.feb-may-aug-nov.80.sunbird.no_long_shots"
+  )
+  tab.click("Is the maize failing?")
+  expect tab.value(budget_label) == "" and tab.value(tax_label) == ""
+  expect tab.is_checked("Where that's out of reach, buy the best chance")
+  expect not tab.is_checked("Allow Sunbird")
+  expect figures(tab) == ["$93,600", "7 of 48", "July to September"]
 }

@@ -2,8 +2,9 @@ import test_tabs { css, open_tab, wait }
 import ../rules/link
 import ../rules/question { Example }
 import ../steps {
-  budget_label, download_order, downloaded_lines, line_costs, open_january, open_taxed_town,
-  open_town, order_lines, rows, sums, tax_label, town_link,
+  budget_label, download_order, downloaded_lines, figures, headline, line_costs, open_january,
+  open_taxed_town, open_town, order_lines, rows, set_budget, suggestion_titles, sums, tax_label,
+  town_link,
 }
 
 with test_tabs
@@ -103,6 +104,25 @@ test "the download ends with the tax, so that its costs add up to the total" {
   lines = downloaded_lines(open_tab("/?q=tax18.{town_link}", browser: "colleague"))
   expect lines == untaxed + [",,,,,3132,Rwandan hills,20,20,Tax at 18%"]
   expect line_costs(lines).sum() == 20532
+}
+
+test "a budget can pay exactly for a minimum and its tax, and a dollar less orders nothing" {
+  tab = open_tab("/?q=usd2568.tax7.road.any.month.ashanti.25.75.jan-aug.80.none.no_long_shots")
+  expect figures(tab) == ["$2,568", "1 of 2", "August"]
+  expect downloaded_lines(tab) == [
+    "Flock Labs,Weaver,January,1,3,360,Ashanti forest,25,75,",
+    "Flock Labs,Weaver,January,16,3,360,Ashanti forest,25,75,",
+    "Flock Labs,Weaver,January,31,3,360,Ashanti forest,25,75,",
+    "Flock Labs,Weaver,August,1,3,360,Ashanti forest,25,75,",
+    "Flock Labs,Weaver,August,16,3,360,Ashanti forest,25,75,",
+    "Flock Labs,Weaver,August,31,3,360,Ashanti forest,25,75,",
+    "Flock Labs,Weaver,,,2,240,Ashanti forest,25,75,Unused part of the minimum order",
+    ",,,,,168,Ashanti forest,25,75,Tax at 7%",
+  ]
+
+  set_budget(tab, "2567")
+  expect headline(tab) == "Order nothing: the budget covers no period."
+  expect suggestion_titles(tab).has("Raise the budget to $2,568")
 }
 
 test "one click downloads the order, with what has just been typed counted in it" {

@@ -36,6 +36,16 @@ test "a rate that's refused says what's allowed, and keeps the last good rate" {
   expect hint(tab) == "It's added to the bills, and counts toward any budget."
 }
 
+test "a pause takes the rate so far, which stays in force once the rest is refused" {
+  tab = open_town()
+  tab.type(tax_label, "7")
+  wait(1s)
+  for key in [".", "5"] { tab.press(key) }
+  wait(1s)
+  expect tab.value(tax_label) == "7.5" and hint(tab).ends_with("The rate is still 7%.")
+  expect figures(tab)[0] == "$18,618"
+}
+
 test "a rate that's typed back after a pause is taken at once, by Enter or on leaving" {
   tab = open_town()
   set_rate(tab, "18")

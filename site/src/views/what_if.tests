@@ -134,3 +134,13 @@ test "a change whose whole answer would fit is offered, and keeps the budget" {
   pick_suggestion(tab, give_up)
   expect tab.texts(css(".budget")) == ["Your budget of $33,640 is enough, and $0 is unspent."]
 }
+
+test "a larger budget can cover one more period, and leave months blind that weren't" {
+  tab = open_tab("/")
+  tab.click("Where has the river flooded?")
+  set_budget(tab, "96000")
+  expect figures(tab) == ["$82,680", "26 of 30", "None"]
+  expect suggestion_titles(tab).has("Raise the budget to $97,000")
+  pick_suggestion(tab, "Raise the budget to $97,000")
+  expect figures(tab) == ["$97,000", "27 of 30", "September and October"]
+}
