@@ -5,11 +5,38 @@ import ./calendar { Day, Month }
 import ./chance { Booking }
 import ./cost { bill_for, scenes_a_pass }
 import ./need { Need }
-import ./tax { Rate, tax_on }
+import ./question { Answer }
+import ./satellites { Satellite }
 import ./wording
 
 // Without this, a spreadsheet may not take the file for UTF-8.
 const byte_order_mark = "\u{feff}"
+
+// The sheet's columns, from left to right.
+table Column | heading: Str {
+  supplier   | "Supplier"
+  satellite  | "Satellite"
+  month      | "Month"
+  day        | "Day"
+  scenes     | "Scenes"
+  cost       | "Cost in dollars"
+  place      | "Place"
+  width      | "Width in km"
+  length     | "Length in km"
+  note       | "Note"
+}
+
+// A row's cells, apart from the place and its sides, which are the same in every row. Those that
+// aren't given are empty.
+data Row {
+  supplier: Text = "",
+  satellite: Text = "",
+  month: Text = "",
+  day: Text = "",
+  scenes: Text = "",
+  cost: Int,
+  note: Text = "",
+}
 
 type Date { month: Month, day: Day }
   claim @month.first_day <= @day < @month.end_day()
@@ -17,62 +44,58 @@ type Date { month: Month, day: Day }
 // One pass, or with no date, the scenes that are billed only to reach a minimum.
 data Line { date: Date?, scenes: Int, cost: Int }
 
-pub fn schedule_csv(advice: Advice, tax_rate: Rate) -> Text {
-  need = advice.need
-  var sheet = csv.Writer.for_programs(',')
-  sheet.write_row([
-    "Supplier",
-    "Satellite",
-    "Month",
-    "Day",
-    "Scenes",
-    "Cost in dollars",
-    "Place",
-    "Width in km",
-    "Length in km",
-    "Note",
-  ])
-
-  for order in advice.orders {
-    satellite = order.booking.satellite
-    for line in lines_of(need, order) {
-      (month, day, note) = match line.date {
-        some(date) => (date.month.title, "{date.month.date_of(date.day)}", "")
-        none => ("", "", "Unused part of the minimum order")
-      }
-
-      sheet.write_row([
-        satellite.supplier,
-        satellite.name,
-        month,
-        day,
-        "{line.scenes}",
-        "{line.cost}",
-        need.place.title,
-        "{need.width_km}",
-        "{need.length_km}",
-        note,
-      ])
-    }
+pub fn schedule_csv(answer: Answer) -> Text {
+  var rows = suppliers_rows(answer.advice)
+  if answer.tax() > 0 {
+    rows.push(Row { cost: answer.tax(), note: wording.tax_name(answer.question.tax_rate) })
   }
 
-  tax = tax_on(advice.cost, tax_rate)
-  if tax > 0 {
-    sheet.write_row([
-      "",
-      "",
-      "",
-      "",
-      "",
-      "{tax}",
-      need.place.title,
-      "{need.width_km}",
-      "{need.length_km}",
-      wording.tax_name(tax_rate),
-    ])
+  sheet_of(answer.advice.need, rows)
+}
+
+fn sheet_of(need: Need, rows: [Row]) -> Text {
+  var sheet = csv.Writer.for_programs(',')
+  sheet.write_row(Column.all.map(column => Text(column.heading)))
+  for row in rows {
+    sheet.write_row(Column.all.map(column => row.cell(column, need)))
   }
 
   "{byte_order_mark}{sheet.take_text()}"
+}
+
+fn Row.cell(self, column: Column, need: Need) -> Text {
+  match column {
+    :supplier => @supplier
+    :satellite => @satellite
+    :month => @month
+    :day => @day
+    :scenes => @scenes
+    :cost => "{@cost}"
+    :place => need.place.title
+    :width => "{need.width_km}"
+    :length => "{need.length_km}"
+    :note => @note
+  }
+}
+
+fn suppliers_rows(advice: Advice) -> List<Row> {
+  advice.orders.flat_map(
+    order => lines_of(advice.need, order).map(line => line.row(order.booking.satellite))
+  )
+}
+
+fn Line.row(self, satellite: Satellite) -> Row {
+  row = Row {
+    supplier: satellite.supplier,
+    satellite: satellite.name,
+    scenes: "{@scenes}",
+    cost: @cost,
+  }
+
+  match @date {
+    some(date) => Row { ..row, month: date.month.title, day: "{date.month.date_of(date.day)}" }
+    none => Row { ..row, note: "Unused part of the minimum order" }
+  }
 }
 
 fn lines_of(need: Need, order: Order) -> List<Line> {

@@ -2,11 +2,12 @@ import random
 import ./advice { assess }
 import ./question { Question }
 import ./samples { booking, drawn_need, named, sample_need }
+import ./tax { Rate }
 
 test "dates are listed by satellite and then in the season's order, across the ends of the year" {
   need = Need { ..sample_need(), length_km: 61, months: Set.of([:dec, :jan, :mar]) }
   advice = assess(need, [booking("Weaver", [364, 59, 30, 0]), booking("Sunbird", [0])])
-  expect csv.rows(schedule_csv(advice, 0), ',').map(row => row.join(" | ")) == [
+  expect csv.rows(sheet_of(need, suppliers_rows(advice)), ',').map(row => row.join(" | ")) == [
     "Supplier | Satellite | Month | Day | Scenes | Cost in dollars | Place | Width in km | Length in km | Note",
     "Flock Labs | Weaver | December | 31 | 3 | 360 | Atlas foothills | 10 | 61 | ",
     "Flock Labs | Weaver | January | 1 | 3 | 360 | Atlas foothills | 10 | 61 | ",
@@ -37,11 +38,12 @@ test listed_months {
 
 test "ordering just what the sheet says gives the bills and chances that were shown" (seed: u32) {
   var rng = random.new(seed)
-  shown = Question { need: drawn_need(edit rng, most_months: 12) }.answer().advice
+  answer = Question { need: drawn_need(edit rng, most_months: 12) }.answer()
+  shown = answer.advice
   need = shown.need
 
   var days = Map<Text, List<Day>>(), taken = Map<Text, Int>(), billed = Map<Text, Int>(), total = 0
-  for row in csv.rows(schedule_csv(shown, 0), ',')[1..] {
+  for row in csv.rows(schedule_csv(answer), ',')[1..] {
     [supplier, name, title, date, count, cost, place, width, length, note] =
       row else panic("a row should have ten cells")
     scenes = number(count)
@@ -73,8 +75,8 @@ test "a tax adds one last line, and the costs still add up to the total" (seed: 
   need = drawn_need(edit rng, most_months: 4)
   tax_rate = Rate(rng.below(51))
   answer = Question { need, tax_rate }.answer()
-  untaxed = csv.rows(schedule_csv(Question { need }.answer().advice, 0), ',')
-  rows = csv.rows(schedule_csv(answer.advice, tax_rate), ',')
+  untaxed = csv.rows(schedule_csv(Question { need }.answer()), ',')
+  rows = csv.rows(schedule_csv(answer), ',')
 
   expect rows[1..].sum(row => number(row[5])) == answer.total()
   expect rows[..untaxed.size] == untaxed
@@ -88,7 +90,7 @@ fn number(cell: Str) -> Int {
 }
 
 test "the sheet begins with a byte-order mark, so that a spreadsheet reads its dash" {
-  sheet = schedule_csv(assess(Need { ..sample_need(), place: :benue }, [booking("Ibis", [1])]), 0)
+  sheet = schedule_csv(Question { need: Need { ..sample_need(), place: :benue } }.answer())
   expect sheet.bytes.starts_with(concat([[u8(0xef), 0xbb, 0xbf], "Supplier,"]))
   expect sheet.contains(",Niger–Benue confluence,")
 }

@@ -58,7 +58,7 @@ pub view Orders(answer: Answer) {
       <button
         class="small screen-only"
         disabled={@advice.orders.is_empty()}
-        on.click={Files.download(File([schedule_csv(@advice, @rate)], "passes-to-order.csv"))}
+        on.click={Files.download(File([schedule_csv(answer)], "passes-to-order.csv"))}
       >
         <Icon name={icons.download}/>"Download the order"
       </button>
