@@ -25,33 +25,44 @@ live answer = @question.answer()
 live advice = @answer.advice
 live obstacle = wording.obstacle(@question)
 
-// The question before and after it was last replaced at one click.
-var replacement: (Question, Question)? = none
+// The question before and after the last example or suggestion, for as long as Undo is on offer.
+var undoable: (Question, Question)? = none
 
 fn question_to_open() -> Question { sharing.question_in_address() else Example.maize.question() }
 
-fn ask(next: Question) {
-  if next == @question { return }
-  sharing.step_in_address(@question, next)
-  @replacement = (@question, next)
-  @question = next
+// Replaces the question, and anything that's typed in the form, even if the question is the same.
+fn start_over(next: Question) {
+  if next != @question { @question = next }
+  replace_entries()
 }
 
-fn ask_example(example: Question) {
-  ask(example)
-  replace_entries()
+// Lets Undo and Back return to the present question, once it has become the next.
+fn keep_way_back(next: Question) {
+  if next == @question { return }
+  sharing.step_in_address(@question, next)
+  @undoable = (@question, next)
+}
+
+fn pick_example(example: Question) {
+  keep_way_back(example)
+  start_over(example)
+}
+
+// A suggestion changes one thing, so what's typed in the other fields is kept.
+fn pick_suggestion(suggested: Question) {
+  keep_way_back(suggested)
+  @question = suggested
 }
 
 // Undo is only on offer until the next change, which it would otherwise take away too.
 task offer_undo {
   restart on @question
 
-  (before, after) = @replacement else return
+  (before, after) = @undoable else return
   if after != @question {
-    @replacement = none
+    @undoable = none
   } else if await toasts.show_with_button("The question has changed.", "Undo") {
-    @question = before
-    replace_entries()
+    start_over(before)
   }
 }
 
@@ -76,19 +87,17 @@ task keep_address {
 task follow_back_and_forward {
   restart on router.url
 
-  if router.arrival == :back_forward { @question = question_to_open() }
-}
+  if router.arrival == :back_forward { start_over(question_to_open()) }
 
-// Back or Forward may lead to the same address, which the task above wouldn't notice.
-task replace_entries_on_back_and_forward {
+  // Either may also lead to the same address, which doesn't restart this task.
   loop {
     await Window.wait_for(["popstate"])
-    replace_entries()
+    start_over(@question)
   }
 }
 
 view Page() {
-  <Masthead question={@question} on.ask={ask_example(value)}/>
+  <Masthead question={@question} on.ask={pick_example(value)}/>
   <div class="desk">
     <div class="asking">
       <Questions question={edit @question}/>
@@ -105,7 +114,7 @@ view Page() {
         </Summary>
         <Season advice={@advice}/>
         <Orders answer={@answer}/>
-        <WhatIf answer={@answer} on.ask={ask(value)}/>
+        <WhatIf answer={@answer} on.ask={pick_suggestion(value)}/>
       }
       <Gallery need={@question.need}/>
       <Fleet advice={@advice} left_out={edit @question.left_out}/>
