@@ -3,7 +3,8 @@ import icons { Icon }
 import router
 import widgets/toasts
 import widgets/tooltips
-import ./rules/question { Example, Question }
+import ./rules/examples { Example }
+import ./rules/question { Question }
 import ./rules/wording
 import ./views/assumptions { Assumptions }
 import ./views/fleet { Fleet }

@@ -148,7 +148,7 @@ test "no run of clicks and typing makes the page panic" {
 }
 
 test "a need that's hard with no limit is answered" {
-  // rules/question.tests checks its cost against the plain model.
+  // rules/answer.tests checks its cost against the plain model.
   tab = open_tab("/?q={link.write(Question { need: hard_need_for_no_limit() })}")
   expect figures(tab)[1] == "119 of 119"
   tab.click("80%")

@@ -1,4 +1,4 @@
-import ./question { Example }
+import ./examples { Example }
 
 const maize =
   "plot.color.five_days.ashanti.50.50.mar-apr-may-jun-jul-aug-sep-oct.80.none.long_shots"

@@ -1,7 +1,8 @@
 import random
 import ./calendar { Month }
+import ./examples { Example }
 import ./model { better_moves, costs_of_covering, idle_passes, next_passes }
-import ./question { Example, Question }
+import ./question { Question }
 import ./samples { busy_fleet, drawn_need, hard_need_for_a_short_budget, named }
 import ./satellites { catalog }
 

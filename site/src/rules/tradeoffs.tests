@@ -2,7 +2,7 @@ import random
 import ./advice { Advice, Verdict }
 import ./budget { Budget }
 import ./calendar { Month }
-import ./question { Example }
+import ./examples { Example }
 import ./samples { drawn_need }
 import ./tax { Rate }
 

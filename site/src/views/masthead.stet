@@ -1,6 +1,7 @@
 // The page's title, and the example questions.
 import icons { Icon }
-import ../rules/question { Example, Question }
+import ../rules/examples { Example }
+import ../rules/question { Question }
 
 pub view Masthead(question: Question, on.ask: Question) {
   <header class="masthead">

@@ -1,6 +1,6 @@
 import test_tabs { css, open_tab, wait }
+import ../rules/examples { Example }
 import ../rules/link
-import ../rules/question { Example }
 import ../steps {
   budget_label, download_order, downloaded_lines, figures, headline, line_costs, open_january,
   open_taxed_town, open_town, order_lines, rows, set_budget, suggestion_titles, sums, tax_label,

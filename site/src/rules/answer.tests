@@ -1,4 +1,5 @@
 import random
+import ./examples { Example }
 import ./model { costs_of_covering, least_cost }
 import ./samples { drawn_need, hard_need_for_no_limit }
 
