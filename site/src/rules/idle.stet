@@ -6,7 +6,9 @@ import ./mix { has_free_passes }
 import ./moves { chances_without, leaves_out }
 import ./need { Need, no_day_is_in_two_periods }
 import ./placement
-import ./promises { drops, exact_miss, has_pass, is_needed, is_within, no_pass_is_idle }
+import ./promises {
+  exact_miss, has_pass, is_needed, is_only_pass_dropped, is_within, no_pass_is_idle,
+}
 import ./sky { Percent }
 
 part proofs/idle

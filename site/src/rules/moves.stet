@@ -4,7 +4,8 @@ import ./chance { Booking, certain, day_chance, period_chance }
 import ./need { Need, no_day_is_in_two_periods }
 import ./placement { merit, with_pass }
 import ./promises {
-  chance_owed, exact_miss, has_pass, improves, is_open, is_pass, leads, no_move_helps, would_help,
+  chance_owed, exact_miss, has_pass, improves, is_only_move_made, is_open, is_pass, no_move_helps,
+  would_help,
 }
 import ./satellites { Satellite }
 import ./sky { Percent }
@@ -175,7 +176,7 @@ fn keeps_aim(need: Need, bookings: [Booking], period: Period, move: Move) -> Boo
 
   moved = after_move(bookings, move)
   prove every after: List<Booking> {
-    if is_open(move, need, bookings, period) and leads(move, bookings, after) {
+    if is_open(move, need, bookings, period) and is_only_move_made(move, bookings, after) {
       period_chance(need, after, period) == period_chance(need, moved, period)
     }
   } by {
@@ -188,7 +189,7 @@ fn keeps_aim(need: Need, bookings: [Booking], period: Period, move: Move) -> Boo
 fn after_move(bookings: [Booking], move: Move) -> List<Booking> {
   claim if has_pass(bookings, move.satellite, move.from)
       and not has_pass(bookings, move.satellite, move.to) {
-    leads(move, bookings, result)
+    is_only_move_made(move, bookings, result)
   }
 
   bookings.map(booking => booking_after(booking, move))

@@ -54,7 +54,7 @@ pub spec fn picked_bill(goals: [Goal], picks: [Int], minimums: [Dollars]) -> Int
 }
 
 // Whether the picks are on sale, meet this many of the goals, and cost no more than the limit.
-pub spec fn do_it(
+pub spec fn meets_enough_within(
   picks: [Int],
   goals: [Goal],
   wanted: Int,
@@ -71,7 +71,7 @@ pub spec fn do_it(
 }
 
 pub spec fn can_meet(goals: [Goal], wanted: Int, minimums: [Dollars], limit: Int) -> Bool {
-  any picks: List<Int> { do_it(picks, goals, wanted, minimums, limit) }
+  any picks: List<Int> { meets_enough_within(picks, goals, wanted, minimums, limit) }
 }
 
 // Whether the first goals can do whatever the second can, at no more cost.

@@ -5,8 +5,8 @@
 import ./basket { Basket, charge }
 import ./chance { Chance, certain, miss_after }
 import ./picks {
-  can_meet, do_it, is_picked, loses_nothing, picked, picked_bill, picked_chance, picked_miss,
-  picked_price, spend_on, spend_over,
+  can_meet, is_picked, loses_nothing, meets_enough_within, picked, picked_bill, picked_chance,
+  picked_miss, picked_price, spend_on, spend_over,
 }
 import ./satellites { Dollars }
 import ./search { Goal, Market, Purchase, are_on_sale, without_outclassed }

@@ -7,8 +7,8 @@ import ./basket { charge }
 import ./calendar { Day }
 import ./chance { Chance, certain, miss_after }
 import ./picks {
-  can_meet, do_it, is_picked, loses_nothing, pick_on, picked, picked_chance, picked_miss,
-  picked_price, spend_on, spend_over,
+  can_meet, is_picked, loses_nothing, meets_enough_within, pick_on, picked, picked_chance,
+  picked_miss, picked_price, spend_on, spend_over,
 }
 import ./satellites { Dollars }
 import ./sky { Percent }

@@ -15,13 +15,13 @@ import ./mix {
 import ./moves { move_passes }
 import ./need { Need, periods_run_in_order }
 import ./picks {
-  can_meet, do_it, is_picked, pick_on, picked, picked_bill, picked_chance, picked_miss,
-  picked_price, spend_on, spend_over,
+  can_meet, is_picked, meets_enough_within, pick_on, picked, picked_bill, picked_chance,
+  picked_miss, picked_price, spend_on, spend_over,
 }
 import ./promises {
-  can_be_ordered, cost_of, costs_least, covered_count, covers_most, drops, has_pass,
-  has_real_passes, is_covered, is_each_booked_once, is_needed, is_spent, is_within, no_move_helps,
-  no_pass_is_idle, price_of_pass, takes_every_pass, total_cost,
+  can_be_ordered, cost_of, costs_least, covered_count, covers_most, has_pass, has_real_passes,
+  is_covered, is_each_booked_once, is_needed, is_only_pass_dropped, is_spent, is_within,
+  no_move_helps, no_pass_is_idle, price_of_pass, takes_every_pass, total_cost,
 }
 import ./rationing { goals_met, serves }
 import ./satellites { Dollars, Satellite, have_distinct_names }

@@ -133,7 +133,7 @@ proof fn pass_that_adds_is_needed(
     placement.one_factor_changes(others, at, own)
     prove day_chances(need, bookings, period) == others.with_item_at(at, own)
     prove every after: List<Booking> {
-      if drops(bookings[i].satellite, day, bookings, after) {
+      if is_only_pass_dropped(bookings[i].satellite, day, bookings, after) {
         day_chances(need, after, period) == others
       }
     } by {

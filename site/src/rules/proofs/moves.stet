@@ -148,7 +148,7 @@ proof fn pass_is_moved(
   others: [Percent],
   after: [Booking],
 ) {
-  require is_open(move, need, bookings, period) and leads(move, bookings, after)
+  require is_open(move, need, bookings, period) and is_only_move_made(move, bookings, after)
   require leaves_out(need, bookings, period, move.satellite, move.from, others)
 
   spec clear = need.place.clear_days(period.month)
@@ -212,7 +212,7 @@ proof fn no_more_merit_is_no_help(
 
   placement.merit_misses_nothing(others, own, from, to)
   prove every after: List<Booking> {
-    if is_open(move, need, bookings, period) and leads(move, bookings, after) {
+    if is_open(move, need, bookings, period) and is_only_move_made(move, bookings, after) {
       not improves(need, period, bookings, after)
     }
   } by {

@@ -209,7 +209,7 @@ proof fn rival_takes_over(
   prove every wanted: Int {
     every limit: Int {
       every picks: List<Int> {
-        if do_it(picks, wholes, wanted, minimums, limit) {
+        if meets_enough_within(picks, wholes, wanted, minimums, limit) {
           can_meet(goals, wanted, minimums, limit)
         }
       }

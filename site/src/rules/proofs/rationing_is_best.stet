@@ -109,8 +109,8 @@ proof fn order_makes_no_difference(sorted: [Goal], goals: [Goal], minimums: [Dol
   prove every wanted: Int {
     every limit: Int {
       every picks: List<Int> {
-        if do_it(picks, goals, wanted, minimums, limit) {
-          do_it(picks, sorted, wanted, minimums, limit)
+        if meets_enough_within(picks, goals, wanted, minimums, limit) {
+          meets_enough_within(picks, sorted, wanted, minimums, limit)
         }
       }
     }
@@ -326,7 +326,7 @@ spec fn misses_nothing(
 
   every picks: List<Int> {
     every limit: Int {
-      if limit <= ceiling and do_it(picks, goals_of(menus), wanted, minimums, limit) {
+      if limit <= ceiling and meets_enough_within(picks, goals_of(menus), wanted, minimums, limit) {
         is_on_track(shelves, menus[done..], picks, limit, minimums)
       }
     }

@@ -178,7 +178,8 @@ proof fn empty_bookings_change_nothing(need: Need, chosen: [Booking]) {
   prove every satellite: Satellite {
     every day: Day {
       every after: List<Booking> {
-        drops(satellite, day, kept, after) == drops(satellite, day, chosen, after)
+        is_only_pass_dropped(satellite, day, kept, after)
+          == is_only_pass_dropped(satellite, day, chosen, after)
       }
     }
   }
