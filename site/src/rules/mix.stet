@@ -3,6 +3,7 @@ import ./advice { Advice, assess }
 import ./calendar { Day, Month, Period }
 import ./chance { Booking, aim_for, certain, day_chance, period_chance }
 import ./cost { pass_price }
+import ./market/goal { Goal, Market, Offer, Purchase, are_on_sale }
 import ./moves { is_rearranged, move_passes }
 import ./need { Need }
 import ./promises {
@@ -10,7 +11,7 @@ import ./promises {
   no_move_helps, takes_every_pass,
 }
 import ./satellites { Satellite, have_distinct_names }
-import ./search { Goal, Market, Offer, Purchase }
+import ./search
 import ./spares { add_spare_passes, is_used_up, scenes_billed }
 
 part proofs/mix

@@ -2,14 +2,17 @@
 //
 // It first lists the few ways of meeting each goal that could be worth having. Then it goes through
 // the goals, cheapest first, and either meets each in one of those ways or skips it.
-import ./basket { Basket, charge }
 import ./chance { Chance, certain, miss_after }
-import ./picks {
+import ./market/basket { Basket, charge }
+import ./market/goal {
+  Goal, Market, Offer, Purchase, are_on_sale, more_miss_less, same_goals_met, stays_met,
+}
+import ./market/outclassed { without_outclassed }
+import ./market/picks {
   can_meet, is_picked, loses_nothing, meets_enough_within, picked, picked_bill, picked_chance,
   picked_miss, picked_price, spend_on, spend_over,
 }
 import ./satellites { Dollars }
-import ./search { Goal, Market, Purchase, are_on_sale, without_outclassed }
 
 part proofs/rationing
 part proofs/rationing_is_best
@@ -101,7 +104,7 @@ fn ranked_menus(goals: [Goal], minimums: [Dollars]) -> List<Menu> {
   narrowed = without_outclassed(goals, minimums)
   menus = narrowed.map(goal => menu_for(goal, minimums.size)).sorted_by(menu => menu.cheapest.spent)
   prove every basket: Basket { goals_met(narrowed, basket) == goals_met(goals, basket) } by {
-    search.same_goals_met(narrowed, goals, basket.bought())
+    same_goals_met(narrowed, goals, basket.bought())
   }
 
   proof order_makes_no_difference(goals_of(menus), narrowed, minimums)
@@ -122,7 +125,7 @@ fn menu_for(goal: Goal, suppliers: Size) -> Menu {
     prove every attempt in attempts {
       every choice in attempt.choices(market) { choice.is_honest(goal, days + 1, suppliers) }
     } by {
-      search.more_miss_less(goal, attempt.basket.bought(), choice.basket.bought(), days)
+      more_miss_less(goal, attempt.basket.bought(), choice.basket.bought(), days)
     }
 
     spec before = attempts

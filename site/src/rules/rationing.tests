@@ -1,5 +1,4 @@
 import random
-import ./search { Offer }
 import ./calendar { Day }
 import ./sky { Percent }
 

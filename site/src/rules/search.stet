@@ -3,31 +3,16 @@
 // If there were no minimum orders, each period could be settled by itself. A minimum ties them
 // together, since a pass is free until its supplier's minimum is used up. So the search first
 // settles each period alone, and then goes through the whole season looking for something cheaper.
-import ./basket { charge }
-import ./calendar { Day }
 import ./chance { Chance, certain, miss_after }
-import ./picks {
-  can_meet, is_picked, loses_nothing, meets_enough_within, pick_on, picked, picked_chance,
-  picked_miss, picked_price, spend_on, spend_over,
+import ./market/goal {
+  Goal, Market, Offer, Purchase, are_on_sale, more_miss_less, same_miss, stays_met,
 }
+import ./market/outclassed { without_outclassed }
 import ./satellites { Dollars }
-import ./sky { Percent }
 
-part proofs/outclassed
 part proofs/search
 
 const stages = 4
-
-// A pass that's for sale. Suppliers are numbered by their place in the list of minimums.
-pub data Offer { supplier: Size, price: Dollars, chance: Percent }
-
-// The passes of one day. They share its cloud, so no more than one is worth buying.
-pub data Market { day: Day, free_chance: Percent, offers: List<Offer> }
-
-// The days of one period, and the largest chance of missing it that will do.
-pub data Goal { markets: List<Market>, allowed_miss: Chance }
-
-pub data Purchase { day: Day, offer: Offer }
 
 // Drafts share their earlier purchases, so that adding one doesn't copy the rest.
 type Trail = start | after(Purchase, Frozen<Trail>)
@@ -41,52 +26,6 @@ data Draft {
   toward_minimum: List<Int>,
   // The chance of no view yet in this period, or 0 once the period has reached its goal.
   miss: Chance,
-}
-
-pub spec fn Market.sells(self, purchase: Purchase) -> Bool {
-  purchase.day == @day and @offers.has(purchase.offer)
-}
-
-pub spec fn Market.offer_of(self, supplier: Int) -> Offer? {
-  @offers.first_where(offer => offer.supplier == supplier)
-}
-
-pub spec fn Goal.sells(self, purchase: Purchase) -> Bool {
-  any market in @markets { market.sells(purchase) }
-}
-
-pub spec fn are_on_sale(goals: [Goal], purchases: [Purchase]) -> Bool {
-  every purchase in purchases {
-    any goal in goals { goal.sells(purchase) }
-  }
-}
-
-// The day's chance once these passes are bought, which is that of its best pass.
-pub spec fn Market.chance_with(self, purchases: [Purchase]) -> Percent {
-  claim result >= @free_chance
-  claim every purchase in purchases {
-    if purchase.day == @day { purchase.offer.chance <= result }
-  }
-
-  claim result == @free_chance
-    or (any purchase in purchases { purchase.day == @day and purchase.offer.chance == result })
-
-  last = purchases.last() else return @free_chance
-  earlier = @chance_with(purchases[..purchases.size - 1])
-  if last.day == @day { max(earlier, last.offer.chance) } else { earlier }
-}
-
-// The chance of no view in the goal's first few days, once these passes are bought.
-pub spec fn Goal.miss_with(self, purchases: [Purchase], days: Int) -> Chance {
-  require 0 <= days <= @markets.size
-  decreases days
-
-  if days == 0 { return certain }
-  miss_after(@miss_with(purchases, days - 1), @markets[days - 1].chance_with(purchases))
-}
-
-pub spec fn Goal.is_met_by(self, purchases: [Purchase]) -> Bool {
-  @miss_with(purchases, @markets.size) <= @allowed_miss
 }
 
 // Every goal has to be within reach. `minimums` has each supplier's smallest bill.
@@ -117,64 +56,6 @@ pub fn cheapest_purchases(all_goals: [Goal], minimums: [Dollars]) -> List<Purcha
   }
 
   first_guess
-}
-
-// Each supplier multiplies the number of drafts, so those that can't be needed are left out.
-pub fn without_outclassed(all_goals: [Goal], minimums: [Dollars]) -> List<Goal> {
-  claim result.size == all_goals.size
-  claim every i, goal in result { goal.narrows(all_goals[i]) }
-  claim loses_nothing(result, all_goals, minimums)
-
-  var goals = all_goals.list()
-  for supplier in 0..minimums.size {
-    for rival in 0..minimums.size {
-      if minimums[rival] < minimums[supplier] and always_matches(goals, rival, supplier) {
-        spec before = goals
-        goals = goals.map(goal => goal.without(supplier))
-        proof rival_takes_over(goals, before, rival, supplier, minimums)
-        break
-      }
-    }
-  }
-
-  goals
-}
-
-fn Goal.without(self, supplier: Int) -> Goal {
-  claim result.is_without(self, supplier)
-
-  Goal { ..self, markets: @markets.map(market => market.without(supplier)) }
-}
-
-fn Market.without(self, supplier: Int) -> Market {
-  claim result.is_without(self, supplier)
-
-  Market { ..self, offers: @offers.filter(offer => offer.supplier != supplier) }
-}
-
-// Whether the rival has a pass that sees as much and costs no more, whenever the supplier has one.
-fn always_matches(goals: [Goal], rival: Int, supplier: Int) -> Bool {
-  claim if result {
-    every goal in goals {
-      every market in goal.markets { market.is_matched(rival, supplier) }
-    }
-  }
-
-  for goal in goals {
-    for market in goal.markets {
-      offer = market.offer_from(supplier) else continue
-      other = market.offer_from(rival) else return false
-      if other.price > offer.price or other.chance < offer.chance { return false }
-    }
-  }
-
-  true
-}
-
-fn Market.offer_from(self, supplier: Int) -> Offer? {
-  claim result == @offer_of(supplier)
-
-  @offers.first_where(offer => offer.supplier == supplier)
 }
 
 // A draft is dropped as soon as it's sure to reach the ceiling. `alone` has the cheapest draft for

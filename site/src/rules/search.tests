@@ -1,3 +1,5 @@
+import ./calendar { Day }
+
 fn sure_offer(supplier: Size, price: Dollars) -> Offer { Offer { supplier, price, chance: 100 } }
 
 fn one_day_goal(day: Day, offers: [Offer]) -> Goal {

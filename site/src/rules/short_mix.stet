@@ -1,23 +1,24 @@
 // The mix for a budget that's too short for the whole answer. Here a budget is what may go on the
 // suppliers' bills, once any tax has been set aside.
 import ./advice { Advice, assess }
-import ./basket { Basket, charge, spend_with }
 import ./budget { Budget, largest_budget }
 import ./calendar { Day, Period, days_in_year }
 import ./chance { Booking, one_percent, period_chance }
 import ./cost { scenes_for }
 import ./idle { drop_idle_passes }
 import ./leftovers { spend_leftovers }
+import ./market/basket { Basket, charge, spend_with }
+import ./market/goal { Goal, Purchase, are_on_sale }
+import ./market/picks {
+  can_meet, is_picked, meets_enough_within, pick_on, picked, picked_bill, picked_chance,
+  picked_miss, picked_price, spend_on, spend_over,
+}
 import ./mix {
   booked, describes, free_passes, goal_for, has_every_price, has_free_passes, offers_every_pass,
   passes_on_offer,
 }
 import ./moves { move_passes }
 import ./need { Need, periods_run_in_order }
-import ./picks {
-  can_meet, is_picked, meets_enough_within, pick_on, picked, picked_bill, picked_chance,
-  picked_miss, picked_price, spend_on, spend_over,
-}
 import ./promises {
   can_be_ordered, cost_of, costs_least, covered_count, covers_most, has_pass, has_real_passes,
   is_covered, is_each_booked_once, is_needed, is_only_pass_dropped, is_spent, is_within,
@@ -25,7 +26,6 @@ import ./promises {
 }
 import ./rationing { goals_met, serves }
 import ./satellites { Dollars, Satellite, have_distinct_names }
-import ./search { Goal, Purchase }
 import ./spares { add_spare_passes, is_used_up }
 
 part proofs/rivals

@@ -204,7 +204,7 @@ pub proof fn offers_are_true(
     need.periods().has(periods[i]) and describes(need, periods[i], free, on_offer, goal)
   }
 
-  require search.are_on_sale(goals, purchases)
+  require are_on_sale(goals, purchases)
   claim every purchase in purchases {
     if period.first <= purchase.day < period.end {
       is_true_offer(need, on_offer, purchase.offer, purchase.day, period.month)

@@ -103,7 +103,7 @@ proof fn one_more_is_met(
   require has_met(start, menus, done, count, suppliers) and is_joined(basket, start, way)
   claim has_met(basket, menus, done + 1, count + 1, suppliers)
 
-  search.stays_met(menus[done].goal, way.bought(), basket.bought())
+  stays_met(menus[done].goal, way.bought(), basket.bought())
 }
 
 proof fn shelves_stay_sound(

@@ -20,7 +20,7 @@ spec fn Attempt.goes_without(self, earlier: Attempt, market: Market) -> Bool {
   @basket.spends == earlier.basket.spends and @miss == miss_after(earlier.miss, market.free_chance)
 }
 
-spec fn Attempt.buys(self, earlier: Attempt, offer: search.Offer) -> Bool {
+spec fn Attempt.buys(self, earlier: Attempt, offer: Offer) -> Bool {
   @miss == miss_after(earlier.miss, offer.chance)
     and @basket.spends.size == earlier.basket.spends.size
     and (every i, spend in @basket.spends {

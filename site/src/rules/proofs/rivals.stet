@@ -468,7 +468,7 @@ proof fn covers_what_it_meets(
   basket: Basket,
   bookings: [Booking],
 ) {
-  require are_the_goals(need, on_offer, free, goals) and search.are_on_sale(goals, basket.bought())
+  require are_the_goals(need, on_offer, free, goals) and are_on_sale(goals, basket.bought())
   require is_within(free, bookings) and is_within(bookings, on_offer)
   require every one in basket.bought() {
     one.offer.supplier < bookings.size and bookings[one.offer.supplier].days.has(one.day)

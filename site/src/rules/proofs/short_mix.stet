@@ -28,7 +28,7 @@ proof fn purchases_are_true(
   goals: [Goal],
   purchases: [Purchase],
 ) {
-  require are_the_goals(need, on_offer, free, goals) and search.are_on_sale(goals, purchases)
+  require are_the_goals(need, on_offer, free, goals) and are_on_sale(goals, purchases)
   claim every purchase in purchases { is_true_purchase(need, on_offer, purchase) }
 }
 

@@ -1,6 +1,6 @@
 // Passes that might be bought, with what they'd cost.
-import ./satellites { Dollars }
-import ./search { Purchase }
+import ../satellites { Dollars }
+import ./goal { Purchase }
 
 // Baskets share their purchases, so that joining two copies none.
 type Contents = nothing | one(Purchase) | both(Frozen<Contents>, Frozen<Contents>)

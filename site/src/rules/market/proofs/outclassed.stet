@@ -1,22 +1,24 @@
 // Why nothing is lost by leaving out a supplier that's outclassed: its rival can take its days.
-part of search
+part of outclassed
 
-spec fn Market.is_matched(self, rival: Int, supplier: Int) -> Bool {
-  if @offer_of(supplier) is some(offer) {
-    @offer_of(rival) is some(other) and other.price <= offer.price and other.chance >= offer.chance
+spec fn is_market_matched(market: Market, rival: Int, supplier: Int) -> Bool {
+  if market.offer_of(supplier) is some(offer) {
+    market.offer_of(rival) is some(other)
+      and other.price <= offer.price
+      and other.chance >= offer.chance
   }
 }
 
-spec fn Market.is_without(self, whole: Market, supplier: Int) -> Bool {
-  @narrows(whole)
+spec fn is_market_without(market: Market, whole: Market, supplier: Int) -> Bool {
+  market.narrows(whole)
     and (every other: Int {
-      @offer_of(other) == if other == supplier { none } else { whole.offer_of(other) }
+      market.offer_of(other) == if other == supplier { none } else { whole.offer_of(other) }
     })
 }
 
-spec fn Goal.is_without(self, whole: Goal, supplier: Int) -> Bool {
-  @narrows(whole)
-    and (every i, market in @markets { market.is_without(whole.markets[i], supplier) })
+spec fn is_goal_without(goal: Goal, whole: Goal, supplier: Int) -> Bool {
+  goal.narrows(whole)
+    and (every i, market in goal.markets { is_market_without(market, whole.markets[i], supplier) })
 }
 
 // Whether `swapped` buys from the rival on each day that `picks` buys from the supplier.
@@ -35,9 +37,9 @@ spec fn after_swap(i: Int, rival: Int, supplier: Int, own: Int, suppliers: Int) 
   if i == supplier { 0 } else if i == rival { own + suppliers } else { own }
 }
 
-spec fn Goal.is_matched(self, picks: [Int], rival: Int, supplier: Int) -> Bool {
-  every market in @markets {
-    market.is_matched(rival, supplier)
+spec fn is_goal_matched(goal: Goal, picks: [Int], rival: Int, supplier: Int) -> Bool {
+  every market in goal.markets {
+    is_market_matched(market, rival, supplier)
       and (pick_on(picks, market.day) < 0 or picked(market, picks) is not none)
   }
 }
@@ -50,8 +52,8 @@ proof fn swap_a_day(
   rival: Int,
   supplier: Int,
 ) {
-  require market.is_without(whole, supplier)
-    and whole.is_matched(rival, supplier)
+  require is_market_without(market, whole, supplier)
+    and is_market_matched(whole, rival, supplier)
     and swaps(swapped, picks, rival, supplier)
   require pick_on(picks, whole.day) < 0 or picked(whole, picks) is not none
   claim pick_on(swapped, market.day) < 0 or picked(market, swapped) is not none
@@ -76,8 +78,8 @@ proof fn swap_a_goal(
   supplier: Int,
   days: Int,
 ) {
-  require goal.is_without(whole, supplier)
-    and whole.is_matched(picks, rival, supplier)
+  require is_goal_without(goal, whole, supplier)
+    and is_goal_matched(whole, picks, rival, supplier)
     and swaps(swapped, picks, rival, supplier)
   require 0 <= days <= goal.markets.size
   decreases days
@@ -112,7 +114,8 @@ proof fn swap_all_goals(
 ) {
   require goals.size == wholes.size and swaps(swapped, picks, rival, supplier)
   require every i, goal in goals {
-    goal.is_without(wholes[i], supplier) and wholes[i].is_matched(picks, rival, supplier)
+    is_goal_without(goal, wholes[i], supplier)
+      and is_goal_matched(wholes[i], picks, rival, supplier)
   }
 
   decreases goals.size
@@ -199,9 +202,9 @@ proof fn rival_takes_over(
     and 0 <= supplier < minimums.size
     and minimums[rival] < minimums[supplier]
   require goals.size == wholes.size
-    and (every i, goal in goals { goal.is_without(wholes[i], supplier) })
+    and (every i, goal in goals { is_goal_without(goal, wholes[i], supplier) })
   require every whole in wholes {
-    every market in whole.markets { market.is_matched(rival, supplier) }
+    every market in whole.markets { is_market_matched(market, rival, supplier) }
   }
 
   claim loses_nothing(goals, wholes, minimums)

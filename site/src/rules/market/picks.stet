@@ -1,10 +1,10 @@
-// Any choice of passes at all, for the claims that none does better than the search. `picks` has
+// Any choice of passes at all, for the claims that none does better than a search. `picks` has
 // the number of the supplier that's bought from on each day, or -1. None of this runs.
+import ../chance { Chance, certain, miss_after }
+import ../satellites { Dollars }
+import ../sky { Percent }
 import ./basket { charge }
-import ./chance { Chance, certain, miss_after }
-import ./satellites { Dollars }
-import ./search { Goal, Market, Offer }
-import ./sky { Percent }
+import ./goal { Goal, Market, Offer }
 
 pub spec fn pick_on(picks: [Int], day: Int) -> Int { picks.get(day) else -1 }
 
