@@ -2,15 +2,15 @@
 //
 // It first lists the few ways of meeting each goal that could be worth having. Then it goes through
 // the goals, cheapest first, and either meets each in one of those ways or skips it.
-import ./chance { Chance, certain, miss_after }
+// search.stet says why that isn't the way to meet them all.
+import ./chance { Chance, miss_after }
+import ./market/attempt { Attempt, has_choices, stays_honest }
 import ./market/basket { Basket, charge }
-import ./market/goal {
-  Goal, Market, Offer, Purchase, are_on_sale, more_miss_less, same_goals_met, stays_met,
-}
+import ./market/goal { Goal, are_on_sale, same_goals_met, stays_met }
 import ./market/outclassed { without_outclassed }
 import ./market/picks {
-  can_meet, is_picked, loses_nothing, meets_enough_within, picked, picked_bill, picked_chance,
-  picked_miss, picked_price, spend_on, spend_over,
+  can_meet, is_picked, loses_nothing, meets_enough_within, picked_bill, picked_chance, picked_miss,
+  picked_price, spend_on, spend_over,
 }
 import ./satellites { Dollars }
 
@@ -19,9 +19,6 @@ part proofs/rationing_is_best
 
 // The ways of meeting one goal.
 data Menu { goal: Goal, ways: List<Basket>, cheapest: Basket }
-
-// Some passes in a goal's first few days, and the chance that they leave of no view.
-data Attempt { basket: Basket, miss: Chance }
 
 // Of the baskets that are equally far toward each minimum, only the cheapest can matter.
 type Shelf = Map<List<Int>, Basket>
@@ -115,23 +112,23 @@ fn menu_for(goal: Goal, suppliers: Size) -> Menu {
   claim identical(result.goal, goal) and result.is_sound(suppliers)
   claim result.is_complete(suppliers)
 
-  var attempts: List<Attempt> = [Attempt { basket: Basket.empty(suppliers), miss: certain }]
+  var attempts: List<Attempt> = [Attempt.starting_with(Basket.empty(suppliers))]
   for days, market in goal.markets {
-    invariant every attempt in attempts { attempt.is_honest(goal, days, suppliers) }
+    invariant every attempt in attempts { is_sound_so_far(attempt, goal, days, suppliers) }
     invariant every picks: List<Int> {
-      any attempt in attempts { attempt.keeps_up(goal, days, picks) }
+      any attempt in attempts { keeps_up(attempt, goal, days, picks) }
     }
 
     prove every attempt in attempts {
-      every choice in attempt.choices(market) { choice.is_honest(goal, days + 1, suppliers) }
+      every choice in attempt.choices(market) { is_sound_so_far(choice, goal, days + 1, suppliers) }
     } by {
-      more_miss_less(goal, attempt.basket.bought(), choice.basket.bought(), days)
+      stays_honest(goal, days, attempt, choice)
     }
 
     spec before = attempts
     choices = attempts.flat_map(attempt => attempt.choices(market))
     prove every attempt in before { has_choices(choices, attempt, market) }
-    attempts = unbeaten(choices, goal.allowed_miss)
+    attempts = best_for_any_basket(choices, goal.allowed_miss)
     proof some_attempt_keeps_up(goal, days, before, choices, attempts)
   }
 
@@ -141,41 +138,31 @@ fn menu_for(goal: Goal, suppliers: Size) -> Menu {
   Menu { goal, ways, cheapest }
 }
 
-// An attempt can go without on this day, or buy any one pass.
-fn Attempt.choices(self, market: Market) -> List<Attempt> {
-  claim every choice in result { choice.follows(self, market) }
-  claim has_choices(result, self, market)
-
-  [Attempt { ..self, miss: miss_after(@miss, market.free_chance) }]
-    + market.offers.map(offer => Attempt {
-      basket: @basket.adding(Purchase { day: market.day, offer }),
-      miss: miss_after(@miss, offer.chance),
-    })
-}
-
-fn unbeaten(attempts: [Attempt], allowed_miss: Chance) -> List<Attempt> {
+// A way of meeting a goal has to suit any basket that it's later joined to, however far that is
+// toward each minimum. So an attempt is dropped only if another is as good with every supplier.
+fn best_for_any_basket(attempts: [Attempt], allowed_miss: Chance) -> List<Attempt> {
   claim every attempt in result { attempts.has(attempt) }
   claim every attempt in attempts {
-    any other in result { other.outdoes(attempt, allowed_miss) }
+    any other in result { outdoes(other, attempt, allowed_miss) }
   }
 
   var kept = List<Attempt>()
   for attempt in attempts {
-    if kept.any(other => other.beats(attempt, allowed_miss)) { continue }
-    kept.retain(other => not attempt.beats(other, allowed_miss))
+    if kept.any(other => beats(other, attempt, allowed_miss)) { continue }
+    kept.retain(other => not beats(attempt, other, allowed_miss))
     kept.push(attempt)
   }
 
   kept
 }
 
-// Whether it's as near to the goal as the other, and spends no more with any supplier.
-fn Attempt.beats(self, other: Attempt, allowed_miss: Chance) -> Bool {
-  claim result == @outdoes(other, allowed_miss)
+// Whether an attempt is as near to the goal as the other, and spends no more with any supplier.
+fn beats(attempt: Attempt, other: Attempt, allowed_miss: Chance) -> Bool {
+  claim result == outdoes(attempt, other, allowed_miss)
 
-  @miss <= max(other.miss, allowed_miss)
-    and @basket.spends.size == other.basket.spends.size
-    and (every supplier, spend in @basket.spends { spend <= other.basket.spends[supplier] })
+  attempt.miss <= max(other.miss, allowed_miss)
+    and attempt.basket.spends.size == other.basket.spends.size
+    and (every supplier, spend in attempt.basket.spends { spend <= other.basket.spends[supplier] })
 }
 
 // Without minimums, the first goals' cheapest ways would be the answer. The work grows with the

@@ -1,5 +1,7 @@
 import random
 import ./calendar { Day }
+import ./chance { certain, one_percent }
+import ./market/goal { Market, Offer, Purchase }
 import ./sky { Percent }
 
 fn sure_goal(day: Day, prices: [Dollars?]) -> Goal {
@@ -46,7 +48,7 @@ fn drawn_goals(edit rng: random.Rng) -> List<Goal> {
       markets.push(Market { day, free_chance: if rng.below(4) == 0 { 50 } else { 0 }, offers })
     }
 
-    goal = Goal { markets, allowed_miss: [20, 25, 40, 50][rng.below(4)] * chance.one_percent }
+    goal = Goal { markets, allowed_miss: [20, 25, 40, 50][rng.below(4)] * one_percent }
     if is_met(goal, markets.flat_map(on_sale)) { goals.push(goal) }
   }
 

@@ -3,30 +3,18 @@
 // If there were no minimum orders, each period could be settled by itself. A minimum ties them
 // together, since a pass is free until its supplier's minimum is used up. So the search first
 // settles each period alone, and then goes through the whole season looking for something cheaper.
-import ./chance { Chance, certain, miss_after }
-import ./market/goal {
-  Goal, Market, Offer, Purchase, are_on_sale, more_miss_less, same_miss, stays_met,
-}
+//
+// rationing.stet is a second search, for when only some of the goals can be met. Both are made from
+// what's in market/. This one carries a single lot of attempts through the season in date order,
+// while that one takes the cheapest goals first, and so has to work out each one's ways by
+// themselves. It could meet every goal too, but where orders tie it would choose other passes.
+import ./market/attempt { Attempt, stays_honest }
+import ./market/basket { Basket }
+import ./market/goal { Goal, Market, Purchase, are_on_sale, same_miss, stays_met }
 import ./market/outclassed { without_outclassed }
 import ./satellites { Dollars }
 
-part proofs/search
-
 const stages = 4
-
-// Drafts share their earlier purchases, so that adding one doesn't copy the rest.
-type Trail = start | after(Purchase, Frozen<Trail>)
-
-// The purchases up to some day. Only `miss` and `toward_minimum` bear on the days that follow.
-data Draft {
-  trail: Frozen<Trail>,
-  // The price of its passes, before any order is raised to its minimum.
-  spent: Int,
-  // What it has spent with each supplier, counted no higher than that supplier's minimum.
-  toward_minimum: List<Int>,
-  // The chance of no view yet in this period, or 0 once the period has reached its goal.
-  miss: Chance,
-}
 
 // Every goal has to be within reach. `minimums` has each supplier's smallest bill.
 pub fn cheapest_purchases(all_goals: [Goal], minimums: [Dollars]) -> List<Purchase> {
@@ -35,7 +23,7 @@ pub fn cheapest_purchases(all_goals: [Goal], minimums: [Dollars]) -> List<Purcha
 
   goals = without_outclassed(all_goals, minimums)
   alone = goals.map(goal => cheapest_alone(goal, minimums.size))
-  first_guess = alone.flat_map(draft => draft.purchases())
+  first_guess = alone.flat_map(basket => basket.purchases())
   prove every i, goal in goals { goal.is_met_by(first_guess) } by {
     stays_met(goal, alone[i].bought(), first_guess)
   }
@@ -44,183 +32,147 @@ pub fn cheapest_purchases(all_goals: [Goal], minimums: [Dollars]) -> List<Purcha
     same_miss(goals[i], goal, first_guess, goal.markets.size)
   }
 
-  least = alone.sum(draft => draft.spent)
-  room = bill(first_guess, minimums) - least
+  least = alone.sum(basket => basket.spent)
+  room = bill_for_all(alone, minimums) - least
   if room == 0 { return first_guess }
 
   // The work grows steeply with the ceiling, and whatever is found under a low one is the cheapest
   // of all. So the ceiling is raised in stages, up to the first guess's bill.
   for stage in 1..=stages {
     ceiling = least + room * stage / stages
-    if cheapest_under(ceiling, goals, alone, minimums) is some(draft) { return draft.purchases() }
+    if cheapest_under(ceiling, goals, alone, minimums) is some(basket) { return basket.purchases() }
   }
 
   first_guess
 }
 
-// A draft is dropped as soon as it's sure to reach the ceiling. `alone` has the cheapest draft for
-// each goal by itself, which is the least that the goal can add.
-fn cheapest_under(ceiling: Int, goals: [Goal], alone: [Draft], minimums: [Dollars]) -> Draft? {
-  claim if result is some(draft) { are_on_sale(goals, draft.bought()) }
-  claim if result is some(draft) {
-    every goal in goals { goal.is_met_by(draft.bought()) }
+fn bill_for_all(baskets: [Basket], minimums: [Dollars]) -> Int {
+  var all = Basket.empty(minimums.size)
+  for basket in baskets { all = all.joined(basket) }
+  all.bill(minimums)
+}
+
+// An attempt is dropped as soon as it's sure to reach the ceiling. `alone` has the cheapest basket
+// for each goal by itself, which is the least that the goal can add.
+fn cheapest_under(ceiling: Int, goals: [Goal], alone: [Basket], minimums: [Dollars]) -> Basket? {
+  claim if result is some(basket) { are_on_sale(goals, basket.bought()) }
+  claim if result is some(basket) {
+    every goal in goals { goal.is_met_by(basket.bought()) }
   }
 
-  var drafts: List<Draft> = [empty_draft(minimums.size)]
-  var least_to_come = alone.sum(draft => draft.spent)
+  var baskets: List<Basket> = [Basket.empty(minimums.size)]
+  var least_to_come = alone.sum(basket => basket.spent)
   for i, goal in goals {
-    invariant every draft in drafts { are_on_sale(goals, draft.bought()) }
-    invariant every draft in drafts {
-      every done in goals[..i] { done.is_met_by(draft.bought()) }
+    invariant every basket in baskets { are_on_sale(goals, basket.bought()) }
+    invariant every basket in baskets {
+      every done in goals[..i] { done.is_met_by(basket.bought()) }
     }
 
     least_to_come -= alone[i].spent
-    drafts = pursue(
+    baskets = pursue(
       goal,
-      drafts,
+      baskets,
       minimums,
-      draft => draft.spent + max(least_to_come, draft.top_up(minimums)) < ceiling,
+      basket => basket.spent + least_to_come < ceiling and basket.bill(minimums) < ceiling,
     )
   }
 
-  drafts.min_by(draft => draft.spent + draft.top_up(minimums))
+  baskets.min_by(basket => basket.bill(minimums))
 }
 
-fn cheapest_alone(goal: Goal, suppliers: Size) -> Draft {
+fn cheapest_alone(goal: Goal, suppliers: Size) -> Basket {
   claim every purchase in result.bought() { goal.sells(purchase) }
   claim goal.is_met_by(result.bought())
 
   no_minimums: List<Dollars> = List.filled(suppliers, 0)
-  drafts = pursue(goal, [empty_draft(suppliers)], no_minimums, _ => true)
-  drafts.min_by(draft => draft.spent) else panic("a goal is out of reach")
+  baskets = pursue(goal, [Basket.empty(suppliers)], no_minimums, _ => true)
+  baskets.min_by(basket => basket.spent) else panic("a goal is out of reach")
 }
 
-// Carries the drafts through a period's days, and returns those that reach its goal.
+// Whether a basket has all that it started with, and nothing else but what the goal sells.
+spec fn adds_only_what_it_sells(goal: Goal, start: Basket, basket: Basket) -> Bool {
+  (every purchase in start.bought() { basket.bought().has(purchase) })
+    and (every purchase in basket.bought() { start.bought().has(purchase) or goal.sells(purchase) })
+}
+
+// Carries the baskets through a period's days, and returns those that reach its goal.
 fn pursue(
   goal: Goal,
-  starts: [Draft],
+  starts: [Basket],
   minimums: [Dollars],
-  is_promising: fn(Draft) -> Bool,
-) -> List<Draft> {
-  claim every draft in result {
-    any start in starts { draft.follows(start, goal) }
+  is_promising: fn(Basket) -> Bool,
+) -> List<Basket> {
+  claim every basket in result {
+    any start in starts { adds_only_what_it_sells(goal, start, basket) }
   }
 
-  claim every draft in result { goal.is_met_by(draft.bought()) }
+  claim every basket in result { goal.is_met_by(basket.bought()) }
 
-  var drafts = starts.map(draft => Draft { ..draft, miss: certain })
+  var attempts = starts.map(start => Attempt.starting_with(start))
   for days, market in goal.markets {
-    invariant every draft in drafts { draft.is_honest(goal, days) }
-    invariant every draft in drafts {
-      any start in starts { draft.follows(start, goal) }
+    invariant every attempt in attempts { attempt.is_honest(goal, days) }
+    invariant every attempt in attempts {
+      any start in starts { adds_only_what_it_sells(goal, start, attempt.basket) }
     }
 
-    prove every draft in drafts {
-      every choice in draft.choices(market, minimums) { choice.is_honest(goal, days + 1) }
+    var next = promising_choices(attempts, market, is_promising)
+    prove every choice in next {
+      every attempt in attempts {
+        if choice.follows(attempt, market) { choice.is_honest(goal, days + 1) }
+      }
     } by {
-      stays_honest(goal, days, draft, choice)
+      stays_honest(goal, days, attempt, choice)
     }
 
-    var next = drafts.flat_map(draft => draft.choices(market, minimums).filter(is_promising))
-    for edit draft in next {
-      if draft.miss <= goal.allowed_miss { draft.miss = 0 }
+    // Once the goal is reached, a smaller chance of a miss is worth nothing more.
+    for edit attempt in next {
+      if attempt.miss <= goal.allowed_miss { attempt.miss = 0 }
     }
 
-    drafts = unbeaten(next)
+    attempts = best_toward_minimums(next, minimums)
   }
 
-  drafts.filter(draft => draft.miss == 0)
+  attempts.filter(attempt => attempt.miss == 0).map(attempt => attempt.basket)
 }
 
-// A draft can go without on this day, or buy any pass that sees more than the free ones do.
-fn Draft.choices(self, market: Market, minimums: [Dollars]) -> List<Draft> {
+// The search spends much of its time here, and `filter` would copy each choice that it kept.
+fn promising_choices(
+  attempts: [Attempt],
+  market: Market,
+  is_promising: fn(Basket) -> Bool,
+) -> List<Attempt> {
   claim every choice in result {
-    choice.bought() == @bought()
-      or (any offer in market.offers {
-        choice.bought() == @bought() + [Purchase { day: market.day, offer }]
-      })
+    any attempt in attempts { choice.follows(attempt, market) }
   }
 
-  claim every choice in result {
-    choice.miss >= miss_after(@miss, market.chance_with(choice.bought()))
-  }
-
-  var choices: List<Draft> = [Draft { ..self, miss: miss_after(@miss, market.free_chance) }]
-  for offer in market.offers {
-    if @miss > 0 and offer.chance > market.free_chance {
-      choices.push(@buy(Purchase { day: market.day, offer }, minimums))
+  var promising = List<Attempt>()
+  for attempt in attempts {
+    for choice in take attempt.choices(market) {
+      if is_promising(choice.basket) { promising.push(choice) }
     }
   }
 
-  choices
+  promising
 }
 
-fn Draft.buy(self, purchase: Purchase, minimums: [Dollars]) -> Draft {
-  claim result.bought() == @bought() + [purchase]
+// Of the attempts that are equally far toward each minimum, one is dropped if another is no
+// likelier to miss and has spent no more. They can be many, and sorting saves comparing each with
+// the rest. Their order here also decides which is chosen among orders that cost the same.
+fn best_toward_minimums(take attempts: List<Attempt>, minimums: [Dollars]) -> List<Attempt> {
+  claim every attempt in result { (old attempts).has(attempt) }
 
-  Offer { supplier, price, chance } = purchase.offer
-  var toward_minimum = copy @toward_minimum
-  toward_minimum[supplier] = min(toward_minimum[supplier] + price, minimums[supplier])
-  Draft {
-    trail: Frozen.of(:after(purchase, @trail)),
-    spent: @spent + price,
-    toward_minimum,
-    miss: miss_after(@miss, chance),
-  }
-}
+  attempts.sort_with((one, other) => {
+    order = one.basket.compare_toward(other.basket, minimums)
+    order < 0 or (order == 0 and (one.miss, one.basket.spent) < (other.miss, other.basket.spent))
+  })
 
-// One draft beats another that's as far toward each minimum, if it's no likelier to miss and has
-// spent no more.
-fn unbeaten(take drafts: List<Draft>) -> List<Draft> {
-  claim every draft in result { (old drafts).has(draft) }
-
-  drafts.sort_by(draft => (draft.toward_minimum[..], draft.miss, draft.spent))
-  var kept = List<Draft>()
-  for draft in take drafts {
+  var kept = List<Attempt>()
+  for attempt in take attempts {
     is_beaten = kept.last() is some(last)
-      and last.toward_minimum == draft.toward_minimum
-      and last.spent <= draft.spent
-    if not is_beaten { kept.push(draft) }
+      and last.basket.compare_toward(attempt.basket, minimums) == 0
+      and last.basket.spent <= attempt.basket.spent
+    if not is_beaten { kept.push(attempt) }
   }
 
   kept
-}
-
-fn empty_draft(suppliers: Size) -> Draft {
-  Draft {
-    trail: Frozen.of(:start),
-    spent: 0,
-    toward_minimum: List.filled(suppliers, 0),
-    miss: certain,
-  }
-}
-
-// What it would cost to raise each order that has been begun to its minimum.
-fn Draft.top_up(self, minimums: [Dollars]) -> Int {
-  var total = 0
-  for supplier, so_far in @toward_minimum {
-    if so_far > 0 { total += minimums[supplier] - so_far }
-  }
-
-  total
-}
-
-fn bill(purchases: [Purchase], minimums: [Dollars]) -> Int {
-  var draft = empty_draft(minimums.size)
-  for purchase in purchases { draft = draft.buy(purchase, minimums) }
-  draft.spent + draft.top_up(minimums)
-}
-
-fn Draft.purchases(self) -> List<Purchase> {
-  claim result == @bought()
-
-  var purchases = List<Purchase>(), trail = @trail
-  while trail is :after(purchase, earlier) {
-    invariant trail.value.listed() + purchases.reversed() == @bought()
-
-    purchases.push(purchase)
-    trail = earlier
-  }
-
-  purchases.reversed()
 }

@@ -1,4 +1,6 @@
 import ./calendar { Day }
+import ./chance { certain }
+import ./market/goal { Offer }
 
 fn sure_offer(supplier: Size, price: Dollars) -> Offer { Offer { supplier, price, chance: 100 } }
 

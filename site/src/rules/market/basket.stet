@@ -2,8 +2,11 @@
 import ../satellites { Dollars }
 import ./goal { Purchase }
 
-// Baskets share their purchases, so that joining two copies none.
-type Contents = nothing | one(Purchase) | both(Frozen<Contents>, Frozen<Contents>)
+// Baskets share their purchases, so that adding one or joining two baskets copies none.
+type Contents =
+  | nothing
+  | after(Frozen<Contents>, Purchase)
+  | both(Frozen<Contents>, Frozen<Contents>)
 
 pub type Basket {
   contents: Frozen<Contents>,
@@ -19,7 +22,7 @@ pub spec fn Basket.bought(self) -> [Purchase] { @contents.value.listed() }
 spec fn Contents.listed(self) -> [Purchase] {
   match self {
     :nothing => []
-    :one(purchase) => [purchase]
+    :after(earlier, purchase) => earlier.value.listed() + [purchase]
     :both(first, second) => first.value.listed() + second.value.listed()
   }
 }
@@ -54,7 +57,7 @@ pub fn Basket.adding(self, purchase: Purchase) -> Basket {
   var spends = copy @spends
   spends[purchase.offer.supplier] += purchase.offer.price
   Basket {
-    contents: Frozen.of(:both(@contents, Frozen.of(:one(purchase)))),
+    contents: Frozen.of(:after(@contents, purchase)),
     spends,
     spent: @spent + purchase.offer.price,
   }
@@ -86,7 +89,10 @@ fn Contents.add_to(self, edit purchases: List<Purchase>) {
 
   match self {
     :nothing => {}
-    :one(purchase) => purchases.push(purchase)
+    :after(earlier, purchase) => {
+      earlier.value.add_to(edit purchases)
+      purchases.push(purchase)
+    }
     :both(first, second) => {
       first.value.add_to(edit purchases)
       second.value.add_to(edit purchases)
@@ -111,4 +117,16 @@ pub fn Basket.bill(self, minimums: [Dollars]) -> Int {
 // bears on what more passes would add to its bill.
 pub fn Basket.toward(self, minimums: [Dollars]) -> List<Int> {
   List.filled_by(@spends.size, i => min(@spends[i], minimums[i]))
+}
+
+// Negative, zero or positive, as its `toward` is before, equal to or after the other's. It builds
+// neither list, since a search sorts by this.
+pub fn Basket.compare_toward(self, other: Basket, minimums: [Dollars]) -> Int {
+  for i, minimum in minimums {
+    if @spends[i] == other.spends[i] { continue }
+    difference = min(@spends[i], minimum) - min(other.spends[i], minimum)
+    if difference != 0 { return difference }
+  }
+
+  0
 }

@@ -4,22 +4,12 @@ part of rationing
 spec fn goals_of(menus: [Menu]) -> [Goal] { menus.map(menu => menu.goal) }
 
 // Whether an attempt has only what the goal sells, and its `miss` can be relied on.
-spec fn Attempt.is_honest(self, goal: Goal, days: Int, suppliers: Int) -> Bool {
+spec fn is_sound_so_far(attempt: Attempt, goal: Goal, days: Int, suppliers: Int) -> Bool {
   require 0 <= days <= goal.markets.size
 
-  @basket.spends.size == suppliers
-    and (every purchase in @basket.bought() { goal.sells(purchase) })
-    and goal.miss_with(@basket.bought(), days) <= @miss
-}
-
-// Whether an attempt is an earlier one, carried through this market's day.
-spec fn Attempt.follows(self, earlier: Attempt, market: Market) -> Bool {
-  @basket.spends.size == earlier.basket.spends.size
-    and (every purchase in earlier.basket.bought() { @basket.bought().has(purchase) })
-    and (every purchase in @basket.bought() {
-      earlier.basket.bought().has(purchase) or market.sells(purchase)
-    })
-    and @miss >= miss_after(earlier.miss, market.chance_with(@basket.bought()))
+  attempt.basket.spends.size == suppliers
+    and (every purchase in attempt.basket.bought() { goal.sells(purchase) })
+    and attempt.is_honest(goal, days)
 }
 
 spec fn Menu.is_sound(self, suppliers: Int) -> Bool {

@@ -2,36 +2,19 @@
 // with it through each goal, and some basket stays on track to cost no more through the season.
 part of rationing
 
-spec fn Attempt.outdoes(self, other: Attempt, allowed_miss: Chance) -> Bool {
-  @miss <= max(other.miss, allowed_miss)
-    and @basket.spends.size == other.basket.spends.size
-    and (every i, spend in @basket.spends { spend <= other.basket.spends[i] })
+spec fn outdoes(attempt: Attempt, other: Attempt, allowed_miss: Chance) -> Bool {
+  attempt.miss <= max(other.miss, allowed_miss)
+    and attempt.basket.spends.size == other.basket.spends.size
+    and (every i, spend in attempt.basket.spends { spend <= other.basket.spends[i] })
 }
 
 // Whether an attempt is as near to the goal as the picks are, and spends no more with any supplier.
-spec fn Attempt.keeps_up(self, goal: Goal, days: Int, picks: [Int]) -> Bool {
+spec fn keeps_up(attempt: Attempt, goal: Goal, days: Int, picks: [Int]) -> Bool {
   require 0 <= days <= goal.markets.size
 
-  @miss <= max(picked_miss(goal, picks, days), goal.allowed_miss)
-    and (every i, spend in @basket.spends { spend <= spend_on(goal.markets[..days], picks, i) })
-}
-
-spec fn Attempt.goes_without(self, earlier: Attempt, market: Market) -> Bool {
-  @basket.spends == earlier.basket.spends and @miss == miss_after(earlier.miss, market.free_chance)
-}
-
-spec fn Attempt.buys(self, earlier: Attempt, offer: Offer) -> Bool {
-  @miss == miss_after(earlier.miss, offer.chance)
-    and @basket.spends.size == earlier.basket.spends.size
-    and (every i, spend in @basket.spends {
-      spend == earlier.basket.spends[i] + (if i == offer.supplier { Int(offer.price) } else { 0 })
-    })
-}
-
-spec fn has_choices(choices: [Attempt], earlier: Attempt, market: Market) -> Bool {
-  (any choice in choices { choice.goes_without(earlier, market) })
-    and (every offer in market.offers {
-      any choice in choices { choice.buys(earlier, offer) }
+  attempt.miss <= max(picked_miss(goal, picks, days), goal.allowed_miss)
+    and (every i, spend in attempt.basket.spends {
+      spend <= spend_on(goal.markets[..days], picks, i)
     })
 }
 
@@ -42,9 +25,9 @@ proof fn some_choice_keeps_up(
   attempt: Attempt,
   choices: [Attempt],
 ) {
-  require 0 <= days < goal.markets.size and attempt.keeps_up(goal, days, picks)
+  require 0 <= days < goal.markets.size and keeps_up(attempt, goal, days, picks)
   require has_choices(choices, attempt, goal.markets[days])
-  claim any choice in choices { choice.keeps_up(goal, days + 1, picks) }
+  claim any choice in choices { keeps_up(choice, goal, days + 1, picks) }
 
   market = goal.markets[days]
   today = picked_chance(market, picks)
@@ -65,22 +48,22 @@ proof fn some_attempt_keeps_up(
 ) {
   require 0 <= days < goal.markets.size
   require every picks: List<Int> {
-    any attempt in before { attempt.keeps_up(goal, days, picks) }
+    any attempt in before { keeps_up(attempt, goal, days, picks) }
   }
 
   require every attempt in before { has_choices(choices, attempt, goal.markets[days]) }
   require every choice in choices {
-    any other in after { other.outdoes(choice, goal.allowed_miss) }
+    any other in after { outdoes(other, choice, goal.allowed_miss) }
   }
 
   claim every picks: List<Int> {
-    any attempt in after { attempt.keeps_up(goal, days + 1, picks) }
+    any attempt in after { keeps_up(attempt, goal, days + 1, picks) }
   }
 
   prove every picks: List<Int> {
     every attempt in before {
-      if attempt.keeps_up(goal, days, picks) {
-        any other in after { other.keeps_up(goal, days + 1, picks) }
+      if keeps_up(attempt, goal, days, picks) {
+        any other in after { keeps_up(other, goal, days + 1, picks) }
       }
     }
   } by {
