@@ -3,10 +3,10 @@ import fields
 import ./advice { Advice }
 import ./chance { Chance, period_chance }
 import ./cost { pass_price }
-import ./mix { every_pass }
 import ./need { Need }
 import ./satellites { Satellite }
 import ./sky { Sensor }
+import ./supply { every_pass }
 
 pub table Standing | title: Str {
   in_mix           | "In the mix"

@@ -2,7 +2,6 @@
 // all that an earlier one did.
 import ./calendar { Day, Period }
 import ./chance { Booking, certain, day_chance, day_chances, period_chance }
-import ./mix { has_free_passes }
 import ./moves { chances_without, leaves_out }
 import ./need { Need, no_day_is_in_two_periods }
 import ./placement
@@ -10,6 +9,7 @@ import ./promises {
   exact_miss, has_pass, is_needed, is_only_pass_dropped, is_within, no_pass_is_idle,
 }
 import ./sky { Percent }
+import ./supply { has_free_passes }
 
 part proofs/idle
 

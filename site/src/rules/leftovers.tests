@@ -1,8 +1,8 @@
 import random
-import ./mix { free_passes, passes_on_offer }
 import ./model { Pass, next_passes }
 import ./samples { booking, busy_fleet, drawn_need, named, sample_need }
 import ./satellites { catalog }
+import ./supply { free_passes, passes_on_offer }
 
 // The satellite that's bought next for January, which has had this many of Weaver's passes.
 fn next_satellite(weavers: Int, width_km: need.Kilometers, budget: Int) -> Text? {

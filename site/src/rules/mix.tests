@@ -6,6 +6,7 @@ import ./places { Place }
 import ./samples { busy_fleet, drawn_need, named, sample_need }
 import ./satellites { catalog }
 import ./subjects { Subject }
+import ./supply { every_pass }
 
 fn passes(advice: Advice) -> List<(Text, Int)> {
   advice.bookings.map(booking => (booking.satellite.name, booking.days.size))

@@ -10,12 +10,8 @@ import ./leftovers { spend_leftovers }
 import ./market/basket { Basket, charge, spend_with }
 import ./market/goal { Goal, Purchase, are_on_sale }
 import ./market/picks {
-  can_meet, is_picked, meets_enough_within, pick_on, picked, picked_bill, picked_chance,
-  picked_miss, picked_price, spend_on, spend_over,
-}
-import ./mix {
-  booked, describes, free_passes, goal_for, has_every_price, has_free_passes, offers_every_pass,
-  passes_on_offer,
+  can_meet, is_picked, pick_on, picked, picked_chance, picked_miss, picked_price, spend_on,
+  spend_over,
 }
 import ./moves { move_passes }
 import ./need { Need, periods_run_in_order }
@@ -24,9 +20,13 @@ import ./promises {
   is_covered, is_each_booked_once, is_needed, is_only_pass_dropped, is_spent, is_within,
   no_move_helps, no_pass_is_idle, price_of_pass, takes_every_pass, total_cost,
 }
-import ./rationing { goals_met, serves }
+import ./rationing { goals_met }
 import ./satellites { Dollars, Satellite, have_distinct_names }
 import ./spares { add_spare_passes, is_used_up }
+import ./supply {
+  booked, describes, each_is_booked_once, free_passes, goal_for, goal_is_reached, has_every_price,
+  has_free_passes, minimums_of, offers_are_true, offers_every_pass, passes_on_offer,
+}
 
 part proofs/rivals
 part proofs/short_mix
@@ -62,14 +62,14 @@ pub fn recommend_within(need: Need, satellites: [Satellite], budget: Budget) -> 
   claim identical(result, assess(need, result.bookings))
 
   on_offer = passes_on_offer(need, satellites)
-  chosen = choose_passes(need, on_offer, budget)
+  chosen = passes_within_limit(need, on_offer, budget)
 
   // Each booking is within its offer.
   prove every i, booking in chosen {
     has_real_passes(need, on_offer[i]) and has_real_passes(need, booking)
   }
 
-  proof mix.each_is_booked_once(need, satellites, chosen)
+  proof each_is_booked_once(need, satellites, chosen)
   proof moves.still_no_move_helps(need, chosen)
   proof free_passes_are_kept(need, satellites, on_offer, chosen)
   proof empty_bookings_change_nothing(need, chosen)
@@ -96,15 +96,15 @@ pub fn least_budget(need: Need, satellites: [Satellite], periods: Size) -> Budge
     on_offer,
     free_passes(on_offer),
     goals,
-    minimums(on_offer),
+    minimums_of(on_offer),
     periods,
   )
-  basket = try rationing.meet_some(goals, periods, minimums(on_offer), largest_budget)
-  Budget(basket.bill(minimums(on_offer)))
+  basket = try rationing.meet_some(goals, periods, minimums_of(on_offer), largest_budget)
+  Budget(basket.bill(minimums_of(on_offer)))
 }
 
 // Returns a booking for each satellite on offer, which may be empty.
-fn choose_passes(need: Need, on_offer: [Booking], budget: Budget) -> List<Booking> {
+fn passes_within_limit(need: Need, on_offer: [Booking], budget: Budget) -> List<Booking> {
   proved require offers_every_pass(need, on_offer)
   claim is_within(result, on_offer) and has_free_passes(result, on_offer)
   claim total_cost(need, result) <= budget
@@ -149,18 +149,18 @@ fn covering_passes(need: Need, on_offer: [Booking], budget: Budget) -> List<Book
   claim covers_most_of(need, on_offer, budget, result) and costs_least_of(need, on_offer, result)
 
   goals = goals_in_reach(need, on_offer)
-  basket = rationing.meet_most(goals, minimums(on_offer), budget)
+  basket = rationing.meet_most(goals, minimums_of(on_offer), budget)
   free = free_passes(on_offer)
   bookings = booked(free, basket.purchases())
   proof purchases_are_true(need, on_offer, free, goals, basket.bought())
-  proof costs_its_bill(need, on_offer, minimums(on_offer), basket, bookings)
+  proof costs_its_bill(need, on_offer, minimums_of(on_offer), basket, bookings)
   proof covers_what_it_meets(need, on_offer, free, goals, basket, bookings)
   proof basket_beats_every_order(
     need,
     on_offer,
     free,
     goals,
-    minimums(on_offer),
+    minimums_of(on_offer),
     budget,
     basket,
     bookings,
@@ -176,8 +176,4 @@ fn goals_in_reach(need: Need, on_offer: [Booking]) -> List<Goal> {
   need.periods()
     .filter(period => period_chance(need, on_offer, period) >= need.confidence * one_percent)
     .map(period => goal_for(need, period, free, on_offer))
-}
-
-fn minimums(on_offer: [Booking]) -> List<Dollars> {
-  on_offer.map(all => all.satellite.minimum_bill())
 }

@@ -1,6 +1,7 @@
 import random
 import ./calendar { Month }
 import ./examples { Example }
+import ./mix
 import ./model { better_moves, costs_of_covering, idle_passes, next_passes }
 import ./question { Question }
 import ./samples { busy_fleet, drawn_need, hard_need_for_a_short_budget, named }

@@ -480,8 +480,8 @@ proof fn covers_what_it_meets(
   prove every i, goal in goals {
     if goal.is_met_by(basket.bought()) { is_covered(need, bookings, periods[i]) }
   } by {
-    mix.offers_are_true(need, free, on_offer, periods, goals, basket.bought(), periods[i])
-    mix.goal_is_reached(need, periods[i], free, on_offer, goal, basket.bought(), bookings)
+    offers_are_true(need, free, on_offer, periods, goals, basket.bought(), periods[i])
+    goal_is_reached(need, periods[i], free, on_offer, goal, basket.bought(), bookings)
   }
 
   met_goals_are_covered(need, periods, goals, basket.bought(), bookings)
