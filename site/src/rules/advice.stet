@@ -4,7 +4,7 @@ import ./calendar { Month, Period }
 import ./chance { Booking, Chance, one_percent, period_chance, whole_percent }
 import ./cost { Bill, bill_for }
 import ./need { Need }
-import ./promises { total_cost }
+import ./promises { sum_of_bills }
 
 pub data Order { booking: Booking, bill: Bill }
 pub data Outlook { period: Period, chance: Chance }
@@ -28,21 +28,21 @@ pub data Advice {
   bookings: List<Booking>,
   orders: List<Order>,
   // The suppliers' bills together, before tax.
-  cost: Int,
+  sum_of_bills: Int,
   months: List<MonthOutlook>,
 }
 
 pub fn assess(need: Need, bookings: [Booking]) -> Advice {
   claim identical(result.need, need) and identical(result.bookings, bookings)
 
-  // Each booking is billed for all of its days, and the cost is the sum of the bills.
+  // Each booking is billed for all of its days, and the bills are added up.
   claim result.orders.size == bookings.size
   claim every i, order in result.orders {
     identical(order.booking, bookings[i])
       and order.bill == bill_for(need, bookings[i].satellite, bookings[i].days.size)
   }
 
-  claim result.cost == result.orders.sum(order => order.bill.cost)
+  claim result.sum_of_bills == result.orders.sum(order => order.bill.cost)
 
   // Each month that matters is judged, on these same bookings.
   claim result.months == need.season().map(month => month_outlook(need, bookings, month))
@@ -56,7 +56,7 @@ pub fn assess(need: Need, bookings: [Booking]) -> Advice {
     need,
     bookings,
     orders,
-    cost: orders.sum(order => order.bill.cost),
+    sum_of_bills: orders.sum(order => order.bill.cost),
     months: need.season().map(month => month_outlook(need, bookings, month)),
   }
 }
@@ -140,8 +140,10 @@ pub proof fn blind_months_are_listed(need: Need, bookings: [Booking], month: Mon
       }))
 }
 
-pub proof fn cost_is_the_total(need: Need, bookings: [Booking]) {
-  claim if assess(need, bookings) returns advice { advice.cost == total_cost(need, bookings) }
+pub proof fn bills_are_summed(need: Need, bookings: [Booking]) {
+  claim if assess(need, bookings) returns advice {
+    advice.sum_of_bills == sum_of_bills(need, bookings)
+  }
 }
 
 // In "5 of 6 periods covered", both figures count each of the season's periods once.

@@ -9,7 +9,7 @@ test "each month is judged by its weakest period" {
   expect advice.months.map(month => month.verdict) == [:covered, :at_risk, :blind]
   expect advice.months_judged(:blind) == [:mar]
   expect advice.periods_covered() == 4
-  expect advice.cost == 4 * 1400 + 20 * 120
+  expect advice.sum_of_bills == 4 * 1400 + 20 * 120
 }
 
 test "a chance that's exactly the confidence reaches it, and an even chance isn't blind" {
@@ -20,5 +20,5 @@ test "a chance that's exactly the confidence reaches it, and an even chance isn'
 
 test "with nothing booked, nothing is paid and every month is blind" {
   advice = assess(sample_need(), [])
-  expect advice.cost == 0 and advice.months_judged(:blind) == [:jan]
+  expect advice.sum_of_bills == 0 and advice.months_judged(:blind) == [:jan]
 }

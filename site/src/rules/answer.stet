@@ -9,7 +9,7 @@ pub type Answer {
   pub readonly advice: Advice,
 }
   claim identical(@whole, mix.recommend(@question.need, @question.allowed()))
-  claim if @question.limit_on_bills() is some(limit) and @whole.cost > limit {
+  claim if @question.limit_on_bills() is some(limit) and @whole.sum_of_bills > limit {
     identical(@advice, short_mix.recommend_within(@question.need, @question.allowed(), limit))
   } else {
     identical(@advice, @whole)
@@ -20,8 +20,8 @@ pub fn Question.answer(self) -> Answer {
 
   // The total is the suppliers' bills plus the tax, and never exceeds the budget.
   claim result.total() == result.advice.orders.sum(order => order.bill.cost) + result.tax()
-  claim result.total() == total_with_tax(total_cost(@need, result.advice.bookings), @tax_rate)
-  claim if @budget is some(limit) { result.advice.cost <= result.total() <= limit }
+  claim result.total() == total_with_tax(sum_of_bills(@need, result.advice.bookings), @tax_rate)
+  claim if @budget is some(limit) { result.advice.sum_of_bills <= result.total() <= limit }
 
   // No order that the budget could pay for, with its tax, covers more periods. If it's short and
   // long shots aren't wanted, none covers as many for less.
@@ -35,7 +35,8 @@ pub fn Question.answer(self) -> Answer {
 
   // With no budget, or one that's enough, neither the budget nor the tax changes the order.
   claim identical(result.whole, mix.recommend(@need, @allowed()))
-  claim if not (@budget is some(limit) and limit < total_with_tax(result.whole.cost, @tax_rate)) {
+  claim if not (@budget is some(limit)
+      and limit < total_with_tax(result.whole.sum_of_bills, @tax_rate)) {
     not result.is_short() and identical(result.advice, result.whole)
   }
 
@@ -85,7 +86,7 @@ pub fn Question.answer(self) -> Answer {
 
   // The figures are for this need, and for these bookings.
   claim can_be_ordered(@need, @allowed(), result.advice.bookings)
-  claim result.advice.cost == total_cost(@need, result.advice.bookings)
+  claim result.advice.sum_of_bills == sum_of_bills(@need, result.advice.bookings)
   claim identical(result.advice, assess(@need, result.advice.bookings))
 
   proof satellites.catalog_has_no_repeats()
@@ -96,7 +97,7 @@ pub fn Question.answer(self) -> Answer {
     proof whole_covers_most(@need, @allowed(), limit, answer.whole.bookings)
   }
 
-  proof cost_is_the_total(@need, advice.bookings)
+  proof bills_are_summed(@need, advice.bookings)
   prove advice.orders.size == advice.bookings.size
   prove every i, order in advice.orders { identical(order.booking, advice.bookings[i]) }
   prove is_each_booked_once(advice.bookings)
@@ -107,7 +108,7 @@ pub fn Question.answer(self) -> Answer {
 fn Question.answer_from(self, whole: Advice) -> Answer {
   proved require identical(whole, mix.recommend(@need, @allowed()))
 
-  if @limit_on_bills() is some(limit) and whole.cost > limit {
+  if @limit_on_bills() is some(limit) and whole.sum_of_bills > limit {
     return Answer {
       question: self,
       whole,
@@ -127,14 +128,14 @@ pub fn Answer.with_budget(self, budget: Budget?) -> Answer {
 pub fn Answer.tax(self) -> Int {
   claim if @question.tax_rate == 0 { result == 0 }
 
-  tax_on(@advice.cost, @question.tax_rate)
+  tax_on(@advice.sum_of_bills, @question.tax_rate)
 }
 
-// What the ministry pays.
-pub fn Answer.total(self) -> Int { with_tax(@advice.cost, @question.tax_rate) }
+// What the ministry pays, with the tax.
+pub fn Answer.total(self) -> Int { with_tax(@advice.sum_of_bills, @question.tax_rate) }
 
 pub fn Answer.is_short(self) -> Bool {
-  @question.limit_on_bills() is some(limit) and @whole.cost > limit
+  @question.limit_on_bills() is some(limit) and @whole.sum_of_bills > limit
 }
 
 // The uncovered periods that more money could cover.

@@ -4,9 +4,9 @@ import ./model { costs_of_covering, least_cost }
 import ./samples { drawn_need, hard_need_for_no_limit }
 
 fn is_cheapest(question: Question) -> Bool {
-  cost = question.answer().advice.cost
+  cost = question.answer().advice.sum_of_bills
   allowed = catalog.filter(satellite => not question.left_out.has(satellite.name))
-  least_cost(question.need, allowed, budget: cost) == cost
+  least_cost(question.need, allowed, limit_on_bills: cost) == cost
 }
 
 test "no order meets an example's need for less" {
@@ -31,7 +31,7 @@ test "no order costs less, for a need that's hard with no limit" {
 
 fn taxed(example: Example, tax_rate: Rate) -> (Int, Int, Int) {
   answer = Question { ..example.question(), tax_rate }.answer()
-  (answer.advice.cost, answer.tax(), answer.total())
+  (answer.advice.sum_of_bills, answer.tax(), answer.total())
 }
 
 test taxed {
@@ -85,7 +85,7 @@ test "a budget covers as many periods as it can pay for with their tax" (seed: u
   least = totals[totals.size - 1]
   for limit in [Int(budget), least, max(0, least - 1)] {
     answer = Question { ..question, budget: Budget(limit) }.answer()
-    expect answer.total() == plain_total(answer.advice.cost, question.tax_rate)
+    expect answer.total() == plain_total(answer.advice.sum_of_bills, question.tax_rate)
     expect answer.total() <= limit
     expect answer.advice.periods_covered() == totals.count(total => total <= limit) - 1
   }

@@ -117,10 +117,10 @@ test "no set of passes meets the need for less" (
   )
   expect chosen.size == advice.bookings.sum(booking => booking.days.size)
   expect model_meets(asked, fleet, all, chosen)
-  expect model_cost(asked, fleet, chosen) == advice.cost
+  expect model_cost(asked, fleet, chosen) == advice.sum_of_bills
 
   // The quicker model, which the larger cases rely on, has to agree too.
-  expect least_cost(asked, fleet, budget: 2 * advice.cost) == advice.cost
+  expect least_cost(asked, fleet, limit_on_bills: 2 * advice.sum_of_bills) == advice.sum_of_bills
 
   for set in 0..(1 << all.size) {
     var bought = List<Pass>()
@@ -128,7 +128,7 @@ test "no set of passes meets the need for less" (
       if (set >> i) & 1 == 1 { bought.push(pass) }
     }
 
-    if model_cost(asked, fleet, bought) < advice.cost {
+    if model_cost(asked, fleet, bought) < advice.sum_of_bills {
       expect not model_meets(asked, fleet, all, bought)
     }
   }

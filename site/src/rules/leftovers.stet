@@ -4,7 +4,7 @@ import ./chance { Booking, day_chance, one_percent, period_chance }
 import ./cost { bill_for }
 import ./need { Need }
 import ./promises {
-  added_cost, could_help, is_beyond_help, is_covered, is_spent, is_within, total_cost,
+  added_cost, could_help, is_beyond_help, is_covered, is_spent, is_within, sum_of_bills,
 }
 
 // A pass that could be added to a period, which would then be missed `after / before` as often.
@@ -15,21 +15,26 @@ pub fn spend_leftovers(
   need: Need,
   edit bookings: List<Booking>,
   on_offer: [Booking],
-  budget: Int,
+  limit_on_bills: Int,
 ) -> Bool {
-  proved require is_within(bookings, on_offer) and total_cost(need, bookings) <= budget
+  proved require is_within(bookings, on_offer) and sum_of_bills(need, bookings) <= limit_on_bills
   claim is_within(old bookings, bookings) and is_within(bookings, on_offer)
-  claim total_cost(need, bookings) <= budget
-  claim if need.buys_long_shots { is_spent(need, bookings, on_offer, budget) } else { not result }
+  claim sum_of_bills(need, bookings) <= limit_on_bills
+  claim if need.buys_long_shots {
+    is_spent(need, bookings, on_offer, limit_on_bills)
+  } else {
+    not result
+  }
+
   claim result or identical(bookings, old bookings)
 
   if not need.buys_long_shots { return false }
   var has_bought = false
-  while next_bargain(need, bookings, on_offer, budget) is some(bargain) {
+  while next_bargain(need, bookings, on_offer, limit_on_bills) is some(bargain) {
     invariant is_within(old bookings, bookings) and is_within(bookings, on_offer)
 
     // Each pass is affordable when it's bought.
-    invariant total_cost(need, bookings) <= budget
+    invariant sum_of_bills(need, bookings) <= limit_on_bills
 
     bookings[bargain.supplier].days.add(bargain.day)
     has_bought = true
@@ -39,17 +44,24 @@ pub fn spend_leftovers(
 }
 
 // The best pass for the weakest uncovered period that an affordable pass can help.
-fn next_bargain(need: Need, bookings: [Booking], on_offer: [Booking], budget: Int) -> Bargain? {
+fn next_bargain(
+  need: Need,
+  bookings: [Booking],
+  on_offer: [Booking],
+  limit_on_bills: Int,
+) -> Bargain? {
   proved require bookings.size == on_offer.size
   claim match result {
     some(bargain) => bargain.supplier < bookings.size
       and on_offer[bargain.supplier].days.has(bargain.day)
-      and total_cost(need, bookings) + added_cost(need, bookings[bargain.supplier]) <= budget
-    none => is_spent(need, bookings, on_offer, budget)
+      and sum_of_bills(need, bookings) + added_cost(need, bookings[bargain.supplier])
+        <= limit_on_bills
+    none => is_spent(need, bookings, on_offer, limit_on_bills)
   }
 
-  left = budget - bookings.sum(booking => bill_for(need, booking.satellite, booking.days.size).cost)
-  prove left == budget - total_cost(need, bookings)
+  left = limit_on_bills
+    - bookings.sum(booking => bill_for(need, booking.satellite, booking.days.size).cost)
+  prove left == limit_on_bills - sum_of_bills(need, bookings)
   prices = bookings.map(booking => price_of_another(need, booking))
   weakest_first = need.periods()
     .map(period => (period_chance(need, bookings, period), period))
@@ -62,14 +74,14 @@ fn next_bargain(need: Need, bookings: [Booking], on_offer: [Booking], budget: In
 
   for i, (_, period) in weakest_first {
     invariant every pair in weakest_first[..i] {
-      is_beyond_help(need, bookings, on_offer, budget, pair.1)
+      is_beyond_help(need, bookings, on_offer, limit_on_bills, pair.1)
     }
 
     if best_bargain(need, bookings, on_offer, period, prices, left) is some(bargain) {
       return bargain
     }
 
-    prove is_beyond_help(need, bookings, on_offer, budget, period)
+    prove is_beyond_help(need, bookings, on_offer, limit_on_bills, period)
   }
 
   none

@@ -5,14 +5,14 @@ import ./satellites { catalog }
 import ./supply { free_passes, passes_on_offer }
 
 // The satellite that's bought next for January, which has had this many of Weaver's passes.
-fn next_satellite(weavers: Int, width_km: need.Kilometers, budget: Int) -> Text? {
+fn next_satellite(weavers: Int, width_km: need.Kilometers, limit_on_bills: Int) -> Text? {
   asked = Need { ..sample_need(), pace: :three_days, width_km, confidence: 95 }
   on_offer = passes_on_offer(asked, [named("Weaver"), named("Sunbird")])
   bookings = [
     booking("Weaver", List.filled_by(weavers, day => Day(day))),
     booking("Sunbird", [0, 3, 6, 9, 12, 15]),
   ]
-  next_bargain(asked, bookings, on_offer, budget)
+  next_bargain(asked, bookings, on_offer, limit_on_bills)
     .map(one => copy on_offer[one.supplier].satellite.name)
 }
 
@@ -30,7 +30,7 @@ test "each pass is the best value for the weakest period that can be helped" (se
   set_time_limit(120s)
   var rng = random.new(seed)
   asked = drawn_need(edit rng, most_months: 2)
-  (fleet, budget) = if rng.below(2) == 0 {
+  (fleet, limit_on_bills) = if rng.below(2) == 0 {
     (catalog, rng.below(20_000))
   } else {
     (busy_fleet(edit rng), rng.below(500))
@@ -38,11 +38,11 @@ test "each pass is the best value for the weakest period that can be helped" (se
 
   on_offer = passes_on_offer(asked, fleet)
   var bookings = free_passes(on_offer)
-  while next_bargain(asked, bookings, on_offer, budget) is some(bargain) {
+  while next_bargain(asked, bookings, on_offer, limit_on_bills) is some(bargain) {
     pass = Pass { satellite: on_offer[bargain.supplier].satellite, day: bargain.day }
-    expect next_passes(asked, fleet, bookings, budget).has(pass)
+    expect next_passes(asked, fleet, bookings, limit_on_bills).has(pass)
     bookings[bargain.supplier].days.add(bargain.day)
   }
 
-  expect next_passes(asked, fleet, bookings, budget) == []
+  expect next_passes(asked, fleet, bookings, limit_on_bills) == []
 }

@@ -16,14 +16,14 @@ test "free pictures are enough when they come often enough" {
   // Ibis passes twice in each ten days, for 79.75%, and Hamerkop on the 1st, 13th and 25th.
   advice = recommend(Need { ..sample_need(), subject_meters: 60 }, catalog)
   expect passes(advice) == [("Ibis", 7), ("Hamerkop", 3)]
-  expect advice.cost == 0 and advice.periods_covered() == 3
+  expect advice.sum_of_bills == 0 and advice.periods_covered() == 3
 }
 
 test "scenes that a minimum has paid for are put to use" {
   // Two more passes would do. Sunbird's minimum of 6 at $380 is the smallest there is.
   advice = recommend(sample_need(), catalog)
   expect passes(advice) == [("Sunbird", 6), ("Ibis", 7)]
-  expect advice.cost == 2280
+  expect advice.sum_of_bills == 2280
 }
 
 test "each spare pass goes to the period that's weakest by then" {
@@ -87,7 +87,7 @@ test "a question gets the same dates, in whatever order its months were ticked" 
 test "a minimum order is shared by all the months" {
   // Each month takes one of Nightjar's passes, and its minimum is four at $1,400.
   need = Need { ..sample_need(), pace: :month, months: Set.of([:jan, :apr, :jul, :oct]) }
-  expect recommend(need, [named("Nightjar")]).cost == 5600
+  expect recommend(need, [named("Nightjar")]).sum_of_bills == 5600
 }
 
 test "a supplier whose minimum is too much for one month wins over two" {
@@ -96,7 +96,7 @@ test "a supplier whose minimum is too much for one month wins over two" {
   fleet = [named("Weaver"), named("Sunbird")]
   expect passes(recommend(sample_need(), fleet)) == [("Sunbird", 6)]
   advice = recommend(Need { ..sample_need(), months: Set.of([:jan, :feb]) }, fleet)
-  expect passes(advice) == [("Weaver", 20)] and advice.cost == 2400
+  expect passes(advice) == [("Weaver", 20)] and advice.sum_of_bills == 2400
 }
 
 test "a subject that's too small for every satellite gets no order" {
@@ -127,8 +127,10 @@ test "with the real catalog, each period gets what's asked or the best there is,
     expect every day in booking.days { booking.satellite.passes_over(asked.place, day) }
   }
 
-  expect recommend(Need { ..asked, confidence: max(50, asked.confidence - 5) }, catalog).cost
-    <= advice.cost
+  expect recommend(
+    Need { ..asked, confidence: max(50, asked.confidence - 5) },
+    catalog,
+  ).sum_of_bills <= advice.sum_of_bills
 }
 
 test "with the real catalog and no long shots, just the periods within reach are covered" (
@@ -141,7 +143,7 @@ test "with the real catalog and no long shots, just the periods within reach are
   wanted = asked.confidence * one_percent
   expect advice.outlooks().map(outlook => outlook.chance >= wanted)
     == asked.periods().map(period => period_chance(asked, everything, period) >= wanted)
-  if advice.periods_covered() == 0 { expect advice.cost == 0 }
+  if advice.periods_covered() == 0 { expect advice.sum_of_bills == 0 }
 }
 
 test "no order costs less, where paid passes compete on most days and minimums span months" (
@@ -151,8 +153,8 @@ test "no order costs less, where paid passes compete on most days and minimums s
   var rng = random.new(seed)
   asked = drawn_need(edit rng, most_months: 4)
   fleet = busy_fleet(edit rng)
-  cost = recommend(asked, fleet).cost
-  expect least_cost(asked, fleet, budget: cost) == cost
+  cost = recommend(asked, fleet).sum_of_bills
+  expect least_cost(asked, fleet, limit_on_bills: cost) == cost
 }
 
 test "no paid pass would do better on another day, where passes compete on most days" (seed: u32) {

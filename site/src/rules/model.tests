@@ -20,8 +20,8 @@ import ./satellites { Satellite }
 // The number of passes that are bought from each satellite of a fleet.
 type Tally = List<Int>
 
-// Returns none if the need can't be met for `budget` or less.
-pub fn least_cost(need: Need, satellites: [Satellite], budget: Int) -> Int? {
+// Returns none if the need can't be met for `limit_on_bills` or less.
+pub fn least_cost(need: Need, satellites: [Satellite], limit_on_bills: Int) -> Int? {
   fleet = satellites.filter(satellite => shows_subject(need, satellite))
 
   // Once a minimum is filled, each pass adds the same. So tallies stop counting there, and only the
@@ -30,14 +30,14 @@ pub fn least_cost(need: Need, satellites: [Satellite], budget: Int) -> Int? {
   var costs = Map<Tally, Int>()
   costs[List.filled(fleet.size, 0)] = 0
   for period in need.periods() {
-    enough = tallies_that_do(need, fleet, period, allowed_miss(need, fleet, period), budget)
+    enough = tallies_that_do(need, fleet, period, allowed_miss(need, fleet, period), limit_on_bills)
     var next = Map<Tally, Int>()
     for so_far, cost in costs {
       paid = bill(need, fleet, so_far)
       for more in enough {
         sum = List.filled_by(fleet.size, i => so_far[i] + more[i])
         total = cost + bill(need, fleet, sum) - paid
-        if total > budget { continue }
+        if total > limit_on_bills { continue }
         edit least =
           next.get_or_insert(List.filled_by(fleet.size, i => min(sum[i], filled[i])), total)
         least = min(least, total)
@@ -50,8 +50,8 @@ pub fn least_cost(need: Need, satellites: [Satellite], budget: Int) -> Int? {
   costs.values().min()
 }
 
-// The least that it costs to cover 0, 1, 2… periods, for as far as `budget` goes.
-pub fn costs_of_covering(need: Need, satellites: [Satellite], budget: Int) -> List<Int> {
+// The least that it costs to cover 0, 1, 2… periods, for as far as `limit_on_bills` goes.
+pub fn costs_of_covering(need: Need, satellites: [Satellite], limit_on_bills: Int) -> List<Int> {
   fleet = satellites.filter(satellite => shows_subject(need, satellite))
   filled = fleet.map(satellite => satellite.minimum_scenes.ceil_div(grid(need, satellite)))
 
@@ -59,14 +59,15 @@ pub fn costs_of_covering(need: Need, satellites: [Satellite], budget: Int) -> Li
   var costs = Map<(Int, Tally), Int>()
   costs[(0, List.filled(fleet.size, 0))] = 0
   for period in need.periods() {
-    enough = tallies_that_do(need, fleet, period, F64(100 - need.confidence) / 100.0, budget)
+    enough =
+      tallies_that_do(need, fleet, period, F64(100 - need.confidence) / 100.0, limit_on_bills)
     var next = copy costs
     for (covered, so_far), cost in costs {
       paid = bill(need, fleet, so_far)
       for more in enough {
         sum = List.filled_by(fleet.size, i => so_far[i] + more[i])
         total = cost + bill(need, fleet, sum) - paid
-        if total > budget { continue }
+        if total > limit_on_bills { continue }
         capped = List.filled_by(fleet.size, i => min(sum[i], filled[i]))
         edit least = next.get_or_insert((covered + 1, capped), total)
         least = min(least, total)
@@ -81,14 +82,14 @@ pub fn costs_of_covering(need: Need, satellites: [Satellite], budget: Int) -> Li
   List.filled_by(least.size, covered => least.get(covered) else panic("fewer can't cost more"))
 }
 
-// The tallies within the budget that leave no more than this chance of missing the period, and have
+// The tallies within the limit that leave no more than this chance of missing the period, and have
 // no pass to spare.
 fn tallies_that_do(
   need: Need,
   fleet: [Satellite],
   period: Period,
   most_miss: F64,
-  budget: Int,
+  limit_on_bills: Int,
 ) -> List<Tally> {
   allowed = most_miss + 1e-12
 
@@ -105,7 +106,7 @@ fn tallies_that_do(
       for tally, miss in misses {
         if miss <= allowed { continue }
         more = changed(tally, i, by: 1)
-        if bill(need, fleet, more) > budget { continue }
+        if bill(need, fleet, more) > limit_on_bills { continue }
         edit least = next.get_or_insert(more, 1.0)
         least = min(least, miss * bought)
       }
@@ -176,7 +177,7 @@ pub fn next_passes(
   need: Need,
   satellites: [Satellite],
   bookings: [Booking],
-  budget: Int,
+  limit_on_bills: Int,
 ) -> List<Pass> {
   fleet = satellites.filter(satellite => shows_subject(need, satellite))
   tally = fleet.map(satellite => bookings.sum(one => if one.satellite == satellite {
@@ -197,7 +198,7 @@ pub fn next_passes(
       for day in period.first..period.end {
         pass = Pass { satellite, day }
         gain = miss - rough_miss(need, passes + [pass], period)
-        if total <= budget and gain > 1e-12 {
+        if total <= limit_on_bills and gain > 1e-12 {
           helpful.push((pass, miss, F64(total - bill(need, fleet, tally)) / gain))
         }
       }

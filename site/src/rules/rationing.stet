@@ -34,16 +34,16 @@ pub spec fn serves(basket: Basket, goals: [Goal], wanted: Int, suppliers: Int) -
     and goals_met(goals, basket) >= wanted
 }
 
-// Whether no choice of passes within the budget meets so many goals for less than what was found.
+// Whether no choice of passes within the limit meets so many goals for less than what was found.
 pub spec fn is_cheapest(
   found: Basket?,
   goals: [Goal],
   wanted: Int,
   minimums: [Dollars],
-  budget: Int,
+  limit_on_bills: Int,
 ) -> Bool {
   every limit: Int {
-    if limit <= budget and can_meet(goals, wanted, minimums, limit) {
+    if limit <= limit_on_bills and can_meet(goals, wanted, minimums, limit) {
       found is some(basket)
         and basket.spends.size == minimums.size
         and basket.billed(minimums) <= limit
@@ -51,41 +51,48 @@ pub spec fn is_cheapest(
   }
 }
 
-// Meets as many of the goals as the budget can, for the least that so many can cost. Every goal has
+// Meets as many of the goals as the limit can, for the least that so many can cost. Every goal has
 // to be within reach, and `minimums` has each supplier's smallest bill.
-pub fn meet_most(goals: [Goal], minimums: [Dollars], budget: Dollars) -> Basket {
-  claim serves(result, goals, 0, minimums.size) and result.billed(minimums) <= budget
+pub fn meet_most(goals: [Goal], minimums: [Dollars], limit_on_bills: Dollars) -> Basket {
+  claim serves(result, goals, 0, minimums.size) and result.billed(minimums) <= limit_on_bills
 
-  // No choice of passes within the budget meets more of them, or as many for less.
+  // No choice of passes within the limit meets more of them, or as many for less.
   claim every more in goals_met(goals, result) + 1..=goals.size {
-    not can_meet(goals, more, minimums, budget)
+    not can_meet(goals, more, minimums, limit_on_bills)
   }
 
   claim every met in 0..=goals.size {
-    met != goals_met(goals, result) or is_cheapest(result, goals, met, minimums, budget)
+    met != goals_met(goals, result) or is_cheapest(result, goals, met, minimums, limit_on_bills)
   }
 
   menus = ranked_menus(goals, minimums)
   for wanted in reverse 0..goals.size + 1 {
-    // Each larger number has been tried, and is beyond the budget.
-    invariant every more in wanted..=goals.size { not can_meet(goals, more, minimums, budget) }
+    // Each larger number has been tried, and is beyond the limit.
+    invariant every more in wanted..=goals.size {
+      not can_meet(goals, more, minimums, limit_on_bills)
+    }
 
-    if cheapest_of(menus, wanted, minimums, budget) is some(basket) { return basket }
+    if cheapest_of(menus, wanted, minimums, limit_on_bills) is some(basket) { return basket }
   }
 
   panic("meeting no goal costs nothing")
 }
 
-// The cheapest way to meet this many of the goals, unless that's over the budget.
-pub fn meet_some(goals: [Goal], wanted: Size, minimums: [Dollars], budget: Dollars) -> Basket? {
+// The cheapest way to meet this many of the goals, unless that's over the limit.
+pub fn meet_some(
+  goals: [Goal],
+  wanted: Size,
+  minimums: [Dollars],
+  limit_on_bills: Dollars,
+) -> Basket? {
   claim if result is some(basket) {
-    serves(basket, goals, wanted, minimums.size) and basket.billed(minimums) <= budget
+    serves(basket, goals, wanted, minimums.size) and basket.billed(minimums) <= limit_on_bills
   }
 
-  claim is_cheapest(result, goals, wanted, minimums, budget)
+  claim is_cheapest(result, goals, wanted, minimums, limit_on_bills)
 
   if wanted > goals.size { return none }
-  cheapest_of(ranked_menus(goals, minimums), wanted, minimums, budget)
+  cheapest_of(ranked_menus(goals, minimums), wanted, minimums, limit_on_bills)
 }
 
 fn ranked_menus(goals: [Goal], minimums: [Dollars]) -> List<Menu> {
@@ -167,16 +174,22 @@ fn beats(attempt: Attempt, other: Attempt, allowed_miss: Chance) -> Bool {
 
 // Without minimums, the first goals' cheapest ways would be the answer. The work grows with the
 // ceiling, so the search only looks for something that's cheaper than they are.
-fn cheapest_of(menus: [Menu], wanted: Size, minimums: [Dollars], budget: Dollars) -> Basket? {
+fn cheapest_of(
+  menus: [Menu],
+  wanted: Size,
+  minimums: [Dollars],
+  limit_on_bills: Dollars,
+) -> Basket? {
   proved require are_ranked(menus, minimums.size) and wanted <= menus.size
   claim if result is some(basket) {
-    serves(basket, goals_of(menus), wanted, minimums.size) and basket.billed(minimums) <= budget
+    serves(basket, goals_of(menus), wanted, minimums.size)
+      and basket.billed(minimums) <= limit_on_bills
   }
 
-  claim is_cheapest(result, goals_of(menus), wanted, minimums, budget)
+  claim is_cheapest(result, goals_of(menus), wanted, minimums, limit_on_bills)
 
   proof nothing_costs_less(menus, wanted, minimums)
-  if least_for(menus, wanted) > budget { return none }
+  if least_for(menus, wanted) > limit_on_bills { return none }
 
   var guess = Basket.empty(minimums.size)
   for i in 0..wanted {
@@ -186,11 +199,11 @@ fn cheapest_of(menus: [Menu], wanted: Size, minimums: [Dollars], budget: Dollars
   }
 
   guessed = guess.bill(minimums)
-  if cheapest_up_to(min(budget, guessed - 1), menus, wanted, minimums) is some(basket) {
+  if cheapest_up_to(min(limit_on_bills, guessed - 1), menus, wanted, minimums) is some(basket) {
     return basket
   }
 
-  if guessed <= budget { guess } else { none }
+  if guessed <= limit_on_bills { guess } else { none }
 }
 
 // No way of meeting this many of the goals spends less.

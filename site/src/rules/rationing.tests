@@ -13,14 +13,15 @@ fn sure_goal(day: Day, prices: [Dollars?]) -> Goal {
   Goal { markets: [Market { day, free_chance: 0, offers }], allowed_miss: 0 }
 }
 
-fn days_bought(goals: [Goal], minimums: [Dollars], budget: Dollars) -> List<Day> {
-  meet_most(goals, minimums, budget).purchases().map(purchase => purchase.day).sorted()
+fn days_bought(goals: [Goal], minimums: [Dollars], limit_on_bills: Dollars) -> List<Day> {
+  meet_most(goals, minimums, limit_on_bills).purchases().map(purchase => purchase.day).sorted()
 }
 
 test "the cheapest goal is given up, if its minimum would keep out two dearer ones" {
   goals = [sure_goal(0, [10, none]), sure_goal(1, [none, 30]), sure_goal(2, [none, 30])]
-  expect [49, 50, 59, 60, 109, 110].map(budget => days_bought(goals, [50, 60], budget))
-    == [[], [0], [0], [1, 2], [1, 2], [0, 1, 2]]
+  expect [49, 50, 59, 60, 109, 110].map(
+    limit_on_bills => days_bought(goals, [50, 60], limit_on_bills)
+  ) == [[], [0], [0], [1, 2], [1, 2], [0, 1, 2]]
 }
 
 test "no more is spent than so many goals need" {
@@ -79,7 +80,7 @@ fn plain_bill(purchases: [Purchase], minimums: [Dollars]) -> Int {
   total
 }
 
-test "no choice of passes meets as many goals for less, or more for the budget" (seed: u32) {
+test "no choice of passes meets as many goals for less, or more within the limit" (seed: u32) {
   set_time_limit(120s)
   var rng = random.new(seed)
   goals = drawn_goals(edit rng)
@@ -95,9 +96,9 @@ test "no choice of passes meets as many goals for less, or more for the budget" 
       choice => (goals.count(goal => is_met(goal, choice)), -plain_bill(choice, minimums))
     )
   )
-  for budget in 0..60 {
-    bought = meet_most(goals, minimums, budget).purchases()
+  for limit_on_bills in 0..60 {
+    bought = meet_most(goals, minimums, limit_on_bills).purchases()
     expect (goals.count(goal => is_met(goal, bought)), -plain_bill(bought, minimums))
-      == scores.keys().filter(score => -score.1 <= budget).max()
+      == scores.keys().filter(score => -score.1 <= limit_on_bills).max()
   }
 }

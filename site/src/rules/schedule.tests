@@ -67,7 +67,7 @@ test "ordering just what the sheet says gives the bills and chances that were sh
   expect assess(need, days.map((name, listed) => booking(name, listed))) == shown
   expect taken.values() == shown.orders.map(order => order.bill.scenes_taken)
   expect billed.values() == shown.orders.map(order => order.bill.scenes_charged)
-  expect total == shown.cost
+  expect total == shown.sum_of_bills
 }
 
 test "a tax adds one last line, and the costs still add up to the total" (seed: u32) {

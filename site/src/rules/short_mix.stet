@@ -1,7 +1,7 @@
-// The mix for a budget that's too short for the whole answer. Here a budget is what may go on the
-// suppliers' bills, once any tax has been set aside.
+// The mix for a budget that's too short for the whole answer. Everything here is before tax, and
+// `limit_on_bills` is what the budget leaves for the suppliers once that has been set aside.
 import ./advice { Advice, assess }
-import ./budget { Budget, largest_budget }
+import ./budget { largest_budget }
 import ./calendar { Day, Period, days_in_year }
 import ./chance { Booking, one_percent, period_chance }
 import ./cost { scenes_for }
@@ -18,7 +18,7 @@ import ./need { Need, periods_run_in_order }
 import ./promises {
   can_be_ordered, cost_of, costs_least, covered_count, covers_most, has_pass, has_real_passes,
   is_covered, is_each_booked_once, is_needed, is_only_pass_dropped, is_spent, is_within,
-  no_move_helps, no_pass_is_idle, price_of_pass, takes_every_pass, total_cost,
+  no_move_helps, no_pass_is_idle, price_of_pass, sum_of_bills, takes_every_pass,
 }
 import ./rationing { goals_met }
 import ./satellites { Dollars, Satellite, have_distinct_names }
@@ -31,20 +31,20 @@ import ./supply {
 part proofs/rivals
 part proofs/short_mix
 
-pub fn recommend_within(need: Need, satellites: [Satellite], budget: Budget) -> Advice {
-  claim result.cost <= budget
+pub fn recommend_within(need: Need, satellites: [Satellite], limit_on_bills: Dollars) -> Advice {
+  claim result.sum_of_bills <= limit_on_bills
 
-  // No order within the budget covers more periods. Without long shots, none covers as many for
+  // No order within the limit covers more periods. Without long shots, none covers as many for
   // less.
   claim if have_distinct_names(satellites) {
-    covers_most(need, satellites, budget, result.bookings)
+    covers_most(need, satellites, limit_on_bills, result.bookings)
       and (need.buys_long_shots or costs_least(need, satellites, result.bookings))
   }
 
   // No paid pass could be dropped, and leave its period the same chance.
   claim no_pass_is_idle(need, result.bookings)
 
-  // The rest is as for a mix that has no budget.
+  // The rest is as for a mix that has no limit.
   claim every order in result.orders { need.can_use(order.booking.satellite) }
   claim every booking in result.bookings { satellites.has(booking.satellite) }
   claim if have_distinct_names(satellites) { is_each_booked_once(result.bookings) }
@@ -62,7 +62,7 @@ pub fn recommend_within(need: Need, satellites: [Satellite], budget: Budget) -> 
   claim identical(result, assess(need, result.bookings))
 
   on_offer = passes_on_offer(need, satellites)
-  chosen = passes_within_limit(need, on_offer, budget)
+  chosen = passes_within_limit(need, on_offer, limit_on_bills)
 
   // Each booking is within its offer.
   prove every i, booking in chosen {
@@ -73,18 +73,20 @@ pub fn recommend_within(need: Need, satellites: [Satellite], budget: Budget) -> 
   proof moves.still_no_move_helps(need, chosen)
   proof free_passes_are_kept(need, satellites, on_offer, chosen)
   proof empty_bookings_change_nothing(need, chosen)
-  proof no_order_does_better(need, satellites, on_offer, budget, chosen)
+  proof no_order_does_better(need, satellites, on_offer, limit_on_bills, chosen)
   assess(need, chosen.filter(booking => not booking.days.is_empty()))
 }
 
-// The least budget that covers this many periods, if any does.
-pub fn least_budget(need: Need, satellites: [Satellite], periods: Size) -> Budget? {
-  // No order covers that many for less, or for any budget if there's none.
+// The least that the bills can come to for this many periods, unless that's more than any budget.
+pub fn least_bills_to_cover(need: Need, satellites: [Satellite], periods: Size) -> Dollars? {
+  claim if result is some(bills) { bills <= largest_budget }
+
+  // No order covers that many for less, or within the largest budget if there's none.
   claim every rival: List<Booking> {
     if have_distinct_names(satellites)
         and can_be_ordered(need, satellites, rival)
         and covered_count(need, rival) >= periods {
-      total_cost(need, rival) >= (result else (largest_budget + 1))
+      sum_of_bills(need, rival) >= (result else (largest_budget + 1))
     }
   }
 
@@ -100,32 +102,33 @@ pub fn least_budget(need: Need, satellites: [Satellite], periods: Size) -> Budge
     periods,
   )
   basket = try rationing.meet_some(goals, periods, minimums_of(on_offer), largest_budget)
-  Budget(basket.bill(minimums_of(on_offer)))
+  basket.bill(minimums_of(on_offer))
 }
 
 // Returns a booking for each satellite on offer, which may be empty.
-fn passes_within_limit(need: Need, on_offer: [Booking], budget: Budget) -> List<Booking> {
+fn passes_within_limit(need: Need, on_offer: [Booking], limit_on_bills: Dollars) -> List<Booking> {
   proved require offers_every_pass(need, on_offer)
   claim is_within(result, on_offer) and has_free_passes(result, on_offer)
-  claim total_cost(need, result) <= budget
-  claim covers_most_of(need, on_offer, budget, result)
+  claim sum_of_bills(need, result) <= limit_on_bills
+  claim covers_most_of(need, on_offer, limit_on_bills, result)
   claim need.buys_long_shots or costs_least_of(need, on_offer, result)
   claim no_move_helps(need, result) and no_pass_is_idle(need, result)
 
   // No spare pass is left unused while it could help, and nor is any money that was to be spent.
   claim every i, all in on_offer { is_used_up(need, result, result[i], all) }
-  claim if need.buys_long_shots { is_spent(need, result, on_offer, budget) }
+  claim if need.buys_long_shots { is_spent(need, result, on_offer, limit_on_bills) }
 
-  var bookings = covering_passes(need, on_offer, budget)
+  var bookings = covering_passes(need, on_offer, limit_on_bills)
   spec bought = bookings
-  _ = spend_leftovers(need, edit bookings, on_offer, budget)
+  _ = spend_leftovers(need, edit bookings, on_offer, limit_on_bills)
   proof more_passes_keep_it(need, on_offer, bought, bought, bookings)
 
   // A move can free a day, and a dropped pass frees money. Every round but the last improves a
   // period, or keeps its chance with fewer passes, so they come to an end.
   loop {
-    invariant builds_on(need, on_offer, bought, bookings) and total_cost(need, bookings) <= budget
-    invariant need.buys_long_shots or total_cost(need, bookings) <= total_cost(need, bought)
+    invariant builds_on(need, on_offer, bought, bookings)
+      and sum_of_bills(need, bookings) <= limit_on_bills
+    invariant need.buys_long_shots or sum_of_bills(need, bookings) <= sum_of_bills(need, bought)
 
     spec before = bookings
     add_spare_passes(need, edit bookings, on_offer)
@@ -136,20 +139,21 @@ fn passes_within_limit(need: Need, on_offer: [Booking], budget: Budget) -> List<
     spec moved = bookings
     has_dropped = drop_idle_passes(need, edit bookings)
     proof drops_keep_it(need, on_offer, bought, moved, bookings)
-    has_bought = spend_leftovers(need, edit bookings, on_offer, budget)
-    proof still_the_best(need, on_offer, budget, bought, bookings)
+    has_bought = spend_leftovers(need, edit bookings, on_offer, limit_on_bills)
+    proof still_the_best(need, on_offer, limit_on_bills, bought, bookings)
     if not (has_moved or has_dropped or has_bought) { return bookings }
   }
 }
 
-// The free passes, and the cheapest of the others that cover as many periods as the budget can.
-fn covering_passes(need: Need, on_offer: [Booking], budget: Budget) -> List<Booking> {
+// The free passes, and the cheapest of the others that cover as many periods as the limit can.
+fn covering_passes(need: Need, on_offer: [Booking], limit_on_bills: Dollars) -> List<Booking> {
   claim is_within(result, on_offer) and has_free_passes(result, on_offer)
-  claim total_cost(need, result) <= budget
-  claim covers_most_of(need, on_offer, budget, result) and costs_least_of(need, on_offer, result)
+  claim sum_of_bills(need, result) <= limit_on_bills
+  claim covers_most_of(need, on_offer, limit_on_bills, result)
+    and costs_least_of(need, on_offer, result)
 
   goals = goals_in_reach(need, on_offer)
-  basket = rationing.meet_most(goals, minimums_of(on_offer), budget)
+  basket = rationing.meet_most(goals, minimums_of(on_offer), limit_on_bills)
   free = free_passes(on_offer)
   bookings = booked(free, basket.purchases())
   proof purchases_are_true(need, on_offer, free, goals, basket.bought())
@@ -161,7 +165,7 @@ fn covering_passes(need: Need, on_offer: [Booking], budget: Budget) -> List<Book
     free,
     goals,
     minimums_of(on_offer),
-    budget,
+    limit_on_bills,
     basket,
     bookings,
   )

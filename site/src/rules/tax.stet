@@ -1,6 +1,9 @@
 // The tax on an order. It's worked out once, on all the suppliers' bills together.
+//
+// Throughout the rules, *bills* are before tax, and a *total* or a *budget* includes it.
 import ./budget { Budget }
 import ./promises { total_with_tax }
+import ./satellites { Dollars }
 
 pub const highest_rate = 50
 
@@ -28,7 +31,7 @@ pub fn with_tax(bills: Int, rate: Rate) -> Int {
 }
 
 // The most that the bills can come to, if the budget is to pay their tax as well.
-pub fn most_before_tax(budget: Budget, rate: Rate) -> Budget {
+pub fn most_before_tax(budget: Budget, rate: Rate) -> Dollars {
   claim every bills: Int { (total_with_tax(bills, rate) <= budget) == (bills <= result) }
 
   budget * 100 / (100 + rate)

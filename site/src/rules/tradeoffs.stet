@@ -81,8 +81,8 @@ fn more_money(now: Answer) -> List<Tradeoff> {
 
   no_limit = Tradeoff { title: "Spend with no limit", answer: now.with_budget(none) }
   more = now.advice.periods_covered() + 1
-  bills =
-    short_mix.least_budget(now.question.need, now.question.allowed(), more) else return [no_limit]
+  bills = short_mix.least_bills_to_cover(now.question.need, now.question.allowed(), more)
+    else return [no_limit]
   budget = Budget.of(with_tax(bills, now.question.tax_rate)) else return [no_limit]
 
   title = "Raise the budget to {wording.dollars(budget)}"

@@ -64,7 +64,7 @@ pub view Orders(answer: Answer) {
       </button>
       <div class="sums">
         if @rate > 0 {
-          <p>"Before tax "<span>{wording.dollars(@advice.cost)}</span></p>
+          <p>"Before tax "<span>{wording.dollars(@advice.sum_of_bills)}</span></p>
           <p>"{wording.tax_name(@rate)} "<span>{wording.dollars(answer.tax())}</span></p>
         }
         <p class="total">"Total "<strong>{wording.dollars(answer.total())}</strong></p>

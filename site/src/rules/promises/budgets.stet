@@ -1,15 +1,15 @@
-// What it means to make the most of a short budget.
+// What it means to make the most of a short budget. A limit on the bills is before tax.
 part of promises
 
-// Whether no order within the budget covers more periods.
+// Whether no order within the limit covers more periods.
 pub spec fn covers_most(
   need: Need,
   satellites: [Satellite],
-  budget: Int,
+  limit_on_bills: Int,
   bookings: [Booking],
 ) -> Bool {
   every rival: List<Booking> {
-    if can_be_ordered(need, satellites, rival) and total_cost(need, rival) <= budget {
+    if can_be_ordered(need, satellites, rival) and sum_of_bills(need, rival) <= limit_on_bills {
       covered_count(need, rival) <= covered_count(need, bookings)
     }
   }
@@ -25,7 +25,7 @@ pub spec fn covers_most_with_tax(
 ) -> Bool {
   every rival: List<Booking> {
     if can_be_ordered(need, satellites, rival)
-        and total_with_tax(total_cost(need, rival), rate) <= budget {
+        and total_with_tax(sum_of_bills(need, rival), rate) <= budget {
       covered_count(need, rival) <= covered_count(need, bookings)
     }
   }
@@ -36,15 +36,21 @@ pub spec fn costs_least(need: Need, satellites: [Satellite], bookings: [Booking]
   every rival: List<Booking> {
     if can_be_ordered(need, satellites, rival)
         and covered_count(need, rival) >= covered_count(need, bookings) {
-      total_cost(need, rival) >= total_cost(need, bookings)
+      sum_of_bills(need, rival) >= sum_of_bills(need, bookings)
     }
   }
 }
 
-// Whether the budget has room for no more passes that would help an uncovered period.
-pub spec fn is_spent(need: Need, bookings: [Booking], on_offer: [Booking], budget: Int) -> Bool {
+// Whether the limit has room for no more passes that would help an uncovered period.
+pub spec fn is_spent(
+  need: Need,
+  bookings: [Booking],
+  on_offer: [Booking],
+  limit_on_bills: Int,
+) -> Bool {
   every period in need.periods() {
-    is_covered(need, bookings, period) or is_beyond_help(need, bookings, on_offer, budget, period)
+    is_covered(need, bookings, period)
+      or is_beyond_help(need, bookings, on_offer, limit_on_bills, period)
   }
 }
 
@@ -52,12 +58,12 @@ pub spec fn is_beyond_help(
   need: Need,
   bookings: [Booking],
   on_offer: [Booking],
-  budget: Int,
+  limit_on_bills: Int,
   period: Period,
 ) -> Bool {
   bookings.size == on_offer.size
     and (every i, booking in bookings {
-      total_cost(need, bookings) + added_cost(need, booking) > budget
+      sum_of_bills(need, bookings) + added_cost(need, booking) > limit_on_bills
         or not could_help(need, bookings, on_offer[i], period)
     })
 }

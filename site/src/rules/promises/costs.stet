@@ -15,7 +15,7 @@ pub spec fn added_cost(need: Need, booking: Booking) -> Int {
     - cost_of(need, booking.satellite, booking.days.size)
 }
 
-pub spec fn total_cost(need: Need, bookings: [Booking]) -> Int {
+pub spec fn sum_of_bills(need: Need, bookings: [Booking]) -> Int {
   bookings.sum(booking => cost_of(need, booking.satellite, booking.days.size))
 }
 

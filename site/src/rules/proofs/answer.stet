@@ -1,9 +1,14 @@
 // Why more money never covers fewer periods, and why a question has just one answer.
 part of question
 
-proof fn whole_covers_most(need: Need, allowed: [Satellite], budget: Int, whole: [Booking]) {
+proof fn whole_covers_most(
+  need: Need,
+  allowed: [Satellite],
+  limit_on_bills: Int,
+  whole: [Booking],
+) {
   require meets_need(need, allowed, whole)
-  claim covers_most(need, allowed, budget, whole)
+  claim covers_most(need, allowed, limit_on_bills, whole)
 }
 
 // More money never covers fewer periods, and nor does having no limit.

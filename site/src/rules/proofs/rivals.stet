@@ -354,14 +354,14 @@ proof fn one_supplier_has_it(on_offer: [Booking], satellite: Satellite, cost: In
   if n > 0 { one_supplier_has_it(on_offer, satellite, cost, n - 1) }
 }
 
-proof fn suppliers_share_the_total(need: Need, on_offer: [Booking], rival: [Booking]) {
+proof fn suppliers_share_the_bills(need: Need, on_offer: [Booking], rival: [Booking]) {
   require is_each_booked_once(on_offer)
   decreases rival.size
   claim range_list(0, on_offer.size).sum(i => paid_to(need, rival, on_offer[i].satellite))
-    <= total_cost(need, rival)
+    <= sum_of_bills(need, rival)
 
   if rival.last() is some(last) {
-    suppliers_share_the_total(need, on_offer, rival[..rival.size - 1])
+    suppliers_share_the_bills(need, on_offer, rival[..rival.size - 1])
     one_supplier_has_it(
       on_offer,
       last.satellite,
@@ -385,7 +385,7 @@ proof fn rival_meets_the_goals(
     and is_within(free, on_offer)
     and has_free_passes(free, on_offer)
   require are_the_goals(need, on_offer, free, goals) and are_the_minimums(on_offer, least)
-  require wanted <= covered_count(need, rival) and total_cost(need, rival) <= limit
+  require wanted <= covered_count(need, rival) and sum_of_bills(need, rival) <= limit
   claim wanted <= goals.size and can_meet(goals, wanted, least, limit)
 
   picks = range_list(0, days_in_year).map(day => best_pick(on_offer, rival, day))
@@ -404,7 +404,7 @@ proof fn rival_meets_the_goals(
     supplier_is_paid_no_more(need, on_offer, free, rival, picks, goals, i)
   }
 
-  suppliers_share_the_total(need, on_offer, rival)
+  suppliers_share_the_bills(need, on_offer, rival)
 }
 
 spec fn are_the_minimums(on_offer: [Booking], least: [Dollars]) -> Bool {
@@ -414,10 +414,15 @@ spec fn are_the_minimums(on_offer: [Booking], least: [Dollars]) -> Bool {
     })
 }
 
-// Whether no order from what's on offer covers more periods within the budget.
-spec fn covers_most_of(need: Need, on_offer: [Booking], budget: Int, bookings: [Booking]) -> Bool {
+// Whether no order from what's on offer covers more periods within the limit.
+spec fn covers_most_of(
+  need: Need,
+  on_offer: [Booking],
+  limit_on_bills: Int,
+  bookings: [Booking],
+) -> Bool {
   every rival: List<Booking> {
-    if offers_it_all(need, on_offer, rival) and total_cost(need, rival) <= budget {
+    if offers_it_all(need, on_offer, rival) and sum_of_bills(need, rival) <= limit_on_bills {
       covered_count(need, rival) <= covered_count(need, bookings)
     }
   }
@@ -428,7 +433,7 @@ spec fn costs_least_of(need: Need, on_offer: [Booking], bookings: [Booking]) -> 
   every rival: List<Booking> {
     if offers_it_all(need, on_offer, rival)
         and covered_count(need, rival) >= covered_count(need, bookings) {
-      total_cost(need, rival) >= total_cost(need, bookings)
+      sum_of_bills(need, rival) >= sum_of_bills(need, bookings)
     }
   }
 }
@@ -502,7 +507,7 @@ proof fn no_order_does_better(
   need: Need,
   satellites: [Satellite],
   on_offer: [Booking],
-  budget: Int,
+  limit_on_bills: Int,
   chosen: [Booking],
 ) {
   spec usable = satellites.filter(satellite => need.can_use(satellite))
@@ -513,15 +518,15 @@ proof fn no_order_does_better(
     if need.can_use(satellite) { takes_every_pass(need, on_offer, satellite) }
   }
 
-  require covers_most_of(need, on_offer, budget, chosen)
+  require covers_most_of(need, on_offer, limit_on_bills, chosen)
     and (need.buys_long_shots or costs_least_of(need, on_offer, chosen))
-  require total_cost(need, kept) == total_cost(need, chosen)
+  require sum_of_bills(need, kept) == sum_of_bills(need, chosen)
   require every period in need.periods() {
     period_chance(need, kept, period) == period_chance(need, chosen, period)
   }
 
   claim if have_distinct_names(satellites) {
-    covers_most(need, satellites, budget, kept)
+    covers_most(need, satellites, limit_on_bills, kept)
       and (need.buys_long_shots or costs_least(need, satellites, kept))
   }
 
@@ -537,7 +542,7 @@ proof fn basket_beats_every_order(
   free: [Booking],
   goals: [Goal],
   least: [Dollars],
-  budget: Budget,
+  limit_on_bills: Dollars,
   basket: Basket,
   bookings: [Booking],
 ) {
@@ -547,47 +552,48 @@ proof fn basket_beats_every_order(
   require are_the_goals(need, on_offer, free, goals)
     and are_the_minimums(on_offer, least)
     and basket.spends.size == least.size
-  require every more in met + 1..=goals.size { not can_meet(goals, more, least, budget) }
-  require rationing.is_cheapest(basket, goals, met, least, budget)
+  require every more in met + 1..=goals.size { not can_meet(goals, more, least, limit_on_bills) }
+  require rationing.is_cheapest(basket, goals, met, least, limit_on_bills)
   require met <= covered_count(need, bookings)
-    and total_cost(need, bookings) <= basket.billed(least) <= budget
+    and sum_of_bills(need, bookings) <= basket.billed(least) <= limit_on_bills
 
-  claim covers_most_of(need, on_offer, budget, bookings)
+  claim covers_most_of(need, on_offer, limit_on_bills, bookings)
     and costs_least_of(need, on_offer, bookings)
 
   prove every rival: List<Booking> {
     if offers_it_all(need, on_offer, rival)
-        and total_cost(need, rival) <= budget
+        and sum_of_bills(need, rival) <= limit_on_bills
         and covered_count(need, rival) > met {
       false
     }
   } by {
-    rival_meets_the_goals(need, on_offer, free, goals, least, rival, met + 1, budget)
+    rival_meets_the_goals(need, on_offer, free, goals, least, rival, met + 1, limit_on_bills)
   }
 
   prove every rival: List<Booking> {
     if offers_it_all(need, on_offer, rival)
-        and total_cost(need, rival) <= budget
+        and sum_of_bills(need, rival) <= limit_on_bills
         and covered_count(need, rival) >= met {
-      basket.billed(least) <= total_cost(need, rival)
+      basket.billed(least) <= sum_of_bills(need, rival)
     }
   } by {
-    prove total_cost(need, rival) >= 0
-    rival_meets_the_goals(need, on_offer, free, goals, least, rival, met, total_cost(need, rival))
+    prove sum_of_bills(need, rival) >= 0
+    rival_meets_the_goals(need, on_offer, free, goals, least, rival, met, sum_of_bills(need, rival))
   }
 }
 
 proof fn still_the_best(
   need: Need,
   on_offer: [Booking],
-  budget: Int,
+  limit_on_bills: Int,
   first: [Booking],
   bookings: [Booking],
 ) {
   require builds_on(need, on_offer, first, bookings)
-  require covers_most_of(need, on_offer, budget, first) and costs_least_of(need, on_offer, first)
-  claim covers_most_of(need, on_offer, budget, bookings)
-  claim if total_cost(need, bookings) <= total_cost(need, first) {
+  require covers_most_of(need, on_offer, limit_on_bills, first)
+    and costs_least_of(need, on_offer, first)
+  claim covers_most_of(need, on_offer, limit_on_bills, bookings)
+  claim if sum_of_bills(need, bookings) <= sum_of_bills(need, first) {
     costs_least_of(need, on_offer, bookings)
   }
 }
@@ -615,7 +621,7 @@ proof fn orders_meet_the_goals(
     if have_distinct_names(satellites)
         and can_be_ordered(need, satellites, rival)
         and covered_count(need, rival) >= wanted {
-      total_cost(need, rival) >= 0 and can_meet(goals, wanted, least, total_cost(need, rival))
+      sum_of_bills(need, rival) >= 0 and can_meet(goals, wanted, least, sum_of_bills(need, rival))
     }
   } by {
     prove have_distinct_names(usable)
@@ -627,7 +633,7 @@ proof fn orders_meet_the_goals(
       least,
       rival,
       wanted,
-      total_cost(need, rival),
+      sum_of_bills(need, rival),
     )
   }
 }

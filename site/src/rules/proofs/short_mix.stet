@@ -71,7 +71,7 @@ proof fn costs_its_bill(
         or booking.days.size <= basket.bought().count(one => one.offer.supplier == i))
   }
 
-  claim total_cost(need, bookings) <= basket.billed(least)
+  claim sum_of_bills(need, bookings) <= basket.billed(least)
 
   prove every i, booking in bookings {
     cost_of(need, booking.satellite, booking.days.size) <= charge(basket.spends[i], least[i])
@@ -116,7 +116,7 @@ proof fn no_dearer(need: Need, after: [Booking], before: [Booking]) {
       and spares.scenes_billed(need, booking) <= spares.scenes_billed(need, before[i])
   }
 
-  claim total_cost(need, after) <= total_cost(need, before)
+  claim sum_of_bills(need, after) <= sum_of_bills(need, before)
 
   if after.size > 0 {
     no_dearer(need, after[..after.size - 1], before[..after.size - 1])
@@ -133,7 +133,7 @@ proof fn moves_keep_it(
   require offers_every_pass(need, on_offer) and builds_on(need, on_offer, first, before)
   require moves.is_rearranged(need, before, after)
   claim builds_on(need, on_offer, first, after)
-    and total_cost(need, after) <= total_cost(need, before)
+    and sum_of_bills(need, after) <= sum_of_bills(need, before)
 
   no_dearer(need, after, before)
 }
@@ -147,7 +147,7 @@ proof fn drops_keep_it(
 ) {
   require builds_on(need, on_offer, first, before) and idle.is_thinned(need, before, after)
   claim builds_on(need, on_offer, first, after)
-    and total_cost(need, after) <= total_cost(need, before)
+    and sum_of_bills(need, after) <= sum_of_bills(need, before)
 
   no_dearer(need, after, before)
 }
@@ -157,7 +157,7 @@ proof fn empty_bookings_change_nothing(need: Need, chosen: [Booking]) {
 
   require no_pass_is_idle(need, chosen)
 
-  claim no_pass_is_idle(need, kept) and total_cost(need, kept) == total_cost(need, chosen)
+  claim no_pass_is_idle(need, kept) and sum_of_bills(need, kept) == sum_of_bills(need, chosen)
   claim every period in need.periods() {
     period_chance(need, kept, period) == period_chance(need, chosen, period)
   }
