@@ -1,7 +1,7 @@
 // What a set of bookings costs, and how each month is likely to go. Every price and chance that the
 // page shows for a mix comes from here, and not from the search that chose the mix.
 import ./calendar { Month, Period }
-import ./chance { Booking, Chance, one_percent, period_chance, whole_percent }
+import ./chance { Booking, Chance, one_percent, period_chance, reaches_confidence, whole_percent }
 import ./cost { Bill, bill_for }
 import ./need { Need }
 import ./promises { sum_of_bills }
@@ -100,7 +100,7 @@ pub fn verdict_for(need: Need, chance_of_view: Chance) -> Verdict {
   claim (result == :covered) == (whole_percent(chance_of_view) >= need.confidence)
   claim (result == :blind) == (whole_percent(chance_of_view) < 50)
 
-  if chance_of_view >= need.confidence * one_percent { return :covered }
+  if reaches_confidence(need, chance_of_view) { return :covered }
   if chance_of_view >= 50 * one_percent { :at_risk } else { :blind }
 }
 

@@ -108,15 +108,14 @@ pub fn Question.answer(self) -> Answer {
 fn Question.answer_from(self, whole: Advice) -> Answer {
   proved require identical(whole, mix.recommend(@need, @allowed()))
 
-  if @limit_on_bills() is some(limit) and whole.sum_of_bills > limit {
-    return Answer {
-      question: self,
-      whole,
-      advice: short_mix.recommend_within(@need, @allowed(), limit),
-    }
-  }
+  limit = @limit_if_short_of(whole) else return Answer { question: self, whole, advice: whole }
+  Answer { question: self, whole, advice: short_mix.recommend_within(@need, @allowed(), limit) }
+}
 
-  Answer { question: self, whole, advice: whole }
+// The limit on the bills, or none if the budget can pay for the whole advice.
+fn Question.limit_if_short_of(self, whole: Advice) -> Dollars? {
+  limit = try @limit_on_bills()
+  if whole.sum_of_bills > limit { limit } else { none }
 }
 
 pub fn Answer.with_budget(self, budget: Budget?) -> Answer {
@@ -134,9 +133,7 @@ pub fn Answer.tax(self) -> Int {
 // What the ministry pays, with the tax.
 pub fn Answer.total(self) -> Int { with_tax(@advice.sum_of_bills, @question.tax_rate) }
 
-pub fn Answer.is_short(self) -> Bool {
-  @question.limit_on_bills() is some(limit) and @whole.sum_of_bills > limit
-}
+pub fn Answer.is_short(self) -> Bool { @question.limit_if_short_of(@whole) is not none }
 
 // The uncovered periods that more money could cover.
 pub fn Answer.periods_in_reach(self) -> Int { @whole.periods_covered() - @advice.periods_covered() }

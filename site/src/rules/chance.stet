@@ -101,11 +101,18 @@ pub fn period_chance(need: Need, bookings: [Booking], period: Period) -> Chance 
   certain - miss
 }
 
+fn confidence_as_chance(need: Need) -> Chance { need.confidence * one_percent }
+
+// Whether a period with this chance is covered.
+pub fn reaches_confidence(need: Need, chance: Chance) -> Bool {
+  chance >= confidence_as_chance(need)
+}
+
 // A period that can't reach the confidence aims for its best chance, or else is left to free
 // passes.
 pub fn aim_for(need: Need, best: Chance) -> Chance {
-  wanted = need.confidence * one_percent
-  if best >= wanted { wanted } else if need.buys_long_shots { best } else { 0 }
+  if reaches_confidence(need, best) { return confidence_as_chance(need) }
+  if need.buys_long_shots { best } else { 0 }
 }
 
 // Rounds down, so that 79.9% doesn't read as reaching 80%.

@@ -1,6 +1,6 @@
 // Spends what a short budget has left on the periods that it couldn't cover.
 import ./calendar { Day, Period }
-import ./chance { Booking, day_chance, one_percent, period_chance }
+import ./chance { Booking, day_chance, period_chance, reaches_confidence }
 import ./cost { bill_for }
 import ./need { Need }
 import ./promises {
@@ -65,7 +65,7 @@ fn next_bargain(
   prices = bookings.map(booking => price_of_another(need, booking))
   weakest_first = need.periods()
     .map(period => (period_chance(need, bookings, period), period))
-    .filter(pair => pair.0 < need.confidence * one_percent)
+    .filter(pair => not reaches_confidence(need, pair.0))
     .sorted_by(pair => pair.0)
   prove every period in need.periods() {
     is_covered(need, bookings, period)

@@ -3,7 +3,7 @@
 import ./advice { Advice, assess }
 import ./budget { largest_budget }
 import ./calendar { Day, Period, days_in_year }
-import ./chance { Booking, one_percent, period_chance }
+import ./chance { Booking, period_chance, reaches_confidence }
 import ./cost { scenes_for }
 import ./idle { drop_idle_passes }
 import ./leftovers { spend_leftovers }
@@ -178,6 +178,6 @@ fn goals_in_reach(need: Need, on_offer: [Booking]) -> List<Goal> {
 
   free = free_passes(on_offer)
   need.periods()
-    .filter(period => period_chance(need, on_offer, period) >= need.confidence * one_percent)
+    .filter(period => reaches_confidence(need, period_chance(need, on_offer, period)))
     .map(period => goal_for(need, period, free, on_offer))
 }
