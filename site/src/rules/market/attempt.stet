@@ -15,6 +15,13 @@ pub fn Attempt.starting_with(basket: Basket) -> Attempt { Attempt { basket, miss
 
 // An attempt can go without on this day, or buy any one pass that could help it.
 pub fn Attempt.choices(self, market: Market) -> List<Attempt> {
+  claim every choice in result {
+    choice.basket.bought() == @basket.bought()
+      or (any offer in market.offers {
+        choice.basket.bought() == @basket.bought() + [Purchase { day: market.day, offer }]
+      })
+  }
+
   claim every choice in result { choice.follows(self, market) }
   claim has_choices(result, self, market)
 

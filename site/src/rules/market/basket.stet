@@ -122,6 +122,12 @@ pub fn Basket.toward(self, minimums: [Dollars]) -> List<Int> {
 // Negative, zero or positive, as its `toward` is before, equal to or after the other's. It builds
 // neither list, since a search sorts by this.
 pub fn Basket.compare_toward(self, other: Basket, minimums: [Dollars]) -> Int {
+  claim if @spends.size == minimums.size == other.spends.size {
+    (result == 0) == (every i, minimum in minimums {
+      min(@spends[i], minimum) == min(other.spends[i], minimum)
+    })
+  }
+
   for i, minimum in minimums {
     if @spends[i] == other.spends[i] { continue }
     difference = min(@spends[i], minimum) - min(other.spends[i], minimum)
