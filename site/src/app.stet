@@ -44,13 +44,13 @@ fn keep_way_back(next: Question) {
   @undoable = (@question, next)
 }
 
-fn pick_example(example: Question) {
+fn ask_example(example: Question) {
   keep_way_back(example)
   start_over(example)
 }
 
 // A suggestion changes one thing, so what's typed in the other fields is kept.
-fn pick_suggestion(suggested: Question) {
+fn ask_suggestion(suggested: Question) {
   keep_way_back(suggested)
   @question = suggested
 }
@@ -98,7 +98,7 @@ task follow_back_and_forward {
 }
 
 view Page() {
-  <Masthead question={@question} on.ask={pick_example(value)}/>
+  <Masthead question={@question} on.ask={ask_example(value)}/>
   <div class="desk">
     <div class="asking">
       <Questions question={edit @question}/>
@@ -115,7 +115,7 @@ view Page() {
         </Summary>
         <Season advice={@advice}/>
         <Orders answer={@answer}/>
-        <WhatIf answer={@answer} on.ask={pick_suggestion(value)}/>
+        <WhatIf answer={@answer} on.ask={ask_suggestion(value)}/>
       }
       <Gallery need={@question.need}/>
       <Fleet advice={@advice} left_out={edit @question.left_out}/>
