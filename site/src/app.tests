@@ -1,7 +1,9 @@
 import test_tabs { css, open_tab, role }
 import ./rules/link
 import ./rules/samples { hard_need_for_no_limit }
-import ./steps { figures, headline, open_january, open_taxed_town, open_town }
+import ./steps {
+  figures, headline, open_january, open_taxed_town, open_town, pick_suggestion, rows, sums,
+}
 
 with test_tabs
 
@@ -12,6 +14,17 @@ test "the page opens on an example, already answered" {
     "You need color pictures with pixels of 10 m or finer, about every 5 days, over 50 × 50 km (Ashanti forest), from March to October.",
   ]
   expect tab.texts(css("#blind dd")) == ["August", "At risk: June, July, September and October"]
+}
+
+test "the README's example runs as it's shown" {
+  tab = open_tab(
+    "/?q=usd12000.tax18.house.any.month.kigali.20.20.feb-may-aug-nov.80.none.long_shots"
+  )
+  expect rows(tab, "#orders") == ["Bateleur Savanna Optics | 1 | 14 | 14 | $700 | $9,800"]
+  expect sums(tab) == ["Before tax $9,800", "Tax at 18% $1,764", "Total $11,564"]
+  expect figures(tab) == ["$11,564", "3 of 4", "November"]
+  pick_suggestion(tab, "Raise the budget to $20,532")
+  expect figures(tab) == ["$20,532", "4 of 4", "None"]
 }
 
 test "a small order is charged at the supplier's minimum" {
